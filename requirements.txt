@@ -1,0 +1,1 @@
+# The glue only needs Python's standard library.

@@ -1,0 +1,191 @@
+"""The Python side of syntax.stet: parses a file, and flattens its tree into a list of nodes.
+
+The tree is the ast module's, regrouped where that suits a reader: a dict's key goes with its value,
+a parameter with its default, and `async` is a leaf. It leaves out only positions, what follows from
+a node's place (Load or Store), a string's `u` prefix and a docstring's margins.
+"""
+import ast
+import textwrap
+import warnings
+
+from stet import Category, InvalidSource, Lines, Node, Row
+
+# What the parser has to say about the files' style is no part of a comparison.
+warnings.simplefilter("ignore")
+
+
+class Leaf(ast.AST):
+    """Something that the ast module keeps as a plain value, such as a name after `global`."""
+    _fields = ("text",)
+
+
+class DictItem(ast.AST):
+    _fields = ("key", "value")
+
+
+class Parameter(ast.AST):
+    _fields = ("arg", "annotation", "default")
+
+
+DEFINITIONS = (ast.FunctionDef, ast.AsyncFunctionDef, ast.ClassDef)
+STATEMENTS = (ast.stmt, ast.ExceptHandler, ast.match_case)
+
+# The field that holds each kind's name.
+NAME_FIELDS = {
+    "FunctionDef": "name", "ClassDef": "name", "Name": "id", "Attribute": "attr", "Parameter": "arg",
+    "keyword": "arg", "alias": "name", "MatchAs": "name", "MatchStar": "name", "Leaf": "text",
+}
+
+# The fields that make up the other kinds' values.
+VALUE_FIELDS = {
+    "Constant": ("value", "kind"), "MatchSingleton": ("value",), "ImportFrom": ("module", "level"),
+    "BinOp": ("op",), "BoolOp": ("op",), "UnaryOp": ("op",), "AugAssign": ("op",), "Compare": ("ops",),
+    "FormattedValue": ("conversion",), "AnnAssign": ("simple",), "comprehension": ("is_async",),
+}
+
+# These are written before the fields that the ast module lists first.
+LEADING_FIELDS = {
+    "FunctionDef": ("decorator_list", "type_params", "args", "returns"),
+    "ClassDef": ("decorator_list", "type_params"),
+    "IfExp": ("body",),
+}
+
+OPERATORS = {
+    "Add": "+", "Sub": "-", "Mult": "*", "MatMult": "@", "Div": "/", "Mod": "%", "Pow": "**",
+    "LShift": "<<", "RShift": ">>", "BitOr": "|", "BitXor": "^", "BitAnd": "&", "FloorDiv": "//",
+    "And": "and", "Or": "or", "Invert": "~", "Not": "not", "UAdd": "+", "USub": "-",
+    "Eq": "==", "NotEq": "!=", "Lt": "<", "LtE": "<=", "Gt": ">", "GtE": ">=",
+    "Is": "is", "IsNot": "is not", "In": "in", "NotIn": "not in",
+}
+
+
+def kind_of(node):
+    return type(node).__name__.removeprefix("Async")
+
+
+def value_of(node, kind):
+    if kind in NAME_FIELDS:
+        return getattr(node, NAME_FIELDS[kind]) or ""
+    match kind:
+        case "Constant" | "MatchSingleton":
+            # Python refuses to print a huge integer in decimal.
+            is_huge = isinstance(node.value, int) and node.value.bit_length() > 10_000
+            return hex(node.value) if is_huge else "..." if node.value is ... else repr(node.value)
+        case "ImportFrom":
+            return "." * node.level + (node.module or "")
+        case "BinOp" | "BoolOp" | "UnaryOp":
+            return OPERATORS[kind_of(node.op)]
+        case "AugAssign":
+            return OPERATORS[kind_of(node.op)] + "="
+        case "Compare":
+            return ", ".join(OPERATORS[kind_of(op)] for op in node.ops)
+        case "FormattedValue":
+            return "" if node.conversion == -1 else "!" + chr(node.conversion)
+        case "AnnAssign":
+            return "" if node.simple else "()"
+        case "comprehension":
+            return "async for" if node.is_async else "for"
+    return ""
+
+
+def spanning(node, first, last):
+    """Gives a node that's made here the position from the start of one node to the end of another."""
+    node.lineno, node.col_offset = first.lineno, first.col_offset
+    node.end_lineno, node.end_col_offset = last.end_lineno, last.end_col_offset
+    return node
+
+
+def parameters_of(arguments):
+    positional = [("posonlyargs", arg) for arg in arguments.posonlyargs] + [("args", arg) for arg in arguments.args]
+    defaults = [None] * (len(positional) - len(arguments.defaults)) + arguments.defaults
+    listed = [(field, arg, default) for (field, arg), default in zip(positional, defaults)]
+    listed.append(("vararg", arguments.vararg, None))
+    listed += [("kwonlyargs", arg, default) for arg, default in zip(arguments.kwonlyargs, arguments.kw_defaults)]
+    listed.append(("kwarg", arguments.kwarg, None))
+    for field, arg, default in listed:
+        if arg:
+            yield field, spanning(Parameter(arg.arg, arg.annotation, default), arg, default or arg)
+
+
+def children_of(node, kind):
+    """Yields each child with its field. A field that isn't named above can't be lost: it's a child."""
+    if kind == "Dict":
+        for key, value in zip(node.keys, node.values):
+            yield "items", spanning(DictItem(key, value), key or value, value)
+        return
+
+    fields = dict.fromkeys((*LEADING_FIELDS.get(kind, ()), *node._fields))
+    for field in fields:
+        if field == "ctx" or field == NAME_FIELDS.get(kind) or field in VALUE_FIELDS.get(kind, ()):
+            continue
+        value = getattr(node, field, None)
+        for item in value if isinstance(value, list) else [value]:
+            if isinstance(item, ast.arguments):
+                yield from parameters_of(item)
+            elif isinstance(item, ast.AST):
+                yield field, item
+            elif item is not None:
+                yield field, Leaf(str(item))
+
+
+def trim_docstring(node):
+    if ast.get_docstring(node, clean=False) is not None:
+        constant = node.body[0].value
+        first, *rest = [line.rstrip(" \t") for line in constant.value.split("\n")]
+        constant.value = (first + "\n" + textwrap.dedent("\n".join(rest))).strip(" \t\n")
+
+
+def category_of(node, kind):
+    if isinstance(node, DEFINITIONS):
+        return Category.definition
+    if isinstance(node, STATEMENTS):
+        return Category.statement
+    return Category.identifier if kind in NAME_FIELDS else Category.other
+
+
+def lines_of(node, children, parent_line):
+    if hasattr(node, "lineno"):
+        decorators = getattr(node, "decorator_list", None)
+        return Lines((decorators[0] if decorators else node).lineno, node.end_lineno)
+
+    # The module, a `case`, a `with` item and a comprehension's `for` have no position of their own.
+    spans = [lines_of(child, children_of(child, kind_of(child)), parent_line) for _, child in children]
+    return Lines(spans[0].first, spans[-1].last) if spans else Lines(parent_line, parent_line)
+
+
+def flatten(module):
+    """Yields each ast node with its Node, in preorder. It has no recursion, since trees can be deep."""
+    pending = [(module, "", 0, 1)]
+    while pending:
+        node, field, depth, parent_line = pending.pop()
+        kind = kind_of(node)
+        if isinstance(node, (ast.Module, *DEFINITIONS)):
+            trim_docstring(node)
+        children = list(children_of(node, kind))
+        if type(node).__name__.startswith("Async"):
+            children.insert(len(getattr(node, "decorator_list", ())), ("async", Leaf("async")))
+
+        lines = lines_of(node, children, parent_line)
+        line = lines.last if kind == "Attribute" else getattr(node, "lineno", lines.first)
+        yield node, Node(Row(depth, field, kind, value_of(node, kind)), category_of(node, kind), lines, line)
+        pending += [(child, child_field, depth + 1, line) for child_field, child in reversed(children)]
+
+
+class Syntax:
+    def __init__(self, module):
+        self.ast_nodes, self.flat_nodes = zip(*flatten(module))
+
+    @staticmethod
+    def parse(source):
+        try:
+            module = ast.parse(source)
+        except SyntaxError as error:
+            raise InvalidSource(error.lineno or None, error.msg) from None
+        except ValueError as error:
+            raise InvalidSource(None, str(error)) from None
+        except (RecursionError, MemoryError):
+            raise InvalidSource(None, "too deeply nested or too large for Python's parser") from None
+        return Syntax(module)
+
+    def nodes(self):
+        return list(self.flat_nodes)

@@ -1,0 +1,38 @@
+// Parses Python source with Python's own ast module. syntax.py answers the port.
+
+// What the comparison needs to know about a kind of node.
+pub type Category =
+  | definition  // a function or a class, whose value is its name
+  | statement   // any other statement, or an `except` or `case` clause
+  | identifier  // a part of a statement whose value is a name
+  | other
+
+// A range of lines, counted from 1.
+pub data Lines { first: Int, last: Int } where 1 <= first <= last
+
+// All that a node means. A tree is a list of these in preorder, with nothing about its layout.
+pub data Row {
+  depth: Size,
+  field: Text,  // which part of its parent it is, such as "body" or "orelse"
+  kind: Text,   // its class in the ast module, such as "BinOp"
+  value: Text,  // its name, operator or constant, or "" if it has none
+}
+
+pub data Node {
+  row: Row,
+  category: Category,
+  lines: Lines,
+  name_line: Int,  // where a definition's or an identifier's name is written
+}
+
+pub data InvalidSource { line: Int?, message: Text }
+
+// A parsed file, which stays in Python.
+pub foreign type Syntax
+
+pub port Parser {
+  Syntax.parse(source: [u8]) -> Syntax fails InvalidSource
+
+  // Returns the nodes in preorder, starting with the module.
+  Syntax.nodes(self) readonly -> List<Node>
+}
