@@ -1,0 +1,48 @@
+// A syntax tree. A node's id is its position in preorder, so the root is 0, and a subtree is a
+// range of ids.
+import ./syntax { Node, Row }
+
+pub type Id = Int
+
+pub const root = 0
+
+pub type Tree { pub readonly nodes: List<Node>, parents: List<Id>, ends: List<Id> }
+
+pub fn Tree.new(take nodes: List<Node>) -> Tree {
+  require not nodes.is_empty()
+
+  var parents = List.filled(nodes.size, root), ends = List.filled(nodes.size, nodes.size)
+  var ancestors = List<Id>()
+  for id, node in nodes {
+    depth = node.row.depth
+    if depth > ancestors.size or (depth == 0) != (id == root) { panic("nodes come in preorder") }
+    for finished in ancestors.split_off(depth) { ends[finished] = id }
+    if ancestors.last() is some(parent) { parents[id] = parent }
+    ancestors.push(id)
+  }
+
+  Tree { nodes, parents, ends }
+}
+
+pub fn Tree.size(self) -> Size { @nodes.size }
+
+pub fn Tree.row(self, id: Id) -> read Row { @nodes[id].row }
+
+// Two files have the same tree if they have the same rows.
+pub fn Tree.rows(self) -> List<Row> { @nodes.map(node => node.row) }
+
+// The root counts as its own parent.
+pub fn Tree.parent(self, id: Id) -> Id { @parents[id] }
+
+// Returns the first id after this node's subtree.
+pub fn Tree.end(self, id: Id) -> Id { @ends[id] }
+
+pub fn Tree.children(self, id: Id) -> List<Id> {
+  var children = List<Id>(), child = id + 1
+  while child < @end(id) {
+    children.push(child)
+    child = @end(child)
+  }
+
+  children
+}
