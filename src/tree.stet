@@ -1,6 +1,6 @@
 // A syntax tree. A node's id is its position in preorder, so the root is 0, and a subtree is a
 // range of ids.
-import ./syntax { Node, Row }
+import ./syntax { Category, Node, Row }
 
 pub type Id = Int
 
@@ -28,6 +28,10 @@ pub fn Tree.size(self) -> Size { @nodes.size }
 
 pub fn Tree.row(self, id: Id) -> read Row { @nodes[id].row }
 
+pub fn Tree.category(self, id: Id) -> Category { @nodes[id].category }
+
+pub fn Tree.is_statement(self, id: Id) -> Bool { @category(id) is :definition | :statement }
+
 // Two files have the same tree if they have the same rows.
 pub fn Tree.rows(self) -> List<Row> { @nodes.map(node => node.row) }
 
@@ -36,6 +40,8 @@ pub fn Tree.parent(self, id: Id) -> Id { @parents[id] }
 
 // Returns the first id after this node's subtree.
 pub fn Tree.end(self, id: Id) -> Id { @ends[id] }
+
+pub fn Tree.subtree_size(self, id: Id) -> Int { @end(id) - id }
 
 pub fn Tree.children(self, id: Id) -> List<Id> {
   var children = List<Id>(), child = id + 1
