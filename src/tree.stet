@@ -6,22 +6,28 @@ pub type Id = Int
 
 pub const root = 0
 
-pub type Tree { pub readonly nodes: List<Node>, parents: List<Id>, ends: List<Id> }
+pub type Tree {
+  pub readonly nodes: List<Node>,
+  parents: List<Id>,
+  ends: List<Id>,
+  indexes: List<Size>,
+}
 
 pub fn Tree.new(take nodes: List<Node>) -> Tree {
   require not nodes.is_empty()
 
   var parents = List.filled(nodes.size, root), ends = List.filled(nodes.size, nodes.size)
-  var ancestors = List<Id>()
+  var indexes = List<Size>(), ancestors = List<Id>()
   for id, node in nodes {
     depth = node.row.depth
     if depth > ancestors.size or (depth == 0) != (id == root) { panic("nodes come in preorder") }
+    indexes.push(if ancestors.get(depth) is some(sibling) { indexes[sibling] + 1 } else { 0 })
     for finished in ancestors.split_off(depth) { ends[finished] = id }
     if ancestors.last() is some(parent) { parents[id] = parent }
     ancestors.push(id)
   }
 
-  Tree { nodes, parents, ends }
+  Tree { nodes, parents, ends, indexes }
 }
 
 pub fn Tree.size(self) -> Size { @nodes.size }
@@ -37,6 +43,8 @@ pub fn Tree.rows(self) -> List<Row> { @nodes.map(node => node.row) }
 
 // The root counts as its own parent.
 pub fn Tree.parent(self, id: Id) -> Id { @parents[id] }
+
+pub fn Tree.index_in_parent(self, id: Id) -> Size { @indexes[id] }
 
 // Returns the first id after this node's subtree.
 pub fn Tree.end(self, id: Id) -> Id { @ends[id] }

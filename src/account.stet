@@ -1,0 +1,28 @@
+// Compares two trees. The matcher is all heuristics, so the edits that come of it are applied to
+// the old tree before anyone sees them, and the claims say that no account can skip that check.
+import ./alignment
+import ./edits
+import ./entries { Entry }
+import ./matching { Matching }
+import ./versions { Versions }
+
+pub data FailedCheck {}
+
+fn explains(listed: [Entry], versions: Versions) -> Bool {
+  edits.apply(versions.before, listed.flat_map(entry => entry.edits)) == versions.after.rows()
+}
+
+fn in_source_order(take listed: List<Entry>) -> List<Entry> {
+  // A deletion comes before the code that now follows it.
+  listed.sort_by(entry => (entry.after.lines.first, entry.after.start, entry.after.nodes.size))
+  listed
+}
+
+pub fn account_for(versions: Versions, matching: Matching) -> List<Entry> {
+  // **No change is hidden.**
+  claim if succeeds { explains(result, versions) }
+
+  listed = in_source_order(entries.derive(alignment.align(versions, matching)))
+  if not explains(listed, versions) { fail FailedCheck {} }
+  listed
+}

@@ -1,0 +1,60 @@
+import ./entries { Action }
+import ./helpers { versions_of }
+import ./matcher
+
+const f = "def f(): pass\n"
+const g = "def g(): pass\n"
+const call = "print(a, b, c)\n"
+
+// Returns each entry's action and first lines.
+fn outline(before: Str, after: Str) -> List<(Action, Int, Int)> {
+  versions = versions_of(before, after)
+  account_for(versions, matcher.match_trees(versions)).map(entry => {
+    (entry.action, entry.before.lines.first, entry.after.lines.first)
+  })
+}
+
+test "each action points to both versions" {
+  expect outline(f, f) == []
+  expect outline("\n" + f, f + g) == [(:inserted, 2, 2)]
+  expect outline(f + g, "\n\n" + f) == [(:deleted, 2, 3)]
+  expect outline(f + call, call + f) == [(:moved, 1, 2)]
+  expect outline(call, "if x:\n  {call}") == [(:wrapped, 1, 1)]
+  expect outline("if x:\n  {call}", call) == [(:unwrapped, 1, 1)]
+  expect outline("if x:\n  {call}", "while y:\n  {call}") == [(:replaced(1), 1, 1)]
+  expect outline(f + "pass", f + "del x") == [(:replaced(0), 2, 2)]
+}
+
+test "one function in another's place is a deletion and then an insertion" {
+  expect outline(f, "class A(B): x = 1") == [(:deleted, 1, 1), (:inserted, 1, 1)]
+}
+
+test "edits that don't give the new tree fail the check" {
+  // An edit can't change a node's kind, so this matching can't be right.
+  var matching = Matching(2, 2)
+  matching.pair(0, 0)
+  matching.pair(1, 1)
+  expect account_for(versions_of("pass", "break"), matching) fails FailedCheck {}
+}
+
+test "any matching of like nodes gives edits that pass the check" (pairs: List<(u8, u8)>) {
+  versions = versions_of(
+    "def f(a, b=1):\n  if a:\n    g(a + b, [a, 2])\n  else:\n    return h(a)\nx = f(1, 2 * b)",
+    "x = g(f(b), a - 1)\ndef h(b):\n  def f(*a): return [b, 3]\n  if b:\n    if a: g(a + a)",
+  )
+
+  var matching = Matching(versions.before.size(), versions.after.size())
+  matching.pair(0, 0)
+  for (drawn, choice) in pairs {
+    before = Int(drawn) % versions.before.size()
+    var alike = List<Int>()
+    for id, node in versions.after.nodes {
+      if node.row.kind == versions.before.row(before).kind { alike.push(id) }
+    }
+
+    if not alike.is_empty() { matching.pair(before, alike[Int(choice) % alike.size]) }
+  }
+
+  steps = account_for(versions, matching).flat_map(entry => entry.edits)
+  expect edits.apply(versions.before, steps) == versions.after.rows()
+}

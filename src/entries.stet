@@ -1,0 +1,190 @@
+// Derives the edits from an alignment, grouped as a reader would see them.
+import ./alignment { Alignment, Fragment, Side }
+import ./edits { Edit, Place }
+import ./syntax { Lines }
+import ./tree { Id, Tree }
+
+pub type Action =
+  | inserted
+  | deleted
+  | wrapped    // new code was inserted around code that stays
+  | unwrapped  // the code around what stays was deleted
+  | replaced(kept_statements: Size)
+  | moved
+  | changed
+
+// What an entry points to in one version. Code that isn't in that version has no nodes there, and
+// has the line that it would follow.
+pub data Site {
+  nodes: List<Id>,
+  lines: Lines,
+  start: Id,  // orders the sites that start on one line
+}
+
+// One line of the account, and the edits that it stands for.
+pub data Entry { action: Action, before: Site, after: Site, edits: List<Edit> }
+
+pub fn site_of(tree: Tree, nodes: [Id]) -> Site {
+  require not nodes.is_empty()
+
+  first = nodes.map(id => tree.nodes[id].lines.first).min() else panic("there's a node")
+  last = nodes.map(id => tree.nodes[id].lines.last).max() else panic("there's a node")
+  Site { nodes, lines: Lines { first, last }, start: nodes[0] }
+}
+
+fn site_of_value(tree: Tree, id: Id) -> Site {
+  node = tree.nodes[id]
+  is_name = node.category is :definition | :identifier
+  lines = if is_name { Lines { first: node.name_line, last: node.name_line } } else { node.lines }
+  Site { nodes: [id], lines, start: id }
+}
+
+// Returns where a fragment of one tree would be in the other.
+fn site_in(other: Tree, side: Side, fragment: Fragment) -> Site {
+  if not fragment.kept.is_empty() {
+    return site_of(other, fragment.kept.map(id => side.partner(id)))
+  }
+
+  (line, start) = if fragment.previous is some(previous) {
+    neighbor = side.partner(previous)
+    (other.nodes[neighbor].lines.last, other.end(neighbor))
+  } else {
+    holder = side.partner(side.tree.parent(fragment.top))
+    (other.nodes[holder].lines.first, holder + 1)
+  }
+
+  Site { nodes: [], lines: Lines { first: line, last: line }, start }
+}
+
+// Returns the id by which edits refer to a node of the new tree.
+fn edit_id(alignment: Alignment, after: Id) -> Id {
+  alignment.after.partners[after] else (alignment.before.tree.size() + after)
+}
+
+fn place_of(alignment: Alignment, after: Id) -> Place {
+  tree = alignment.after.tree
+  parent = edit_id(alignment, tree.parent(after))
+  Place { parent, index: tree.index_in_parent(after), field: tree.row(after).field }
+}
+
+fn move_to(alignment: Alignment, after: Id) -> Edit {
+  :move(alignment.after.partner(after), place_of(alignment, after))
+}
+
+fn insertion(alignment: Alignment, fragment: Fragment) -> Entry {
+  tree = alignment.after.tree
+  var edits = List<Edit>()
+  for id in fragment.nodes {
+    row = tree.row(id)
+    edits.push(:insert(edit_id(alignment, id), row.kind, row.value, place_of(alignment, id)))
+  }
+
+  for id in fragment.kept { edits.push(move_to(alignment, id)) }
+
+  Entry {
+    action: if fragment.kept.is_empty() { :inserted } else { :wrapped },
+    before: site_in(alignment.before.tree, alignment.after, fragment),
+    after: site_of(tree, [fragment.top]),
+    edits,
+  }
+}
+
+fn deletion(alignment: Alignment, fragment: Fragment) -> Entry {
+  var edits = fragment.nodes.map(id => Edit.delete(id))
+  for id in fragment.kept {
+    // One that goes into inserted code is moved by that insertion.
+    after = alignment.before.partner(id)
+    has_old_parent = alignment.after.partners[alignment.after.tree.parent(after)] is not none
+    if has_old_parent { edits.push(move_to(alignment, after)) }
+  }
+
+  Entry {
+    action: if fragment.kept.is_empty() { :deleted } else { :unwrapped },
+    before: site_of(alignment.before.tree, [fragment.top]),
+    after: site_in(alignment.after.tree, alignment.before, fragment),
+    edits,
+  }
+}
+
+fn replacement(alignment: Alignment, removed: Fragment, added: Fragment) -> Entry {
+  Entry {
+    action: :replaced(added.kept.count(id => alignment.after.tree.is_statement(id))),
+    before: site_of(alignment.before.tree, [removed.top]),
+    after: site_of(alignment.after.tree, [added.top]),
+    edits: deletion(alignment, removed).edits + insertion(alignment, added).edits,
+  }
+}
+
+// A removed and an added fragment make a replacement if nothing else has the same slot. That's the
+// first node that they keep, or else the gap that they fill.
+type Slot = around(Id) | gap(field: Text, previous: Id?)
+
+// Returns the index of the only fragment in each slot, or none if it has several. A slot names
+// nodes by the ids that `old_id` gives. One function in another's place doesn't replace it.
+fn by_slot(tree: Tree, fragments: [Fragment], old_id: fn(Id) -> Id) -> Map<Slot, Int?> {
+  var slots = Map<Slot, Int?>()
+  for index, fragment in fragments {
+    if fragment.kept.is_empty() and tree.category(fragment.top) == :definition { continue }
+    slot: Slot = match fragment.kept.first() {
+      some(kept) => :around(old_id(kept))
+      none => :gap(tree.row(fragment.top).field, fragment.previous.map(id => old_id(id)))
+    }
+
+    slots[slot] = if slots.has(slot) { none } else { index }
+  }
+
+  slots
+}
+
+fn add_fragments(edit entries: List<Entry>, alignment: Alignment, before: Id, after: Id) {
+  removed = alignment.before.fragments_under(before)
+  added = alignment.after.fragments_under(after)
+  added_slots = by_slot(alignment.after.tree, added, id => alignment.after.partner(id))
+  var replaced = Set<Int>(), replacing = Set<Int>()
+  for slot, only in by_slot(alignment.before.tree, removed, id => id) {
+    if only is some(index) and added_slots.get(slot) is some(some(other)) {
+      entries.push(replacement(alignment, removed[index], added[other]))
+      replaced.add(index)
+      replacing.add(other)
+    }
+  }
+
+  for index, fragment in removed {
+    if not replaced.has(index) { entries.push(deletion(alignment, fragment)) }
+  }
+
+  for index, fragment in added {
+    if not replacing.has(index) { entries.push(insertion(alignment, fragment)) }
+  }
+}
+
+// The entries of one action and one holder come together, in order.
+pub fn derive(alignment: Alignment) -> List<Entry> {
+  old_tree = alignment.before.tree
+  new_tree = alignment.after.tree
+  var entries = List<Entry>()
+  for before, partner in alignment.before.partners {
+    after = partner else continue
+    if old_tree.row(before).value != new_tree.row(after).value {
+      entries.push(Entry {
+        action: :changed,
+        before: site_of_value(old_tree, before),
+        after: site_of_value(new_tree, after),
+        edits: [:change(before, new_tree.row(after).value)],
+      })
+    }
+
+    add_fragments(edit entries, alignment, before, after)
+    for held in alignment.after.held_by(after) {
+      if alignment.after.stays[held] { continue }
+      entries.push(Entry {
+        action: :moved,
+        before: site_of(old_tree, [alignment.after.partner(held)]),
+        after: site_of(new_tree, [held]),
+        edits: [move_to(alignment, held)],
+      })
+    }
+  }
+
+  entries
+}
