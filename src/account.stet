@@ -19,8 +19,15 @@ fn in_source_order(take listed: List<Entry>) -> List<Entry> {
 }
 
 pub fn account_for(versions: Versions, matching: Matching) -> List<Entry> {
+  // **Reformatting isn't an edit.** Rows have nothing about layout or comments.
+  claim if versions.before.rows() == versions.after.rows() { succeeds and result.is_empty() }
+
   // **No change is hidden.**
-  claim if succeeds { explains(result, versions) }
+  claim if succeeds and versions.before.rows() != versions.after.rows() {
+    explains(result, versions)
+  }
+
+  if versions.before.rows() == versions.after.rows() { return [] }
 
   listed = in_source_order(entries.derive(alignment.align(versions, matching)))
   if not explains(listed, versions) { fail FailedCheck {} }

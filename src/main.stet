@@ -4,6 +4,8 @@
 import cli
 import io
 import system
+import ./account { FailedCheck }
+import ./compare
 import ./syntax { Syntax }
 
 // Compares two versions of a Python file as syntax trees, and lists the moves, renames and edits.
@@ -23,15 +25,18 @@ fn parse_file(file: cli.File) -> Syntax {
 
 // Returns whether there are edits.
 fn run(options: Options) -> Bool {
-  before = parse_file(options.before).nodes().map(node => node.row)
-  after = parse_file(options.after).nodes().map(node => node.row)
-  io.with_stdout(
-    add => add(if before == after { "No edits.\n" } else { "The trees differ.\n" })
-  ) catch e {
+  summary = compare.summarize(
+    parse_file(options.before),
+    parse_file(options.after),
+  ) catch FailedCheck(_) {
+    fail Failure { message: "the edits that were found don't give the new tree, which is a bug" }
+  }
+
+  io.with_stdout(add => add(summary.text)) catch e {
     fail Failure { message: "the output is incomplete: {e.text()}" }
   }
 
-  before != after
+  summary.has_edits
 }
 
 fn main() -> u8 {

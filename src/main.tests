@@ -15,8 +15,10 @@ fn with_files(scene: fn()) {
 test "the exit code says whether there are edits" with scenarios {
   with_files(() => {
     expect run_command("old.py spaced.py") == CommandResult { stdout: "No edits.\n" }
-    expect run_command("old.py new.py")
-      == CommandResult { exit_code: 1, stdout: "The trees differ.\n" }
+    expect run_command("old.py new.py") == CommandResult {
+      exit_code: 1,
+      stdout: "old  new\n1    2    replaced `limit = 30` with `limit = 60`\n",
+    }
   })
 }
 

@@ -5,6 +5,9 @@ a parameter with its default, and `async` is a leaf. It leaves out only position
 a node's place (Load or Store), a string's `u` prefix and a docstring's margins.
 """
 import ast
+import codecs
+import copy
+import importlib.util
 import textwrap
 import warnings
 
@@ -29,6 +32,9 @@ class Parameter(ast.AST):
 
 DEFINITIONS = (ast.FunctionDef, ast.AsyncFunctionDef, ast.ClassDef)
 STATEMENTS = (ast.stmt, ast.ExceptHandler, ast.match_case)
+BLOCK_FIELDS = ("decorator_list", "body", "orelse", "finalbody", "handlers", "cases")
+
+MAX_CODE_LENGTH = 2000
 
 # The field that holds each kind's name.
 NAME_FIELDS = {
@@ -171,9 +177,38 @@ def flatten(module):
         pending += [(child, child_field, depth + 1, line) for child_field, child in reversed(children)]
 
 
+def unparse(node):
+    match node:
+        case Leaf():
+            return node.text
+        case DictItem():
+            return ast.unparse(ast.Dict([node.key], [node.value]))[1:-1]
+        case Parameter():
+            default = "=" + ast.unparse(node.default) if node.default else ""
+            return ast.unparse(ast.arg(node.arg, node.annotation)) + default
+    if isinstance(node, STATEMENTS):
+        node = copy.copy(node)
+        for field in BLOCK_FIELDS:
+            if hasattr(node, field):
+                setattr(node, field, [])
+    return ast.unparse(node)
+
+
+def utf8_lines(source):
+    """Returns the lines that positions refer to. A column counts UTF-8 bytes, whatever the encoding."""
+    try:
+        source = importlib.util.decode_source(source).encode()
+    except (SyntaxError, UnicodeError):
+        # The parser took it, so it's UTF-8 with some other bytes in a comment.
+        source = source.removeprefix(codecs.BOM_UTF8)
+    return source.splitlines()
+
+
 class Syntax:
-    def __init__(self, module):
+    def __init__(self, module, source):
         self.ast_nodes, self.flat_nodes = zip(*flatten(module))
+        self.lines = utf8_lines(source)
+        self.codes = {}
 
     @staticmethod
     def parse(source):
@@ -185,7 +220,30 @@ class Syntax:
             raise InvalidSource(None, str(error)) from None
         except (RecursionError, MemoryError):
             raise InvalidSource(None, "too deeply nested or too large for Python's parser") from None
-        return Syntax(module)
+        return Syntax(module, source)
 
     def nodes(self):
         return list(self.flat_nodes)
+
+    def spelling(self, node):
+        """Returns a node's text as the file has it."""
+        tree = self.ast_nodes[node]
+        first, last = self.flat_nodes[node].lines
+        lines = self.lines[first - 1:last]
+        if hasattr(tree, "lineno"):
+            lines[-1] = lines[-1][:tree.end_col_offset]
+            lines[0] = lines[0][tree.col_offset:] if tree.lineno == first else lines[0].lstrip()
+        return b"\n".join(lines).decode(errors="replace")
+
+    def code(self, node):
+        if node not in self.codes:
+            tree = self.ast_nodes[node]
+            try:
+                code = unparse(tree).strip().replace("\n", "\\n")
+            except (RecursionError, ValueError):
+                # Python can parse deeper trees, longer integers and odder f-strings than it can print.
+                code = " ".join(self.spelling(node).split())
+            if isinstance(tree, ast.If) and self.lines[tree.lineno - 1].startswith(b"elif", tree.col_offset):
+                code = "el" + code.removeprefix("el")
+            self.codes[node] = code[:MAX_CODE_LENGTH].encode(errors="backslashreplace").decode()
+        return self.codes[node]

@@ -27,7 +27,7 @@ pub data Node {
 
 pub data InvalidSource { line: Int?, message: Text }
 
-// A parsed file, which stays in Python.
+// A parsed file, which Python keeps so that it can quote the few nodes that a report mentions.
 pub foreign type Syntax
 
 pub port Parser {
@@ -35,4 +35,8 @@ pub port Parser {
 
   // Returns the nodes in preorder, starting with the module.
   Syntax.nodes(self) readonly -> List<Node>
+
+  // Returns a node's code on one line, in a standard layout, and cut off after 2,000 characters.
+  // For a statement with a body, that's just its heading.
+  Syntax.code(self, node: Int) readonly -> Text
 }

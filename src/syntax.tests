@@ -84,3 +84,29 @@ test "what Python can't parse is refused" {
   expect Syntax.parse("a{" + a".repeat(100_000)}") fails InvalidSource { .. }
   expect Syntax.parse("{"-".repeat(100_000)}a") fails InvalidSource { .. }
 }
+
+// Returns the code of the last node of this kind.
+fn code_of(source: Str, kind: Str) -> Text {
+  parsed = Syntax.parse(source)
+  node = parsed.nodes().find_last_where(node => node.row.kind == kind) else panic("no {kind}")
+  parsed.code(node)
+}
+
+test "code is quoted on one line, in a standard layout" {
+  expect code_of("f(\n  a,  # first\n  \"b\",\n)", "Expr") == "f(a, 'b')"
+  expect code_of("@d\nasync def f(a):\n  '''Text.'''", "FunctionDef") == "async def f(a):"
+  expect code_of("try: a\nexcept E: b\nfinally: c", "Try") == "try:"
+  expect code_of("if a: b\nelif c: d", "If") == "elif c:"
+  expect code_of("def f(a: int = 1): pass", "Parameter") == "a: int=1"
+  expect code_of("\{1: 2, **a}", "DictItem") == "**a"
+  expect code_of("global a", "Leaf") == "a"
+}
+
+test "code that Python can't print is quoted from the file" {
+  expect code_of("x = (a\n{" + a".repeat(900)})", "Assign").starts_with("x = (a + a + a")
+  expect code_of("x = 0x{"f".repeat(5000)}", "Assign").starts_with("x = 0xfff")
+}
+
+test "bytes in a comment needn't be valid text, as Python doesn't mind them" {
+  expect rows_of(concat([each("", "\n\n"), "a  # ", [0xe9], "\n"])) == rows_of("a")
+}

@@ -11,23 +11,25 @@ pub type Tree {
   parents: List<Id>,
   ends: List<Id>,
   indexes: List<Size>,
+  previous_siblings: List<Id?>,
 }
 
 pub fn Tree.new(take nodes: List<Node>) -> Tree {
   require not nodes.is_empty()
 
   var parents = List.filled(nodes.size, root), ends = List.filled(nodes.size, nodes.size)
-  var indexes = List<Size>(), ancestors = List<Id>()
+  var indexes = List<Size>(), previous_siblings = List<Id?>(), ancestors = List<Id>()
   for id, node in nodes {
     depth = node.row.depth
     if depth > ancestors.size or (depth == 0) != (id == root) { panic("nodes come in preorder") }
     indexes.push(if ancestors.get(depth) is some(sibling) { indexes[sibling] + 1 } else { 0 })
+    previous_siblings.push(ancestors.get(depth))
     for finished in ancestors.split_off(depth) { ends[finished] = id }
     if ancestors.last() is some(parent) { parents[id] = parent }
     ancestors.push(id)
   }
 
-  Tree { nodes, parents, ends, indexes }
+  Tree { nodes, parents, ends, indexes, previous_siblings }
 }
 
 pub fn Tree.size(self) -> Size { @nodes.size }
@@ -59,4 +61,22 @@ pub fn Tree.children(self, id: Id) -> List<Id> {
   }
 
   children
+}
+
+// These two only find a sibling in the same field.
+pub fn Tree.sibling_before(self, id: Id) -> Id? {
+  sibling = try @previous_siblings[id]
+  if @row(sibling).field == @row(id).field { sibling } else { none }
+}
+
+pub fn Tree.sibling_after(self, id: Id) -> Id? {
+  sibling = @end(id)
+  if sibling < @size() and @sibling_before(sibling) == id { sibling } else { none }
+}
+
+// Returns the nearest definition above this node, or else the root.
+pub fn Tree.enclosing_definition(self, id: Id) -> Id {
+  var at = @parent(id)
+  while at != root and @category(at) != :definition { at = @parent(at) }
+  at
 }

@@ -1,0 +1,113 @@
+// The words with which a report refers to the nodes of one version.
+import ./syntax { Syntax }
+import ./tree { Id, Tree, root }
+
+// These count bytes.
+const max_quote_size = 72
+const context_size = 20
+
+pub data Source { syntax: read Syntax, tree: read Tree }
+
+pub fn quote(code: Str) -> Text {
+  if code.size <= max_quote_size { "`{code}`" } else { "`{code.first_bytes(max_quote_size)}…`" }
+}
+
+// Quotes two pieces of code. If either is long, that's just the part where they differ.
+pub fn contrast(before: Str, after: Str) -> (Text, Text) {
+  if max(before.size, after.size) <= max_quote_size { return (quote(before), quote(after)) }
+
+  prefix = before.common_prefix(after)
+  suffix = before[prefix.size..].common_suffix(after[prefix.size..])
+  head = prefix.size - prefix.last_bytes(context_size).size
+  tail = suffix.size - suffix.first_bytes(context_size).size
+  (quote(without_ends(before, head, tail)), quote(without_ends(after, head, tail)))
+}
+
+fn without_ends(code: Str, head: Int, tail: Int) -> Text {
+  "{if head > 0 { "…" } else { "" }}{code[head..code.size - tail]}{if tail > 0 { "…" } else { "" }}"
+}
+
+// What to call a node where its code alone wouldn't say what it is.
+table noun(kind: Str, field: Str) -> Str? {
+  "FunctionDef" | _                    => "function"
+  "ClassDef"    | _                    => "class"
+  "Parameter"   | "posonlyargs"        => "positional-only parameter"
+  "Parameter"   | "kwonlyargs"         => "keyword-only parameter"
+  "Parameter"   | "vararg"             => "* parameter"
+  "Parameter"   | "kwarg"              => "** parameter"
+  "Parameter"   | _                    => "parameter"
+  _             | "args" or "keywords" => "argument"
+  _             | "bases"              => "base class"
+  _             | "decorator_list"     => "decorator"
+  _             | "returns"            => "return type"
+  _             | "annotation"         => "annotation"
+  _             | "default"            => "default"
+  _             | "asname"             => "alias"
+  _             | _                    => none
+}
+
+// What to call a field. The others go by their names in the ast module.
+fn part_name(kind: Str, field: Str) -> Text {
+  match field {
+    "orelse" => "else branch"
+    "finalbody" => "finally branch"
+    "test" => "condition"
+    "left" | "right" => "{field} side"
+    "comparators" => "right side"
+    "elts" => "items"
+    else => if kind == "Parameter" or field == "args" {
+      "{noun(kind, field) else field}s"
+    } else {
+      field
+    }
+  }
+}
+
+pub fn Source.code(self, id: Id) -> Text { @syntax.code(id) }
+
+// As in "function `parse`", "argument `1`" or "`x = 1`".
+pub fn Source.name(self, id: Id) -> Text {
+  if id == root { return "the top level" }
+
+  row = @tree.row(id)
+  quoted = quote(if @tree.category(id) == :definition { row.value } else { @code(id) })
+  if noun(row.kind, row.field) is some(word) { "{word} {quoted}" } else { quoted }
+}
+
+// As in "class `Reader`" or "the else branch of `if done:`".
+pub fn Source.place(self, id: Id) -> Text {
+  row = @tree.row(id)
+  parent = @name(@tree.parent(id))
+  if row.field == "body" { parent } else { "the {part_name(row.kind, row.field)} of {parent}" }
+}
+
+// Returns as much of the statement around a node as is short enough to quote, as in " in `f(1)`".
+// It's empty if that says no more than what's been shown.
+pub fn Source.context(self, id: Id, shown: Str) -> Text {
+  var context: Text = shown, at = id
+  while @tree.category(at) != :definition {
+    code = @code(at)
+    if code.size > max_quote_size { break }
+    context = code
+    if @tree.is_statement(at) { break }
+    at = @tree.parent(at)
+  }
+
+  if context == shown { "" } else { " in {quote(context)}" }
+}
+
+// Returns the dotted name of the definition that a node is inside, or "" at the top level.
+pub fn Source.scope(self, id: Id) -> Text {
+  var names = List<Text>(), at = @tree.enclosing_definition(id)
+  while at != root {
+    names.push(@tree.row(at).value)
+    at = @tree.enclosing_definition(at)
+  }
+
+  names.reversed().join(".")
+}
+
+expect contrast("a + b", "a - b") == ("`a + b`", "`a - b`")
+
+expect contrast("{"é".repeat(50)}1{"z".repeat(50)}", "{"é".repeat(50)}22{"z".repeat(50)}")
+  == ("`…{"é".repeat(10)}1{"z".repeat(20)}…`", "`…{"é".repeat(10)}22{"z".repeat(20)}…`")

@@ -1,0 +1,118 @@
+// Writes an account as a table, with a line for each entry.
+import unicode
+import ./entries { Entry, Site }
+import ./phrases { Source, contrast, quote }
+import ./tree { Id }
+
+pub data Report { before: Source, after: Source }
+
+// A line in parentheses is where code would be, in the version that doesn't have it.
+fn lines_text(site: Site) -> Text {
+  first = site.lines.first
+  last = site.lines.last
+  if site.nodes.is_empty() {
+    "({first})"
+  } else if first == last {
+    "{first}"
+  } else {
+    "{first}-{last}"
+  }
+}
+
+// Names the code that came or went, and says where if its lines and scope wouldn't.
+fn whole(source: Source, site: Site) -> Text {
+  id = site.nodes[0]
+  code = source.code(id)
+  is_in_branch =
+    source.tree.row(id).field is "orelse" | "finalbody" and not code.starts_with("elif ")
+  position = if is_in_branch { " in {source.place(id)}" } else { source.context(id, code) }
+  source.name(id) + position
+}
+
+// Names the code that stays while something comes or goes around it.
+fn kept(source: Source, nodes: [Id]) -> Text {
+  if nodes is [only] { return source.name(only) }
+  statements = nodes.count(id => source.tree.is_statement(id))
+  if statements > 0 {
+    statements.with_noun("statement")
+  } else {
+    nodes.size.with_noun("expression")
+  }
+}
+
+fn Report.replacement(self, before: Id, after: Id, kept_statements: Size) -> Text {
+  code = @after.code(after)
+  (from, to) = contrast(@before.code(before), code)
+  keeping = if kept_statements > 0 {
+    ", keeping {kept_statements.with_noun("statement")}"
+  } else {
+    ""
+  }
+
+  "replaced {from} with {to}{@after.context(after, code)}{keeping}"
+}
+
+fn Report.change(self, before: Id, after: Id) -> Text {
+  old_value = @before.tree.row(before).value
+  new_value = @after.tree.row(after).value
+  if @after.tree.category(after) == :definition {
+    return "renamed {@before.name(before)} to {quote(new_value)}"
+  }
+
+  // A value such as an f-string's !r may be absent, and then it takes the code to show the change.
+  is_absent = old_value.is_empty() or new_value.is_empty()
+  shown = if is_absent { @after.code(after) } else { new_value }
+  (from, to) = contrast(if is_absent { @before.code(before) } else { old_value }, shown)
+  "changed {from} to {to}{@after.context(after, shown)}"
+}
+
+fn Report.movement(self, before: [Id], after: [Id]) -> Text {
+  var text = "moved {@before.name(before[0])}"
+  from = @before.place(before[0])
+  to = @after.place(after[0])
+  if from != to { text += " from {from} to {to}" }
+
+  tree = @after.tree
+  if tree.sibling_before(after[0]) is some(previous) {
+    text += ", now after {@after.name(previous)}"
+  } else if tree.sibling_after(after[after.size - 1]) is some(next) {
+    text += ", now before {@after.name(next)}"
+  }
+
+  text
+}
+
+fn Report.description(self, entry: Entry) -> Text {
+  before = entry.before.nodes
+  after = entry.after.nodes
+  match entry.action {
+    :inserted => "inserted {whole(@after, entry.after)}"
+    :deleted => "deleted {whole(@before, entry.before)}"
+    :wrapped => "inserted {@after.name(after[0])} around {kept(@before, before)}"
+    :unwrapped => "deleted {@before.name(before[0])} from around {kept(@after, after)}"
+    :replaced(kept_statements) => @replacement(before[0], after[0], kept_statements)
+    :moved => @movement(before, after)
+    :changed => @change(before[0], after[0])
+  }
+}
+
+fn Report.scope(self, entry: Entry) -> Text {
+  match entry.action {
+    :deleted | :unwrapped => @before.scope(entry.before.nodes[0])
+    :inserted | :wrapped | :replaced(_) | :moved | :changed => @after.scope(entry.after.nodes[0])
+  }
+}
+
+pub fn Report.text(self, entries: [Entry]) -> Text {
+  if entries.is_empty() { return "No edits.\n" }
+
+  var rows: List<List<Text>> = [["old", "new"]]
+  for entry in entries {
+    scope = @scope(entry)
+    prefix = if scope.is_empty() { "" } else { "{scope}: " }
+    rows.push([lines_text(entry.before), lines_text(entry.after), prefix + @description(entry)])
+  }
+
+  // This also makes any control characters in the code safe to print.
+  unicode.format_table(rows, [])
+}
