@@ -1,12 +1,19 @@
 // Decides which nodes of the two trees go together. Any matching of nodes of the same kind gives
 // correct edits, so what's here only affects how short and natural the account is.
 import ./matching { Matching }
+import ./similarity { Profile }
 import ./tree { Id, Tree, root }
 import ./versions { Shape, Versions }
 
 // Smaller pieces of code turn up in unrelated places by chance.
 const min_statement_size = 5
 const min_expression_size = 12
+
+// How alike two nodes have to be, if something else suggests that they go together.
+const min_likeness = 0.5
+
+// How many statements up from an identical subtree to look for parents.
+const max_parent_levels = 4
 
 type Matcher { versions: read Versions, matching: Matching }
 
@@ -18,6 +25,8 @@ pub fn match_trees(versions: Versions) -> Matching {
 
   matcher.matching.pair(root, root)
   matcher.pair_unique_subtrees()
+  matcher.pair_namesakes()
+  matcher.pair_similar_parents()
   matcher.matching
 }
 
@@ -57,4 +66,90 @@ fn Matcher.pair_unique_subtrees(edit self) {
       @pair_identical(before, after)
     }
   }
+}
+
+// Maps each unmatched definition's scope, kind and name to it, or to none if several have those.
+fn definitions_by_name(tree: Tree, partners: [Id?]) -> Map<(Id, Text, Text), Id?> {
+  var definitions = Map<(Id, Text, Text), Id?>()
+  for id in 1..tree.size() {
+    if tree.category(id) != :definition or partners[id] is not none { continue }
+    key: (Id, Text, Text) = (tree.enclosing_definition(id), tree.row(id).kind, tree.row(id).value)
+    definitions[key] = if definitions.has(key) { none } else { id }
+  }
+
+  definitions
+}
+
+// Pairs the definitions that have the same name in the same scope, however much they've changed.
+fn Matcher.pair_namesakes(edit self) {
+  after_definitions = definitions_by_name(@versions.after, @matching.in_before)
+  for (scope, kind, name), only in definitions_by_name(@versions.before, @matching.in_after) {
+    before = only else continue
+    after_scope = @matching.in_after[scope] else continue
+    if after_definitions.get((after_scope, kind, name)) is some(some(after)) {
+      @pair(before, after)
+    }
+  }
+}
+
+fn Matcher.pair(edit self, before: Id, after: Id) {
+  if not @matching.are_free(before, after) { return }
+  if @versions.are_identical(before, after) {
+    @pair_identical(before, after)
+  } else {
+    @matching.pair(before, after)
+  }
+}
+
+// Returns the nearest statements above a node, up to its holder.
+fn unmatched_parents(tree: Tree, partners: [Id?], id: Id) -> List<Id> {
+  var parents = List<Id>(), at = tree.parent(id)
+  while partners[at] is none and parents.size < max_parent_levels {
+    if tree.is_statement(at) { parents.push(at) }
+    at = tree.parent(at)
+  }
+
+  parents
+}
+
+data Candidate { before: Id, after: Id, score: F64 }
+
+fn Matcher.pair_best_first(edit self, take candidates: List<Candidate>) {
+  candidates.sort_by(candidate => -candidate.score)
+  for candidate in candidates { @pair(candidate.before, candidate.after) }
+}
+
+// Pairs similar statements that have matched nodes inside them. This finds a function that was
+// renamed or moved, and also edited.
+fn Matcher.pair_similar_parents(edit self) {
+  old_tree = @versions.before
+  new_tree = @versions.after
+  var parents = Set<(Id, Id)>()
+  for id, partner in @matching.in_after {
+    other = partner else continue
+    for before in unmatched_parents(old_tree, @matching.in_after, id) {
+      for after in unmatched_parents(new_tree, @matching.in_before, other) {
+        if could_be_alike(@versions, before, after) { parents.add((before, after)) }
+      }
+    }
+  }
+
+  var old_profiles = Map<Id, Profile>(), new_profiles = Map<Id, Profile>()
+  var candidates = List<Candidate>()
+  for (before, after) in parents {
+    old_profile = old_profiles.get_or_insert_by(before, () => Profile(old_tree, before))
+    score =
+      old_profile.likeness(new_profiles.get_or_insert_by(after, () => Profile(new_tree, after)))
+    if score >= min_likeness { candidates.push(Candidate { before, after, score }) }
+  }
+
+  @pair_best_first(candidates)
+}
+
+// A quick test that saves comparing a large subtree with many small ones.
+fn could_be_alike(versions: Versions, before: Id, after: Id) -> Bool {
+  old_size = versions.before.subtree_size(before)
+  new_size = versions.after.subtree_size(after)
+  versions.before.row(before).kind == versions.after.row(after).kind
+    and max(old_size, new_size) <= 4 * min(old_size, new_size)
 }

@@ -1,0 +1,46 @@
+// Scores how alike two subtrees are, from 0 to 1.
+import fnv
+import ./tree { Id, Tree }
+
+// A summary of a subtree. It's made of hashes, since a collision can only make for a longer
+// account.
+pub type Profile {
+  kinds: List<u64>,   // sorted
+  values: List<u64>,  // sorted, and only of the nodes that have one
+}
+
+pub fn Profile.new(tree: Tree, top: Id) -> Profile {
+  var kinds = List<u64>(), values = List<u64>()
+  for id in top..tree.end(top) {
+    row = tree.row(id)
+    kinds.push(fnv.hash_64(row.kind))
+    if not row.value.is_empty() { values.push(fnv.hash_64(row.value)) }
+  }
+
+  kinds.sort()
+  values.sort()
+  Profile { kinds, values }
+}
+
+// Returns the share of two sorted lists' items that they have in common (Dice's coefficient).
+fn overlap(left: [u64], right: [u64]) -> F64 {
+  if left.is_empty() and right.is_empty() { return 1.0 }
+
+  var common = 0, i = 0, j = 0
+  while i < left.size and j < right.size {
+    a = left[i]
+    b = right[j]
+    common += Int(a == b)
+    i += Int(a <= b)
+    j += Int(b <= a)
+  }
+
+  F64(2 * common) / F64(left.size + right.size)
+}
+
+// Values count double, since most code is made of the same few kinds.
+pub fn Profile.likeness(self, other: Profile) -> F64 {
+  (overlap(@kinds, other.kinds) + 2.0 * overlap(@values, other.values)) / 3.0
+}
+
+expect overlap([1, 1, 2, 5], [1, 2, 2, 3]) == 0.5 and overlap([1], []) == 0.0
