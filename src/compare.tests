@@ -35,3 +35,33 @@ test "a block that's put around statements, or taken away, doesn't edit them" {
 test "control characters in the code don't reach the terminal" {
   expect rows("", "x = '\x1b[2J'") == ["(1) 1 inserted `x = '\\x1b[2J'`"]
 }
+
+test "a changed value is shown in its statement" {
+  expect rows("if a<b: pass", "if (\n  a <= b\n): pass")
+    == ["1 2 changed `<` to `<=` in `if a <= b:`"]
+  expect rows("f(1, 2)", "f(3, 4)")
+    == ["1 1 changed `1` to `3` in `f(3, 4)`", "1 1 changed `2` to `4` in `f(3, 4)`"]
+  expect rows("a.b().c()", "(a\n  .b()\n  .d())") == ["1 3 changed `c` to `d` in `a.b().d()`"]
+  expect rows("f'\{a}'", "f'\{a!r}'") == ["1 1 changed `\{a}` to `\{a!r}` in `f'\{a!r}'`"]
+  expect rows("def f(): return 1", "def g(): return 1") == ["1 1 renamed function `f` to `g`"]
+}
+
+test "an edit is as small as the part that changed" {
+  expect rows("x = 1", "x = f(y)") == ["1 1 replaced `1` with `f(y)` in `x = f(y)`"]
+  expect rows("f(a)", "f(a, key=b)") == ["(1) 1 inserted argument `key=b` in `f(a, key=b)`"]
+  expect rows("\{'a': 1, 'b': 2}", "\{'b': 2}") == ["1 (1) deleted `'a': 1` in `\{'a': 1, 'b': 2}`"]
+  expect rows(f, "async {f}") == ["(1) 1 f: inserted `async`"]
+  expect rows("if a: b", "if a: b\nelse: c") == ["(1) 2 inserted `c` in the else branch of `if a:`"]
+}
+
+test "siblings that change their order or their field have moved" {
+  expect rows("import a\nimport b\nimport c", "import b\nimport c\nimport a")
+    == ["1 3 moved `import a`, now after `import c`"]
+  expect rows("def f(a, b): pass", "def f(a, *, b): pass") == [
+    "1 1 f: moved parameter `b` from the parameters of function `f` to the keyword-only parameters of function `f`",
+  ]
+}
+
+test "an edit among repeated lines is found where it is" {
+  expect rows("a()\nx = 0\nb()\nx = 0\nc()", "a()\nb()\nx = 0\nc()") == ["2 (1) deleted `x = 0`"]
+}

@@ -17,7 +17,7 @@ test "the exit code says whether there are edits" with scenarios {
     expect run_command("old.py spaced.py") == CommandResult { stdout: "No edits.\n" }
     expect run_command("old.py new.py") == CommandResult {
       exit_code: 1,
-      stdout: "old  new\n1    2    replaced `limit = 30` with `limit = 60`\n",
+      stdout: "old  new\n1    2    changed `30` to `60` in `limit = 60`\n",
     }
   })
 }

@@ -1,5 +1,9 @@
 // Decides which nodes of the two trees go together. Any matching of nodes of the same kind gives
 // correct edits, so what's here only affects how short and natural the account is.
+part children
+
+import diff
+import ./chain { Link }
 import ./matching { Matching }
 import ./similarity { Profile }
 import ./tree { Id, Tree, root }
@@ -27,6 +31,7 @@ pub fn match_trees(versions: Versions) -> Matching {
   matcher.pair_unique_subtrees()
   matcher.pair_namesakes()
   matcher.pair_similar_parents()
+  matcher.pair_descendants()
   matcher.matching
 }
 

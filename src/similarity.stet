@@ -7,19 +7,27 @@ import ./tree { Id, Tree }
 pub type Profile {
   kinds: List<u64>,   // sorted
   values: List<u64>,  // sorted, and only of the nodes that have one
+  skeleton: u64,
 }
 
 pub fn Profile.new(tree: Tree, top: Id) -> Profile {
-  var kinds = List<u64>(), values = List<u64>()
+  var kinds = List<u64>(), values = List<u64>(), skeleton: u64 = 0
+  is_tiny = tree.subtree_size(top) <= 2
   for id in top..tree.end(top) {
     row = tree.row(id)
     kinds.push(fnv.hash_64(row.kind))
     if not row.value.is_empty() { values.push(fnv.hash_64(row.value)) }
+
+    depth = u64(row.depth - tree.row(top).depth)
+    skeleton = fnv.hash_64(row.kind, fnv.hash_64(depth.le_bytes(), skeleton))
+    if not is_tiny and tree.category(id) != :identifier {
+      skeleton = fnv.hash_64(row.value, skeleton)
+    }
   }
 
   kinds.sort()
   values.sort()
-  Profile { kinds, values }
+  Profile { kinds, values, skeleton }
 }
 
 // Returns the share of two sorted lists' items that they have in common (Dice's coefficient).
@@ -42,5 +50,8 @@ fn overlap(left: [u64], right: [u64]) -> F64 {
 pub fn Profile.likeness(self, other: Profile) -> F64 {
   (overlap(@kinds, other.kinds) + 2.0 * overlap(@values, other.values)) / 3.0
 }
+
+// Whether two subtrees differ only in their identifiers, or are as simple as `1` and `2` are.
+pub fn Profile.has_skeleton_of(self, other: Profile) -> Bool { @skeleton == other.skeleton }
 
 expect overlap([1, 1, 2, 5], [1, 2, 2, 3]) == 0.5 and overlap([1], []) == 0.0

@@ -1,0 +1,184 @@
+// Works down from the nodes that are paired, and pairs what's left inside them.
+part of matcher
+
+// Each node is scored against all the others in its gap, up to this many scores. In a larger gap,
+// it's scored against a band of those that are about as far along, which is at least this wide.
+const max_scores = 100_000
+const min_reach = 16
+
+// A node comes before its descendants, so this also visits the pairs that it makes.
+fn Matcher.pair_descendants(edit self) {
+  for before in 0..@versions.before.size() {
+    after = @matching.in_after[before] else continue
+    if @versions.are_identical(before, after) { continue }
+
+    @pair_identical_children(before, after)
+    @pair_named_children(before, after)
+    for gap in @gaps(before, after) { @pair_in_order(@candidates(gap.before, gap.after)) }
+  }
+}
+
+fn free_children(tree: Tree, partners: [Id?], parent: Id) -> List<Id> {
+  tree.children(parent).filter(id => partners[id] is none)
+}
+
+fn Matcher.pair_identical_children(edit self, before: Id, after: Id) {
+  old_tree = @versions.before
+  new_tree = @versions.after
+
+  // Children that are paired already take part, so that a repeated line is paired with the copy
+  // that has the same neighbors.
+  old_children = old_tree.children(before)
+  new_children = new_tree.children(after)
+  old_keys = old_children.map(id => (old_tree.row(id).field, @versions.before_shapes[id]))
+  new_keys = new_children.map(id => {
+    shape = if @matching.in_before[id] is some(partner) {
+      @versions.before_shapes[partner]
+    } else {
+      @versions.after_shapes[id]
+    }
+
+    (new_tree.row(id).field, shape)
+  })
+
+  for change in diff.items(old_keys, new_keys) {
+    if change is :same(i, j) { @pair(old_children[i], new_children[j]) }
+  }
+
+  // The rest have changed their order. They may also have changed fields, unless they're leaves.
+  var waiting = Map<(Text, Shape), Deque<Id>>()
+  for id in free_children(new_tree, @matching.in_before, after) {
+    waiting.get_or_insert((leaf_field(new_tree, id), @versions.after_shapes[id]), Deque())
+      .push_back(id)
+  }
+
+  for id in free_children(old_tree, @matching.in_after, before) {
+    edit twins = waiting.get((leaf_field(old_tree, id), @versions.before_shapes[id])) else continue
+    if twins.pop_front() is some(twin) { @pair(id, twin) }
+  }
+}
+
+fn leaf_field(tree: Tree, id: Id) -> Text {
+  if tree.subtree_size(id) == 1 { tree.row(id).field } else { "" }
+}
+
+// What tells a node from its siblings, such as a parameter's name, a dict's key, an assignment's
+// target or the condition of an `if`.
+type Title = name(kind: Text, Text) | heading(kind: Text, Shape)
+
+fn title_of(tree: Tree, shapes: [Shape], id: Id) -> Title? {
+  row = tree.row(id)
+  if row.kind is "FunctionDef" | "ClassDef" | "Parameter" | "keyword" | "alias" | "ImportFrom" {
+    return :name(row.kind, row.value)
+  }
+
+  has_heading =
+    (tree.is_statement(id) or row.kind is "DictItem" | "Call") and tree.subtree_size(id) > 1
+  if has_heading { :heading(row.kind, shapes[id + 1]) } else { none }
+}
+
+// Maps titles to the only child that has each. It leaves out what's often repeated in other places,
+// as an assignment to one variable is.
+fn named_children(tree: Tree, shapes: [Shape], children: [Id]) -> Map<Title, Id?> {
+  var named = Map<Title, Id?>()
+  for id in children {
+    title = title_of(tree, shapes, id) else continue
+    if title is :name(_, _) | :heading("DictItem", _) {
+      named[title] = if named.has(title) { none } else { id }
+    }
+  }
+
+  named
+}
+
+fn Matcher.pair_named_children(edit self, before: Id, after: Id) {
+  old_children = free_children(@versions.before, @matching.in_after, before)
+  new_children = free_children(@versions.after, @matching.in_before, after)
+  new_named = named_children(@versions.after, @versions.after_shapes, new_children)
+  for title, only in named_children(@versions.before, @versions.before_shapes, old_children) {
+    if only is some(id) and new_named.get(title) is some(some(other)) { @pair(id, other) }
+  }
+}
+
+// The unmatched children that are in one field, between the same two paired children.
+data Gap { before: List<Id> = [], after: List<Id> = [] }
+
+fn Matcher.gaps(self, before: Id, after: Id) -> List<Gap> {
+  old_children = @versions.before.children(before)
+  links = old_children.filter_map(id => {
+    partner = try @matching.in_after[id]
+    if @versions.after.parent(partner) == after {
+      Link { position: partner, weight: 1 }
+    } else {
+      none
+    }
+  })
+
+  // Children that moved don't divide gaps. The others are known by their ids in the new tree.
+  dividers = Set.of(chain.heaviest_rising(links).map(index => links[index].position))
+  var gaps = Map<(Text, Id), Gap>(), previous = after
+  for id in old_children {
+    match @matching.in_after[id] {
+      some(partner) => if dividers.has(partner) { previous = partner }
+      none => gaps.get_or_insert((@versions.before.row(id).field, previous), Gap {}).before.push(id)
+    }
+  }
+
+  previous = after
+  for id in @versions.after.children(after) {
+    if dividers.has(id) { previous = id }
+    if @matching.in_before[id] is not none { continue }
+    if edit gaps.get((@versions.after.row(id).field, previous)) is some(gap) { gap.after.push(id) }
+  }
+
+  gaps.values().filter(gap => not gap.after.is_empty())
+}
+
+// Returns the pairs that score at least `min_likeness`, with `before` rising and then `after`
+// falling.
+fn Matcher.candidates(self, old_nodes: [Id], new_nodes: [Id]) -> List<Candidate> {
+  if old_nodes.is_empty() or new_nodes.is_empty() { return [] }
+
+  new_profiles = new_nodes.map(id => Profile(@versions.after, id))
+  new_titles = new_nodes.map(id => title_of(@versions.after, @versions.after_shapes, id))
+  reach = max(min_reach, max_scores / old_nodes.size)
+  var candidates = List<Candidate>()
+  for i, before in old_nodes {
+    profile = Profile(@versions.before, before)
+    title = title_of(@versions.before, @versions.before_shapes, before)
+    middle = i * new_nodes.size / old_nodes.size
+    for j in reverse max(0, middle - reach)..min(new_nodes.size, middle + reach) {
+      after = new_nodes[j]
+      if @versions.before.row(before).kind != @versions.after.row(after).kind { continue }
+
+      likeness = if could_be_alike(@versions, before, after) {
+        profile.likeness(new_profiles[j])
+      } else {
+        0.0
+      }
+
+      // Either of these is enough to be a candidate, and likeness then chooses among them.
+      is_related =
+        (title is not none and title == new_titles[j]) or profile.has_skeleton_of(new_profiles[j])
+      score = if is_related { (1.0 + likeness) / 2.0 } else { likeness }
+      if score >= min_likeness { candidates.push(Candidate { before, after, score }) }
+    }
+  }
+
+  candidates
+}
+
+// Makes the best set of pairs that don't cross. One good pair outweighs several poor ones.
+fn Matcher.pair_in_order(edit self, candidates: [Candidate]) {
+  links = candidates.map(candidate => {
+    margin = (candidate.score - min_likeness) * 1000.0
+    Link {
+      position: candidate.after,
+      weight: 1 + (margin.to_int() else panic("a score is a number")),
+    }
+  })
+
+  for index in chain.heaviest_rising(links) {
+    @pair(candidates[index].before, candidates[index].after)
+  }
+}
