@@ -14,7 +14,14 @@ fn Matcher.pair_descendants(edit self) {
 
     @pair_identical_children(before, after)
     @pair_named_children(before, after)
+    for gap in @gaps(before, after) { @pair_wrapped_copies(gap) }
     for gap in @gaps(before, after) { @pair_in_order(@candidates(gap.before, gap.after)) }
+    @pair_moved(
+      free_children(@versions.before, @matching.in_after, before),
+      free_children(@versions.after, @matching.in_before, after),
+    )
+
+    for gap in @gaps(before, after) { @pair_nested(gap) }
   }
 }
 
@@ -161,7 +168,9 @@ fn Matcher.candidates(self, old_nodes: [Id], new_nodes: [Id]) -> List<Candidate>
       is_related =
         (title is not none and title == new_titles[j]) or profile.has_skeleton_of(new_profiles[j])
       score = if is_related { (1.0 + likeness) / 2.0 } else { likeness }
-      if score >= min_likeness { candidates.push(Candidate { before, after, score }) }
+      if score >= min_likeness {
+        candidates.push(Candidate { before, after, likeness, score })
+      }
     }
   }
 

@@ -65,3 +65,38 @@ test "siblings that change their order or their field have moved" {
 test "an edit among repeated lines is found where it is" {
   expect rows("a()\nx = 0\nb()\nx = 0\nc()", "a()\nb()\nx = 0\nc()") == ["2 (1) deleted `x = 0`"]
 }
+
+test "a call that's put around another isn't taken for it" {
+  expect rows("x = f(a)", "x = g(f(a))") == ["1 1 replaced `f(a)` with `g(f(a))` in `x = g(f(a))`"]
+  expect rows("x = g(f(a))", "x = f(a)") == ["1 1 replaced `g(f(a))` with `f(a)` in `x = f(a)`"]
+
+  long = "[{"item, ".repeat(30)}item]"
+  expect rows("x = {long}", "x = sorted({long}, key=len)")[0].ends_with("with `sorted(…, key=len)`")
+}
+
+test "an edit is found in a block that was also wrapped" {
+  expect rows("a = f(1)\nreturn a", "try:\n  a = f(2)\n  return a\nfinally: b()")
+    == ["1-2 1-4 inserted `try:` around 2 statements", "1 2 changed `1` to `2` in `a = f(2)`"]
+}
+
+test "a function that was moved and edited is both" {
+  expect rows("class A:\n  x\n  def f(a): return a + 1", "class A:\n  x\ndef f(a): return a + 2")
+    == [
+      "3 3 moved function `f` from class `A` to the top level, now after class `A`",
+      "3 3 f: changed `1` to `2` in `return a + 2`",
+    ]
+}
+
+test "of several copies of a function, the one that moved is the one that's reported" {
+  before = "class A:\n  a\n  {f}class B:\n  b\n  {f}class C:\n  c\n  def f(): return"
+  after = "class A:\n  a\nclass B:\n  b\n  {f}class C:\n  c\n  {f}"
+  expect rows(before, after) == [
+    "9 (7) C: deleted function `f`",
+    "3 8 C: moved function `f` from class `A` to class `C`, now after `c`",
+  ]
+}
+
+test "a function is edited, though its old self has a copy elsewhere" {
+  expect rows("class A:\n  {f}class B:\n  {f}", "class A:\n  def f(a): pass\nclass B:\n  {f}")
+    == ["(2) 2 A.f: inserted parameter `a`"]
+}

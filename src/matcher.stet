@@ -1,6 +1,6 @@
 // Decides which nodes of the two trees go together. Any matching of nodes of the same kind gives
 // correct edits, so what's here only affects how short and natural the account is.
-part children
+part children, strays
 
 import diff
 import ./chain { Link }
@@ -19,18 +19,34 @@ const min_likeness = 0.5
 // How many statements up from an identical subtree to look for parents.
 const max_parent_levels = 4
 
-type Matcher { versions: read Versions, matching: Matching }
+type Matcher {
+  versions: read Versions,
+  matching: Matching,
+
+  // The nodes of definitions that may have moved intact. Until `pair_intact_definitions` has placed
+  // those, they can only be paired whole, with a copy.
+  reserved_before: List<Bool>,
+  reserved_after: List<Bool>,
+}
 
 pub fn match_trees(versions: Versions) -> Matching {
   var matcher = Matcher {
     versions,
     matching: Matching(versions.before.size(), versions.after.size()),
+    reserved_before: intact_nodes(versions.before, versions.before_shapes, versions.after_shapes),
+    reserved_after: intact_nodes(versions.after, versions.after_shapes, versions.before_shapes),
   }
 
   matcher.matching.pair(root, root)
   matcher.pair_unique_subtrees()
   matcher.pair_namesakes()
   matcher.pair_similar_parents()
+  matcher.pair_descendants()
+
+  // Definitions that have copies are left for now, so that each stays in its place if it can.
+  matcher.pair_intact_definitions()
+  matcher.pair_descendants()
+  matcher.pair_edited_definitions()
   matcher.pair_descendants()
   matcher.matching
 }
@@ -44,32 +60,41 @@ fn is_distinctive(tree: Tree, id: Id) -> Bool {
   }
 }
 
-fn Matcher.pair_identical(edit self, before: Id, after: Id) {
-  for offset in 0..@versions.before.subtree_size(before) {
-    @matching.pair(before + offset, after + offset)
+// Pairs two nodes if they're free, and their whole subtrees if those are identical.
+fn Matcher.pair(edit self, before: Id, after: Id) {
+  if not @matching.are_free(before, after) { return }
+
+  if @versions.are_identical(before, after) {
+    is_part = @reserved_before[@versions.before.parent(before)]
+      or @reserved_after[@versions.after.parent(after)]
+    if is_part { return }
+    for offset in 0..@versions.before.subtree_size(before) {
+      @matching.pair(before + offset, after + offset)
+    }
+  } else if not @reserved_before[before] and not @reserved_after[after] {
+    @matching.pair(before, after)
   }
 }
 
 // Maps each shape to its node, or to none if several have it.
-fn unique_nodes(shapes: [Shape]) -> Map<Shape, Id?> {
+fn unique_among(ids: [Id], shapes: [Shape]) -> Map<Shape, Id?> {
   var nodes = Map<Shape, Id?>()
-  for id, shape in shapes {
-    nodes[shape] = if nodes.has(shape) { none } else { id }
+  for id in ids {
+    nodes[shapes[id]] = if nodes.has(shapes[id]) { none } else { id }
   }
 
   nodes
 }
 
+fn distinctive_nodes(tree: Tree) -> List<Id> {
+  List.filled_by(tree.size(), id => id).filter(id => is_distinctive(tree, id))
+}
+
 // Pairs the subtrees that occur once in each tree, outermost first.
 fn Matcher.pair_unique_subtrees(edit self) {
-  before_nodes = unique_nodes(@versions.before_shapes)
-  after_nodes = unique_nodes(@versions.after_shapes)
-  for before in 1..@versions.before.size() {
-    shape = @versions.before_shapes[before]
-    if before_nodes[shape] is none or not is_distinctive(@versions.before, before) { continue }
-    if after_nodes.get(shape) is some(some(after)) and @matching.are_free(before, after) {
-      @pair_identical(before, after)
-    }
+  new_nodes = unique_among(distinctive_nodes(@versions.after), @versions.after_shapes)
+  for shape, only in unique_among(distinctive_nodes(@versions.before), @versions.before_shapes) {
+    if only is some(before) and new_nodes.get(shape) is some(some(after)) { @pair(before, after) }
   }
 }
 
@@ -97,15 +122,6 @@ fn Matcher.pair_namesakes(edit self) {
   }
 }
 
-fn Matcher.pair(edit self, before: Id, after: Id) {
-  if not @matching.are_free(before, after) { return }
-  if @versions.are_identical(before, after) {
-    @pair_identical(before, after)
-  } else {
-    @matching.pair(before, after)
-  }
-}
-
 // Returns the nearest statements above a node, up to its holder.
 fn unmatched_parents(tree: Tree, partners: [Id?], id: Id) -> List<Id> {
   var parents = List<Id>(), at = tree.parent(id)
@@ -117,7 +133,8 @@ fn unmatched_parents(tree: Tree, partners: [Id?], id: Id) -> List<Id> {
   parents
 }
 
-data Candidate { before: Id, after: Id, score: F64 }
+// The score is the likeness, or more if there's another sign that the nodes go together.
+data Candidate { before: Id, after: Id, likeness: F64, score: F64 }
 
 fn Matcher.pair_best_first(edit self, take candidates: List<Candidate>) {
   candidates.sort_by(candidate => -candidate.score)
@@ -145,7 +162,9 @@ fn Matcher.pair_similar_parents(edit self) {
     old_profile = old_profiles.get_or_insert_by(before, () => Profile(old_tree, before))
     score =
       old_profile.likeness(new_profiles.get_or_insert_by(after, () => Profile(new_tree, after)))
-    if score >= min_likeness { candidates.push(Candidate { before, after, score }) }
+    if score >= min_likeness {
+      candidates.push(Candidate { before, after, likeness: score, score })
+    }
   }
 
   @pair_best_first(candidates)

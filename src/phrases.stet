@@ -8,13 +8,15 @@ const context_size = 20
 
 pub data Source { syntax: read Syntax, tree: read Tree }
 
+pub fn is_short(code: Str) -> Bool { code.size <= max_quote_size }
+
 pub fn quote(code: Str) -> Text {
-  if code.size <= max_quote_size { "`{code}`" } else { "`{code.first_bytes(max_quote_size)}…`" }
+  if is_short(code) { "`{code}`" } else { "`{code.first_bytes(max_quote_size)}…`" }
 }
 
 // Quotes two pieces of code. If either is long, that's just the part where they differ.
 pub fn contrast(before: Str, after: Str) -> (Text, Text) {
-  if max(before.size, after.size) <= max_quote_size { return (quote(before), quote(after)) }
+  if is_short(before) and is_short(after) { return (quote(before), quote(after)) }
 
   prefix = before.common_prefix(after)
   suffix = before[prefix.size..].common_suffix(after[prefix.size..])
@@ -87,7 +89,7 @@ pub fn Source.context(self, id: Id, shown: Str) -> Text {
   var context: Text = shown, at = id
   while @tree.category(at) != :definition {
     code = @code(at)
-    if code.size > max_quote_size { break }
+    if not is_short(code) { break }
     context = code
     if @tree.is_statement(at) { break }
     at = @tree.parent(at)

@@ -52,6 +52,32 @@ fn Report.replacement(self, before: Id, after: Id, kept_statements: Size) -> Tex
   "replaced {from} with {to}{@after.context(after, code)}{keeping}"
 }
 
+// Quotes an expression and the one that's around it, which needn't repeat a long one.
+fn inner_and_outer(inner: Str, outer: Str) -> (Text, Text) {
+  is_repeated = not phrases.is_short(outer) and inner.size > outer.size / 2
+  (quote(inner), quote(if is_repeated { outer.replace(inner, "…") } else { outer }))
+}
+
+fn Report.wrapping(self, before: [Id], after: Id) -> Text {
+  if before is [only] and not @after.tree.is_statement(after) {
+    code = @after.code(after)
+    (inner, outer) = inner_and_outer(@before.code(only), code)
+    return "replaced {inner} with {outer}{@after.context(after, code)}"
+  }
+
+  "inserted {@after.name(after)} around {kept(@before, before)}"
+}
+
+fn Report.unwrapping(self, before: Id, after: [Id]) -> Text {
+  if after is [only] and not @before.tree.is_statement(before) {
+    code = @after.code(only)
+    (inner, outer) = inner_and_outer(code, @before.code(before))
+    return "replaced {outer} with {inner}{@after.context(only, code)}"
+  }
+
+  "deleted {@before.name(before)} from around {kept(@after, after)}"
+}
+
 fn Report.change(self, before: Id, after: Id) -> Text {
   old_value = @before.tree.row(before).value
   new_value = @after.tree.row(after).value
@@ -88,8 +114,8 @@ fn Report.description(self, entry: Entry) -> Text {
   match entry.action {
     :inserted => "inserted {whole(@after, entry.after)}"
     :deleted => "deleted {whole(@before, entry.before)}"
-    :wrapped => "inserted {@after.name(after[0])} around {kept(@before, before)}"
-    :unwrapped => "deleted {@before.name(before[0])} from around {kept(@after, after)}"
+    :wrapped => @wrapping(before, after[0])
+    :unwrapped => @unwrapping(before[0], after)
     :replaced(kept_statements) => @replacement(before[0], after[0], kept_statements)
     :moved => @movement(before, after)
     :changed => @change(before[0], after[0])

@@ -1,0 +1,116 @@
+// Pairs the nodes that changed parents or places, and that weren't both unique and identical: small
+// ones, edited ones and ones that have copies.
+part of matcher
+
+// How alike two nodes have to be if they have different parents, or are in different gaps.
+const min_nested_likeness = 0.6
+const min_moved_likeness = 0.7
+
+// Returns all that can be reached from these unmatched nodes through other unmatched ones.
+fn free_nodes(tree: Tree, partners: [Id?], tops: [Id]) -> List<Id> {
+  var nodes = List<Id>()
+  for top in tops {
+    var id = top
+    while id < tree.end(top) {
+      if partners[id] is none { nodes.push(id) }
+      id = if partners[id] is none { id + 1 } else { tree.end(id) }
+    }
+  }
+
+  nodes
+}
+
+// Pairs a child with its only copy further down in the gap, as when `f(x)` becomes `g(f(x))`. This
+// has to come before the two calls are taken for each other.
+fn Matcher.pair_wrapped_copies(edit self, gap: Gap) {
+  old_nodes = free_nodes(@versions.before, @matching.in_after, gap.before)
+  new_nodes = free_nodes(@versions.after, @matching.in_before, gap.after)
+  old_copies = unique_among(old_nodes, @versions.before_shapes)
+  new_copies = unique_among(new_nodes, @versions.after_shapes)
+  old_tops = Set.of(gap.before)
+  new_tops = Set.of(gap.after)
+  for shape, only in old_copies {
+    before = only else continue
+    some(some(after)) = new_copies.get(shape) else continue
+    is_leaf = @versions.before.subtree_size(before) == 1
+    if not is_leaf and (old_tops.has(before) or new_tops.has(after)) { @pair(before, after) }
+  }
+}
+
+// Pairs statements and large expressions at any depth in a gap, as when a block was put in a `try`
+// and also edited.
+fn Matcher.pair_nested(edit self, gap: Gap) {
+  old_nodes = free_nodes(@versions.before, @matching.in_after, gap.before).filter(id => {
+    @versions.before.is_statement(id) or is_distinctive(@versions.before, id)
+  })
+
+  new_nodes = free_nodes(@versions.after, @matching.in_before, gap.after).filter(id => {
+    @versions.after.is_statement(id) or is_distinctive(@versions.after, id)
+  })
+
+  // Two unrelated functions may well both end with `return result`.
+  old_scope = @versions.before.enclosing_definition(gap.before[0])
+  new_scope = @versions.after.enclosing_definition(gap.after[0])
+  @pair_in_order(@candidates(old_nodes, new_nodes).filter(candidate => {
+    is_in_scope = @versions.before.enclosing_definition(candidate.before) == old_scope
+      or @versions.after.enclosing_definition(candidate.after) == new_scope
+    is_in_scope and candidate.likeness >= min_nested_likeness
+  }))
+}
+
+// Pairs nodes that are much alike, in any order.
+fn Matcher.pair_moved(edit self, old_nodes: [Id], new_nodes: [Id]) {
+  candidates = @candidates(
+    old_nodes.filter(id => is_distinctive(@versions.before, id)),
+    new_nodes.filter(id => is_distinctive(@versions.after, id)),
+  )
+
+  @pair_best_first(candidates.filter(candidate => candidate.likeness >= min_moved_likeness))
+}
+
+fn free_definitions(tree: Tree, partners: [Id?]) -> List<Id> {
+  var definitions = List<Id>()
+  for id, partner in partners {
+    if partner is none and tree.category(id) == :definition { definitions.push(id) }
+  }
+
+  definitions
+}
+
+// Pairs the intact definitions that are left, from the largest down so that none is taken apart.
+fn Matcher.pair_intact_definitions(edit self) {
+  @reserved_before.fill(false)
+  @reserved_after.fill(false)
+
+  var waiting = Map<Shape, Deque<Id>>()
+  for id in free_definitions(@versions.after, @matching.in_before) {
+    waiting.get_or_insert(@versions.after_shapes[id], Deque()).push_back(id)
+  }
+
+  definitions = free_definitions(@versions.before, @matching.in_after)
+  for before in definitions.sorted_by(id => -@versions.before.subtree_size(id)) {
+    edit copies = waiting.get(@versions.before_shapes[before]) else continue
+    while @matching.in_after[before] is none and copies.pop_front() is some(after) {
+      @pair(before, after)
+    }
+  }
+}
+
+fn Matcher.pair_edited_definitions(edit self) {
+  @pair_moved(
+    free_definitions(@versions.before, @matching.in_after),
+    free_definitions(@versions.after, @matching.in_before),
+  )
+}
+
+// Marks each definition that has a copy in the other tree, and all that's inside it.
+fn intact_nodes(tree: Tree, shapes: [Shape], other_shapes: [Shape]) -> List<Bool> {
+  others = Set.of(other_shapes)
+  var marks = List.filled(tree.size(), false)
+  for id in 1..tree.size() {
+    marks[id] =
+      marks[tree.parent(id)] or (tree.category(id) == :definition and others.has(shapes[id]))
+  }
+
+  marks
+}
