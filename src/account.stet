@@ -3,6 +3,7 @@
 import ./alignment
 import ./edits
 import ./entries { Entry }
+import ./folding
 import ./matching { Matching }
 import ./versions { Versions }
 
@@ -29,7 +30,8 @@ pub fn account_for(versions: Versions, matching: Matching) -> List<Entry> {
 
   if versions.before.rows() == versions.after.rows() { return [] }
 
-  listed = in_source_order(entries.derive(alignment.align(versions, matching)))
+  derived = entries.derive(alignment.align(versions, matching))
+  listed = folding.fold_renames(in_source_order(derived), versions)
   if not explains(listed, versions) { fail FailedCheck {} }
   listed
 }

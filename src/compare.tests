@@ -100,3 +100,25 @@ test "a function is edited, though its old self has a copy elsewhere" {
   expect rows("class A:\n  {f}class B:\n  {f}", "class A:\n  def f(a): pass\nclass B:\n  {f}")
     == ["(2) 2 A.f: inserted parameter `a`"]
 }
+
+test "a rename is one entry, however often the name is used" {
+  before = "def f(n):\n  s = n\n  s += 1\n\n  return s"
+  expect rows(before, "\n" + before.replace("s", "total"))
+    == ["2 3 f: renamed `s` to `total` in 3 places (old lines 2-3, 5; new lines 3-4, 6)"]
+  expect rows("x = f(1)\n{f}", "x = g(1)\n{g}")
+    == ["1 1 renamed function `f` to `g` in 2 places (old lines 1-2; new lines 1-2)"]
+}
+
+test "two names that are swapped are two renames" {
+  expect rows("a = 1\nb = 2\nf(a)\ng(b)", "b = 1\na = 2\nf(b)\ng(a)").size == 2
+}
+
+test "a rename says where it left the old name behind" {
+  expect rows("a = 1\nf(a)\ng(a)", "b = 1\nf(b)\ng(a)") == [
+    "1 1 renamed `a` to `b` in 2 places (old lines 1-2; new lines 1-2), but `a` is still on line 3",
+  ]
+
+  // An attribute of that name, or a variable in another function, is something else.
+  expect rows("def f(a): x.a = a\ndef g(a): pass", "def f(b): x.a = b\ndef g(a): pass")
+    == ["1 1 f: renamed `a` to `b` in 2 places (old line 1; new line 1)"]
+}

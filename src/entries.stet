@@ -12,9 +12,10 @@ pub type Action =
   | replaced(kept_statements: Size)
   | moved
   | changed
+  | renamed(missed: Id?)  // `missed` is a node of the new tree that still has the old name
 
 // What an entry points to in one version. Code that isn't in that version has no nodes there, and
-// has the line that it would follow.
+// has the line that it would follow. A rename has the line of its first node.
 pub data Site {
   nodes: List<Id>,
   lines: Lines,

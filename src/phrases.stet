@@ -98,15 +98,34 @@ pub fn Source.context(self, id: Id, shown: Str) -> Text {
   if context == shown { "" } else { " in {quote(context)}" }
 }
 
-// Returns the dotted name of the definition that a node is inside, or "" at the top level.
-pub fn Source.scope(self, id: Id) -> Text {
-  var names = List<Text>(), at = @tree.enclosing_definition(id)
+// Returns the dotted name of the definition that the nodes are inside, or "" at the top level.
+pub fn Source.scope(self, ids: [Id]) -> Text {
+  var names = List<Text>(), at = @tree.common_scope(ids)
   while at != root {
     names.push(@tree.row(at).value)
     at = @tree.enclosing_definition(at)
   }
 
   names.reversed().join(".")
+}
+
+// Says where these nodes' names are written, as in "lines 3, 7-9".
+pub fn Source.name_lines(self, ids: [Id]) -> Text {
+  var runs = List<(Int, Int)>()
+  for line in ids.map(id => @tree.nodes[id].name_line).sorted() {
+    if edit runs.last() is some(run) and line <= run.1 + 1 {
+      run.1 = line
+    } else {
+      runs.push((line, line))
+    }
+  }
+
+  word = if runs is [(first, last)] and first == last { "line" } else { "lines" }
+  "{word} {runs.map(((first, last)) => range_text(first, last)).join(", ")}"
+}
+
+pub fn range_text(first: Int, last: Int) -> Text {
+  if first == last { "{first}" } else { "{first}-{last}" }
 }
 
 expect contrast("a + b", "a - b") == ("`a + b`", "`a - b`")

@@ -8,15 +8,8 @@ pub data Report { before: Source, after: Source }
 
 // A line in parentheses is where code would be, in the version that doesn't have it.
 fn lines_text(site: Site) -> Text {
-  first = site.lines.first
-  last = site.lines.last
-  if site.nodes.is_empty() {
-    "({first})"
-  } else if first == last {
-    "{first}"
-  } else {
-    "{first}-{last}"
-  }
+  range = phrases.range_text(site.lines.first, site.lines.last)
+  if site.nodes.is_empty() { "({range})" } else { range }
 }
 
 // Names the code that came or went, and says where if its lines and scope wouldn't.
@@ -81,15 +74,28 @@ fn Report.unwrapping(self, before: Id, after: [Id]) -> Text {
 fn Report.change(self, before: Id, after: Id) -> Text {
   old_value = @before.tree.row(before).value
   new_value = @after.tree.row(after).value
-  if @after.tree.category(after) == :definition {
-    return "renamed {@before.name(before)} to {quote(new_value)}"
-  }
 
   // A value such as an f-string's !r may be absent, and then it takes the code to show the change.
   is_absent = old_value.is_empty() or new_value.is_empty()
   shown = if is_absent { @after.code(after) } else { new_value }
   (from, to) = contrast(if is_absent { @before.code(before) } else { old_value }, shown)
   "changed {from} to {to}{@after.context(after, shown)}"
+}
+
+fn Report.rename(self, before: [Id], after: [Id], missed: Id?) -> Text {
+  old_name = quote(@before.tree.row(before[0]).value)
+  definition = before.first_where(id => @before.tree.category(id) == :definition)
+  subject = if definition is some(id) { @before.name(id) } else { old_name }
+  var text = "renamed {subject} to {quote(@after.tree.row(after[0]).value)}"
+  if after.size > 1 {
+    text += " in {after.size} places (old {@before.name_lines(before)}; new {@after.name_lines(after)})"
+  }
+
+  if missed is some(id) {
+    text += ", but {old_name} is still on {@after.name_lines([id])}"
+  }
+
+  text
 }
 
 fn Report.movement(self, before: [Id], after: [Id]) -> Text {
@@ -119,13 +125,15 @@ fn Report.description(self, entry: Entry) -> Text {
     :replaced(kept_statements) => @replacement(before[0], after[0], kept_statements)
     :moved => @movement(before, after)
     :changed => @change(before[0], after[0])
+    :renamed(missed) => @rename(before, after, missed)
   }
 }
 
 fn Report.scope(self, entry: Entry) -> Text {
   match entry.action {
-    :deleted | :unwrapped => @before.scope(entry.before.nodes[0])
-    :inserted | :wrapped | :replaced(_) | :moved | :changed => @after.scope(entry.after.nodes[0])
+    :deleted | :unwrapped => @before.scope(entry.before.nodes)
+    :inserted | :wrapped | :replaced(_) | :moved | :changed | :renamed(_) =>
+      @after.scope(entry.after.nodes)
   }
 }
 

@@ -80,3 +80,13 @@ pub fn Tree.enclosing_definition(self, id: Id) -> Id {
   while at != root and @category(at) != :definition { at = @parent(at) }
   at
 }
+
+// Returns the nearest definition that's above all of these nodes, or else the root.
+pub fn Tree.common_scope(self, ids: [Id]) -> Id {
+  var scope = @enclosing_definition(ids[0])
+  for id in ids {
+    while scope != root and not scope < id < @end(scope) { scope = @enclosing_definition(scope) }
+  }
+
+  scope
+}

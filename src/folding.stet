@@ -1,0 +1,87 @@
+// Folds several entries into one, to keep an account short.
+import ./entries { Entry }
+import ./tree { Id, Tree }
+import ./versions { Versions }
+
+// Returns the old and the new name, if the entry changes one.
+fn rename_in(entry: Entry, versions: Versions) -> (Text, Text)? {
+  if entry.action != :changed { return none }
+
+  before = versions.before.nodes[entry.before.nodes[0]]
+  after = versions.after.nodes[entry.after.nodes[0]]
+  has_names = not before.row.value.is_empty() and not after.row.value.is_empty()
+  if before.category is :definition | :identifier and has_names {
+    (before.row.value, after.row.value)
+  } else {
+    none
+  }
+}
+
+// An attribute, a keyword argument and a variable can share a name and have nothing in common.
+table namespace(kind: Str) -> Str {
+  "Attribute" => "attribute"
+  "keyword"   => "keyword"
+  else        => "variable"
+}
+
+// Maps each name to the nodes that have it, in order.
+fn mentions_by_name(tree: Tree) -> Map<Text, List<Id>> {
+  var found = Map<Text, List<Id>>()
+  for id, node in tree.nodes {
+    if node.category is :definition | :identifier {
+      found.get_or_insert(node.row.value, []).push(id)
+    }
+  }
+
+  found
+}
+
+// Returns the first of a name's mentions that a rename passed over, in the scope that the rename
+// spans.
+fn first_missed(tree: Tree, renamed: [Id], mentions: [Id]) -> Id? {
+  scope = tree.common_scope(renamed)
+  namespaces = Set.of(renamed.map(id => namespace(tree.row(id).kind)))
+  inside = mentions[
+    mentions.partition_point(id => id <= scope)..mentions.partition_point(
+      id => id < tree.end(scope)
+    )
+  ]
+  inside.first_where(id => namespaces.has(namespace(tree.row(id).kind)))
+}
+
+// Folds the changes of one name to another into the first of them. They have to be in source order.
+pub fn fold_renames(take listed: List<Entry>, versions: Versions) -> List<Entry> {
+  var folded = List<Entry>(), positions = Map<(Text, Text), Int>()
+  for entry in take listed {
+    names = rename_in(entry, versions) else {
+      folded.push(entry)
+      continue
+    }
+
+    position = positions.get_or_insert(names, folded.size)
+    if edit folded.get(position) is some(first) {
+      first.before.nodes.extend(entry.before.nodes)
+      first.after.nodes.extend(entry.after.nodes)
+      first.edits.extend(entry.edits)
+    } else {
+      folded.push(entry)
+    }
+  }
+
+  mentions = mentions_by_name(versions.after)
+  for (old_name, _), position in positions {
+    edit entry = folded[position]
+    is_definition = versions.after.category(entry.after.nodes[0]) == :definition
+    if entry.after.nodes.size == 1 and not is_definition { continue }
+
+    missed = if mentions.get(old_name) is some(ids) {
+      first_missed(versions.after, entry.after.nodes, ids)
+    } else {
+      none
+    }
+
+    entry.action = :renamed(missed)
+  }
+
+  folded
+}
