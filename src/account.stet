@@ -30,7 +30,7 @@ pub fn account_for(versions: Versions, matching: Matching) -> List<Entry> {
 
   if versions.before.rows() == versions.after.rows() { return [] }
 
-  derived = entries.derive(alignment.align(versions, matching))
+  derived = folding.fold_runs(entries.derive(alignment.align(versions, matching)), versions)
   listed = folding.fold_renames(in_source_order(derived), versions)
   if not explains(listed, versions) { fail FailedCheck {} }
   listed

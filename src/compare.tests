@@ -122,3 +122,19 @@ test "a rename says where it left the old name behind" {
   expect rows("def f(a): x.a = a\ndef g(a): pass", "def f(b): x.a = b\ndef g(a): pass")
     == ["1 1 f: renamed `a` to `b` in 2 places (old line 1; new line 1)"]
 }
+
+test "neighbors that came, went or moved together are one entry" {
+  four = "a = 1\nb = 2\nc = 3\nd = 4\n"
+  expect rows(f, f + four) == ["(1) 2-5 inserted 4 statements (`a = 1` to `d = 4`)"]
+  expect rows("f(0, 1, 2, 3, 4)", "f(0)")
+    == ["1 (1) deleted 4 items (argument `1` to argument `4`) in `f(0, 1, 2, 3, 4)`"]
+  expect rows("del x\npass\n" + four, four + "del x\npass")
+    == ["1-2 5-6 moved 2 statements (`del x` to `pass`), now after `d = 4`"]
+}
+
+test "a short run, or one of functions, has an entry for each" {
+  expect rows("", "a\nb\nif c: d")
+    == ["(1) 1 inserted `a`", "(1) 2 inserted `b`", "(1) 3 inserted `if c:` and its body"]
+  expect rows(f + g + "a\nb\nc\n", "a\nb\nc\n" + f + g)
+    == ["1 4 moved function `f`, now after `c`", "2 5 moved function `g`, now after function `f`"]
+}

@@ -1,7 +1,66 @@
 // Folds several entries into one, to keep an account short.
-import ./entries { Entry }
+import ./entries { Action, Entry, site_of }
 import ./tree { Id, Tree }
 import ./versions { Versions }
+
+// How many entries in a row it takes to be folded. Fewer are worth quoting one by one.
+table min_run(action: Action) -> Int? {
+  :inserted or :deleted => 4
+  :moved                => 2
+  :wrapped or :unwrapped or :replaced(_) or :changed or :renamed(_) => none
+}
+
+// Each definition keeps its own entry, since a reviewer looks for it by name.
+fn is_next(tree: Tree, first: [Id], second: [Id]) -> Bool {
+  if first.is_empty() and second.is_empty() { return true }
+
+  tree.sibling_after(first[0]) == second[0]
+    and tree.category(first[0]) != :definition
+    and tree.category(second[0]) != :definition
+}
+
+fn continues(previous: Entry, entry: Entry, versions: Versions) -> Bool {
+  previous.action == entry.action
+    and is_next(versions.before, previous.before.nodes, entry.before.nodes)
+    and is_next(versions.after, previous.after.nodes, entry.after.nodes)
+}
+
+fn joined(run: [Entry], versions: Versions) -> Entry {
+  before = run.flat_map(entry => entry.before.nodes)
+  after = run.flat_map(entry => entry.after.nodes)
+  Entry {
+    action: run[0].action,
+    before: if before.is_empty() { run[0].before } else { site_of(versions.before, before) },
+    after: if after.is_empty() { run[0].after } else { site_of(versions.after, after) },
+    edits: run.flat_map(entry => entry.edits),
+  }
+}
+
+// Folds the entries for neighbors that came, went or moved together. They have to be next to each
+// other in the list, as `entries.derive` leaves them.
+pub fn fold_runs(listed: [Entry], versions: Versions) -> List<Entry> {
+  var folded = List<Entry>(), start = 0
+  while start < listed.size {
+    var end = start + 1
+    needed = min_run(listed[start].action)
+    while needed is not none
+        and end < listed.size
+        and continues(listed[end - 1], listed[end], versions) {
+      end += 1
+    }
+
+    run = listed[start..end]
+    if needed is some(count) and run.size >= count {
+      folded.push(joined(run, versions))
+    } else {
+      folded.extend(run)
+    }
+
+    start = end
+  }
+
+  folded
+}
 
 // Returns the old and the new name, if the entry changes one.
 fn rename_in(entry: Entry, versions: Versions) -> (Text, Text)? {

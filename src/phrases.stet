@@ -76,6 +76,14 @@ pub fn Source.name(self, id: Id) -> Text {
   if noun(row.kind, row.field) is some(word) { "{word} {quoted}" } else { quoted }
 }
 
+// Names one node, or a run of siblings, as in "5 statements (`a = 1` to `e = 5`)".
+pub fn Source.run_name(self, ids: [Id]) -> Text {
+  if ids is [only] { return @name(only) }
+
+  word = if @tree.is_statement(ids[0]) { "statements" } else { "items" }
+  "{ids.size} {word} ({@name(ids[0])} to {@name(ids[ids.size - 1])})"
+}
+
 // As in "class `Reader`" or "the else branch of `if done:`".
 pub fn Source.place(self, id: Id) -> Text {
   row = @tree.row(id)
@@ -84,8 +92,10 @@ pub fn Source.place(self, id: Id) -> Text {
 }
 
 // Returns as much of the statement around a node as is short enough to quote, as in " in `f(1)`".
-// It's empty if that says no more than what's been shown.
+// It's empty if that says no more than what's been shown, or if that's long enough to recognize.
 pub fn Source.context(self, id: Id, shown: Str) -> Text {
+  if shown.size > max_quote_size / 2 { return "" }
+
   var context: Text = shown, at = id
   while @tree.category(at) != :definition {
     code = @code(at)

@@ -19,7 +19,9 @@ fn whole(source: Source, site: Site) -> Text {
   is_in_branch =
     source.tree.row(id).field is "orelse" | "finalbody" and not code.starts_with("elif ")
   position = if is_in_branch { " in {source.place(id)}" } else { source.context(id, code) }
-  source.name(id) + position
+  is_heading =
+    site.nodes.size == 1 and source.tree.category(id) == :statement and code.ends_with(":")
+  source.run_name(site.nodes) + (if is_heading { " and its body" } else { "" }) + position
 }
 
 // Names the code that stays while something comes or goes around it.
@@ -99,7 +101,7 @@ fn Report.rename(self, before: [Id], after: [Id], missed: Id?) -> Text {
 }
 
 fn Report.movement(self, before: [Id], after: [Id]) -> Text {
-  var text = "moved {@before.name(before[0])}"
+  var text = "moved {@before.run_name(before)}"
   from = @before.place(before[0])
   to = @after.place(after[0])
   if from != to { text += " from {from} to {to}" }
