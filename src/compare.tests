@@ -4,10 +4,15 @@ const f = "def f(): pass\n"
 const g = "def g(): pass\n"
 const call = "print(a, b, c)\n"
 
+fn text_of(before: Str, after: Str) -> Text {
+  summarize(Syntax.parse(before), Syntax.parse(after)).text
+}
+
 // Returns the table's rows, with single spaces between their cells.
 fn rows(before: Str, after: Str) -> List<Text> {
-  text = summarize(Syntax.parse(before), Syntax.parse(after)).text
-  text.lines()[1..].filter(line => not line.is_empty()).map(line => line.words().list().join(" "))
+  text = text_of(before, after)
+  (listing, _) = text.cut_text("\n\n")
+  listing.lines()[1..].map(line => line.words().list().join(" "))
 }
 
 test "code that came or went points to where it would be in the other version" {
@@ -137,4 +142,16 @@ test "a short run, or one of functions, has an entry for each" {
     == ["(1) 1 inserted `a`", "(1) 2 inserted `b`", "(1) 3 inserted `if c:` and its body"]
   expect rows(f + g + "a\nb\nc\n", "a\nb\nc\n" + f + g)
     == ["1 4 moved function `f`, now after `c`", "2 5 moved function `g`, now after function `f`"]
+}
+
+test "reformatting is counted apart from the edits" {
+  before = "a = [1,2]\nb = 1; c = 2\ndef f():\n  x = 'x'\n  y = 'y'\nd = 'é' ;e=1"
+  after = "a = [1, 2]\nb = 3; c = 2\ndef f():\n    x = \"x\"\n    y = \"y\"\nd = 'é'\ne=1"
+  expect text_of(before, after) == """
+    old  new
+    2    2    changed `1` to `3` in `b = 3`
+
+    Only the layout or comments changed in 2 statements.
+
+    """
 }

@@ -14,7 +14,11 @@ fn with_files(scene: fn()) {
 
 test "the exit code says whether there are edits" with scenarios {
   with_files(() => {
-    expect run_command("old.py spaced.py") == CommandResult { stdout: "No edits.\n" }
+    expect run_command("old.py old.py") == CommandResult { stdout: "No edits.\n" }
+    expect run_command("old.py spaced.py") == CommandResult {
+      stdout: "No edits.\n\nOnly the layout or comments changed in 1 statement.\n",
+    }
+
     expect run_command("old.py new.py") == CommandResult {
       exit_code: 1,
       stdout: "old  new\n1    2    changed `30` to `60` in `limit = 60`\n",

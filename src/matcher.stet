@@ -37,7 +37,7 @@ pub fn match_trees(versions: Versions) -> Matching {
     reserved_after: intact_nodes(versions.after, versions.after_shapes, versions.before_shapes),
   }
 
-  matcher.matching.pair(root, root)
+  matcher.pair(root, root)
   matcher.pair_unique_subtrees()
   matcher.pair_namesakes()
   matcher.pair_similar_parents()

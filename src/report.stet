@@ -139,9 +139,7 @@ fn Report.scope(self, entry: Entry) -> Text {
   }
 }
 
-pub fn Report.text(self, entries: [Entry]) -> Text {
-  if entries.is_empty() { return "No edits.\n" }
-
+fn Report.listing(self, entries: [Entry]) -> Text {
   var rows: List<List<Text>> = [["old", "new"]]
   for entry in entries {
     scope = @scope(entry)
@@ -151,4 +149,13 @@ pub fn Report.text(self, entries: [Entry]) -> Text {
 
   // This also makes any control characters in the code safe to print.
   unicode.format_table(rows, [])
+}
+
+pub fn Report.text(self, entries: [Entry], reformatted: Size) -> Text {
+  var text = if entries.is_empty() { "No edits.\n" } else { @listing(entries) }
+  if reformatted > 0 {
+    text += "\nOnly the layout or comments changed in {reformatted.with_noun("statement")}.\n"
+  }
+
+  text
 }

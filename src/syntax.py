@@ -226,7 +226,6 @@ class Syntax:
         return list(self.flat_nodes)
 
     def spelling(self, node):
-        """Returns a node's text as the file has it."""
         tree = self.ast_nodes[node]
         first, last = self.flat_nodes[node].lines
         lines = self.lines[first - 1:last]

@@ -39,4 +39,7 @@ pub port Parser {
   // Returns a node's code on one line, in a standard layout, and cut off after 2,000 characters.
   // For a statement with a body, that's just its heading.
   Syntax.code(self, node: Int) readonly -> Text
+
+  // Returns a node's code as the file has it, with its layout and comments.
+  Syntax.spelling(self, node: Int) readonly -> Text
 }
