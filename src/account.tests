@@ -18,11 +18,11 @@ test "each action points to both versions" {
   expect outline(f, f) == []
   expect outline("\n" + f, f + g) == [(:inserted, 2, 2)]
   expect outline(f + g, "\n\n" + f) == [(:deleted, 2, 3)]
-  expect outline(f + call, call + f) == [(:moved, 1, 2)]
-  expect outline(call, "if x:\n  {call}") == [(:wrapped, 1, 1)]
-  expect outline("if x:\n  {call}", call) == [(:unwrapped, 1, 1)]
-  expect outline("if x:\n  {call}", "while y:\n  {call}") == [(:replaced(1), 1, 1)]
-  expect outline(f + "pass", f + "del x") == [(:replaced(0), 2, 2)]
+  expect outline(f + call, call + f) == [(:reordered, 1, 2)]
+  expect outline(call, "if x:\n  {call}") == [(:wrapped(0), 1, 1)]
+  expect outline("if x:\n  {call}", call) == [(:unwrapped(0), 1, 1)]
+  expect outline("if x:\n  {call}", "while y:\n  {call}") == [(:replaced(1, 0, 0), 1, 1)]
+  expect outline(f + "pass", f + "del x") == [(:replaced(0, 0, 0), 2, 2)]
 }
 
 test "one function in another's place is a deletion and then an insertion" {

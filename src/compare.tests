@@ -80,8 +80,10 @@ test "a call that's put around another isn't taken for it" {
 }
 
 test "an edit is found in a block that was also wrapped" {
-  expect rows("a = f(1)\nreturn a", "try:\n  a = f(2)\n  return a\nfinally: b()")
-    == ["1-2 1-4 inserted `try:` around 2 statements", "1 2 changed `1` to `2` in `a = f(2)`"]
+  expect rows("a = f(1)\nreturn a", "try:\n  a = f(2)\n  return a\nfinally: b()") == [
+    "1-2 1-4 inserted `try:` around 2 statements, adding 1 statement",
+    "1 2 changed `1` to `2` in `a = f(2)`",
+  ]
 }
 
 test "a function that was moved and edited is both" {
@@ -154,4 +156,15 @@ test "reformatting is counted apart from the edits" {
     Only the layout or comments changed in 2 statements.
 
     """
+}
+
+test "a block's heading doesn't hide the statements that came or went with it" {
+  expect rows("if x:\n  {call}else:\n  a\n  b", call)
+    == ["1-5 1 deleted `if x:` from around `print(a, b, c)`, dropping 2 statements"]
+  expect rows("if x: a", "while y:\n  del b\n  del c")
+    == ["1 1-3 replaced `if x:` with `while y:`, dropping 1 statement, adding 2 statements"]
+}
+
+test "an item that's reordered hasn't left its list" {
+  expect rows("[a, b, c]", "[b, c, a]") == ["1 1 moved `a`, now after `c`"]
 }

@@ -4,12 +4,14 @@ import ./edits { Edit, Place }
 import ./syntax { Lines }
 import ./tree { Id, Tree }
 
+// The numbers count statements inside the code, since a report only quotes a block's heading.
 pub type Action =
   | inserted
   | deleted
-  | wrapped    // new code was inserted around code that stays
-  | unwrapped  // the code around what stays was deleted
-  | replaced(kept_statements: Size)
+  | wrapped(added: Size)      // new code was inserted around code that stays
+  | unwrapped(dropped: Size)  // the code around what stays was deleted
+  | replaced(kept: Size, dropped: Size, added: Size)
+  | reordered  // it moved within one field of one parent
   | moved
   | changed
   | renamed(missed: Id?)  // `missed` is a node of the new tree that still has the old name
@@ -72,6 +74,10 @@ fn move_to(alignment: Alignment, after: Id) -> Edit {
   :move(alignment.after.partner(after), place_of(alignment, after))
 }
 
+fn statements_inside(tree: Tree, fragment: Fragment) -> Size {
+  fragment.nodes[1..].count(id => tree.is_statement(id))
+}
+
 fn insertion(alignment: Alignment, fragment: Fragment) -> Entry {
   tree = alignment.after.tree
   var edits = List<Edit>()
@@ -83,7 +89,11 @@ fn insertion(alignment: Alignment, fragment: Fragment) -> Entry {
   for id in fragment.kept { edits.push(move_to(alignment, id)) }
 
   Entry {
-    action: if fragment.kept.is_empty() { :inserted } else { :wrapped },
+    action: if fragment.kept.is_empty() {
+      :inserted
+    } else {
+      :wrapped(statements_inside(tree, fragment))
+    },
     before: site_in(alignment.before.tree, alignment.after, fragment),
     after: site_of(tree, [fragment.top]),
     edits,
@@ -100,7 +110,11 @@ fn deletion(alignment: Alignment, fragment: Fragment) -> Entry {
   }
 
   Entry {
-    action: if fragment.kept.is_empty() { :deleted } else { :unwrapped },
+    action: if fragment.kept.is_empty() {
+      :deleted
+    } else {
+      :unwrapped(statements_inside(alignment.before.tree, fragment))
+    },
     before: site_of(alignment.before.tree, [fragment.top]),
     after: site_in(alignment.after.tree, alignment.before, fragment),
     edits,
@@ -109,10 +123,29 @@ fn deletion(alignment: Alignment, fragment: Fragment) -> Entry {
 
 fn replacement(alignment: Alignment, removed: Fragment, added: Fragment) -> Entry {
   Entry {
-    action: :replaced(added.kept.count(id => alignment.after.tree.is_statement(id))),
+    action: :replaced(
+      added.kept.count(id => alignment.after.tree.is_statement(id)),
+      statements_inside(alignment.before.tree, removed),
+      statements_inside(alignment.after.tree, added),
+    ),
     before: site_of(alignment.before.tree, [removed.top]),
     after: site_of(alignment.after.tree, [added.top]),
     edits: deletion(alignment, removed).edits + insertion(alignment, added).edits,
+  }
+}
+
+fn movement(alignment: Alignment, after: Id) -> Entry {
+  old_tree = alignment.before.tree
+  new_tree = alignment.after.tree
+  before = alignment.after.partner(after)
+  has_same_place = alignment.before.partners[old_tree.parent(before)] == new_tree.parent(after)
+    and old_tree.row(before).field == new_tree.row(after).field
+
+  Entry {
+    action: if has_same_place { :reordered } else { :moved },
+    before: site_of(old_tree, [before]),
+    after: site_of(new_tree, [after]),
+    edits: [move_to(alignment, after)],
   }
 }
 
@@ -177,13 +210,7 @@ pub fn derive(alignment: Alignment) -> List<Entry> {
 
     add_fragments(edit entries, alignment, before, after)
     for held in alignment.after.held_by(after) {
-      if alignment.after.stays[held] { continue }
-      entries.push(Entry {
-        action: :moved,
-        before: site_of(old_tree, [alignment.after.partner(held)]),
-        after: site_of(new_tree, [held]),
-        edits: [move_to(alignment, held)],
-      })
+      if not alignment.after.stays[held] { entries.push(movement(alignment, held)) }
     }
   }
 

@@ -6,8 +6,8 @@ import ./versions { Versions }
 // How many entries in a row it takes to be folded. Fewer are worth quoting one by one.
 table min_run(action: Action) -> Int? {
   :inserted or :deleted => 4
-  :moved                => 2
-  :wrapped or :unwrapped or :replaced(_) or :changed or :renamed(_) => none
+  :reordered or :moved  => 2
+  :wrapped(_) or :unwrapped(_) or :replaced(_, _, _) or :changed or :renamed(_) => none
 }
 
 // Each definition keeps its own entry, since a reviewer looks for it by name.

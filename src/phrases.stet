@@ -56,6 +56,8 @@ fn part_name(kind: Str, field: Str) -> Text {
     "test" => "condition"
     "left" | "right" => "{field} side"
     "comparators" => "right side"
+    "func" => "function"
+    "iter" => "iterable"
     "elts" => "items"
     else => if kind == "Parameter" or field == "args" {
       "{noun(kind, field) else field}s"

@@ -35,16 +35,15 @@ fn kept(source: Source, nodes: [Id]) -> Text {
   }
 }
 
-fn Report.replacement(self, before: Id, after: Id, kept_statements: Size) -> Text {
+// As in ", adding 2 statements".
+fn tally(verb: Str, count: Size) -> Text {
+  if count == 0 { "" } else { ", {verb} {count.with_noun("statement")}" }
+}
+
+fn Report.replacement(self, before: Id, after: Id) -> Text {
   code = @after.code(after)
   (from, to) = contrast(@before.code(before), code)
-  keeping = if kept_statements > 0 {
-    ", keeping {kept_statements.with_noun("statement")}"
-  } else {
-    ""
-  }
-
-  "replaced {from} with {to}{@after.context(after, code)}{keeping}"
+  "replaced {from} with {to}{@after.context(after, code)}"
 }
 
 // Quotes an expression and the one that's around it, which needn't repeat a long one.
@@ -100,20 +99,15 @@ fn Report.rename(self, before: [Id], after: [Id], missed: Id?) -> Text {
   text
 }
 
-fn Report.movement(self, before: [Id], after: [Id]) -> Text {
-  var text = "moved {@before.run_name(before)}"
-  from = @before.place(before[0])
-  to = @after.place(after[0])
-  if from != to { text += " from {from} to {to}" }
-
-  tree = @after.tree
-  if tree.sibling_before(after[0]) is some(previous) {
-    text += ", now after {@after.name(previous)}"
-  } else if tree.sibling_after(after[after.size - 1]) is some(next) {
-    text += ", now before {@after.name(next)}"
+// Says where a run of moved nodes is among its new siblings.
+fn Report.neighbor(self, after: [Id]) -> Text {
+  if @after.tree.sibling_before(after[0]) is some(previous) {
+    ", now after {@after.name(previous)}"
+  } else if @after.tree.sibling_after(after[after.size - 1]) is some(next) {
+    ", now before {@after.name(next)}"
+  } else {
+    ""
   }
-
-  text
 }
 
 fn Report.description(self, entry: Entry) -> Text {
@@ -122,21 +116,25 @@ fn Report.description(self, entry: Entry) -> Text {
   match entry.action {
     :inserted => "inserted {whole(@after, entry.after)}"
     :deleted => "deleted {whole(@before, entry.before)}"
-    :wrapped => @wrapping(before, after[0])
-    :unwrapped => @unwrapping(before[0], after)
-    :replaced(kept_statements) => @replacement(before[0], after[0], kept_statements)
-    :moved => @movement(before, after)
+    :wrapped(added) => @wrapping(before, after[0]) + tally("adding", added)
+    :unwrapped(dropped) => @unwrapping(before[0], after) + tally("dropping", dropped)
+    :replaced(kept_count, dropped, added) => {
+      tallies = tally("keeping", kept_count) + tally("dropping", dropped) + tally("adding", added)
+      @replacement(before[0], after[0]) + tallies
+    }
+    :reordered => "moved {@before.run_name(before)}{@neighbor(after)}"
+    :moved => {
+      places = "from {@before.place(before[0])} to {@after.place(after[0])}"
+      "moved {@before.run_name(before)} {places}{@neighbor(after)}"
+    }
     :changed => @change(before[0], after[0])
     :renamed(missed) => @rename(before, after, missed)
   }
 }
 
 fn Report.scope(self, entry: Entry) -> Text {
-  match entry.action {
-    :deleted | :unwrapped => @before.scope(entry.before.nodes)
-    :inserted | :wrapped | :replaced(_) | :moved | :changed | :renamed(_) =>
-      @after.scope(entry.after.nodes)
-  }
+  is_gone = entry.action is :deleted | :unwrapped(_)
+  if is_gone { @before.scope(entry.before.nodes) } else { @after.scope(entry.after.nodes) }
 }
 
 fn Report.listing(self, entries: [Entry]) -> Text {
