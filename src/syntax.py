@@ -7,6 +7,8 @@ a node's place (Load or Store), a string's `u` prefix and a docstring's margins.
 import ast
 import codecs
 import copy
+import functools
+import gc
 import importlib.util
 import textwrap
 import warnings
@@ -15,6 +17,9 @@ from stet import Category, InvalidSource, Lines, Node, Row
 
 # What the parser has to say about the files' style is no part of a comparison.
 warnings.simplefilter("ignore")
+
+# Trees have no cycles, and searching a large one for them takes longer than building it.
+gc.disable()
 
 
 class Leaf(ast.AST):
@@ -113,17 +118,21 @@ def parameters_of(arguments):
             yield field, spanning(Parameter(arg.arg, arg.annotation, default), arg, default or arg)
 
 
+@functools.cache
+def child_fields(kind, fields):
+    """Returns every field that isn't part of a node's value, so one that Python adds can't be lost."""
+    skipped = ("ctx", NAME_FIELDS.get(kind), *VALUE_FIELDS.get(kind, ()))
+    return [field for field in dict.fromkeys((*LEADING_FIELDS.get(kind, ()), *fields)) if field not in skipped]
+
+
 def children_of(node, kind):
-    """Yields each child with its field. A field that isn't named above can't be lost: it's a child."""
+    """Yields each child with its field."""
     if kind == "Dict":
         for key, value in zip(node.keys, node.values):
             yield "items", spanning(DictItem(key, value), key or value, value)
         return
 
-    fields = dict.fromkeys((*LEADING_FIELDS.get(kind, ()), *node._fields))
-    for field in fields:
-        if field == "ctx" or field == NAME_FIELDS.get(kind) or field in VALUE_FIELDS.get(kind, ()):
-            continue
+    for field in child_fields(kind, node._fields):
         value = getattr(node, field, None)
         for item in value if isinstance(value, list) else [value]:
             if isinstance(item, ast.arguments):
