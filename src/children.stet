@@ -13,6 +13,7 @@ fn Matcher.pair_descendants(edit self) {
     if @versions.are_identical(before, after) { continue }
 
     @pair_identical_children(before, after)
+    @pair_reordered_children(before, after)
     @pair_named_children(before, after)
     for gap in @gaps(before, after) { @pair_wrapped_copies(gap) }
     for gap in @gaps(before, after) { @pair_in_order(@candidates(gap.before, gap.after)) }
@@ -51,22 +52,29 @@ fn Matcher.pair_identical_children(edit self, before: Id, after: Id) {
   for change in diff.items(old_keys, new_keys) {
     if change is :same(i, j) { @pair(old_children[i], new_children[j]) }
   }
-
-  // The rest have changed their order. They may also have changed fields, unless they're leaves.
-  var waiting = Map<(Text, Shape), Deque<Id>>()
-  for id in free_children(new_tree, @matching.in_before, after) {
-    waiting.get_or_insert((leaf_field(new_tree, id), @versions.after_shapes[id]), Deque())
-      .push_back(id)
-  }
-
-  for id in free_children(old_tree, @matching.in_after, before) {
-    edit twins = waiting.get((leaf_field(old_tree, id), @versions.before_shapes[id])) else continue
-    if twins.pop_front() is some(twin) { @pair(id, twin) }
-  }
 }
 
-fn leaf_field(tree: Tree, id: Id) -> Text {
-  if tree.subtree_size(id) == 1 { tree.row(id).field } else { "" }
+// Groups the children that are copies of each other. A leaf is only a copy within its field, so
+// that `a < b` and `b < c` don't share their `b`.
+fn copies_among(tree: Tree, shapes: [Shape], children: [Id]) -> Map<(Text, Shape), List<Id>> {
+  children.group_by(id => {
+    field: Text = if tree.subtree_size(id) == 1 { tree.row(id).field } else { "" }
+    (field, shapes[id])
+  })
+}
+
+// Pairs the identical children that changed their order or their field. Small ones that are
+// repeated, like the zeros in a table, are more likely to have been edited.
+fn Matcher.pair_reordered_children(edit self, before: Id, after: Id) {
+  old_children = free_children(@versions.before, @matching.in_after, before)
+  new_children = free_children(@versions.after, @matching.in_before, after)
+  new_copies = copies_among(@versions.after, @versions.after_shapes, new_children)
+  for key, copies in copies_among(@versions.before, @versions.before_shapes, old_children) {
+    others = new_copies.get(key) else continue
+    is_unique = copies.size == 1 and others.size == 1
+    if not is_unique and not is_distinctive(@versions.before, copies[0]) { continue }
+    for at in 0..min(copies.size, others.size) { @pair(copies[at], others[at]) }
+  }
 }
 
 // What tells a node from its siblings, such as a parameter's name, a dict's key, an assignment's

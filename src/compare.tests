@@ -168,3 +168,15 @@ test "a block's heading doesn't hide the statements that came or went with it" {
 test "an item that's reordered hasn't left its list" {
   expect rows("[a, b, c]", "[b, c, a]") == ["1 1 moved `a`, now after `c`"]
 }
+
+test "values that are repeated in a table are edited, and don't move across it" {
+  expect rows("[0, 0, a, b, c, d, e, 1, 1]", "[1, 1, a, b, c, d, e, 0, 0]")
+      .map(row => row.contains("changed"))
+    == [true, true, true, true]
+}
+
+test "a rename in very many places lists the first and the last" {
+  lines = "lines 1, 3, 5, 7, 9, 11, 13, 15, 17, …, 99"
+  expect rows("f(a)\n\n".repeat(50), "f(b)\n\n".repeat(50))
+    == ["1 1 renamed `a` to `b` in 50 places (old {lines}; new {lines})"]
+}

@@ -6,6 +6,9 @@ import ./tree { Id, Tree, root }
 const max_quote_size = 72
 const context_size = 20
 
+// How many ranges of lines to list for a rename.
+const max_ranges = 10
+
 pub data Source { syntax: read Syntax, tree: read Tree }
 
 pub fn is_short(code: Str) -> Bool { code.size <= max_quote_size }
@@ -133,7 +136,13 @@ pub fn Source.name_lines(self, ids: [Id]) -> Text {
   }
 
   word = if runs is [(first, last)] and first == last { "line" } else { "lines" }
-  "{word} {runs.map(((first, last)) => range_text(first, last)).join(", ")}"
+  var ranges = runs.map(((first, last)) => range_text(first, last))
+  if ranges.size > max_ranges {
+    ranges.remove_range(max_ranges - 1, ranges.size - 1)
+    ranges.insert(max_ranges - 1, "…")
+  }
+
+  "{word} {ranges.join(", ")}"
 }
 
 pub fn range_text(first: Int, last: Int) -> Text {
