@@ -28,10 +28,13 @@ pub fn account_for(versions: Versions, matching: Matching) -> List<Entry> {
     explains(result, versions)
   }
 
+  // A reviewer is never told that there are no edits when there are some.
+  claim if succeeds and result.is_empty() { versions.before.rows() == versions.after.rows() }
+
   if versions.before.rows() == versions.after.rows() { return [] }
 
   derived = folding.fold_runs(entries.derive(alignment.align(versions, matching)), versions)
   listed = folding.fold_renames(in_source_order(derived), versions)
-  if not explains(listed, versions) { fail FailedCheck {} }
+  if listed.is_empty() or not explains(listed, versions) { fail FailedCheck {} }
   listed
 }

@@ -180,3 +180,8 @@ test "a rename in very many places lists the first and the last" {
   expect rows("f(a)\n\n".repeat(50), "f(b)\n\n".repeat(50))
     == ["1 1 renamed `a` to `b` in 50 places (old {lines}; new {lines})"]
 }
+
+test "a function is renamed, even if no name in it is left" {
+  expect rows("def c(c): pass", "def count(count): pass")
+    == ["1 1 renamed function `c` to `count` in 2 places (old line 1; new line 1)"]
+}

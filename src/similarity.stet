@@ -20,7 +20,7 @@ pub fn Profile.new(tree: Tree, top: Id) -> Profile {
 
     depth = u64(row.depth - tree.row(top).depth)
     skeleton = fnv.hash_64(row.kind, fnv.hash_64(depth.le_bytes(), skeleton))
-    if not is_tiny and tree.category(id) != :identifier {
+    if not is_tiny and tree.category(id) is :statement | :other {
       skeleton = fnv.hash_64(row.value, skeleton)
     }
   }
@@ -51,7 +51,7 @@ pub fn Profile.likeness(self, other: Profile) -> F64 {
   (overlap(@kinds, other.kinds) + 2.0 * overlap(@values, other.values)) / 3.0
 }
 
-// Whether two subtrees differ only in their identifiers, or are as simple as `1` and `2` are.
+// Whether two subtrees differ only in their names, or are as simple as `1` and `2` are.
 pub fn Profile.has_skeleton_of(self, other: Profile) -> Bool { @skeleton == other.skeleton }
 
 expect overlap([1, 1, 2, 5], [1, 2, 2, 3]) == 0.5 and overlap([1], []) == 0.0
