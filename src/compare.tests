@@ -185,3 +185,8 @@ test "a function is renamed, even if no name in it is left" {
   expect rows("def c(c): pass", "def count(count): pass")
     == ["1 1 renamed function `c` to `count` in 2 places (old line 1; new line 1)"]
 }
+
+test "a try that now catches groups says so" {
+  expect rows("try: a\nexcept E: b", "try: a\nexcept* E: b")
+    == ["(1) 1 inserted `except*` in `try:`"]
+}

@@ -1,8 +1,8 @@
 """The Python side of syntax.stet: parses a file, and flattens its tree into a list of nodes.
 
 The tree is the ast module's, regrouped where that suits a reader: a dict's key goes with its value,
-a parameter with its default, and `async` is a leaf. It leaves out only positions, what follows from
-a node's place (Load or Store), a string's `u` prefix and a docstring's margins.
+a parameter with its default, and `async` and `except*` are leaves. It leaves out only positions, what
+follows from a node's place (Load or Store), a string's `u` prefix and a docstring's margins.
 """
 import ast
 import codecs
@@ -71,7 +71,7 @@ OPERATORS = {
 
 
 def kind_of(node):
-    return type(node).__name__.removeprefix("Async")
+    return type(node).__name__.removeprefix("Async").replace("TryStar", "Try")
 
 
 def value_of(node, kind):
@@ -177,8 +177,9 @@ def flatten(module):
         if isinstance(node, (ast.Module, *DEFINITIONS)):
             trim_docstring(node)
         children = list(children_of(node, kind))
-        if type(node).__name__.startswith("Async"):
-            children.insert(len(getattr(node, "decorator_list", ())), ("async", Leaf("async")))
+        if kind != type(node).__name__:
+            modifier = Leaf("except*" if kind == "Try" else "async")
+            children.insert(len(getattr(node, "decorator_list", ())), ("modifier", modifier))
 
         lines = lines_of(node, children, parent_line)
         line = lines.last if kind == "Attribute" else getattr(node, "lineno", lines.first)
