@@ -17,3 +17,21 @@
 5. **A rename is one entry,** however often the name is used.
 6. **I can follow the account down the file.** It's in source order, and each entry points to lines
    in both versions.
+
+## Other rules that a user would notice
+- How a literal is spelled is layout: its quotes, a `u` prefix, adjacent strings, `0x10` for `16`.
+- A file is read as Python would read it, in the encoding that it declares. One that Python can't
+  parse, even because it's nested too deeply, is refused.
+- Code is quoted as `ast.unparse` writes it, and cut off after 72 bytes. A block is quoted by its
+  heading. Two long values are quoted from where they start to differ.
+- A rename is the same change of name in two or more places anywhere in the file, or any change of a
+  function's or class's name. It goes by spelling, and doesn't resolve scopes. It's listed at its first
+  place, with at most ten ranges of lines for each version.
+- A rename points to the first place where the old name is left, within the function or class that
+  holds all its places. Attributes, keyword arguments and variables are looked at separately.
+- Statements that only gain or lose a block around them haven't moved. A function or class has.
+- A small statement or expression that turns up in an unrelated place is a deletion and an insertion.
+- Four or more neighbors that were inserted or deleted together are one entry, and so are two or more
+  that moved together. Functions and classes always have their own.
+- The count of reformatted statements takes an unchanged function or class as one statement. It leaves
+  out statements that have edits, and comments and blank lines between the statements that it counts.

@@ -26,6 +26,11 @@ expect_text out 'No edits'
 
 expect_exit 1 "$PROGRAM" old.py new.py
 
+# The demo prints what README.md shows.
+project=$(dirname "$0")/..
+expect_exit 1 "$PROGRAM" "$project/demo/old.py" "$project/demo/new.py"
+sed -n '/^    old  *new$/,/^    Only/p' "$project/README.md" | sed 's/^    //' | diff - out
+
 expect_exit 2 "$PROGRAM" old.py missing
 expect_text err 'no such file or folder'
 
