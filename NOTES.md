@@ -1,13 +1,7 @@
 # Notes
 
 ## Open questions
-- **Is a docstring's indentation layout?** Formatters re-indent docstrings, and so does moving a
-  function into a class, but Python's tree holds that white space as part of a value. Here it's
-  layout: the trees leave out a docstring's margin, the spaces at the ends of its lines, and the
-  blank space around it. White space in any other string is an edit.
-- **Which of two neighbors moved, when they swap?** The trees can't say. The account moves as few
-  nodes as it can, and on a tie it moves a function or class that's intact. So three functions that
-  all move past one other statement are reported as that statement's move.
+None.
 
 ## Rules that must always hold
 1. **No change is hidden.** Applying the listed edits to the old tree gives exactly the new tree.
@@ -20,6 +14,10 @@
 
 ## Other rules that a user would notice
 - How a literal is spelled is layout: its quotes, a `u` prefix, adjacent strings, `0x10` for `16`.
+- A docstring's indentation is layout: its margin, the spaces at the ends of its lines, and the blank
+  space around it. White space in any other string is an edit.
+- When neighbors swap, the fewest move, and on a tie it's a function or class that's intact. So three
+  functions that all move past one other statement are reported as that statement's move.
 - A file is read as Python would read it, in the encoding that it declares. One that Python can't
   parse, even because it's nested too deeply, is refused.
 - Code is quoted as `ast.unparse` writes it, and cut off after 72 bytes. A block is quoted by its
