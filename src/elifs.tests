@@ -53,3 +53,141 @@ test "an else that holds only an if is the same as an elif" {
   expect text_of(nested, seconds([s, m]))
     == "No edits.\n\nOnly the layout or comments changed in 1 statement.\n"
 }
+
+// Generated chains have few conditions and bodies, so their branches are alike or even the same.
+type Condition = one | two | three | flag | call
+type Body = give_one | give_two | call | long | chain
+data Branch { condition: Condition, body: Body }
+type Branches = List<Branch> where 1 <= it.size <= 12
+
+// The blocks that a chain is in, from the inside out.
+type Block = function | attempt | repeat | choice | last_choice
+type Blocks = List<Block> where it.size <= 6
+
+// What's next to a chain. It can be a copy of either version.
+type Neighbor = nothing | statement | old_copy | new_copy
+
+data Setting { ending: Body?, above: Neighbor, below: Neighbor, blocks: Blocks }
+
+table condition_code(condition: Condition) -> Str {
+  :one   => "x == 1"
+  :two   => "x == 2"
+  :three => "x == 3"
+  :flag  => "y"
+  :call  => "check(x, y) and (not y.done)"
+}
+
+fn body_code(body: Body) -> List<Text> {
+  match body {
+    :give_one => ["return 1"]
+    :give_two => ["return 2"]
+    :call => ["print(x, y, 1)", "return 1"]
+    :long => List.filled_by(12, n => "table[{n}] = load(table, {n}) + 1")
+    :chain => ["if x == 1:", "  return 1", "elif x == 2:", "  return 2"]
+  }
+}
+
+fn indented(lines: [Text]) -> List<Text> { lines.map(line => "  {line}") }
+
+fn heading(branches: [Branch], at: Int) -> Text {
+  "{if at == 0 { "if" } else { "elif" }} {condition_code(branches[at].condition)}:"
+}
+
+fn chain_code(branches: [Branch], ending: Body?) -> List<Text> {
+  var lines = List<Text>()
+  for at, branch in branches {
+    lines.push(heading(branches, at))
+    lines.extend(indented(body_code(branch.body)))
+  }
+
+  if ending is some(body) {
+    lines.push("else:")
+    lines.extend(indented(body_code(body)))
+  }
+
+  lines
+}
+
+fn neighbor_code(neighbor: Neighbor, before: [Text], after: [Text]) -> List<Text> {
+  match neighbor {
+    :nothing => []
+    :statement => ["print(x, y, 1)"]
+    :old_copy => copy before
+    :new_copy => copy after
+  }
+}
+
+// Two files that differ only in a chain, which starts on the same line in both.
+data Drafts { before: Text, after: Text, first_line: Int }
+
+fn drafts(before: [Branch], after: [Branch], setting: Setting) -> Drafts {
+  old_chain = chain_code(before, setting.ending)
+  new_chain = chain_code(after, setting.ending)
+  var above = neighbor_code(setting.above, old_chain, new_chain)
+  var below = neighbor_code(setting.below, old_chain, new_chain)
+  for block in setting.blocks {
+    (opening, closing): (List<Text>, List<Text>) = match block {
+      :function => (["def f(x):"], [])
+      :attempt => (["try:"], ["finally: pass"])
+      :repeat => (["while y:"], [])
+      :choice => (["if x == 0:"], ["elif x == 1: return 1"])
+      :last_choice => (["if x == 1: return 1", "elif x == 0:"], [])
+    }
+
+    above = opening + indented(above)
+    below = indented(below) + closing
+  }
+
+  margin = "  ".repeat(setting.blocks.size)
+  Drafts {
+    before: (above + old_chain.map(line => "{margin}{line}") + below).join("\n"),
+    after: (above + new_chain.map(line => "{margin}{line}") + below).join("\n"),
+    first_line: above.size + 1,
+  }
+}
+
+// Returns the first and last lines of a branch.
+fn lines_of(branches: [Branch], at: Int, first_line: Int) -> (Int, Int) {
+  (
+    first_line + chain_code(branches[..at], none).size,
+    first_line + chain_code(branches[..at + 1], none).size - 1,
+  )
+}
+
+fn without(branches: [Branch], at: Int) -> List<Branch> { branches[..at] + branches[at + 1..] }
+
+// Returns all that's printed below the table's heading, with single spaces and without scopes.
+fn rows(before: Str, after: Str) -> List<Text> {
+  text_of(before, after).lines()[1..].map(line => {
+    line.words().filter(word => not (word.starts_with("f") and word.ends_with("f:"))).join(" ")
+  })
+}
+
+test "adding or removing any branch of any chain is one entry, with that branch's lines" (
+  shorter: Branches,
+  extra: Branch,
+  place: u8,
+  setting: Setting,
+) {
+  var longer: List<Branch> = shorter
+  longer.insert(Int(place) % (shorter.size + 1), extra)
+  files = drafts(shorter, longer, setting)
+
+  // Of several branches in a row that are the same, any could be the new one.
+  var accounts = List<(List<Text>, List<Text>)>()
+  for at in 0..longer.size {
+    if without(longer, at) != shorter { continue }
+    (first, last) = lines_of(longer, at, files.first_line)
+    follows = "({max(1, first - 1)})"
+    position = if at == 0 { ", at the head of the chain" } else { "" }
+    branch = "`{heading(longer, at)}` and its body{position}"
+    accounts.push(
+      (
+        ["{follows} {first}-{last} inserted {branch}"],
+        ["{first}-{last} {follows} deleted {branch}"],
+      )
+    )
+  }
+
+  expect accounts.has((rows(files.before, files.after), rows(files.after, files.before)))
+}
