@@ -37,12 +37,8 @@ test "edits that don't give the new tree fail the check" {
   expect account_for(versions_of("pass", "break"), matching) fails FailedCheck {}
 }
 
-test "any matching of like nodes gives edits that pass the check" (pairs: List<(u8, u8)>) {
-  versions = versions_of(
-    "def f(a, b=1):\n  if a:\n    g(a + b, [a, 2])\n  else:\n    return h(a)\nx = f(1, 2 * b)",
-    "x = g(f(b), a - 1)\ndef h(b):\n  def f(*a): return [b, 3]\n  if b:\n    if a: g(a + a)",
-  )
-
+// Matches each drawn node of the old tree with one of its kind in the new one.
+fn drawn_matching(versions: Versions, pairs: [(u8, u8)]) -> Matching {
   var matching = Matching(versions.before.size(), versions.after.size())
   matching.pair(0, 0)
   for (drawn, choice) in pairs {
@@ -55,6 +51,27 @@ test "any matching of like nodes gives edits that pass the check" (pairs: List<(
     if not alike.is_empty() { matching.pair(before, alike[Int(choice) % alike.size]) }
   }
 
-  steps = account_for(versions, matching).flat_map(entry => entry.edits)
+  matching
+}
+
+test "any matching of like nodes gives edits that pass the check" (pairs: List<(u8, u8)>) {
+  versions = versions_of(
+    "def f(a, b=1):\n  if a:\n    g(a + b, [a, 2])\n  else:\n    return h(a)\nx = f(1, 2 * b)",
+    "x = g(f(b), a - 1)\ndef h(b):\n  def f(*a): return [b, 3]\n  if b:\n    if a: g(a + a)",
+  )
+
+  steps = account_for(versions, drawn_matching(versions, pairs)).flat_map(entry => entry.edits)
+  expect edits.apply(versions.before, steps) == versions.after.rows()
+}
+
+test "any matching of branches gives edits that pass the check" (pairs: List<(u8, u8)>) {
+  chain = "if a: pass\nelif b: pass\nelif c: pass\n"
+  nested = "  if d: pass\n  elif e: pass\n"
+  versions = versions_of(
+    "{chain}elif f:\n{nested}else:\n  pass\n{nested}",
+    "while g:\n{nested}{chain}else: pass; pass\nif h:\n{nested}elif i: pass",
+  )
+
+  steps = account_for(versions, drawn_matching(versions, pairs)).flat_map(entry => entry.edits)
   expect edits.apply(versions.before, steps) == versions.after.rows()
 }

@@ -3,8 +3,12 @@
 // A node's *holder* is its nearest matched ancestor. A matched node *stays* if it has the same
 // holder in both trees, is under the same field of it, and keeps its order among the others that
 // stay. Otherwise it *moved*. So a statement that's wrapped in a new `if` stays.
+//
+// A branch that was spliced into a chain or out of it holds just its condition and its own body.
+// What's in its `else` are its *followers*, which count as its siblings here.
 import ./chain { Link }
 import ./matching { Matching }
+import ./splices { Splices }
 import ./tree { Id, Tree, root }
 import ./versions { Versions }
 
@@ -13,12 +17,15 @@ pub type Side {
   pub readonly tree: read Tree,
   pub readonly partners: [Id?],
   pub readonly stays: List<Bool>,
-  branches: List<Id>,  // for each node, the child of its holder that it's under, or itself
+  pub readonly splices: Splices,
+  seats: List<Id>,  // for a follower, the spliced branch whose parent and field it has, or itself
+  limbs: List<Id>,  // for each node, the child of its holder that it's under, or itself
 }
 
 pub data Alignment { before: Side, after: Side }
 
 // An unmatched child of a matched node, along with all that it reaches through unmatched nodes.
+// A spliced branch is always a fragment of its own.
 pub data Fragment {
   top: Id,
   nodes: List<Id>,
@@ -26,14 +33,32 @@ pub data Fragment {
   previous: Id?,   // the last node before it that stays under the same holder
 }
 
-fn Side.new(tree: read Tree, partners: [Id?]) -> Side {
-  var branches = List.filled(tree.size(), root)
+fn Side.new(tree: read Tree, partners: [Id?], take spliced: Splices) -> Side {
+  var seats = List.filled(tree.size(), root), limbs = List.filled(tree.size(), root)
   for id in 1..tree.size() {
-    parent = tree.parent(id)
-    branches[id] = if partners[parent] is none { branches[parent] } else { id }
+    is_follower = spliced.has(tree.parent(id)) and tree.row(id).field == "orelse"
+    seats[id] = if is_follower { seats[tree.parent(id)] } else { id }
+    parent = tree.parent(seats[id])
+    limbs[id] = if partners[parent] is none { limbs[parent] } else { id }
   }
 
-  Side { tree, partners, stays: List.filled(tree.size(), false), branches }
+  Side { tree, partners, stays: List.filled(tree.size(), false), splices: spliced, seats, limbs }
+}
+
+pub fn Side.is_follower(self, id: Id) -> Bool { @seats[id] != id }
+
+// These three are like the tree's, but with followers taken out of their spliced branches.
+pub fn Side.parent(self, id: Id) -> Id { @tree.parent(@seats[id]) }
+
+pub fn Side.field(self, id: Id) -> Str { @tree.row(@seats[id]).field }
+
+fn Side.end(self, id: Id) -> Id {
+  if @splices.has(id) { @tree.branch_end(id) } else { @tree.end(id) }
+}
+
+// Returns a spliced branch's followers that stay. In the tree itself, they change parents.
+pub fn Side.staying_followers(self, id: Id) -> List<Id> {
+  if @splices.has(id) { @tree.else_part(id).filter(follower => @stays[follower]) } else { [] }
 }
 
 pub fn Side.partner(self, id: Id) -> Id { @partners[id] else panic("the node is matched") }
@@ -41,39 +66,53 @@ pub fn Side.partner(self, id: Id) -> Id { @partners[id] else panic("the node is 
 // Returns the matched nodes that this one holds.
 pub fn Side.held_by(self, holder: Id) -> List<Id> {
   var held = List<Id>(), id = holder + 1
-  while id < @tree.end(holder) {
+  end = @end(holder)
+  while id < end {
     if @partners[id] is none {
       id += 1
     } else {
       held.push(id)
-      id = @tree.end(id)
+      id = @end(id)
     }
   }
 
   held
 }
 
+// Adds the fragment that starts at a node, and then those of the spliced branches inside it.
+fn Side.add_fragment(self, edit fragments: List<Fragment>, top: Id, previous: Id?) {
+  var fragment = Fragment { top, nodes: [], kept: [], previous }, inner = List<Id>(), id = top
+  end = @end(top)
+  while id < end {
+    if @partners[id] is not none {
+      if @stays[id] { fragment.kept.push(id) }
+      id = @end(id)
+    } else if id != top and @splices.has(id) {
+      inner.push(id)
+      id = @end(id)
+    } else {
+      fragment.nodes.push(id)
+      id += 1
+    }
+  }
+
+  fragments.push(fragment)
+  for branch in inner { @add_fragment(edit fragments, branch, previous) }
+}
+
 pub fn Side.fragments_under(self, holder: Id) -> List<Fragment> {
-  var fragments = List<Fragment>(), previous: Id? = none
-  for top in @tree.children(holder) {
-    if @partners[top] is not none {
-      if @stays[top] { previous = top }
-      continue
+  var fragments = List<Fragment>(), previous: Id? = none, top = holder + 1
+  end = @end(holder)
+  while top < end {
+    if @partners[top] is none {
+      at = fragments.size
+      @add_fragment(edit fragments, top, previous)
+      previous = fragments[at].kept.last() else previous
+    } else if @stays[top] {
+      previous = top
     }
 
-    var fragment = Fragment { top, nodes: [], kept: [], previous }, id = top
-    while id < @tree.end(top) {
-      if @partners[id] is none {
-        fragment.nodes.push(id)
-        id += 1
-      } else {
-        if @stays[id] { fragment.kept.push(id) }
-        id = @tree.end(id)
-      }
-    }
-
-    previous = fragment.kept.last() else previous
-    fragments.push(fragment)
+    top = @end(top)
   }
 
   fragments
@@ -82,15 +121,15 @@ pub fn Side.fragments_under(self, holder: Id) -> List<Fragment> {
 // Whether a node would stay, if it kept its order.
 fn Alignment.can_stay(self, id: Id) -> Bool {
   partner = @before.partner(id)
-  before_branch = @before.branches[id]
-  after_branch = @after.branches[partner]
+  before_limb = @before.limbs[id]
+  after_limb = @after.limbs[partner]
 
   // A function that gains or loses a class around it has moved, even if it's on the same lines.
-  has_same_parent = before_branch == id and after_branch == partner
+  has_same_parent = before_limb == id and after_limb == partner
   if @before.tree.category(id) == :definition and not has_same_parent { return false }
 
-  @before.partners[@before.tree.parent(before_branch)] == @after.tree.parent(after_branch)
-    and @before.tree.row(before_branch).field == @after.tree.row(after_branch).field
+  @before.partners[@before.parent(before_limb)] == @after.parent(after_limb)
+    and @before.field(before_limb) == @after.field(after_limb)
 }
 
 // As many nodes as possible stay. Where there's a choice, what moves is an intact definition, or
@@ -103,9 +142,11 @@ fn weight(versions: Versions, before: Id, after: Id, count: Size) -> Int {
 }
 
 pub fn align(versions: read Versions, matching: read Matching) -> Alignment {
+  old_splices = splices.find(versions.before, versions.after, matching.in_after)
+  new_splices = splices.find(versions.after, versions.before, matching.in_before)
   var alignment = Alignment {
-    before: Side(versions.before, matching.in_after),
-    after: Side(versions.after, matching.in_before),
+    before: Side(versions.before, matching.in_after, old_splices),
+    after: Side(versions.after, matching.in_before, new_splices),
   }
 
   for holder, partner in matching.in_after {

@@ -54,6 +54,21 @@ test "an else that holds only an if is the same as an elif" {
     == "No edits.\n\nOnly the layout or comments changed in 1 statement.\n"
 }
 
+test "a branch that's written inside an else is an elif too" {
+  expect rows("if a: b\nelse: c", "if a: b\nelse:\n  if d: e\n  else: c")
+    == ["(1) 3 inserted `elif d:` and its body"]
+}
+
+test "turning an elif into a separate if is an edit" {
+  expect rows("if a: b\nelif c: d", "if a: b\nif c: d")[0]
+    == "2 2 moved `elif c:` from the else branch of `if a:` to the top level, now after `if a:`"
+}
+
+test "an else that gains a condition is wrapped in it" {
+  expect rows("if a: b\nelse: f(c)", "if a: b\nelif d: f(c)\nelse: raise")
+    == ["2 2-3 inserted `elif d:` around `f(c)`, adding 1 statement"]
+}
+
 // Generated chains have few conditions and bodies, so their branches are alike or even the same.
 type Condition = one | two | three | flag | call
 type Body = give_one | give_two | call | long | chain

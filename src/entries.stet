@@ -21,7 +21,8 @@ pub type Action =
 pub data Site {
   nodes: List<Id>,
   lines: Lines,
-  start: Id,  // orders the sites that start on one line
+  start: Id,                // orders the sites that start on one line
+  is_branch: Bool = false,  // whether it's one branch of a chain, without those that follow it
 }
 
 // One line of the account, and the edits that it stands for.
@@ -33,6 +34,11 @@ pub fn site_of(tree: Tree, nodes: [Id]) -> Site {
   first = nodes.map(id => tree.nodes[id].lines.first).min() else panic("there's a node")
   last = nodes.map(id => tree.nodes[id].lines.last).max() else panic("there's a node")
   Site { nodes, lines: Lines { first, last }, start: nodes[0] }
+}
+
+fn site_of_node(side: Side, id: Id) -> Site {
+  if not side.splices.has(id) { return site_of(side.tree, [id]) }
+  Site { nodes: [id], lines: side.tree.branch_lines(id), start: id, is_branch: true }
 }
 
 fn site_of_value(tree: Tree, id: Id) -> Site {
@@ -48,11 +54,19 @@ fn site_in(other: Tree, side: Side, fragment: Fragment) -> Site {
     return site_of(other, fragment.kept.map(id => side.partner(id)))
   }
 
-  (line, start) = if fragment.previous is some(previous) {
+  (line, start) = if side.splices.get(fragment.top) is some(anchor) {
+    neighbor = side.partner(anchor)
+    if anchor < fragment.top {
+      (other.branch_lines(neighbor).last, other.branch_end(neighbor))
+    } else {
+      head = other.chain_head(neighbor)
+      (other.line_before(head), head)
+    }
+  } else if fragment.previous is some(previous) {
     neighbor = side.partner(previous)
     (other.nodes[neighbor].lines.last, other.end(neighbor))
   } else {
-    holder = side.partner(side.tree.parent(fragment.top))
+    holder = side.partner(side.parent(fragment.top))
     (other.nodes[holder].lines.first, holder + 1)
   }
 
@@ -74,6 +88,28 @@ fn move_to(alignment: Alignment, after: Id) -> Edit {
   :move(alignment.after.partner(after), place_of(alignment, after))
 }
 
+// Moves the nodes that stay, but that have a new node or a spliced branch as their new parent.
+fn moves_into(alignment: Alignment, top: Id, kept: [Id]) -> List<Edit> {
+  side = alignment.after
+  (kept.filter(id => not side.is_follower(id)) + side.staying_followers(top)).map(
+    id => move_to(alignment, id)
+  )
+}
+
+// Moves the nodes that stay, but that lose their old parent, unless `moves_into` moves them.
+fn moves_out_of(alignment: Alignment, top: Id, kept: [Id]) -> List<Edit> {
+  side = alignment.before
+  (kept.filter(id => not side.is_follower(id)) + side.staying_followers(top)).filter_map(id => {
+    after = side.partner(id)
+    has_old_parent = alignment.after.partners[alignment.after.tree.parent(after)] is not none
+    if has_old_parent and not alignment.after.is_follower(after) {
+      move_to(alignment, after)
+    } else {
+      none
+    }
+  })
+}
+
 fn statements_inside(tree: Tree, fragment: Fragment) -> Size {
   fragment.nodes[1..].count(id => tree.is_statement(id))
 }
@@ -86,7 +122,7 @@ fn insertion(alignment: Alignment, fragment: Fragment) -> Entry {
     edits.push(:insert(edit_id(alignment, id), row.kind, row.value, place_of(alignment, id)))
   }
 
-  for id in fragment.kept { edits.push(move_to(alignment, id)) }
+  edits.append(moves_into(alignment, fragment.top, fragment.kept))
 
   Entry {
     action: if fragment.kept.is_empty() {
@@ -95,27 +131,21 @@ fn insertion(alignment: Alignment, fragment: Fragment) -> Entry {
       :wrapped(statements_inside(tree, fragment))
     },
     before: site_in(alignment.before.tree, alignment.after, fragment),
-    after: site_of(tree, [fragment.top]),
+    after: site_of_node(alignment.after, fragment.top),
     edits,
   }
 }
 
 fn deletion(alignment: Alignment, fragment: Fragment) -> Entry {
-  var edits = fragment.nodes.map(id => Edit.delete(id))
-  for id in fragment.kept {
-    // One that goes into inserted code is moved by that insertion.
-    after = alignment.before.partner(id)
-    has_old_parent = alignment.after.partners[alignment.after.tree.parent(after)] is not none
-    if has_old_parent { edits.push(move_to(alignment, after)) }
-  }
-
+  edits =
+    fragment.nodes.map(id => Edit.delete(id)) + moves_out_of(alignment, fragment.top, fragment.kept)
   Entry {
     action: if fragment.kept.is_empty() {
       :deleted
     } else {
       :unwrapped(statements_inside(alignment.before.tree, fragment))
     },
-    before: site_of(alignment.before.tree, [fragment.top]),
+    before: site_of_node(alignment.before, fragment.top),
     after: site_in(alignment.after.tree, alignment.before, fragment),
     edits,
   }
@@ -128,8 +158,8 @@ fn replacement(alignment: Alignment, removed: Fragment, added: Fragment) -> Entr
       statements_inside(alignment.before.tree, removed),
       statements_inside(alignment.after.tree, added),
     ),
-    before: site_of(alignment.before.tree, [removed.top]),
-    after: site_of(alignment.after.tree, [added.top]),
+    before: site_of_node(alignment.before, removed.top),
+    after: site_of_node(alignment.after, added.top),
     edits: deletion(alignment, removed).edits + insertion(alignment, added).edits,
   }
 }
@@ -138,8 +168,9 @@ fn movement(alignment: Alignment, after: Id) -> Entry {
   old_tree = alignment.before.tree
   new_tree = alignment.after.tree
   before = alignment.after.partner(after)
-  has_same_place = alignment.before.partners[old_tree.parent(before)] == new_tree.parent(after)
-    and old_tree.row(before).field == new_tree.row(after).field
+  has_same_place = alignment.before.partners[alignment.before.parent(before)]
+      == alignment.after.parent(after)
+    and alignment.before.field(before) == alignment.after.field(after)
 
   Entry {
     action: if has_same_place { :reordered } else { :moved },
@@ -151,19 +182,27 @@ fn movement(alignment: Alignment, after: Id) -> Entry {
 
 // A removed and an added fragment make a replacement if nothing else has the same slot. That's the
 // first node that they keep, or else the gap that they fill.
-type Slot = around(Id) | gap(field: Text, previous: Id?)
+type Slot = around(Id) | gap(field: Text, previous: Id?) | end_of_chain
 
-// Returns the index of the only fragment in each slot, or none if it has several. A slot names
-// nodes by the ids that `old_id` gives. One function in another's place doesn't replace it.
-fn by_slot(tree: Tree, fragments: [Fragment], old_id: fn(Id) -> Id) -> Map<Slot, Int?> {
+// Names nodes by the ids that `old_id` gives. One function in another's place doesn't replace it,
+// and nor does a branch, unless it's all of an anchor's `else`.
+fn slot_of(side: Side, fragment: Fragment, old_id: fn(Id) -> Id) -> Slot? {
+  top = fragment.top
+  if fragment.kept.first() is some(kept) { return :around(old_id(kept)) }
+  if side.tree.category(top) == :definition { return none }
+  if side.splices.get(top) is some(anchor) {
+    is_whole_else = side.tree.parent(top) == anchor and side.tree.else_part(top).is_empty()
+    return if is_whole_else { :end_of_chain } else { none }
+  }
+
+  :gap(side.field(top), fragment.previous.map(id => old_id(id)))
+}
+
+// Returns the index of the only fragment in each slot, or none if it has several.
+fn by_slot(side: Side, fragments: [Fragment], old_id: fn(Id) -> Id) -> Map<Slot, Int?> {
   var slots = Map<Slot, Int?>()
   for index, fragment in fragments {
-    if fragment.kept.is_empty() and tree.category(fragment.top) == :definition { continue }
-    slot: Slot = match fragment.kept.first() {
-      some(kept) => :around(old_id(kept))
-      none => :gap(tree.row(fragment.top).field, fragment.previous.map(id => old_id(id)))
-    }
-
+    slot = slot_of(side, fragment, old_id) else continue
     slots[slot] = if slots.has(slot) { none } else { index }
   }
 
@@ -173,9 +212,9 @@ fn by_slot(tree: Tree, fragments: [Fragment], old_id: fn(Id) -> Id) -> Map<Slot,
 fn add_fragments(edit entries: List<Entry>, alignment: Alignment, before: Id, after: Id) {
   removed = alignment.before.fragments_under(before)
   added = alignment.after.fragments_under(after)
-  added_slots = by_slot(alignment.after.tree, added, id => alignment.after.partner(id))
+  added_slots = by_slot(alignment.after, added, id => alignment.after.partner(id))
   var replaced = Set<Int>(), replacing = Set<Int>()
-  for slot, only in by_slot(alignment.before.tree, removed, id => id) {
+  for slot, only in by_slot(alignment.before, removed, id => id) {
     if only is some(index) and added_slots.get(slot) is some(some(other)) {
       entries.push(replacement(alignment, removed[index], added[other]))
       replaced.add(index)

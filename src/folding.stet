@@ -19,8 +19,13 @@ fn is_next(tree: Tree, first: [Id], second: [Id]) -> Bool {
     and tree.category(second[0]) != :definition
 }
 
+fn is_of_branch(entry: Entry) -> Bool { entry.before.is_branch or entry.after.is_branch }
+
+// Each branch keeps its own entry too.
 fn continues(previous: Entry, entry: Entry, versions: Versions) -> Bool {
   previous.action == entry.action
+    and not is_of_branch(previous)
+    and not is_of_branch(entry)
     and is_next(versions.before, previous.before.nodes, entry.before.nodes)
     and is_next(versions.after, previous.after.nodes, entry.after.nodes)
 }

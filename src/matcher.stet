@@ -1,6 +1,6 @@
 // Decides which nodes of the two trees go together. Any matching of nodes of the same kind gives
 // correct edits, so what's here only affects how short and natural the account is.
-part children, strays
+part branches, children, strays
 
 import diff
 import ./chain { Link }
@@ -38,6 +38,7 @@ pub fn match_trees(versions: Versions) -> Matching {
   }
 
   matcher.pair(root, root)
+  matcher.pair_around_branch(root, root)
   matcher.pair_unique_subtrees()
   matcher.pair_namesakes()
   matcher.pair_similar_parents()

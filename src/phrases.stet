@@ -81,6 +81,11 @@ pub fn Source.name(self, id: Id) -> Text {
   if noun(row.kind, row.field) is some(word) { "{word} {quoted}" } else { quoted }
 }
 
+// A branch that's written as an `if` inside an `else` is an `elif` like any other.
+pub fn Source.branch_name(self, id: Id) -> Text {
+  quote("{if @tree.is_elif(id) { "el" } else { "" }}{@code(id).trim_prefix("el")}")
+}
+
 // Names one node, or a run of siblings, as in "5 statements (`a = 1` to `e = 5`)".
 pub fn Source.run_name(self, ids: [Id]) -> Text {
   if ids is [only] { return @name(only) }

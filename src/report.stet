@@ -15,6 +15,8 @@ fn lines_text(site: Site) -> Text {
 // Names the code that came or went, and says where if its lines and scope wouldn't.
 fn whole(source: Source, site: Site) -> Text {
   id = site.nodes[0]
+  if site.is_branch { return "{source.branch_name(id)} and its body" }
+
   code = source.code(id)
   is_in_branch =
     source.tree.row(id).field is "orelse" | "finalbody" and not code.starts_with("elif ")
@@ -132,6 +134,16 @@ fn Report.description(self, entry: Entry) -> Text {
   }
 }
 
+fn is_head(source: Source, site: Site) -> Bool {
+  site.is_branch and not source.tree.is_elif(site.nodes[0])
+}
+
+// Without this, a chain's first branch would read as a separate `if`.
+fn Report.position(self, entry: Entry) -> Str {
+  is_at_head = is_head(@before, entry.before) or is_head(@after, entry.after)
+  if is_at_head { ", at the head of the chain" } else { "" }
+}
+
 fn Report.scope(self, entry: Entry) -> Text {
   is_gone = entry.action is :deleted | :unwrapped(_)
   if is_gone { @before.scope(entry.before.nodes) } else { @after.scope(entry.after.nodes) }
@@ -142,7 +154,8 @@ fn Report.listing(self, entries: [Entry]) -> Text {
   for entry in entries {
     scope = @scope(entry)
     prefix = if scope.is_empty() { "" } else { "{scope}: " }
-    rows.push([lines_text(entry.before), lines_text(entry.after), prefix + @description(entry)])
+    text = "{prefix}{@description(entry)}{@position(entry)}"
+    rows.push([lines_text(entry.before), lines_text(entry.after), text])
   }
 
   // This also makes any control characters in the code safe to print.

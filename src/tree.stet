@@ -1,6 +1,9 @@
 // A syntax tree. A node's id is its position in preorder, so the root is 0, and a subtree is a
 // range of ids.
-import ./syntax { Category, Node, Row }
+//
+// An `if` and its `elif`s are a *chain* of *branches*. As in Python's own tree, each branch is an
+// "If" node that's all of the `else` of the one before.
+import ./syntax { Category, Lines, Node, Row }
 
 pub type Id = Int
 
@@ -12,6 +15,7 @@ pub type Tree {
   ends: List<Id>,
   indexes: List<Size>,
   previous_siblings: List<Id?>,
+  heads: Map<Id, Id> = Map(),  // for each `elif`, the first branch of its chain
 }
 
 pub fn Tree.new(take nodes: List<Node>) -> Tree {
@@ -29,7 +33,14 @@ pub fn Tree.new(take nodes: List<Node>) -> Tree {
     ancestors.push(id)
   }
 
-  Tree { nodes, parents, ends, indexes, previous_siblings }
+  var tree = Tree { nodes, parents, ends, indexes, previous_siblings }
+  for id in 1..tree.size() {
+    if tree.is_branch(id) and tree.else_part(id) is [only] and tree.is_branch(only) {
+      tree.heads[only] = tree.chain_head(id)
+    }
+  }
+
+  tree
 }
 
 pub fn Tree.size(self) -> Size { @nodes.size }
@@ -89,4 +100,49 @@ pub fn Tree.common_scope(self, ids: [Id]) -> Id {
   }
 
   scope
+}
+
+pub fn Tree.is_branch(self, id: Id) -> Bool { @row(id).kind == "If" }
+
+pub fn Tree.is_elif(self, id: Id) -> Bool { @heads.has(id) }
+
+// Any node but an `elif` is its own head.
+pub fn Tree.chain_head(self, id: Id) -> Id { @heads.get(id) else id }
+
+pub fn Tree.heads_with_elifs(self) -> List<Id> { Set.of(@heads.values()).keys() }
+
+// Returns what follows a branch's own body: an `elif`, or the statements of an `else`.
+pub fn Tree.else_part(self, id: Id) -> List<Id> {
+  @children(id).filter(child => @row(child).field == "orelse")
+}
+
+// Returns the first id after a branch's condition and its own body.
+pub fn Tree.branch_end(self, id: Id) -> Id { @else_part(id).first() else @end(id) }
+
+pub fn Tree.next_branch(self, id: Id) -> Id? { @else_part(id).first_where(next => @is_elif(next)) }
+
+// Returns a branch and those that follow it.
+pub fn Tree.chain(self, first: Id) -> List<Id> {
+  var branches = List<Id>(), next: Id? = first
+  while next is some(id) {
+    branches.push(id)
+    next = @next_branch(id)
+  }
+
+  branches
+}
+
+// A branch's lines stop before the next `elif` or `else`.
+pub fn Tree.branch_lines(self, id: Id) -> Lines {
+  last = @children(id).last_where(child => @row(child).field == "body") else panic("it has a body")
+  Lines { first: @nodes[id].lines.first, last: @nodes[last].lines.last }
+}
+
+// Returns the line that a node follows: where its parent's child before it ends, or else where its
+// parent starts.
+pub fn Tree.line_before(self, id: Id) -> Int {
+  match @previous_siblings[id] {
+    some(sibling) => @nodes[sibling].lines.last
+    none => @nodes[@parent(id)].lines.first
+  }
 }
