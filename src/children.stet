@@ -6,40 +6,48 @@ part of matcher
 const max_scores = 100_000
 const min_reach = 16
 
+// The children of a node in each tree, in order.
+data Family { before: List<Id>, after: List<Id> }
+
 // A node comes before its descendants, so this also visits the pairs that it makes.
 fn Matcher.pair_descendants(edit self) {
   for before in 0..@versions.before.size() {
     after = @matching.in_after[before] else continue
     if @versions.are_identical(before, after) { continue }
 
-    @pair_identical_children(before, after)
-    @pair_reordered_children(before, after)
-    @pair_named_children(before, after)
-    for gap in @gaps(before, after) { @pair_wrapped_copies(gap) }
-    for gap in @gaps(before, after) { @pair_in_order(@candidates(gap.before, gap.after)) }
-    @pair_moved(
-      free_children(@versions.before, @matching.in_after, before),
-      free_children(@versions.after, @matching.in_before, after),
-    )
-
-    for gap in @gaps(before, after) { @pair_nested(gap) }
+    @pair_children(Family {
+      before: @versions.before.children(before),
+      after: @versions.after.children(after),
+    })
   }
 }
 
-fn free_children(tree: Tree, partners: [Id?], parent: Id) -> List<Id> {
-  tree.children(parent).filter(id => partners[id] is none)
+fn Matcher.pair_children(edit self, family: Family) {
+  @pair_identical_children(family)
+  @pair_reordered_children(@unmatched(family))
+  @pair_named_children(@unmatched(family))
+  for gap in @gaps(family) { @pair_wrapped_copies(gap) }
+  for gap in @gaps(family) { @pair_in_order(@candidates(gap.before, gap.after)) }
+  left = @unmatched(family)
+  @pair_moved(left.before, left.after)
+  for gap in @gaps(family) { @pair_nested(gap) }
 }
 
-fn Matcher.pair_identical_children(edit self, before: Id, after: Id) {
+fn Matcher.unmatched(self, family: Family) -> Family {
+  Family {
+    before: family.before.filter(id => @matching.in_after[id] is none),
+    after: family.after.filter(id => @matching.in_before[id] is none),
+  }
+}
+
+fn Matcher.pair_identical_children(edit self, family: Family) {
   old_tree = @versions.before
   new_tree = @versions.after
 
   // Children that are paired already take part, so that a repeated line is paired with the copy
   // that has the same neighbors.
-  old_children = old_tree.children(before)
-  new_children = new_tree.children(after)
-  old_keys = old_children.map(id => (old_tree.row(id).field, @versions.before_shapes[id]))
-  new_keys = new_children.map(id => {
+  old_keys = family.before.map(id => (old_tree.row(id).field, @versions.before_shapes[id]))
+  new_keys = family.after.map(id => {
     shape = if @matching.in_before[id] is some(partner) {
       @versions.before_shapes[partner]
     } else {
@@ -50,7 +58,7 @@ fn Matcher.pair_identical_children(edit self, before: Id, after: Id) {
   })
 
   for change in diff.items(old_keys, new_keys) {
-    if change is :same(i, j) { @pair(old_children[i], new_children[j]) }
+    if change is :same(i, j) { @pair(family.before[i], family.after[j]) }
   }
 }
 
@@ -65,11 +73,9 @@ fn copies_among(tree: Tree, shapes: [Shape], children: [Id]) -> Map<(Text, Shape
 
 // Pairs the identical children that changed their order or their field. Small ones that are
 // repeated, like the zeros in a table, are more likely to have been edited.
-fn Matcher.pair_reordered_children(edit self, before: Id, after: Id) {
-  old_children = free_children(@versions.before, @matching.in_after, before)
-  new_children = free_children(@versions.after, @matching.in_before, after)
-  new_copies = copies_among(@versions.after, @versions.after_shapes, new_children)
-  for key, copies in copies_among(@versions.before, @versions.before_shapes, old_children) {
+fn Matcher.pair_reordered_children(edit self, free: Family) {
+  new_copies = copies_among(@versions.after, @versions.after_shapes, free.after)
+  for key, copies in copies_among(@versions.before, @versions.before_shapes, free.before) {
     others = new_copies.get(key) else continue
     is_unique = copies.size == 1 and others.size == 1
     if not is_unique and not is_distinctive(@versions.before, copies[0]) { continue }
@@ -106,11 +112,9 @@ fn named_children(tree: Tree, shapes: [Shape], children: [Id]) -> Map<Title, Id?
   named
 }
 
-fn Matcher.pair_named_children(edit self, before: Id, after: Id) {
-  old_children = free_children(@versions.before, @matching.in_after, before)
-  new_children = free_children(@versions.after, @matching.in_before, after)
-  new_named = named_children(@versions.after, @versions.after_shapes, new_children)
-  for title, only in named_children(@versions.before, @versions.before_shapes, old_children) {
+fn Matcher.pair_named_children(edit self, free: Family) {
+  new_named = named_children(@versions.after, @versions.after_shapes, free.after)
+  for title, only in named_children(@versions.before, @versions.before_shapes, free.before) {
     if only is some(id) and new_named.get(title) is some(some(other)) { @pair(id, other) }
   }
 }
@@ -118,29 +122,25 @@ fn Matcher.pair_named_children(edit self, before: Id, after: Id) {
 // The unmatched children that are in one field, between the same two paired children.
 data Gap { before: List<Id> = [], after: List<Id> = [] }
 
-fn Matcher.gaps(self, before: Id, after: Id) -> List<Gap> {
-  old_children = @versions.before.children(before)
-  links = old_children.filter_map(id => {
+fn Matcher.gaps(self, family: Family) -> List<Gap> {
+  new_children = Set.of(family.after)
+  links = family.before.filter_map(id => {
     partner = try @matching.in_after[id]
-    if @versions.after.parent(partner) == after {
-      Link { position: partner, weight: 1 }
-    } else {
-      none
-    }
+    if new_children.has(partner) { Link { position: partner, weight: 1 } } else { none }
   })
 
   // Children that moved don't divide gaps. The others are known by their ids in the new tree.
   dividers = Set.of(chain.heaviest_rising(links).map(index => links[index].position))
-  var gaps = Map<(Text, Id), Gap>(), previous = after
-  for id in old_children {
+  var gaps = Map<(Text, Id), Gap>(), previous = root
+  for id in family.before {
     match @matching.in_after[id] {
       some(partner) => if dividers.has(partner) { previous = partner }
       none => gaps.get_or_insert((@versions.before.row(id).field, previous), Gap {}).before.push(id)
     }
   }
 
-  previous = after
-  for id in @versions.after.children(after) {
+  previous = root
+  for id in family.after {
     if dividers.has(id) { previous = id }
     if @matching.in_before[id] is not none { continue }
     if edit gaps.get((@versions.after.row(id).field, previous)) is some(gap) { gap.after.push(id) }
