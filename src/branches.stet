@@ -5,6 +5,16 @@ part of matcher
 // One of the two trees.
 data Version { tree: read Tree, shapes: [Shape] }
 
+fn both(versions: read Versions) -> (Version, Version) {
+  (
+    Version { tree: versions.before, shapes: versions.before_shapes },
+    Version { tree: versions.after, shapes: versions.after_shapes },
+  )
+}
+
+// Returns the shapes of a branch's condition and then of its own statements.
+fn Version.parts(self, branch: Id) -> List<Shape> { @tree.own_part(branch).map(id => @shapes[id]) }
+
 fn Version.keys(self, ids: [Id]) -> List<(Text, Shape)> {
   ids.map(id => (@tree.row(id).field, @shapes[id]))
 }
@@ -53,8 +63,7 @@ fn nodes_without(tree: Tree, top: Id, branch: Id?) -> List<Id> {
 // If one branch is the only difference between two subtrees, this pairs all the rest. That takes no
 // guessing, so neither a large branch nor a copy of the chain can mislead it.
 fn Matcher.pair_around_branch(edit self, before: Id, after: Id) {
-  old_version = Version { tree: @versions.before, shapes: @versions.before_shapes }
-  new_version = Version { tree: @versions.after, shapes: @versions.after_shapes }
+  (old_version, new_version) = both(@versions)
   removed = extra_branch(old_version, before, new_version, after)
   added = extra_branch(new_version, after, old_version, before)
   if removed is none and added is none { return }
@@ -63,4 +72,161 @@ fn Matcher.pair_around_branch(edit self, before: Id, after: Id) {
   for at, id in nodes_without(@versions.before, before, removed) {
     @matching.pair(id, new_nodes[at])
   }
+}
+
+// Maps each distinctive branch's parts to it, or to none if several have them.
+fn Version.unique_branches(self) -> Map<List<Shape>, Id?> {
+  var branches = Map<List<Shape>, Id?>()
+  for id in 1..@tree.size() {
+    if not @tree.is_branch(id) or @tree.branch_end(id) - id < min_statement_size { continue }
+    parts = @parts(id)
+    branches[parts] = if branches.has(parts) { none } else { id }
+  }
+
+  branches
+}
+
+// Pairs the intact branches that occur once in each tree, and then the rest of their chains.
+fn Matcher.pair_unique_branches(edit self) {
+  (old_version, new_version) = both(@versions)
+  new_branches = new_version.unique_branches()
+  for parts, only in old_version.unique_branches() {
+    before = only else continue
+    some(some(after)) = new_branches.get(parts) else continue
+    if @is_either_in_chain(before, after) { @pair_nodes(before, after) }
+  }
+
+  for before in 1..@versions.before.size() {
+    if @versions.before.is_branch(before) and @matching.in_after[before] is some(after) {
+      _ = @pair_chains(before, after)
+    }
+  }
+}
+
+fn Matcher.is_either_in_chain(self, before: Id, after: Id) -> Bool {
+  @versions.before.is_in_chain(before) or @versions.after.is_in_chain(after)
+}
+
+// Whether a branch is unmatched, or matched within the other tree's chain that has this head.
+fn could_be_in(other: Tree, head: Id, partner: Id?) -> Bool {
+  if partner is some(id) { other.chain_head(id) == head } else { true }
+}
+
+// Pairs the branches of the chains that these two are in, and returns whether they have a pair.
+fn Matcher.pair_chains(edit self, before: Id, after: Id) -> Bool {
+  is_reserved = @reserved_before[before] or @reserved_after[after]
+  if is_reserved or not @is_either_in_chain(before, after) { return false }
+
+  old_head = @versions.before.chain_head(before)
+  new_head = @versions.after.chain_head(after)
+  if @compared_chains.get((old_head, new_head)) is some(has_pair) { return has_pair }
+
+  chains = Family {
+    before: @versions.before.chain(old_head)
+      .filter(id => could_be_in(@versions.after, new_head, @matching.in_after[id])),
+    after: @versions.after.chain(new_head)
+      .filter(id => could_be_in(@versions.before, old_head, @matching.in_before[id])),
+  }
+
+  @pair_intact_branches(chains)
+  @pair_edited_branches(chains)
+  has_pair = chains.before.any(id => @matching.in_after[id] is not none)
+  @compared_chains[(old_head, new_head)] = has_pair
+  has_pair
+}
+
+fn Matcher.pair_intact_branches(edit self, chains: Family) {
+  (old_version, new_version) = both(@versions)
+  old_parts = chains.before.map(id => old_version.parts(id))
+  new_parts = chains.after.map(id => new_version.parts(id))
+  for change in diff.items(old_parts, new_parts) {
+    if change is :same(i, j) { @pair_nodes(chains.before[i], chains.after[j]) }
+  }
+}
+
+fn Matcher.pair_edited_branches(edit self, chains: Family) {
+  // A chain's branches tend to be alike, so those that kept their condition or body come first.
+  for gap in @gaps(chains, :branch) {
+    candidates = @candidates(gap.before, gap.after, :branch)
+    @pair_branches(
+      best_in_order(candidates.filter(pair => @has_same_condition(pair) or @has_same_body(pair)))
+    )
+  }
+
+  for gap in @gaps(chains, :branch) {
+    @pair_branches(best_in_order(@candidates(gap.before, gap.after, :branch)))
+  }
+
+  // One branch in another's place was rewritten, if any part of it can be recognized.
+  for gap in @gaps(chains, :branch) {
+    if gap.before is [before] and gap.after is [after] and @has_like_part(before, after) {
+      @pair_nodes(before, after)
+    }
+  }
+}
+
+fn Matcher.pair_branches(edit self, pairs: [Candidate]) {
+  for pair in pairs { @pair_nodes(pair.before, pair.after) }
+}
+
+fn Matcher.has_same_condition(self, pair: Candidate) -> Bool {
+  @versions.are_identical(pair.before + 1, pair.after + 1)
+}
+
+fn Matcher.has_same_body(self, pair: Candidate) -> Bool {
+  (old_version, new_version) = both(@versions)
+  old_version.parts(pair.before)[1..] == new_version.parts(pair.after)[1..]
+}
+
+// Whether anything in one branch is matched with something in the other.
+fn Matcher.shares_code(self, before: Id, after: Id) -> Bool {
+  end = @versions.after.branch_end(after)
+  @matching.in_after[before..@versions.before.branch_end(before)].any(
+    partner => partner is some(id) and after < id < end
+  )
+}
+
+fn Matcher.has_like_part(self, before: Id, after: Id) -> Bool {
+  @shares_code(before, after)
+    or not @candidates(@versions.before.own_part(before), @versions.after.own_part(after))
+      .is_empty()
+}
+
+// If branches came or went at the end of a chain, its `else` has another parent. This pairs the
+// statements in it, once it's given the old chain's last matched branch and that one's partner.
+fn Matcher.pair_else_blocks(edit self, before: Id, after: Id) {
+  old_tree = @versions.before
+  new_tree = @versions.after
+  if old_tree.next_branch(before) is some(next) and @matching.in_after[next] is not none { return }
+
+  old_rest = old_tree.chain(before)
+  new_rest = new_tree.chain(after)
+  old_head = old_tree.chain_head(before)
+  is_chain_end = old_rest[1..].all(id => @matching.in_after[id] is none)
+    and new_rest.all(id => could_be_in(old_tree, old_head, @matching.in_before[id]))
+  if not is_chain_end or (old_rest.size == 1 and new_rest.size == 1) { return }
+
+  blocks = Family {
+    before: old_tree.else_part(old_rest[old_rest.size - 1]),
+    after: new_tree.else_part(new_rest[new_rest.size - 1]),
+  }
+
+  if blocks.before.is_empty() or blocks.after.is_empty() { return }
+  @pair_identical_children(blocks)
+
+  // What was in the `else` may be in a new branch, and a branch may now have a statement beside it.
+  for gap in @gaps(Family {
+    before: old_tree.else_part(before),
+    after: new_tree.else_part(after),
+  }) {
+    @pair_wrapped_copies(gap)
+    for pair in @candidates(gap.before, gap.after) {
+      if old_tree.is_branch(pair.before) and @has_same_condition(pair) {
+        @pair(pair.before, pair.after)
+        return
+      }
+    }
+  }
+
+  @pair_children(blocks)
 }

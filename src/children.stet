@@ -15,6 +15,7 @@ fn Matcher.pair_descendants(edit self) {
     after = @matching.in_after[before] else continue
     if @versions.are_identical(before, after) { continue }
 
+    if @versions.before.is_branch(before) { @pair_else_blocks(before, after) }
     @pair_children(Family {
       before: @versions.before.children(before),
       after: @versions.after.children(after),
@@ -122,7 +123,12 @@ fn Matcher.pair_named_children(edit self, free: Family) {
 // The unmatched children that are in one field, between the same two paired children.
 data Gap { before: List<Id> = [], after: List<Id> = [] }
 
-fn Matcher.gaps(self, family: Family) -> List<Gap> {
+// A chain's branches count as one field.
+fn gap_field(tree: Tree, id: Id, extent: Extent) -> Text {
+  if extent == :branch { "" } else { tree.row(id).field }
+}
+
+fn Matcher.gaps(self, family: Family, extent: Extent = :subtree) -> List<Gap> {
   new_children = Set.of(family.after)
   links = family.before.filter_map(id => {
     partner = try @matching.in_after[id]
@@ -135,7 +141,8 @@ fn Matcher.gaps(self, family: Family) -> List<Gap> {
   for id in family.before {
     match @matching.in_after[id] {
       some(partner) => if dividers.has(partner) { previous = partner }
-      none => gaps.get_or_insert((@versions.before.row(id).field, previous), Gap {}).before.push(id)
+      none => gaps.get_or_insert((gap_field(@versions.before, id, extent), previous), Gap {}).before
+        .push(id)
     }
   }
 
@@ -143,7 +150,9 @@ fn Matcher.gaps(self, family: Family) -> List<Gap> {
   for id in family.after {
     if dividers.has(id) { previous = id }
     if @matching.in_before[id] is not none { continue }
-    if edit gaps.get((@versions.after.row(id).field, previous)) is some(gap) { gap.after.push(id) }
+    if edit gaps.get((gap_field(@versions.after, id, extent), previous)) is some(gap) {
+      gap.after.push(id)
+    }
   }
 
   gaps.values().filter(gap => not gap.after.is_empty())
@@ -151,22 +160,27 @@ fn Matcher.gaps(self, family: Family) -> List<Gap> {
 
 // Returns the pairs that score at least `min_likeness`, with `before` rising and then `after`
 // falling.
-fn Matcher.candidates(self, old_nodes: [Id], new_nodes: [Id]) -> List<Candidate> {
+fn Matcher.candidates(
+  self,
+  old_nodes: [Id],
+  new_nodes: [Id],
+  extent: Extent = :subtree,
+) -> List<Candidate> {
   if old_nodes.is_empty() or new_nodes.is_empty() { return [] }
 
-  new_profiles = new_nodes.map(id => Profile(@versions.after, id))
+  new_profiles = new_nodes.map(id => Profile(@versions.after, id, extent))
   new_titles = new_nodes.map(id => title_of(@versions.after, @versions.after_shapes, id))
   reach = max(min_reach, max_scores / old_nodes.size)
   var candidates = List<Candidate>()
   for i, before in old_nodes {
-    profile = Profile(@versions.before, before)
+    profile = Profile(@versions.before, before, extent)
     title = title_of(@versions.before, @versions.before_shapes, before)
     middle = i * new_nodes.size / old_nodes.size
     for j in reverse max(0, middle - reach)..min(new_nodes.size, middle + reach) {
       after = new_nodes[j]
       if @versions.before.row(before).kind != @versions.after.row(after).kind { continue }
 
-      likeness = if could_be_alike(@versions, before, after) {
+      likeness = if extent == :branch or could_be_alike(@versions, before, after) {
         profile.likeness(new_profiles[j])
       } else {
         0.0
@@ -185,8 +199,8 @@ fn Matcher.candidates(self, old_nodes: [Id], new_nodes: [Id]) -> List<Candidate>
   candidates
 }
 
-// Makes the best set of pairs that don't cross. One good pair outweighs several poor ones.
-fn Matcher.pair_in_order(edit self, candidates: [Candidate]) {
+// Returns the best set of pairs that don't cross. One good pair outweighs several poor ones.
+fn best_in_order(candidates: [Candidate]) -> List<Candidate> {
   links = candidates.map(candidate => {
     margin = (candidate.score - min_likeness) * 1000.0
     Link {
@@ -195,7 +209,9 @@ fn Matcher.pair_in_order(edit self, candidates: [Candidate]) {
     }
   })
 
-  for index in chain.heaviest_rising(links) {
-    @pair(candidates[index].before, candidates[index].after)
-  }
+  chain.heaviest_rising(links).map(index => candidates[index])
+}
+
+fn Matcher.pair_in_order(edit self, candidates: [Candidate]) {
+  for candidate in best_in_order(candidates) { @pair(candidate.before, candidate.after) }
 }

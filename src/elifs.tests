@@ -54,6 +54,57 @@ test "an else that holds only an if is the same as an elif" {
     == "No edits.\n\nOnly the layout or comments changed in 1 statement.\n"
 }
 
+test "edits in the other branches are reported where they are" {
+  expect text_of(seconds([s, m, h, d]), seconds([s, h, d.replace("86400", "86000")])) == """
+    old  new
+    4-5  (3)  seconds: deleted `elif unit == 'm':` and its body
+    9    7    seconds: changed `86400` to `86000` in `return 86000`
+
+    """
+
+  expect rows(seconds([s, m]), seconds([s, m, h], otherwise.replace("Value", "Key"))) == [
+    "(5) 6-7 seconds: inserted `elif unit == 'h':` and its body",
+    "7 9 seconds: changed `ValueError` to `KeyError` in `raise KeyError(unit)`",
+  ]
+
+  expect rows(seconds([s, m, d]), seconds([s, m, h, d]).replace("unit", "name")).size == 2
+}
+
+test "branches that came or went together have an entry each" {
+  expect rows("if a: pass", "if a: pass\nelif b: 1\nelif c: 2\nelif d: 3\nelif e: 4\nelse: 5") == [
+    "(1) 2 inserted `elif b:` and its body",
+    "(1) 3 inserted `elif c:` and its body",
+    "(1) 4 inserted `elif d:` and its body",
+    "(1) 5 inserted `elif e:` and its body",
+    "(1) 6 inserted `5` in the else branch of `elif e:`",
+  ]
+
+  expect rows(seconds([s, m, h, d]), seconds([h])) == [
+    "2-3 (1) seconds: deleted `if unit == 's':` and its body, at the head of the chain",
+    "4-5 (1) seconds: deleted `elif unit == 'm':` and its body",
+    "8-9 (3) seconds: deleted `elif unit == 'd':` and its body",
+  ]
+}
+
+test "a branch isn't taken for an unrelated one in its place" {
+  other = "f():\n        del x\n"
+  expect rows(seconds([s, m, d]), seconds([s, other, d])) == [
+    "4-5 (3) seconds: deleted `elif unit == 'm':` and its body",
+    "(3) 4-5 seconds: inserted `elif f():` and its body",
+  ]
+
+  expect rows(seconds([s, m], ""), seconds([s, other], "")) == [
+    "4-5 4-5 seconds: replaced `elif unit == 'm':` with `elif f():`, dropping 1 statement, adding 1 statement",
+  ]
+}
+
+test "a statement next to an else's only if doesn't move its branches" {
+  expect rows(
+    "if a: b\nelif c: d\nelse: e = 1",
+    "if a: b\nelse:\n  e = 2\n  if c: del d\n  else: e = 1",
+  ) == ["(1) 3 inserted `e = 2` in the else branch of `if a:`", "2 4 replaced `d` with `del d`"]
+}
+
 test "a branch that's written inside an else is an elif too" {
   expect rows("if a: b\nelse: c", "if a: b\nelse:\n  if d: e\n  else: c")
     == ["(1) 3 inserted `elif d:` and its body"]

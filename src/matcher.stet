@@ -5,7 +5,7 @@ part branches, children, strays
 import diff
 import ./chain { Link }
 import ./matching { Matching }
-import ./similarity { Profile }
+import ./similarity { Extent, Profile }
 import ./tree { Id, Tree, root }
 import ./versions { Shape, Versions }
 
@@ -27,6 +27,9 @@ type Matcher {
   // those, they can only be paired whole, with a copy.
   reserved_before: List<Bool>,
   reserved_after: List<Bool>,
+
+  // The heads of the chains whose branches have been compared, and whether any were paired.
+  compared_chains: Map<(Id, Id), Bool> = Map(),
 }
 
 pub fn match_trees(versions: Versions) -> Matching {
@@ -41,6 +44,7 @@ pub fn match_trees(versions: Versions) -> Matching {
   matcher.pair_around_branch(root, root)
   matcher.pair_unique_subtrees()
   matcher.pair_namesakes()
+  matcher.pair_unique_branches()
   matcher.pair_similar_parents()
   matcher.pair_descendants()
 
@@ -61,8 +65,17 @@ fn is_distinctive(tree: Tree, id: Id) -> Bool {
   }
 }
 
-// Pairs two nodes if they're free, and their whole subtrees if those are identical.
+// Pairs two nodes that seem to go together. For branches, that only means that their chains do.
 fn Matcher.pair(edit self, before: Id, after: Id) {
+  is_of_chains = @versions.before.is_branch(before)
+    and @matching.are_free(before, after)
+    and not @versions.are_identical(before, after)
+  if is_of_chains and @pair_chains(before, after) { return }
+  @pair_nodes(before, after)
+}
+
+// Pairs two nodes if they're free, and their whole subtrees if those are identical.
+fn Matcher.pair_nodes(edit self, before: Id, after: Id) {
   if not @matching.are_free(before, after) { return }
 
   if @versions.are_identical(before, after) {

@@ -10,10 +10,14 @@ pub type Profile {
   skeleton: u64,
 }
 
-pub fn Profile.new(tree: Tree, top: Id) -> Profile {
+// Whether a branch of an `if` is taken with all that follows it in its chain, or alone.
+pub type Extent = subtree | branch
+
+pub fn Profile.new(tree: Tree, top: Id, extent: Extent = :subtree) -> Profile {
+  end = if extent == :branch { tree.branch_end(top) } else { tree.end(top) }
   var kinds = List<u64>(), values = List<u64>(), skeleton: u64 = 0
-  is_tiny = tree.subtree_size(top) <= 2
-  for id in top..tree.end(top) {
+  is_tiny = end - top <= 2
+  for id in top..end {
     row = tree.row(id)
     kinds.push(fnv.hash_64(row.kind))
     if not row.value.is_empty() { values.push(fnv.hash_64(row.value)) }

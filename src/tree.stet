@@ -106,10 +106,17 @@ pub fn Tree.is_branch(self, id: Id) -> Bool { @row(id).kind == "If" }
 
 pub fn Tree.is_elif(self, id: Id) -> Bool { @heads.has(id) }
 
+pub fn Tree.is_in_chain(self, id: Id) -> Bool { @is_elif(id) or @next_branch(id) is not none }
+
 // Any node but an `elif` is its own head.
 pub fn Tree.chain_head(self, id: Id) -> Id { @heads.get(id) else id }
 
 pub fn Tree.heads_with_elifs(self) -> List<Id> { Set.of(@heads.values()).keys() }
+
+// Returns a branch's condition, and then the statements of its own body.
+pub fn Tree.own_part(self, id: Id) -> List<Id> {
+  @children(id).filter(child => @row(child).field != "orelse")
+}
 
 // Returns what follows a branch's own body: an `elif`, or the statements of an `else`.
 pub fn Tree.else_part(self, id: Id) -> List<Id> {
@@ -134,7 +141,7 @@ pub fn Tree.chain(self, first: Id) -> List<Id> {
 
 // A branch's lines stop before the next `elif` or `else`.
 pub fn Tree.branch_lines(self, id: Id) -> Lines {
-  last = @children(id).last_where(child => @row(child).field == "body") else panic("it has a body")
+  last = @own_part(id).last() else panic("it has a body")
   Lines { first: @nodes[id].lines.first, last: @nodes[last].lines.last }
 }
 
