@@ -121,6 +121,8 @@ pub fn Side.fragments_under(self, holder: Id) -> List<Fragment> {
 // Whether a node would stay, if it kept its order.
 fn Alignment.can_stay(self, id: Id) -> Bool {
   partner = @before.partner(id)
+  if @before.splices.has(id) or @after.splices.has(partner) { return false }
+
   before_limb = @before.limbs[id]
   after_limb = @after.limbs[partner]
 
@@ -137,13 +139,11 @@ fn Alignment.can_stay(self, id: Id) -> Bool {
 fn weight(versions: Versions, before: Id, after: Id, count: Size) -> Int {
   is_intact =
     versions.before.category(before) == :definition and versions.are_identical(before, after)
-  magnitude = u64(versions.before.subtree_size(before)).bit_width()
-  128 * count + magnitude + if is_intact { 0 } else { 64 }
+  chain.weight(versions.before.subtree_size(before), count) + if is_intact { 0 } else { 64 }
 }
 
 pub fn align(versions: read Versions, matching: read Matching) -> Alignment {
-  old_splices = splices.find(versions.before, versions.after, matching.in_after)
-  new_splices = splices.find(versions.after, versions.before, matching.in_before)
+  (old_splices, new_splices) = splices.find(versions, matching)
   var alignment = Alignment {
     before: Side(versions.before, matching.in_after, old_splices),
     after: Side(versions.after, matching.in_before, new_splices),

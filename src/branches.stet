@@ -142,6 +142,14 @@ fn Matcher.pair_intact_branches(edit self, chains: Family) {
   for change in diff.items(old_parts, new_parts) {
     if change is :same(i, j) { @pair_nodes(chains.before[i], chains.after[j]) }
   }
+
+  // What's left of them changed places.
+  free = @unmatched(chains)
+  new_copies = free.after.group_by(id => new_version.parts(id))
+  for parts, copies in free.before.group_by(id => old_version.parts(id)) {
+    others = new_copies.get(parts) else continue
+    for at in 0..min(copies.size, others.size) { @pair_nodes(copies[at], others[at]) }
+  }
 }
 
 fn Matcher.pair_edited_branches(edit self, chains: Family) {
@@ -152,6 +160,14 @@ fn Matcher.pair_edited_branches(edit self, chains: Family) {
       best_in_order(candidates.filter(pair => @has_same_condition(pair) or @has_same_body(pair)))
     )
   }
+
+  // It takes more than likeness to show that one was both edited and moved.
+  free = @unmatched(chains)
+  @pair_branches(
+    @candidates(free.before, free.after, :branch)
+      .filter(pair => @has_same_condition(pair) or @shares_code(pair.before, pair.after))
+      .sorted_by(pair => -pair.score)
+  )
 
   for gap in @gaps(chains, :branch) {
     @pair_branches(best_in_order(@candidates(gap.before, gap.after, :branch)))

@@ -2,6 +2,10 @@
 
 pub data Link { position: Int, weight: Int } where weight > 0
 
+// Weighs one of `count` nodes so that as many as possible stay, and then the largest. That leaves
+// room to add up to 64 for a stronger preference than size.
+pub fn weight(size: Int, count: Size) -> Int { 128 * count + u64(size).bit_width() }
+
 // The weight of a chain, and the index of its last link.
 data Best { weight: Int = 0, last: Int? = none }
 

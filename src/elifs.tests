@@ -70,6 +70,28 @@ test "edits in the other branches are reported where they are" {
   expect rows(seconds([s, m, d]), seconds([s, m, h, d]).replace("unit", "name")).size == 2
 }
 
+test "an intact branch that changes its place is one move" {
+  expect text_of(seconds([s, m, h, d]), seconds([s, h, d, m]))
+    == "old  new\n4-5  8-9  seconds: moved `elif unit == 'm':`, now after `elif unit == 'd':`\n"
+  expect rows(seconds([s, m, h]), seconds([h, s, m]))
+    == ["6-7 2-3 seconds: moved `elif unit == 'h':`, now before `elif unit == 's':`"]
+  expect rows(seconds([s, m, h], ""), seconds([m, h, s], ""))
+    == ["2-3 6-7 seconds: moved `if unit == 's':`, now after `elif unit == 'h':`"]
+}
+
+test "a branch that was moved and edited is both" {
+  expect rows(seconds([s, m, h, d]), seconds([s, h, d, m.replace("60", "61")])) == [
+    "4-5 8-9 seconds: moved `elif unit == 'm':`, now after `elif unit == 'd':`",
+    "5 9 seconds: changed `60` to `61` in `return 61`",
+  ]
+}
+
+test "a branch that leaves its chain doesn't take the later ones with it" {
+  expect rows(seconds([s, m, h]), seconds([s, h], "{otherwise}    if {m}")) == [
+    "4-5 8-9 seconds: moved `elif unit == 'm':` from the else branch of `if unit == 's':` to function `seconds`, now after `if unit == 's':`",
+  ]
+}
+
 test "branches that came or went together have an entry each" {
   expect rows("if a: pass", "if a: pass\nelif b: 1\nelif c: 2\nelif d: 3\nelif e: 4\nelse: 5") == [
     "(1) 2 inserted `elif b:` and its body",
@@ -256,4 +278,37 @@ test "adding or removing any branch of any chain is one entry, with that branch'
   }
 
   expect accounts.has((rows(files.before, files.after), rows(files.after, files.before)))
+}
+
+test "moving any branch of any chain is one entry, with that branch's lines" (
+  others: Branches,
+  moved: Branch,
+  places: (u8, u8),
+  ending: Body?,
+  blocks: Blocks,
+) {
+  var before: List<Branch> = others, after: List<Branch> = others
+  before.insert(Int(places.0) % (others.size + 1), moved)
+  after.insert(Int(places.1) % (others.size + 1), moved)
+  files = drafts(before, after, Setting { ending, above: :statement, below: :nothing, blocks })
+
+  // Another branch's move can come to the same thing.
+  var accounts = List<List<Text>>()
+  for from in 0..before.size {
+    for to in 0..after.size {
+      if before[from] != after[to] or without(before, from) != without(after, to) { continue }
+      (old_first, old_last) = lines_of(before, from, files.first_line)
+      (new_first, new_last) = lines_of(after, to, files.first_line)
+      lines = "{old_first}-{old_last} {new_first}-{new_last}"
+      neighbor = if to == 0 {
+        "before `{heading(after, 1)}`"
+      } else {
+        "after `{heading(after, to - 1)}`"
+      }
+
+      accounts.push(["{lines} moved `{heading(before, from)}`, now {neighbor}"])
+    }
+  }
+
+  expect before == after or accounts.has(rows(files.before, files.after))
 }

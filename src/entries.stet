@@ -11,7 +11,7 @@ pub type Action =
   | wrapped(added: Size)      // new code was inserted around code that stays
   | unwrapped(dropped: Size)  // the code around what stays was deleted
   | replaced(kept: Size, dropped: Size, added: Size)
-  | reordered  // it moved within one field of one parent
+  | reordered  // it moved within one field of one parent, or within one chain
   | moved
   | changed
   | renamed(missed: Id?)  // `missed` is a node of the new tree that still has the old name
@@ -164,19 +164,29 @@ fn replacement(alignment: Alignment, removed: Fragment, added: Fragment) -> Entr
   }
 }
 
-fn movement(alignment: Alignment, after: Id) -> Entry {
-  old_tree = alignment.before.tree
-  new_tree = alignment.after.tree
-  before = alignment.after.partner(after)
-  has_same_place = alignment.before.partners[alignment.before.parent(before)]
-      == alignment.after.parent(after)
-    and alignment.before.field(before) == alignment.after.field(after)
+// Whether a node is still in the same field of the same parent, or a spliced branch in the same
+// chain.
+fn has_same_place(alignment: Alignment, before: Id, after: Id) -> Bool {
+  old_side = alignment.before
+  new_side = alignment.after
+  if old_side.splices.get(before) is some(anchor) {
+    return new_side.tree.chain_head(old_side.partner(anchor)) == new_side.tree.chain_head(after)
+  }
 
+  not new_side.splices.has(after)
+    and old_side.partners[old_side.parent(before)] == new_side.parent(after)
+    and old_side.field(before) == new_side.field(after)
+}
+
+fn movement(alignment: Alignment, after: Id) -> Entry {
+  before = alignment.after.partner(after)
+  var edits: List<Edit> = [move_to(alignment, after)]
+  edits.append(moves_out_of(alignment, before, []) + moves_into(alignment, after, []))
   Entry {
-    action: if has_same_place { :reordered } else { :moved },
-    before: site_of(old_tree, [before]),
-    after: site_of(new_tree, [after]),
-    edits: [move_to(alignment, after)],
+    action: if has_same_place(alignment, before, after) { :reordered } else { :moved },
+    before: site_of_node(alignment.before, before),
+    after: site_of_node(alignment.after, after),
+    edits,
   }
 }
 

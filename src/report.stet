@@ -112,6 +112,23 @@ fn Report.neighbor(self, after: [Id]) -> Text {
   }
 }
 
+fn Report.reordering(self, entry: Entry) -> Text {
+  after = entry.after.nodes
+  tree = @after.tree
+  if not entry.before.is_branch {
+    // A chain that moved is where its head is, even if that's new.
+    return "moved {@before.run_name(entry.before.nodes)}{@neighbor(after.map(id => tree.chain_head(id)))}"
+  }
+
+  neighbor = if tree.is_elif(after[0]) {
+    "after {@after.branch_name(tree.parent(after[0]))}"
+  } else {
+    "before {@after.branch_name(tree.branch_end(after[0]))}"
+  }
+
+  "moved {@before.branch_name(entry.before.nodes[0])}, now {neighbor}"
+}
+
 fn Report.description(self, entry: Entry) -> Text {
   before = entry.before.nodes
   after = entry.after.nodes
@@ -124,7 +141,7 @@ fn Report.description(self, entry: Entry) -> Text {
       tallies = tally("keeping", kept_count) + tally("dropping", dropped) + tally("adding", added)
       @replacement(before[0], after[0]) + tallies
     }
-    :reordered => "moved {@before.run_name(before)}{@neighbor(after)}"
+    :reordered => @reordering(entry)
     :moved => {
       places = "from {@before.place(before[0])} to {@after.place(after[0])}"
       "moved {@before.run_name(before)} {places}{@neighbor(after)}"
@@ -138,8 +155,10 @@ fn is_head(source: Source, site: Site) -> Bool {
   site.is_branch and not source.tree.is_elif(site.nodes[0])
 }
 
-// Without this, a chain's first branch would read as a separate `if`.
+// Without this, a chain's first branch would read as a separate `if`. A move says where it went.
 fn Report.position(self, entry: Entry) -> Str {
+  if entry.action is :reordered | :moved { return "" }
+
   is_at_head = is_head(@before, entry.before) or is_head(@after, entry.after)
   if is_at_head { ", at the head of the chain" } else { "" }
 }

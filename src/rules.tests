@@ -17,6 +17,8 @@ type Line =
   | table_row(Name, Name)
   | give(Name)
   | open_if(Name)
+  | open_elif(Name)  // these two are `pass` unless they're in a branch's body
+  | open_else
   | open_loop(Name, Name)
   | open_function(Name, Name)
   | open_class(Name)
@@ -33,6 +35,8 @@ fn code_of(line: Line, gap: Str) -> Text {
       "{x.name} = \{'k':{gap}[{y.name}, 1, 2], {x.name}:{gap}({y.name} * 2, f'\{{x.name}}')}"
     :give(x) => "return {gap}{x.name}"
     :open_if(x) => "if {x.name}{gap}>{gap}0:"
+    :open_elif(x) => "elif {x.name}{gap}>{gap}0:"
+    :open_else => "else{gap}:"
     :open_loop(x, y) => "for {x.name} in {gap}{y.name}:"
     :open_function(f, x) => "def {f.name}({gap}{x.name}):"
     :open_class(k) => "class {k.name}{gap}:"
@@ -42,14 +46,20 @@ fn code_of(line: Line, gap: Str) -> Text {
 
 // Every block ends with a `pass`, so none is empty.
 fn program(lines: [Line], layout: Layout = Layout {}, margin: Size = 0) -> Text {
-  var text = "", depth = margin
+  var text = "", open = List<Line>()
   for line in lines {
-    text += layout.indent.repeat(depth) + code_of(line, layout.gap) + layout.ending
-    if line == :close and depth > margin { depth -= 1 }
-    if code_of(line, "").ends_with(":") and depth < margin + 50 { depth += 1 }
+    if line is :open_elif(_) | :open_else {
+      text += layout.indent.repeat(margin + open.size) + "pass" + layout.ending
+      if open.last() is not some(:open_if(_) | :open_elif(_)) { continue }
+      _ = open.pop()
+    }
+
+    text += layout.indent.repeat(margin + open.size) + code_of(line, layout.gap) + layout.ending
+    if line == :close { _ = open.pop() }
+    if code_of(line, "").ends_with(":") { open.push(line) }
   }
 
-  text + layout.indent.repeat(depth) + "pass" + layout.ending
+  text + layout.indent.repeat(margin + open.size) + "pass" + layout.ending
 }
 
 fn account_of(versions: Versions) -> List<Entry> {
