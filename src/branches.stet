@@ -107,6 +107,11 @@ fn Matcher.is_either_in_chain(self, before: Id, after: Id) -> Bool {
   @versions.before.is_in_chain(before) or @versions.after.is_in_chain(after)
 }
 
+// With nothing after them, two branches are like any other two statements.
+fn Matcher.are_last_branches(self, before: Id, after: Id) -> Bool {
+  @versions.before.else_part(before).is_empty() and @versions.after.else_part(after).is_empty()
+}
+
 // Whether a branch is unmatched, or matched within the other tree's chain that has this head.
 fn could_be_in(other: Tree, head: Id, partner: Id?) -> Bool {
   if partner is some(id) { other.chain_head(id) == head } else { true }
@@ -129,6 +134,7 @@ fn Matcher.pair_chains(edit self, before: Id, after: Id) -> Bool {
   }
 
   @pair_intact_branches(chains)
+  @pair_separated_branch(old_head, new_head, @unmatched(chains))
   @pair_edited_branches(chains)
   has_pair = chains.before.any(id => @matching.in_after[id] is not none)
   @compared_chains[(old_head, new_head)] = has_pair
@@ -152,13 +158,33 @@ fn Matcher.pair_intact_branches(edit self, chains: Family) {
   }
 }
 
+// Pairs an `elif` with the `if` that follows the other version's chain, however small they are.
+fn Matcher.pair_separated_branch(edit self, old_head: Id, new_head: Id, free: Family) {
+  if free.before.last() is some(before)
+      and @versions.after.sibling_after(new_head) is some(after)
+      and @versions.are_identical(before, after) {
+    @pair_nodes(before, after)
+  }
+
+  if free.after.last() is some(after)
+      and @versions.before.sibling_after(old_head) is some(before)
+      and @versions.are_identical(before, after) {
+    @pair_nodes(before, after)
+  }
+}
+
+// Leaves out a gap of two last branches, which `pair_descendants` can see to.
+fn Matcher.branch_gaps(self, chains: Family) -> List<Gap> {
+  @gaps(chains, :branch).filter(gap => not @are_last_branches(gap.before[0], gap.after[0]))
+}
+
 fn Matcher.pair_edited_branches(edit self, chains: Family) {
-  // A chain's branches tend to be alike, so those that kept their condition or body come first.
-  for gap in @gaps(chains, :branch) {
-    candidates = @candidates(gap.before, gap.after, :branch)
-    @pair_branches(
-      best_in_order(candidates.filter(pair => @has_same_condition(pair) or @has_same_body(pair)))
-    )
+  // A chain's branches tend to be alike, so those that kept their condition or body come first, and
+  // as many of them as can stay in order.
+  for gap in @branch_gaps(chains) {
+    known = @candidates(gap.before, gap.after, :branch)
+      .filter(pair => @has_same_condition(pair) or @has_same_body(pair.before, pair.after))
+    @pair_branches(best_in_order(known.map(pair => Candidate { ..pair, score: pair.score + 1.0 })))
   }
 
   // It takes more than likeness to show that one was both edited and moved.
@@ -169,12 +195,12 @@ fn Matcher.pair_edited_branches(edit self, chains: Family) {
       .sorted_by(pair => -pair.score)
   )
 
-  for gap in @gaps(chains, :branch) {
+  for gap in @branch_gaps(chains) {
     @pair_branches(best_in_order(@candidates(gap.before, gap.after, :branch)))
   }
 
   // One branch in another's place was rewritten, if any part of it can be recognized.
-  for gap in @gaps(chains, :branch) {
+  for gap in @branch_gaps(chains) {
     if gap.before is [before] and gap.after is [after] and @has_like_part(before, after) {
       @pair_nodes(before, after)
     }
@@ -189,9 +215,9 @@ fn Matcher.has_same_condition(self, pair: Candidate) -> Bool {
   @versions.are_identical(pair.before + 1, pair.after + 1)
 }
 
-fn Matcher.has_same_body(self, pair: Candidate) -> Bool {
+fn Matcher.has_same_body(self, before: Id, after: Id) -> Bool {
   (old_version, new_version) = both(@versions)
-  old_version.parts(pair.before)[1..] == new_version.parts(pair.after)[1..]
+  old_version.parts(before)[1..] == new_version.parts(after)[1..]
 }
 
 // Whether anything in one branch is matched with something in the other.

@@ -186,9 +186,10 @@ fn Matcher.candidates(
         0.0
       }
 
-      // Either of these is enough to be a candidate, and likeness then chooses among them.
-      is_related =
-        (title is not none and title == new_titles[j]) or profile.has_skeleton_of(new_profiles[j])
+      // Any of these is enough to be a candidate, and likeness then chooses among them.
+      is_related = (title is not none and title == new_titles[j])
+        or profile.has_skeleton_of(new_profiles[j])
+        or (extent == :branch and @has_same_body(before, after))
       score = if is_related { (1.0 + likeness) / 2.0 } else { likeness }
       if score >= min_likeness {
         candidates.push(Candidate { before, after, likeness, score })

@@ -132,7 +132,19 @@ test "a branch that's written inside an else is an elif too" {
     == ["(1) 3 inserted `elif d:` and its body"]
 }
 
+test "branches whose conditions were swapped or rewritten haven't moved" {
+  expect rows("if f(a, b): x = 0\nelif c is d: x = 1", "if c is d: x = 0\nelif f(a, b): x = 1") == [
+    "1 1 replaced `f(a, b)` with `c is d` in `if c is d:`",
+    "2 2 replaced `c is d` with `f(a, b)` in `elif f(a, b):`",
+  ]
+
+  expect rows("if a: b\nelif f(g, h).i: return 1", "if a: b\nelif c is not d: return 1")
+    == ["2 2 replaced `elif f(g, h).i:` with `elif c is not d:`, keeping 1 statement"]
+}
+
 test "turning an elif into a separate if is an edit" {
+  expect rows("if a == 1: b\nif c: d", "if a == 1: b\nelif c: d")[0]
+    == "2 2 moved `if c:` from the top level to the else branch of `if a == 1:`"
   expect rows("if a: b\nelif c: d", "if a: b\nif c: d")[0]
     == "2 2 moved `elif c:` from the else branch of `if a:` to the top level, now after `if a:`"
 }

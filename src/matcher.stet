@@ -70,7 +70,10 @@ fn Matcher.pair(edit self, before: Id, after: Id) {
   is_of_chains = @versions.before.is_branch(before)
     and @matching.are_free(before, after)
     and not @versions.are_identical(before, after)
-  if is_of_chains and @pair_chains(before, after) { return }
+  if is_of_chains and @pair_chains(before, after) and not @are_last_branches(before, after) {
+    return
+  }
+
   @pair_nodes(before, after)
 }
 
