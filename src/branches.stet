@@ -15,6 +15,12 @@ fn both(versions: read Versions) -> (Version, Version) {
 // Returns the shapes of a branch's condition and then of its own statements.
 fn Version.parts(self, branch: Id) -> List<Shape> { @tree.own_part(branch).map(id => @shapes[id]) }
 
+// Returns a block's kind and name, and the shapes of all that's in it but its statements.
+fn Version.heading(self, block: Id) -> (Text, Text, List<Shape>) {
+  parts = @tree.children(block).filter(id => not @tree.is_statement(id))
+  (@tree.row(block).kind, @tree.row(block).value, parts.map(id => @shapes[id]))
+}
+
 fn Version.keys(self, ids: [Id]) -> List<(Text, Shape)> {
   ids.map(id => (@tree.row(id).field, @shapes[id]))
 }
@@ -138,7 +144,24 @@ fn Matcher.pair_chains(edit self, before: Id, after: Id) -> Bool {
   @pair_edited_branches(chains)
   has_pair = chains.before.any(id => @matching.in_after[id] is not none)
   @compared_chains[(old_head, new_head)] = has_pair
+  if has_pair and chains.before.size != chains.after.size {
+    @pair_blocks_around(old_head, new_head)
+  }
+
   has_pair
+}
+
+// A branch that came or went can make a block less like its old self than like the one inside it.
+// So this pairs the blocks around two chains, as far out as they have the same headings.
+fn Matcher.pair_blocks_around(edit self, old_head: Id, new_head: Id) {
+  (old_version, new_version) = both(@versions)
+  var before = @versions.before.parent(old_head), after = @versions.after.parent(new_head)
+  while @matching.are_free(before, after)
+      and old_version.heading(before) == new_version.heading(after) {
+    @pair(before, after)
+    before = @versions.before.parent(@versions.before.chain_head(before))
+    after = @versions.after.parent(@versions.after.chain_head(after))
+  }
 }
 
 fn Matcher.pair_intact_branches(edit self, chains: Family) {

@@ -70,6 +70,16 @@ test "edits in the other branches are reported where they are" {
   expect rows(seconds([s, m, d]), seconds([s, m, h, d]).replace("unit", "name")).size == 2
 }
 
+test "a new branch isn't taken for the if around its chain" {
+  outer = "if self.is_special:\n"
+  rest = "self.exp == 'n':\n    return sign + 'NaN' + self.int\n  else:\n    return sign + 'sNaN' + self.int\n"
+  added = "  if self.exp == 'F':\n    return sign + 'Infinity'\n"
+  expect rows("{outer}  if {rest}x = 1", "{outer}{added}  elif {rest}x = 2") == [
+    "(1) 2-3 inserted `if self.exp == 'F':` and its body, at the head of the chain",
+    "6 8 changed `1` to `2` in `x = 2`",
+  ]
+}
+
 test "an intact branch that changes its place is one move" {
   expect text_of(seconds([s, m, h, d]), seconds([s, h, d, m]))
     == "old  new\n4-5  8-9  seconds: moved `elif unit == 'm':`, now after `elif unit == 'd':`\n"
