@@ -196,42 +196,48 @@ fn Matcher.pair_separated_branch(edit self, old_head: Id, new_head: Id, free: Fa
   }
 }
 
-// Leaves out a gap of two last branches, which `pair_descendants` can see to.
-fn Matcher.branch_gaps(self, chains: Family) -> List<Gap> {
-  @gaps(chains, :branch).filter(gap => not @are_last_branches(gap.before[0], gap.after[0]))
-}
-
 fn Matcher.pair_edited_branches(edit self, chains: Family) {
+  free = @unmatched(chains)
+  if free.before is [before] and free.after is [after] and @are_last_branches(before, after) {
+    return
+  }
+
+  candidates = @candidates(free.before, free.after, :branch)
+
   // A chain's branches tend to be alike, so those that kept their condition or body come first, and
   // as many of them as can stay in order.
-  for gap in @branch_gaps(chains) {
-    known = @candidates(gap.before, gap.after, :branch)
-      .filter(pair => @has_same_condition(pair) or @has_same_body(pair.before, pair.after))
-    @pair_branches(best_in_order(known.map(pair => Candidate { ..pair, score: pair.score + 1.0 })))
-  }
+  known =
+    candidates.filter(pair => @has_same_condition(pair) or @has_same_body(pair.before, pair.after))
+  @pair_in_place(chains, known.map(pair => Candidate { ..pair, score: pair.score + 1.0 }))
 
   // It takes more than likeness to show that one was both edited and moved.
-  free = @unmatched(chains)
-  @pair_branches(
-    @candidates(free.before, free.after, :branch)
-      .filter(pair => @has_same_condition(pair) or @shares_code(pair.before, pair.after))
-      .sorted_by(pair => -pair.score)
-  )
+  moved =
+    candidates.filter(pair => @has_same_condition(pair) or @shares_code(pair.before, pair.after))
+  for pair in moved.sorted_by(pair => -pair.score) { @pair_nodes(pair.before, pair.after) }
 
-  for gap in @branch_gaps(chains) {
-    @pair_branches(best_in_order(@candidates(gap.before, gap.after, :branch)))
-  }
+  @pair_in_place(chains, candidates)
 
   // One branch in another's place was rewritten, if any part of it can be recognized.
-  for gap in @branch_gaps(chains) {
+  for gap in @gaps(chains, :branch) {
     if gap.before is [before] and gap.after is [after] and @has_like_part(before, after) {
       @pair_nodes(before, after)
     }
   }
 }
 
-fn Matcher.pair_branches(edit self, pairs: [Candidate]) {
-  for pair in pairs { @pair_nodes(pair.before, pair.after) }
+// Makes the best set of pairs that takes no more moves. For that, a pair that's made already scores
+// more than all the candidates together.
+fn Matcher.pair_in_place(edit self, chains: Family, candidates: [Candidate]) {
+  score = 2.0 * F64(chains.before.size)
+  var pairs = candidates.filter(pair => @matching.are_free(pair.before, pair.after))
+  for before in chains.before {
+    if @matching.in_after[before] is some(after) {
+      pairs.push(Candidate { before, after, likeness: 1.0, score })
+    }
+  }
+
+  pairs.sort_by(pair => (pair.before, -pair.after))
+  for pair in best_in_order(pairs) { @pair_nodes(pair.before, pair.after) }
 }
 
 fn Matcher.has_same_condition(self, pair: Candidate) -> Bool {

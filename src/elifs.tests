@@ -96,6 +96,13 @@ test "a branch that was moved and edited is both" {
   ]
 }
 
+test "a branch that's edited while another passes it stays in its place" {
+  expect rows(seconds([d, s, m]), seconds([s, m.replace("'m'", "'min'"), d])) == [
+    "6 4 seconds: changed `'m'` to `'min'` in `elif unit == 'min':`",
+    "2-3 6-7 seconds: moved `if unit == 'd':`, now after `elif unit == 'min':`",
+  ]
+}
+
 test "a branch that leaves its chain doesn't take the later ones with it" {
   expect rows(seconds([s, m, h]), seconds([s, h], "{otherwise}    if {m}")) == [
     "4-5 8-9 seconds: moved `elif unit == 'm':` from the else branch of `if unit == 's':` to function `seconds`, now after `if unit == 's':`",
