@@ -32,6 +32,11 @@ test "a first branch says so, and its neighbor's keyword is no change" {
     == "old  new\n2-3  (1)  seconds: deleted {ending}"
 }
 
+test "of two branches that are the same, the second is the new one" {
+  expect rows(seconds([s, m]), seconds([s, s, m]))
+    == ["(3) 4-5 seconds: inserted `elif unit == 's':` and its body"]
+}
+
 test "a branch whose condition was edited is the same branch" {
   expect text_of(seconds([s, m, h, d]), seconds([s, m, h.replace("'h'", "'hr'"), d]))
     == "old  new\n6    6    seconds: changed `'h'` to `'hr'` in `elif unit == 'hr':`\n"
@@ -340,4 +345,19 @@ test "moving any branch of any chain is one entry, with that branch's lines" (
   }
 
   expect before == after or accounts.has(rows(files.before, files.after))
+}
+
+test "a function's one new branch is one entry, whatever its chain, beside another edit" (
+  shorter: Branches,
+  extra: Branch,
+  place: u8,
+  setting: Setting,
+) {
+  var longer: List<Branch> = shorter
+  longer.insert(Int(place) % (shorter.size + 1), extra)
+  files = drafts(shorter, longer, setting)
+  before = "def g():\n  {files.before.replace("\n", "\n  ")}\n"
+  after = "def g():\n  {files.after.replace("\n", "\n  ")}\n"
+  listed = rows("{before}z = 1", "{after}z = 2")
+  expect listed.size == 2 and listed[..1] == rows(before, after)
 }

@@ -41,7 +41,7 @@ pub fn match_trees(versions: Versions) -> Matching {
   }
 
   matcher.pair(root, root)
-  matcher.pair_around_branch(root, root)
+  matcher.pair_around_branches()
   matcher.pair_unique_subtrees()
   matcher.pair_namesakes()
   matcher.pair_unique_branches()

@@ -1,5 +1,5 @@
 #!/usr/bin/env python3
-"""Runs the built program on a long file and on a deep one, each reformatted and slightly edited."""
+"""Runs the built program on a long file, a deep one and a long chain, each slightly edited."""
 import ast
 import os
 import subprocess
@@ -36,3 +36,17 @@ assert found == [
 # This is nearly as deep as Python can parse.
 found = rows("x = a" + "+a" * 2500, "x = b" + " + a" * 2500)
 assert len(found) == 1 and found[0].startswith("1 1 changed `a` to `b` in `b + a + a"), found
+
+
+def chain(numbers):
+    return "if " + "elif ".join(f"x == {number}:\n  y = {number}\n" for number in numbers)
+
+
+# And this chain is nearly as long. One branch goes, one moves and one is edited.
+numbers = list(range(2500))
+found = rows(chain(numbers), chain(numbers[1:1000] + numbers[1001:] + [0]).replace("y = 2000", "y = 0"))
+assert found == [
+    "2001-2002 (1998) deleted `elif x == 1000:` and its body",
+    "4002 3998 changed `2000` to `0` in `y = 0`",
+    "1-2 4997-4998 moved `if x == 0:`, now after `elif x == 2499:`",
+], found
