@@ -268,12 +268,22 @@ fn drafts(before: [Branch], after: [Branch], setting: Setting) -> Drafts {
   }
 }
 
-// Returns the first and last lines of a branch.
-fn lines_of(branches: [Branch], at: Int, first_line: Int) -> (Int, Int) {
-  (
-    first_line + chain_code(branches[..at], none).size,
-    first_line + chain_code(branches[..at + 1], none).size - 1,
-  )
+// An `else` that holds only a chain adds that chain's branches to those that are written before it.
+fn all_branches(written: [Branch], ending: Body?) -> List<Branch> {
+  var branches = copy written
+  if ending == :chain {
+    branches.push(Branch { condition: :one, body: :give_one })
+    branches.push(Branch { condition: :two, body: :give_two })
+  }
+
+  branches
+}
+
+// Returns the first and last lines of one of those.
+fn lines_of(written: [Branch], ending: Body?, at: Int, first_line: Int) -> (Int, Int) {
+  branches = all_branches(written, ending)
+  first = first_line + chain_code(branches[..at], none).size + Int(at >= written.size)
+  (first, first + body_code(branches[at].body).size)
 }
 
 fn without(branches: [Branch], at: Int) -> List<Branch> { branches[..at] + branches[at + 1..] }
@@ -297,12 +307,19 @@ test "adding or removing any branch of any chain is one entry, with that branch'
 
   // Of several branches in a row that are the same, any could be the new one.
   var accounts = List<(List<Text>, List<Text>)>()
-  for at in 0..longer.size {
-    if without(longer, at) != shorter { continue }
-    (first, last) = lines_of(longer, at, files.first_line)
-    follows = "({max(1, first - 1)})"
+  branches = all_branches(longer, setting.ending)
+  for at in 0..branches.size {
+    if without(branches, at) != all_branches(shorter, setting.ending) { continue }
+    (first, last) = lines_of(longer, setting.ending, at, files.first_line)
+    line = if at == 0 {
+      max(1, first - 1)
+    } else {
+      lines_of(shorter, setting.ending, at - 1, files.first_line).1
+    }
+
+    follows = "({line})"
     position = if at == 0 { ", at the head of the chain" } else { "" }
-    branch = "`{heading(longer, at)}` and its body{position}"
+    branch = "`{heading(branches, at)}` and its body{position}"
     accounts.push(
       (
         ["{follows} {first}-{last} inserted {branch}"],
@@ -328,19 +345,24 @@ test "moving any branch of any chain is one entry, with that branch's lines" (
 
   // Another branch's move can come to the same thing.
   var accounts = List<List<Text>>()
-  for from in 0..before.size {
-    for to in 0..after.size {
-      if before[from] != after[to] or without(before, from) != without(after, to) { continue }
-      (old_first, old_last) = lines_of(before, from, files.first_line)
-      (new_first, new_last) = lines_of(after, to, files.first_line)
-      lines = "{old_first}-{old_last} {new_first}-{new_last}"
-      neighbor = if to == 0 {
-        "before `{heading(after, 1)}`"
-      } else {
-        "after `{heading(after, to - 1)}`"
+  old_branches = all_branches(before, ending)
+  new_branches = all_branches(after, ending)
+  for from, branch in old_branches {
+    for to in 0..new_branches.size {
+      if branch != new_branches[to] or without(old_branches, from) != without(new_branches, to) {
+        continue
       }
 
-      accounts.push(["{lines} moved `{heading(before, from)}`, now {neighbor}"])
+      (old_first, old_last) = lines_of(before, ending, from, files.first_line)
+      (new_first, new_last) = lines_of(after, ending, to, files.first_line)
+      lines = "{old_first}-{old_last} {new_first}-{new_last}"
+      neighbor = if to == 0 {
+        "before `{heading(new_branches, 1)}`"
+      } else {
+        "after `{heading(new_branches, to - 1)}`"
+      }
+
+      accounts.push(["{lines} moved `{heading(old_branches, from)}`, now {neighbor}"])
     }
   }
 
