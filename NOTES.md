@@ -4,13 +4,17 @@
 None.
 
 ## Rules that must always hold
-1. **No change is hidden.** Applying the listed edits to the old tree gives exactly the new tree.
+1. **No change is hidden.** Applying the listed edits to the old tree gives exactly the new tree. So
+   turning an `elif` into a separate `if` is an edit, and an `else` that holds only an `if` is the same
+   as an `elif`.
 2. **Nothing is counted twice.** Each node is matched at most once.
 3. **Reformatting isn't an edit.** Files that differ only in layout and comments have no edits.
 4. **A function that I moved intact is reported as a move,** and not as a deletion and an insertion.
 5. **A rename is one entry,** however often the name is used.
 6. **I can follow the account down the file.** It's in source order, and each entry points to lines
    in both versions.
+7. **Adding or removing one branch gives one entry,** however long its chain is and however alike the
+   branches are.
 
 ## Other rules that a user would notice
 - How a literal is spelled is layout: its quotes, a `u` prefix, adjacent strings, `0x10` for `16`.
@@ -30,6 +34,20 @@ None.
 - Statements that only gain or lose a block around them haven't moved. A function or class has.
 - A small statement or expression that turns up in an unrelated place is a deletion and an insertion.
 - Four or more neighbors that were inserted or deleted together are one entry, and so are two or more
-  that moved together. Functions and classes always have their own.
+  that moved together. Functions, classes and branches always have their own.
 - The count of reformatted statements takes an unchanged function or class as one statement. It leaves
   out statements that have edits, and comments and blank lines between the statements that it counts.
+- A branch is an `if` or `elif` with its own body, and its lines stop before the next `elif` or `else`.
+  One that came or went is ``inserted `elif …:` and its body``, or `deleted`, with the line that it would
+  follow in the other version. Edits in the other branches and in the `else` are reported where they are.
+- If it's a chain's first branch, the entry ends with `, at the head of the chain`. That its neighbor's
+  `if` becomes `elif`, or the reverse, is neither an entry nor reformatting.
+- An intact branch that changes its place in the chain is one move. It names the branch that it's now
+  after, or before if it's now the first.
+- A branch that came, went or moved in its chain is quoted as an `elif`, even if it's written as an `if`
+  inside an `else`.
+- A branch that was both moved and edited is recognized by its condition, or by a statement that isn't
+  small. Otherwise it's a deletion and an insertion, and so is a branch in an unrelated one's place,
+  unless they're both the last and have no `else`, which is a replacement.
+- An `else` whose statements gain a condition has an `elif` inserted around them.
+- A chain that came, went or moved as a whole is one statement.
