@@ -1,66 +1,13 @@
-// Tries the rules in NOTES.md on generated programs. Those have few names and kinds of statement,
-// so they're full of the copies and near copies that mislead a matcher.
+// Tries the rules in NOTES.md on generated programs.
 import ./account
 import ./compare
 import ./edits
 import ./entries { Entry }
 import ./helpers { versions_of }
 import ./matcher
+import ./programs { Lines, Script, Style, drafts, program }
 import ./syntax { Syntax }
 import ./versions { Versions }
-
-type Name = a | b | c
-
-type Line =
-  | assign(Name, Name)
-  | call(Name, Name, u8)
-  | table_row(Name, Name)
-  | give(Name)
-  | open_if(Name)
-  | open_elif(Name)  // these two are `pass` unless they're in a branch's body
-  | open_else
-  | open_loop(Name, Name)
-  | open_function(Name, Name)
-  | open_class(Name)
-  | close
-
-// `gap` goes wherever Python allows a space.
-data Layout { indent: Text = "  ", gap: Text = "", ending: Text = "\n" }
-
-fn code_of(line: Line, gap: Str) -> Text {
-  match line {
-    :assign(x, y) => "{x.name}{gap}={gap}{y.name}{gap}+{gap}1"
-    :call(f, x, n) => "{f.name}.run({gap}{x.name},{gap}size={n % 3})"
-    :table_row(x, y) =>
-      "{x.name} = \{'k':{gap}[{y.name}, 1, 2], {x.name}:{gap}({y.name} * 2, f'\{{x.name}}')}"
-    :give(x) => "return {gap}{x.name}"
-    :open_if(x) => "if {x.name}{gap}>{gap}0:"
-    :open_elif(x) => "elif {x.name}{gap}>{gap}0:"
-    :open_else => "else{gap}:"
-    :open_loop(x, y) => "for {x.name} in {gap}{y.name}:"
-    :open_function(f, x) => "def {f.name}({gap}{x.name}):"
-    :open_class(k) => "class {k.name}{gap}:"
-    :close => "pass"
-  }
-}
-
-// Every block ends with a `pass`, so none is empty.
-fn program(lines: [Line], layout: Layout = Layout {}, margin: Size = 0) -> Text {
-  var text = "", open = List<Line>()
-  for line in lines {
-    if line is :open_elif(_) | :open_else {
-      text += layout.indent.repeat(margin + open.size) + "pass" + layout.ending
-      if open.last() is not some(:open_if(_) | :open_elif(_)) { continue }
-      _ = open.pop()
-    }
-
-    text += layout.indent.repeat(margin + open.size) + code_of(line, layout.gap) + layout.ending
-    if line == :close { _ = open.pop() }
-    if code_of(line, "").ends_with(":") { open.push(line) }
-  }
-
-  text + layout.indent.repeat(margin + open.size) + "pass" + layout.ending
-}
 
 fn account_of(versions: Versions) -> List<Entry> {
   account.account_for(versions, matcher.match_trees(versions))
@@ -69,18 +16,6 @@ fn account_of(versions: Versions) -> List<Entry> {
 fn summary_of(before: Str, after: Str) -> compare.Summary {
   compare.summarize(Syntax.parse(before), Syntax.parse(after))
 }
-
-type Fate = kept | removed | added
-type Script = List<(Fate, Line)> where it.size <= 50
-
-fn drafts(script: Script) -> (Text, Text) {
-  (
-    program(script.filter(((fate, _)) => fate != :added).map(((_, line)) => line)),
-    program(script.filter(((fate, _)) => fate != :removed).map(((_, line)) => line)),
-  )
-}
-
-type Lines = List<Line> where it.size <= 20
 
 test "the listed edits give the new tree, and each has its line in the report" (script: Script) {
   (before, after) = drafts(script)
@@ -105,8 +40,8 @@ test "entries are in source order, and point to lines that both versions have" (
 }
 
 test "layout and comments make no edits" (lines: Lines) {
-  layout = Layout { indent: "\t", gap: " ", ending: "  # note\r\n\r\n" }
-  expect not summary_of(program(lines), program(lines, layout)).has_edits
+  style = Style { indent: "\t", gap: " ", ending: "  # note\r\n\r\n" }
+  expect not summary_of(program(lines), program(lines, style)).has_edits
 }
 
 test "a function that's moved among others is one move" (bodies: [Lines; 4], from: u8, to: u8) {
@@ -150,12 +85,7 @@ test "a function that's moved into a class is a move, whatever else changed" (
 }
 
 test "a rename is one entry" (lines: Lines) {
-  // Only the name `c` and the word `class` have that letter.
-  before = program(lines).replace("class", "CLASS")
-  versions = versions_of(
-    before.replace("CLASS", "class"),
-    before.replace("c", "count").replace("CLASS", "class"),
-  )
-
-  expect account_of(versions).size == Int(before.contains("c"))
+  before = program(lines)
+  after = program(lines, Style { last_name: "count" })
+  expect account_of(versions_of(before, after)).size == Int(before != after)
 }

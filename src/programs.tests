@@ -1,0 +1,132 @@
+// Generated Python programs. They have few names and kinds of statement, so they're full of the
+// copies and near copies that mislead a matcher.
+
+pub type Name = a | b | c
+
+// A clause that can't follow the open block is `pass`, and so is a docstring that wouldn't be one.
+pub type Line =
+  | assign(Name, Name)
+  | call(Name, Name, u8)
+  | table_row(Name, Name)
+  | give(Name)
+  | docstring(Bool)
+  | decorator(Name)  // goes on the next definition
+  | open_if(Name)
+  | open_elif(Name)
+  | open_else
+  | open_loop(Name, Name)
+  | open_try
+  | open_except(Name)
+  | open_finally
+  | open_function(Name, Name, has_docstring: Bool)
+  | open_class(Name)
+  | close
+
+pub type Lines = List<Line> where it.size <= 20
+
+// By default, each line of code is as `ast.unparse` writes it.
+pub data Style {
+  indent: Text = "  ",
+  gap: Text = "",  // goes wherever Python allows a space
+  ending: Text = "\n",
+  last_name: Text = "c",
+}
+
+fn Style.name(self, name: Name) -> Text {
+  if name == :c { @last_name } else { name.name }
+}
+
+fn Style.code(self, line: Line, margin: Str) -> Text {
+  gap = @gap
+  match line {
+    :assign(x, y) => "{@name(x)} {gap}= {gap}{@name(y)} {gap}+ {gap}1"
+    :call(f, x, n) => "{@name(f)}.run({gap}{@name(x)}, {gap}size={n % 3})"
+    :table_row(x, y) => "{@name(x)} = \{'k': {gap}[{@name(y)}, 1, 2], {@name(x)}: {gap}({@name(y)} * 2, f'\{{@name(x)}}')}"
+    :give(x) => "return {gap}{@name(x)}"
+    :docstring(is_long) => if is_long {
+      "'''{gap}Runs.{gap}\n{margin}Twice.{gap}'''"
+    } else {
+      "'{gap}Runs.'"
+    }
+    :decorator(x) => "@{gap}{@name(x)}.wrap"
+    :open_if(x) => "if {@name(x)} {gap}> {gap}0:"
+    :open_elif(x) => "elif {@name(x)} {gap}> {gap}0:"
+    :open_else => "else{gap}:"
+    :open_loop(x, y) => "for {@name(x)} in {gap}{@name(y)}:"
+    :open_try => "try{gap}:"
+    :open_except(x) => "except {gap}{@name(x)}.Error:"
+    :open_finally => "finally{gap}:"
+    :open_function(f, x, _) => "def {@name(f)}({gap}{@name(x)}):"
+    :open_class(k) => "class {@name(k)}{gap}:"
+    :close => "pass"
+  }
+}
+
+fn can_follow(clause: Line, block: Line?) -> Bool {
+  match clause {
+    :open_elif(_) => block is some(:open_if(_) | :open_elif(_))
+    :open_else => block is some(:open_if(_) | :open_elif(_) | :open_loop(_, _) | :open_except(_))
+    else => block is some(:open_try | :open_except(_))
+  }
+}
+
+type Writer {
+  style: Style,
+  margin: Size,
+  text: Text = "",
+  open: List<Line> = [],
+  decorators: List<Line> = [],
+  allows_docstring: Bool = true,
+}
+
+fn Writer.write(edit self, line: Line) {
+  margin = @style.indent.repeat(@margin + @open.size)
+  @text += margin + @style.code(line, margin) + @style.ending
+  @allows_docstring = line is :open_function(_, _, _) | :open_class(_)
+  if Style {}.code(line, "").ends_with(":") { @open.push(line) }
+}
+
+fn Writer.add(edit self, line: Line) {
+  match line {
+    :decorator(_) => @decorators.push(line)
+    :docstring(_) => @write(if @allows_docstring { line } else { :close })
+    :open_function(_, _, _) | :open_class(_) => {
+      for decorator in replace(edit @decorators, []) { @write(decorator) }
+      @write(line)
+      if line is :open_function(_, _, true) { @write(:docstring(true)) }
+    }
+    :open_elif(_) | :open_else | :open_except(_) | :open_finally => {
+      @write(:close)
+      if can_follow(line, @open.last()) {
+        _ = @open.pop()
+        @write(line)
+      }
+    }
+    :close => {
+      if @open.last() == :open_try { @add(:open_finally) }
+      @write(line)
+      _ = @open.pop()
+    }
+    else => @write(line)
+  }
+}
+
+// No block is empty, since each ends with a `pass` or with a block that does.
+pub fn program(lines: [Line], style: Style = Style {}, margin: Size = 0) -> Text {
+  var writer = Writer { style, margin }
+  for line in lines { writer.add(line) }
+  writer.add(:close)
+  while writer.open.has(:open_try) { writer.add(:close) }
+  writer.text
+}
+
+pub type Fate = kept | removed | added
+pub type Script = List<(Fate, Line)> where it.size <= 50
+
+// Returns an old and a new version.
+pub fn drafts(script: Script) -> (Text, Text) {
+  (
+    program(script.filter(((fate, _)) => fate != :added).map(((_, line)) => line)),
+    program(script.filter(((fate, _)) => fate != :removed).map(((_, line)) => line)),
+  )
+}
