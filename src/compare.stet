@@ -3,8 +3,8 @@ import ./account
 import ./matcher
 import ./matching { Matching }
 import ./phrases { Source }
-import ./report { Report }
-import ./syntax { Syntax }
+import ./report { Report, says_no_edits }
+import ./syntax { Node, Syntax }
 import ./tree { Id, Tree }
 import ./versions { Versions }
 
@@ -46,15 +46,36 @@ fn count_reformatted(
   count
 }
 
-pub fn summarize(before: Syntax, after: Syntax) -> Summary {
-  versions = Versions(Tree(before.nodes()), Tree(after.nodes()))
+// A file, and the nodes that Python gave for it.
+pub data Parsed { syntax: Syntax, nodes: List<Node> }
+
+pub fn parse(source: [u8]) -> Parsed {
+  claim if succeeds {
+    Syntax.parse(source) returned _ and Syntax.nodes returned result.nodes
+  }
+
+  syntax = Syntax.parse(source)
+  nodes = syntax.nodes()
+  Parsed { syntax, nodes }
+}
+
+pub spec fn have_same_tree(before: Parsed, after: Parsed) -> Bool {
+  before.nodes.map(node => node.row) == after.nodes.map(node => node.row)
+}
+
+pub fn summarize(before: Parsed, after: Parsed) -> Summary {
+  claim if have_same_tree(before, after) { succeeds }
+  claim if succeeds { result.has_edits != have_same_tree(before, after) }
+  claim if succeeds { says_no_edits(result.text) == have_same_tree(before, after) }
+
+  versions = Versions(Tree(before.nodes), Tree(after.nodes))
   matching = matcher.match_trees(versions)
   entries = account.account_for(versions, matching)
   report = Report {
-    before: Source { syntax: before, tree: versions.before },
-    after: Source { syntax: after, tree: versions.after },
+    before: Source { syntax: before.syntax, tree: versions.before },
+    after: Source { syntax: after.syntax, tree: versions.after },
   }
 
-  reformatted = count_reformatted(before, after, versions, matching)
+  reformatted = count_reformatted(before.syntax, after.syntax, versions, matching)
   Summary { text: report.text(entries, reformatted), has_edits: not entries.is_empty() }
 }

@@ -4,9 +4,7 @@ const f = "def f(): pass\n"
 const g = "def g(): pass\n"
 const call = "print(a, b, c)\n"
 
-fn text_of(before: Str, after: Str) -> Text {
-  summarize(Syntax.parse(before), Syntax.parse(after)).text
-}
+fn text_of(before: Str, after: Str) -> Text { summarize(parse(before), parse(after)).text }
 
 // Returns the table's rows, with single spaces between their cells.
 fn rows(before: Str, after: Str) -> List<Text> {

@@ -1,6 +1,5 @@
 // What a reviewer reads when a chain of `if` and `elif` branches changes.
 import ./compare
-import ./syntax { Syntax }
 
 const s = "unit == 's':\n        return 1\n"
 const m = "unit == 'm':\n        return 60\n"
@@ -14,7 +13,7 @@ fn seconds(branches: [Str], ending: Str = otherwise) -> Text {
 }
 
 fn text_of(before: Str, after: Str) -> Text {
-  compare.summarize(Syntax.parse(before), Syntax.parse(after)).text
+  compare.summarize(compare.parse(before), compare.parse(after)).text
 }
 
 test "a branch that came or went is one entry" {

@@ -5,8 +5,8 @@ import cli
 import io
 import system
 import ./account { FailedCheck }
-import ./compare
-import ./syntax { Syntax }
+import ./compare { Parsed, have_same_tree }
+import ./report { says_no_edits }
 
 // Compares two versions of a Python file as syntax trees, and lists the moves, renames and edits.
 data Options { before: cli.File, after: cli.File }
@@ -15,9 +15,17 @@ Options is cli.Cli { before as "OLD", after as "NEW" }
 
 type Failure { message: Text }
 
-fn parse_file(file: cli.File) -> Syntax {
+fn parse_file(file: cli.File) -> Parsed {
+  claim if succeeds {
+    any io.read(path, _) returned contents {
+      path == file.path() and any compare.parse(source) returned parsed {
+        source == contents and parsed.nodes == result.nodes
+      }
+    }
+  }
+
   source = io.read(file.path()) catch e { fail Failure { message: "{e.unquoted()}" } }
-  Syntax.parse(source) catch e {
+  compare.parse(source) catch e {
     place = if e.line is some(line) { "{file}:{line}" } else { "{file}" }
     fail Failure { message: "{place}: {e.message}" }
   }
@@ -39,7 +47,28 @@ fn run(options: Options) -> Bool {
   summary.has_edits
 }
 
+// Whether the files that the command line names were parsed, and this is the truth about them.
+spec fn is_verdict(are_same: Bool) -> Bool {
+  any cli.read<Options>(_, _, _, _, _) returned options {
+    any parse_file(old_file) returned before {
+      any parse_file(new_file) returned after {
+        old_file == options.before
+          and new_file == options.after
+          and are_same == have_same_tree(before, after)
+      }
+    }
+  }
+}
+
 fn main() -> u8 {
+  claim result <= 2
+
+  // The exit code and "No edits." both tell the truth about the trees.
+  claim if result < 2 { is_verdict(result == 0) }
+  claim if result < 2 {
+    io.printed() is some(text) and says_no_edits(text) == (result == 0)
+  }
+
   options = cli.read<Options>("astdiff") catch e { return cli.report(e) }
   has_edits = run(options) catch failure {
     return io.report(2, "astdiff: {system.unquoted_line(failure.message)}")

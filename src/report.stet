@@ -1,5 +1,5 @@
 // Writes an account as a table, with a line for each entry.
-import unicode
+import printf
 import ./entries { Entry, Site }
 import ./phrases { Source, contrast, quote }
 import ./tree { Id }
@@ -168,20 +168,48 @@ fn Report.scope(self, entry: Entry) -> Text {
   if is_gone { @before.scope(entry.before.nodes) } else { @after.scope(entry.after.nodes) }
 }
 
-fn Report.listing(self, entries: [Entry]) -> Text {
-  var rows: List<List<Text>> = [["old", "new"]]
-  for entry in entries {
-    scope = @scope(entry)
-    prefix = if scope.is_empty() { "" } else { "{scope}: " }
-    text = "{prefix}{@description(entry)}{@position(entry)}"
-    rows.push([lines_text(entry.before), lines_text(entry.after), text])
-  }
-
-  // This also makes any control characters in the code safe to print.
-  unicode.format_table(rows, [])
+fn Report.sentence(self, entry: Entry) -> Text {
+  scope = @scope(entry)
+  prefix = if scope.is_empty() { "" } else { "{scope}: " }
+  "{prefix}{@description(entry)}{@position(entry)}"
 }
 
+// The code that a row quotes can't end it early, or control the terminal.
+fn table_row(cells: Str) -> Text {
+  claim result.bytes.count_of('\n') == 1
+
+  printf.replace_control_chars(cells) + "\n"
+}
+
+fn Report.listing(self, entries: [Entry]) -> Text {
+  claim result.starts_with("old")
+
+  // Below the heading, there are as many lines as entries.
+  claim result.bytes.count_of('\n') == 1 + entries.size
+
+  var old_width = "old".size, new_width = "new".size
+  for entry in entries {
+    old_width = max(old_width, lines_text(entry.before).size)
+    new_width = max(new_width, lines_text(entry.after).size)
+  }
+
+  var rows = ""
+  for at, entry in entries {
+    invariant rows.bytes.count_of('\n') == at
+
+    old_lines = lines_text(entry.before).pad_end(old_width)
+    new_lines = lines_text(entry.after).pad_end(new_width)
+    rows += table_row("{old_lines}  {new_lines}  {@sentence(entry)}")
+  }
+
+  "{"old".pad_end(old_width)}  new\n{rows}"
+}
+
+pub spec fn says_no_edits(text: [u8]) -> Bool { "No edits.\n".bytes.is_prefix_of(text) }
+
 pub fn Report.text(self, entries: [Entry], reformatted: Size) -> Text {
+  claim says_no_edits(result) == entries.is_empty()
+
   var text = if entries.is_empty() { "No edits.\n" } else { @listing(entries) }
   if reformatted > 0 {
     text += "\nOnly the layout or comments changed in {reformatted.with_noun("statement")}.\n"

@@ -6,7 +6,6 @@ import ./entries { Entry }
 import ./helpers { versions_of }
 import ./matcher
 import ./programs { Lines, Script, Style, drafts, program }
-import ./syntax { Syntax }
 import ./versions { Versions }
 
 fn account_of(versions: Versions) -> List<Entry> {
@@ -14,7 +13,7 @@ fn account_of(versions: Versions) -> List<Entry> {
 }
 
 fn summary_of(before: Str, after: Str) -> compare.Summary {
-  compare.summarize(Syntax.parse(before), Syntax.parse(after))
+  compare.summarize(compare.parse(before), compare.parse(after))
 }
 
 test "the listed edits give the new tree, and each has its line in the report" (script: Script) {
