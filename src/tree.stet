@@ -11,28 +11,73 @@ pub const root = 0
 
 pub type Tree {
   pub readonly nodes: List<Node>,
-  parents: List<Id>,
+  pub readonly parents: List<Id>,
   ends: List<Id>,
   indexes: List<Size>,
   previous_siblings: List<Id?>,
   heads: Map<Id, Id> = Map(),  // for each `elif`, the first branch of its chain
 }
+  claim @parents.size == @indexes.size == @nodes.size and not @nodes.is_empty()
+  claim @nodes[root].row.depth == 0 and @parents[root] == root
+
+  // The parents and indexes are those that the rows' depths give.
+  claim every id in 1..@nodes.size { is_parent(@nodes, @parents[id], id) }
+  claim every id in 1..@nodes.size { @indexes[id] == @parents[1..id].count_of(@parents[id]) }
+
+// A node's parent is the last one before it that's less deep.
+pub spec fn is_parent(nodes: [Node], parent: Id, child: Id) -> Bool {
+  0 <= parent < child < nodes.size
+    and nodes[child].row.depth == nodes[parent].row.depth + 1
+    and every id in parent + 1..child { nodes[id].row.depth > nodes[parent].row.depth }
+}
+
+fn indexes_among_siblings(parents: [Id]) -> List<Size> {
+  require not parents.is_empty()
+
+  claim result.size == parents.size
+  claim every id in 1..parents.size { result[id] == parents[1..id].count_of(parents[id]) }
+
+  var indexes: List<Size> = [0], child_counts = List.filled(parents.size, 0)
+  for id in 1..parents.size {
+    invariant indexes.size == id and child_counts.size == parents.size
+    invariant every done in 1..id { indexes[done] == parents[1..done].count_of(parents[done]) }
+    invariant every parent in 0..parents.size {
+      child_counts[parent] == parents[1..id].count_of(parent)
+    }
+
+    indexes.push(child_counts[parents[id]])
+    child_counts[parents[id]] += 1
+  }
+
+  indexes
+}
 
 pub fn Tree.new(take nodes: List<Node>) -> Tree {
   require not nodes.is_empty()
 
+  claim result.nodes == old nodes
+
   var parents = List.filled(nodes.size, root), ends = List.filled(nodes.size, nodes.size)
-  var indexes = List<Size>(), previous_siblings = List<Id?>(), ancestors = List<Id>()
+  var previous_siblings = List<Id?>(), ancestors = List<Id>()
   for id, node in nodes {
+    invariant parents.size == nodes.size and parents[root] == root
+    invariant id == root or nodes[root].row.depth == 0
+    invariant every done in 1..id { is_parent(nodes, parents[done], done) }
+    invariant every level, ancestor in ancestors {
+      0 <= ancestor < id
+        and nodes[ancestor].row.depth == level
+        and every later in ancestor + 1..id { nodes[later].row.depth > level }
+    }
+
     depth = node.row.depth
     if depth > ancestors.size or (depth == 0) != (id == root) { panic("nodes come in preorder") }
-    indexes.push(if ancestors.get(depth) is some(sibling) { indexes[sibling] + 1 } else { 0 })
     previous_siblings.push(ancestors.get(depth))
     for finished in ancestors.split_off(depth) { ends[finished] = id }
     if ancestors.last() is some(parent) { parents[id] = parent }
     ancestors.push(id)
   }
 
+  indexes = indexes_among_siblings(parents)
   var tree = Tree { nodes, parents, ends, indexes, previous_siblings }
   for id in 1..tree.size() {
     if tree.is_branch(id) and tree.else_part(id) is [only] and tree.is_branch(only) {
