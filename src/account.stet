@@ -1,7 +1,8 @@
-// Compares two trees. The matcher is all heuristics, so the edits that come of it are applied to
-// the old tree before anyone sees them, and the claims say that no account can skip that check.
+// Compares two trees. The matcher is all heuristics, so the edits that come of it are checked
+// against both trees before anyone sees them, and the claims say that no account can skip that
+// check.
 import ./alignment
-import ./edits
+import ./edits { Outcome }
 import ./entries { Entry }
 import ./folding
 import ./matching { Matching }
@@ -9,8 +10,10 @@ import ./versions { Versions }
 
 pub data FailedCheck {}
 
-fn explains(listed: [Entry], versions: Versions) -> Bool {
-  edits.apply(versions.before, listed.flat_map(entry => entry.edits)) == versions.after.rows()
+// Whether applying the listed edits to the old tree gives the new one.
+spec fn explains(listed: [Entry], versions: Versions, matching: Matching) -> Bool {
+  after = Outcome { tree: versions.after, ids: entries.edit_ids(matching) }
+  edits.gives(versions.before, listed.flat_map(entry => entry.edits), after)
 }
 
 fn in_source_order(take listed: List<Entry>) -> List<Entry> {
@@ -25,7 +28,7 @@ pub fn account_for(versions: Versions, matching: Matching) -> List<Entry> {
 
   // **No change is hidden.**
   claim if succeeds and versions.before.rows() != versions.after.rows() {
-    explains(result, versions)
+    explains(result, versions, matching)
   }
 
   // A reviewer is never told that there are no edits when there are some.
@@ -35,6 +38,12 @@ pub fn account_for(versions: Versions, matching: Matching) -> List<Entry> {
 
   derived = folding.fold_runs(entries.derive(alignment.align(versions, matching)), versions)
   listed = folding.fold_renames(in_source_order(derived), versions)
-  if listed.is_empty() or not explains(listed, versions) { fail FailedCheck {} }
+  ids = entries.edit_ids(matching)
+  steps = listed.flat_map(entry => entry.edits)
+  if not edits.check(versions.before, steps, Outcome { tree: versions.after, ids }) {
+    fail FailedCheck {}
+  }
+
+  if listed.is_empty() { fail FailedCheck {} }
   listed
 }

@@ -1,6 +1,7 @@
 import ./entries { Action }
 import ./helpers { versions_of }
 import ./matcher
+import ./model
 
 const f = "def f(): pass\n"
 const g = "def g(): pass\n"
@@ -61,7 +62,7 @@ test "any matching of like nodes gives edits that pass the check" (pairs: List<(
   )
 
   steps = account_for(versions, drawn_matching(versions, pairs)).flat_map(entry => entry.edits)
-  expect edits.apply(versions.before, steps) == versions.after.rows()
+  expect model.apply(versions.before, steps) == versions.after.rows()
 }
 
 test "any matching of branches gives edits that pass the check" (pairs: List<(u8, u8)>) {
@@ -73,5 +74,5 @@ test "any matching of branches gives edits that pass the check" (pairs: List<(u8
   )
 
   steps = account_for(versions, drawn_matching(versions, pairs)).flat_map(entry => entry.edits)
-  expect edits.apply(versions.before, steps) == versions.after.rows()
+  expect model.apply(versions.before, steps) == versions.after.rows()
 }

@@ -1,6 +1,7 @@
 // Derives the edits from an alignment, grouped as a reader would see them.
 import ./alignment { Alignment, Fragment, Side }
 import ./edits { Edit, Place }
+import ./matching { Matching }
 import ./syntax { Lines }
 import ./tree { Id, Tree }
 
@@ -76,6 +77,14 @@ fn site_in(other: Tree, side: Side, fragment: Fragment) -> Site {
 // Returns the id by which edits refer to a node of the new tree.
 fn edit_id(alignment: Alignment, after: Id) -> Id {
   alignment.after.partners[after] else (alignment.before.tree.size() + after)
+}
+
+// The same, for all of its nodes.
+pub fn edit_ids(matching: Matching) -> List<Id> {
+  List.filled_by(
+    matching.in_before.size,
+    after => matching.in_before[after] else (matching.in_after.size + after),
+  )
 }
 
 fn place_of(alignment: Alignment, after: Id) -> Place {

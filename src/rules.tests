@@ -1,10 +1,10 @@
 // Tries the rules in NOTES.md on generated programs.
 import ./account
 import ./compare
-import ./edits
 import ./entries { Entry }
 import ./helpers { versions_of }
 import ./matcher
+import ./model
 import ./programs { Lines, Script, Style, drafts, program }
 import ./versions { Versions }
 
@@ -20,7 +20,7 @@ test "the listed edits give the new tree, and each has its line in the report" (
   (before, after) = drafts(script)
   versions = versions_of(before, after)
   listed = account_of(versions)
-  expect edits.apply(versions.before, listed.flat_map(entry => entry.edits))
+  expect model.apply(versions.before, listed.flat_map(entry => entry.edits))
     == versions.after.rows()
 
   summary = summary_of(before, after)

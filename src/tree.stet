@@ -90,6 +90,8 @@ pub fn Tree.new(take nodes: List<Node>) -> Tree {
 
 pub fn Tree.size(self) -> Size { @nodes.size }
 
+pub fn Tree.has(self, id: Id) -> Bool { 0 <= id < @size() }
+
 pub fn Tree.row(self, id: Id) -> read Row { @nodes[id].row }
 
 pub fn Tree.category(self, id: Id) -> Category { @nodes[id].category }
