@@ -4,6 +4,8 @@
 // those. The edits take effect together, so their order doesn't matter: deleted and moved nodes
 // leave their parents, inserted and moved ones take their places, and the children that no edit
 // touches fill the other places in their old order.
+part uniqueness
+
 import ./tree { Id, Tree, root }
 
 // The index counts all the children that the parent ends up with.

@@ -106,6 +106,14 @@ pub fn Tree.parent(self, id: Id) -> Id { @parents[id] }
 
 pub fn Tree.index_in_parent(self, id: Id) -> Size { @indexes[id] }
 
+pub proof fn Tree.later_sibling_has_higher_index(self, left: Id, right: Id) {
+  require root < left < right < @size() and @parents[left] == @parents[right]
+
+  claim @index_in_parent(left) < @index_in_parent(right)
+
+  prove @parents[1..right] == @parents[1..left] + [@parents[left]] + @parents[left + 1..right]
+}
+
 // Returns the first id after this node's subtree.
 pub fn Tree.end(self, id: Id) -> Id { @ends[id] }
 
