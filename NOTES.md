@@ -32,6 +32,8 @@ None.
 - A rename points to the first place where the old name is left, within the function or class that
   holds all its places. Attributes, keyword arguments and variables are looked at separately.
 - Statements that only gain or lose a block around them haven't moved. A function or class has.
+- One block replaces another only if they're around the same statements. Otherwise one is deleted and
+  the other inserted, and each says what it's around.
 - A small statement or expression that turns up in an unrelated place is a deletion and an insertion.
 - Four or more neighbors that were inserted or deleted together are one entry, and so are two or more
   that moved together. Functions, classes and branches always have their own.

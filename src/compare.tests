@@ -35,6 +35,19 @@ test "a block that's put around statements, or taken away, doesn't edit them" {
     == ["1-3 1-3 replaced `if x:` with `while y:`, keeping 2 statements"]
 }
 
+test "a block only replaces one that's around the same statements" {
+  before = "if x:\n  {call}print(d, e, f)"
+  after = "while y:\n  {call}  print(d, e, f)"
+  expect rows(before, after) == [
+    "2-3 1-3 inserted `while y:` around 2 statements",
+    "1-2 2 deleted `if x:` from around `print(a, b, c)`",
+  ]
+  expect rows(after, before) == [
+    "2 1-2 inserted `if x:` around `print(a, b, c)`",
+    "1-3 2-3 deleted `while y:` from around 2 statements",
+  ]
+}
+
 test "control characters in the code don't reach the terminal" {
   expect rows("", "x = '\x1b[2J'") == ["(1) 1 inserted `x = '\\x1b[2J'`"]
 }

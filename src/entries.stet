@@ -199,15 +199,15 @@ fn movement(alignment: Alignment, after: Id) -> Entry {
   }
 }
 
-// A removed and an added fragment make a replacement if nothing else has the same slot. That's the
-// first node that they keep, or else the gap that they fill.
-type Slot = around(Id) | gap(field: Text, previous: Id?) | end_of_chain
+// A removed and an added fragment make a replacement if nothing else has the same slot. That's all
+// the nodes that they keep, or else the gap that they fill.
+type Slot = around(List<Id>) | gap(field: Text, previous: Id?) | end_of_chain
 
 // Names nodes by the ids that `old_id` gives. One function in another's place doesn't replace it,
 // and nor does a branch, unless it's all of an anchor's `else`.
 fn slot_of(side: Side, fragment: Fragment, old_id: fn(Id) -> Id) -> Slot? {
   top = fragment.top
-  if fragment.kept.first() is some(kept) { return :around(old_id(kept)) }
+  if not fragment.kept.is_empty() { return :around(fragment.kept.map(id => old_id(id))) }
   if side.tree.category(top) == :definition { return none }
   if side.splices.get(top) is some(anchor) {
     is_whole_else = side.tree.parent(top) == anchor and side.tree.else_part(top).is_empty()
