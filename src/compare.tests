@@ -19,6 +19,14 @@ test "code that came or went points to where it would be in the other version" {
   expect rows(f + "pass", f + "del x") == ["2 2 replaced `pass` with `del x`"]
 }
 
+test "code at the top of a decorated definition would follow its heading" {
+  heading = "@d\n@e\ndef f():\n"
+  expect rows("{heading}  b", "{heading}  del a\n  b") == ["(3) 4 f: inserted `del a`"]
+  expect rows("{heading}  if a: b\n  elif c: d", "{heading}  if c: d")
+    == ["4 (3) f: deleted `if a:` and its body, at the head of the chain"]
+  expect rows("@d\n{f}", "@d\n@e\n{f}") == ["(1) 2 f: inserted decorator `e`"]
+}
+
 test "a function moved intact is reported as a move" {
   expect rows(f + g + call, g + call + f) == ["1 3 moved function `f`, now after `print(a, b, c)`"]
   expect rows(call + g + f, f + call + g) == ["3 1 moved function `f`, now before `print(a, b, c)`"]

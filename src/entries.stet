@@ -63,12 +63,13 @@ fn site_in(other: Tree, side: Side, fragment: Fragment) -> Site {
       head = other.chain_head(neighbor)
       (other.line_before(head), head)
     }
-  } else if fragment.previous is some(previous) {
-    neighbor = side.partner(previous)
-    (other.nodes[neighbor].lines.last, other.end(neighbor))
   } else {
     holder = side.partner(side.parent(fragment.top))
-    (other.nodes[holder].lines.first, holder + 1)
+    previous = fragment.previous.map(id => side.partner(id))
+    (
+      other.line_to_follow(holder, side.field(fragment.top), previous),
+      if previous is some(id) { other.end(id) } else { holder + 1 },
+    )
   }
 
   Site { nodes: [], lines: Lines { first: line, last: line }, start }

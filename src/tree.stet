@@ -200,11 +200,14 @@ pub fn Tree.branch_lines(self, id: Id) -> Lines {
   Lines { first: @nodes[id].lines.first, last: @nodes[last].lines.last }
 }
 
-// Returns the line that a node follows: where its parent's child before it ends, or else where its
-// parent starts.
+// Returns the line that a child in this field would follow: where the node before it ends, or else
+// where its parent starts. Only a decorator can come above a definition's own heading.
+pub fn Tree.line_to_follow(self, parent: Id, field: Str, previous: Id?) -> Int {
+  line = if previous is some(id) { @nodes[id].lines.last } else { @nodes[parent].lines.first }
+  is_below_heading = @category(parent) == :definition and field != "decorator_list"
+  if is_below_heading { max(line, @nodes[parent].name_line) } else { line }
+}
+
 pub fn Tree.line_before(self, id: Id) -> Int {
-  match @previous_siblings[id] {
-    some(sibling) => @nodes[sibling].lines.last
-    none => @nodes[@parent(id)].lines.first
-  }
+  @line_to_follow(@parent(id), @row(id).field, @previous_siblings[id])
 }
