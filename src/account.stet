@@ -2,6 +2,7 @@
 // against both trees before anyone sees them, and the claims say that no account can skip that
 // check.
 import ./alignment
+import ./candor { Comparison }
 import ./edits { Outcome }
 import ./entries { Entry }
 import ./folding
@@ -31,6 +32,11 @@ pub fn account_for(versions: Versions, matching: Matching) -> List<Entry> {
     explains(result, versions, matching)
   }
 
+  // Each entry tells what its edits do, and where.
+  claim if succeeds {
+    every entry in result { Comparison(versions, matching).is_candid(entry) }
+  }
+
   // A reviewer is never told that there are no edits when there are some.
   claim if succeeds and result.is_empty() { versions.before.rows() == versions.after.rows() }
 
@@ -44,6 +50,10 @@ pub fn account_for(versions: Versions, matching: Matching) -> List<Entry> {
     fail FailedCheck {}
   }
 
-  if listed.is_empty() { fail FailedCheck {} }
+  comparison = Comparison(versions, matching)
+  if listed.is_empty() or not listed.all(entry => comparison.is_candid(entry)) {
+    fail FailedCheck {}
+  }
+
   listed
 }

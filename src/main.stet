@@ -37,7 +37,7 @@ fn run(options: Options) -> Bool {
     parse_file(options.before),
     parse_file(options.after),
   ) catch FailedCheck(_) {
-    fail Failure { message: "the edits that were found don't give the new tree, which is a bug" }
+    fail Failure { message: "the account that was found doesn't match the files, which is a bug" }
   }
 
   io.with_stdout(add => add(summary.text)) catch e {
