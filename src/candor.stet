@@ -10,14 +10,14 @@ import ./versions { Versions }
 pub data Version { tree: read Tree, partners: [Id?] }
 
 // Whether a node is in the code that a site names. A branch's code stops before its `else`.
-fn Version.covers(self, site: Site, id: Id) -> Bool {
+pub fn Version.covers(self, site: Site, id: Id) -> Bool {
   first = site.nodes.first() else return false
   last = site.nodes[site.nodes.size - 1]
   first <= id < if site.is_branch { @tree.branch_end(last) } else { @tree.end(last) }
 }
 
 // What follows a branch gets a new parent whenever that branch comes, goes or moves.
-fn Version.follows(self, site: Site, id: Id) -> Bool {
+pub fn Version.follows(self, site: Site, id: Id) -> Bool {
   site.is_branch and site.nodes == [@tree.parent(id)] and @tree.row(id).field == "orelse"
 }
 

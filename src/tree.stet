@@ -17,11 +17,12 @@ pub type Tree {
   previous_siblings: List<Id?>,
   heads: Map<Id, Id> = Map(),  // for each `elif`, the first branch of its chain
 }
-  claim @parents.size == @indexes.size == @nodes.size and not @nodes.is_empty()
+  claim @parents.size == @ends.size == @indexes.size == @nodes.size and not @nodes.is_empty()
   claim @nodes[root].row.depth == 0 and @parents[root] == root
 
-  // The parents and indexes are those that the rows' depths give.
+  // The parents, ends and indexes are those that the rows' depths give.
   claim every id in 1..@nodes.size { is_parent(@nodes, @parents[id], id) }
+  claim every id in 0..@nodes.size { is_end(@nodes, id, @ends[id]) }
   claim every id in 1..@nodes.size { @indexes[id] == @parents[1..id].count_of(@parents[id]) }
 
 // A node's parent is the last one before it that's less deep.
@@ -29,6 +30,36 @@ pub spec fn is_parent(nodes: [Node], parent: Id, child: Id) -> Bool {
   0 <= parent < child < nodes.size
     and nodes[child].row.depth == nodes[parent].row.depth + 1
     and every id in parent + 1..child { nodes[id].row.depth > nodes[parent].row.depth }
+}
+
+// A subtree ends at the first node after its top that's no deeper.
+spec fn is_end(nodes: [Node], top: Id, end: Id) -> Bool {
+  0 <= top < end <= nodes.size
+    and (end == nodes.size or nodes[end].row.depth <= nodes[top].row.depth)
+    and every id in top + 1..end { nodes[id].row.depth > nodes[top].row.depth }
+}
+
+fn subtree_ends(nodes: [Node]) -> List<Id> {
+  claim result.size == nodes.size
+  claim every id in 0..nodes.size { is_end(nodes, id, result[id]) }
+
+  var ends = List.filled(nodes.size, nodes.size)
+  for top in reverse 0..nodes.size {
+    invariant ends.size == nodes.size
+    invariant every id in top..nodes.size { is_end(nodes, id, ends[id]) }
+
+    var end = top + 1
+    while end < nodes.size and nodes[end].row.depth > nodes[top].row.depth {
+      invariant top < end <= nodes.size
+      invariant every id in top + 1..end { nodes[id].row.depth > nodes[top].row.depth }
+
+      end = ends[end]
+    }
+
+    ends[top] = end
+  }
+
+  ends
 }
 
 fn indexes_among_siblings(parents: [Id]) -> List<Size> {
@@ -57,7 +88,7 @@ pub fn Tree.new(take nodes: List<Node>) -> Tree {
 
   claim result.nodes == old nodes
 
-  var parents = List.filled(nodes.size, root), ends = List.filled(nodes.size, nodes.size)
+  var parents = List.filled(nodes.size, root)
   var previous_siblings = List<Id?>(), ancestors = List<Id>()
   for id, node in nodes {
     invariant parents.size == nodes.size and parents[root] == root
@@ -72,11 +103,12 @@ pub fn Tree.new(take nodes: List<Node>) -> Tree {
     depth = node.row.depth
     if depth > ancestors.size or (depth == 0) != (id == root) { panic("nodes come in preorder") }
     previous_siblings.push(ancestors.get(depth))
-    for finished in ancestors.split_off(depth) { ends[finished] = id }
+    ancestors.truncate(depth)
     if ancestors.last() is some(parent) { parents[id] = parent }
     ancestors.push(id)
   }
 
+  ends = subtree_ends(nodes)
   indexes = indexes_among_siblings(parents)
   var tree = Tree { nodes, parents, ends, indexes, previous_siblings }
   for id in 1..tree.size() {
