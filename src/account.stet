@@ -1,12 +1,15 @@
 // Compares two trees. The matcher is all heuristics, so the edits that come of it are checked
 // against both trees before anyone sees them, and the claims say that no account can skip that
 // check.
+part mentions
+
 import ./alignment
 import ./candor { Comparison }
 import ./edits { Outcome }
 import ./entries { Entry }
 import ./folding
 import ./matching { Matching }
+import ./tree { Id }
 import ./versions { Versions }
 
 pub data FailedCheck {}
@@ -24,12 +27,15 @@ fn in_source_order(take listed: List<Entry>) -> List<Entry> {
 }
 
 pub fn account_for(versions: Versions, matching: Matching) -> List<Entry> {
+  require matching.in_after.size == versions.before.size()
+
   // **Reformatting isn't an edit.** Rows have nothing about layout or comments.
   claim if versions.before.rows() == versions.after.rows() { succeeds and result.is_empty() }
 
   // **No change is hidden.**
   claim if succeeds and versions.before.rows() != versions.after.rows() {
     explains(result, versions, matching)
+      and mentions_every_difference(result, Comparison(versions, matching))
   }
 
   // Each entry tells what its edits do, and where.
@@ -55,5 +61,6 @@ pub fn account_for(versions: Versions, matching: Matching) -> List<Entry> {
     fail FailedCheck {}
   }
 
+  proof no_difference_is_left_out(listed, versions, matching)
   listed
 }

@@ -10,14 +10,14 @@ import ./versions { Versions }
 pub data Version { tree: read Tree, partners: [Id?] }
 
 // Whether a node is in the code that a site names. A branch's code stops before its `else`.
-pub fn Version.covers(self, site: Site, id: Id) -> Bool {
+fn Version.covers(self, site: Site, id: Id) -> Bool {
   first = site.nodes.first() else return false
   last = site.nodes[site.nodes.size - 1]
-  first <= id < if site.is_branch { @tree.branch_end(last) } else { @tree.end(last) }
+  first <= id < @tree.end(last) and (not site.is_branch or id < @tree.branch_end(last))
 }
 
 // What follows a branch gets a new parent whenever that branch comes, goes or moves.
-pub fn Version.follows(self, site: Site, id: Id) -> Bool {
+fn Version.follows(self, site: Site, id: Id) -> Bool {
   site.is_branch and site.nodes == [@tree.parent(id)] and @tree.row(id).field == "orelse"
 }
 
@@ -63,6 +63,55 @@ pub data Comparison { before: Version, after: Version }
 // Returns where an inserted node is in the new tree.
 fn Comparison.position(self, inserted: Id) -> Id { inserted - @before.partners.size }
 
+spec fn is_in_site(tree: Tree, site: Site, id: Id) -> Bool {
+  first = site.nodes.first() else return false
+  last = site.nodes[site.nodes.size - 1]
+  0 <= last < tree.nodes.size and first <= id < tree.end(last)
+}
+
+spec fn is_after_branch(tree: Tree, site: Site, id: Id) -> Bool {
+  site.is_branch
+    and 0 <= id < tree.nodes.size
+    and site.nodes.has(tree.parents[id])
+    and tree.row(id).field == "orelse"
+}
+
+// These say what a reader learns from an entry about one node.
+pub spec fn Comparison.says_inserted(self, entry: Entry, id: Id) -> Bool {
+  entry.action is :inserted | :wrapped(_) | :replaced(_, _, _)
+    and is_in_site(@after.tree, entry.after, id)
+}
+
+pub spec fn Comparison.says_deleted(self, entry: Entry, id: Id) -> Bool {
+  entry.action is :deleted | :unwrapped(_) | :replaced(_, _, _)
+    and is_in_site(@before.tree, entry.before, id)
+}
+
+pub spec fn says_changed(entry: Entry, id: Id) -> Bool {
+  entry.action is :changed | :renamed(_) and entry.before.nodes.has(id)
+}
+
+// A node also changes its place if a block comes or goes around it, or a branch just before it.
+pub spec fn Comparison.says_moved(self, entry: Entry, id: Id) -> Bool {
+  some(some(partner)) = @before.partners.get(id) else return false
+  is_in_both =
+    is_in_site(@before.tree, entry.before, id) and is_in_site(@after.tree, entry.after, partner)
+  (entry.action is :reordered | :moved | :wrapped(_) and entry.before.nodes.has(id))
+    or (entry.action is :unwrapped(_) and entry.after.nodes.has(partner))
+    or (entry.action is :replaced(_, _, _) and is_in_both)
+    or is_after_branch(@before.tree, entry.before, id)
+    or is_after_branch(@after.tree, entry.after, partner)
+}
+
+pub spec fn Comparison.says(self, entry: Entry, step: Edit) -> Bool {
+  match step {
+    :insert(node, _, _, _) => @says_inserted(entry, node - @before.partners.size)
+    :delete(node) => @says_deleted(entry, node)
+    :move(node, _) => @says_moved(entry, node)
+    :change(node, _) => says_changed(entry, node)
+  }
+}
+
 // The nodes that an entry names in each version.
 data Named { before: Set<Id>, after: Set<Id> }
 
@@ -91,6 +140,10 @@ fn Comparison.tells_of(self, entry: Entry, named: Named, step: Edit) -> Bool {
 
 // Whether an entry says no less than its edits do.
 fn Comparison.tells_all(self, entry: Entry) -> Bool {
+  claim if result {
+    every step in entry.edits { @says(entry, step) }
+  }
+
   named = Named { before: Set.of(entry.before.nodes), after: Set.of(entry.after.nodes) }
   entry.edits.all(step => @tells_of(entry, named, step))
 }
@@ -160,6 +213,10 @@ fn Comparison.has_true_lines(self, entry: Entry) -> Bool {
 }
 
 pub fn Comparison.is_candid(self, entry: Entry) -> Bool {
+  claim if result {
+    every step in entry.edits { @says(entry, step) }
+  }
+
   @tells_all(entry) and @is_true(entry) and @has_true_lines(entry)
 }
 
