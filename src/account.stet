@@ -43,6 +43,10 @@ pub fn account_for(versions: Versions, matching: Matching) -> List<Entry> {
     every entry in result { Comparison(versions, matching).is_candid(entry) }
   }
 
+  // **I can follow the account down the file,** and no rename is told twice.
+  claim if succeeds { folding.is_in_source_order(result) }
+  claim if succeeds { folding.has_each_rename_once(result, versions) }
+
   // A reviewer is never told that there are no edits when there are some.
   claim if succeeds and result.is_empty() { versions.before.rows() == versions.after.rows() }
 

@@ -69,7 +69,9 @@ pub fn fold_runs(listed: [Entry], versions: Versions) -> List<Entry> {
 
 // Returns the old and the new name, if the entry changes one.
 fn rename_in(entry: Entry, versions: Versions) -> (Text, Text)? {
-  if entry.action != :changed { return none }
+  claim result == names_in(entry, versions)
+
+  if entry.action is not (:changed | :renamed(_)) { return none }
 
   before = versions.before.nodes[entry.before.nodes[0]]
   after = versions.after.nodes[entry.after.nodes[0]]
@@ -113,10 +115,57 @@ fn first_missed(tree: Tree, renamed: [Id], mentions: [Id]) -> Id? {
   inside.first_where(id => namespaces.has(namespace(tree.row(id).kind)))
 }
 
-// Folds the changes of one name to another into the first of them. They have to be in source order.
-pub fn fold_renames(take listed: List<Entry>, versions: Versions) -> List<Entry> {
+pub spec fn is_in_source_order(listed: [Entry]) -> Bool {
+  every b in 0..listed.size {
+    every a in 0..b { listed[a].after.lines.first <= listed[b].after.lines.first }
+  }
+}
+
+// The old and the new name that an entry's words give, if it says that a name changed.
+spec fn names_in(entry: Entry, versions: Versions) -> (Text, Text)? {
+  if entry.action is not (:changed | :renamed(_)) { return none }
+
+  before = try versions.before.nodes.get(try entry.before.nodes.first())
+  after = try versions.after.nodes.get(try entry.after.nodes.first())
+  if before.category is :statement | :other or before.row.value == "" or after.row.value == "" {
+    return none
+  }
+
+  (before.row.value, after.row.value)
+}
+
+pub spec fn has_each_rename_once(listed: [Entry], versions: Versions) -> Bool {
+  every b in 0..listed.size {
+    every a in 0..b {
+      names_in(listed[a], versions) is none
+        or names_in(listed[a], versions) != names_in(listed[b], versions)
+    }
+  }
+}
+
+// Folds the changes of one name to another into the first of them.
+fn join_renames(take listed: List<Entry>, versions: Versions) -> List<Entry> {
+  claim if is_in_source_order(old listed) { is_in_source_order(result) }
+  claim has_each_rename_once(result, versions)
+
   var folded = List<Entry>(), positions = Map<(Text, Text), Int>()
-  for entry in take listed {
+  for at, entry in take listed {
+    invariant if is_in_source_order(old listed) {
+      is_in_source_order(folded) and every done in folded {
+        every later in at..(old listed).size {
+          done.after.lines.first <= (old listed)[later].after.lines.first
+        }
+      }
+    }
+
+    invariant every position, done in folded {
+      if names_in(done, versions) is some(names) { positions.get(names) == position }
+    }
+
+    invariant every names, position in positions {
+      0 <= position < folded.size and names_in(folded[position], versions) == names
+    }
+
     names = rename_in(entry, versions) else {
       folded.push(entry)
       continue
@@ -132,9 +181,25 @@ pub fn fold_renames(take listed: List<Entry>, versions: Versions) -> List<Entry>
     }
   }
 
+  folded
+}
+
+// Makes one entry of each rename, which is where its first place was in the list.
+pub fn fold_renames(take listed: List<Entry>, versions: Versions) -> List<Entry> {
+  claim if is_in_source_order(old listed) { is_in_source_order(result) }
+  claim has_each_rename_once(result, versions)
+
   mentions = mentions_by_name(versions.after)
-  for (old_name, _), position in positions {
-    edit entry = folded[position]
+  var folded = join_renames(listed, versions)
+  spec unmarked = folded
+  for at in 0..folded.size {
+    invariant folded.size == unmarked.size and every position in 0..folded.size {
+      folded[position].after.lines == unmarked[position].after.lines
+        and names_in(folded[position], versions) == names_in(unmarked[position], versions)
+    }
+
+    edit entry = folded[at]
+    (old_name, _) = rename_in(entry, versions) else continue
     is_definition = versions.after.category(entry.after.nodes[0]) == :definition
     if entry.after.nodes.size == 1 and not is_definition { continue }
 
