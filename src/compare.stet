@@ -3,7 +3,7 @@ import ./account
 import ./matcher
 import ./matching { Matching }
 import ./phrases { Source }
-import ./report { Report, says_no_edits }
+import ./report { Report, lists, says_no_edits }
 import ./syntax { Node, Syntax }
 import ./tree { Id, Tree }
 import ./versions { Versions }
@@ -67,6 +67,15 @@ pub fn summarize(before: Parsed, after: Parsed) -> Summary {
   claim if have_same_tree(before, after) { succeeds }
   claim if succeeds { result.has_edits != have_same_tree(before, after) }
   claim if succeeds { says_no_edits(result.text) == have_same_tree(before, after) }
+
+  // The text lists the account of these two trees.
+  claim if succeeds {
+    any account.account_for(compared, _) returned listed {
+      compared.before.nodes == before.nodes
+        and compared.after.nodes == after.nodes
+        and lists(result.text, listed)
+    }
+  }
 
   versions = Versions(Tree(before.nodes), Tree(after.nodes))
   matching = matcher.match_trees(versions)

@@ -60,6 +60,20 @@ spec fn is_verdict(are_same: Bool) -> Bool {
   }
 }
 
+spec fn has_printed_summary() -> Bool {
+  any cli.read<Options>(_, _, _, _, _) returned options {
+    any compare.summarize(before, after) returned summary {
+      was_parsed(options.before, before)
+        and was_parsed(options.after, after)
+        and io.printed() == summary.text.bytes
+    }
+  }
+}
+
+spec fn was_parsed(file: cli.File, parsed: Parsed) -> Bool {
+  any parse_file(named) returned found { named == file and found.nodes == parsed.nodes }
+}
+
 fn main() -> u8 {
   claim result <= 2
 
@@ -68,6 +82,9 @@ fn main() -> u8 {
   claim if result < 2 {
     io.printed() is some(text) and says_no_edits(text) == (result == 0)
   }
+
+  // What's printed is the summary of those two files, and nothing else.
+  claim if result < 2 { has_printed_summary() }
 
   options = cli.read<Options>("astdiff") catch e { return cli.report(e) }
   has_edits = run(options) catch failure {

@@ -7,7 +7,21 @@ import ./tree { Id }
 pub data Report { before: Source, after: Source }
 
 // A line in parentheses is where code would be, in the version that doesn't have it.
+spec fn lines_cell(site: Site) -> [u8] {
+  first = signed_decimal(site.lines.first)
+  range = if site.lines.last == site.lines.first {
+    first
+  } else {
+    first + ['-'] + signed_decimal(site.lines.last)
+  }
+
+  if site.nodes.is_empty() { ['('] + range + [')'] } else { range }
+}
+
 fn lines_text(site: Site) -> Text {
+  claim result.bytes == lines_cell(site)
+  claim not result.has('\n')
+
   range = phrases.range_text(site.lines.first, site.lines.last)
   if site.nodes.is_empty() { "({range})" } else { range }
 }
@@ -174,18 +188,49 @@ fn Report.sentence(self, entry: Entry) -> Text {
   "{prefix}{@description(entry)}{@position(entry)}"
 }
 
-// The code that a row quotes can't end it early, or control the terminal.
-fn table_row(cells: Str) -> Text {
-  claim result.bytes.count_of('\n') == 1
+// Whether a line starts with an entry's old lines and then its new ones, with spaces after each.
+spec fn is_row_for(line: [u8], entry: Entry) -> Bool {
+  any gap: Size { gap > 0 and starts_row(line, entry, gap) }
+}
 
-  printf.replace_control_chars(cells) + "\n"
+spec fn starts_row(line: [u8], entry: Entry, gap: Int) -> Bool {
+  (
+    lines_cell(entry.before) + repeated_byte(' ', gap) + lines_cell(entry.after) + [' ']
+  ).is_prefix_of(line)
+}
+
+fn padding(cell: Str, width: Size) -> Text {
+  claim result.size >= 2 and result.bytes == repeated_byte(' ', result.size)
+
+  " ".repeat(max(width - cell.size, 0) + 2)
+}
+
+fn table_row(entry: Entry, old_width: Size, new_width: Size, sentence: Str) -> Text {
+  claim is_row_for(result, entry) and not result.has('\n')
+
+  old_lines = lines_text(entry.before)
+  new_lines = lines_text(entry.after)
+  gap = padding(old_lines, old_width)
+
+  // The code that a row quotes can't end it early, or control the terminal.
+  row = old_lines
+    + gap
+    + new_lines
+    + padding(new_lines, new_width)
+    + printf.replace_control_chars(sentence)
+  prove starts_row(row, entry, gap.size)
+  row
+}
+
+// Whether a text has a heading, and then a line for each entry in turn.
+pub spec fn lists(text: [u8], entries: [Entry]) -> Bool {
+  lines = text.parts('\n')
+  lines.size > entries.size and every at, entry in entries { is_row_for(lines[at + 1], entry) }
 }
 
 fn Report.listing(self, entries: [Entry]) -> Text {
   claim result.starts_with("old")
-
-  // Below the heading, there are as many lines as entries.
-  claim result.bytes.count_of('\n') == 1 + entries.size
+  claim lists(result, entries) and result.bytes.parts('\n').size == 1 + entries.size
 
   var old_width = "old".size, new_width = "new".size
   for entry in entries {
@@ -193,27 +238,33 @@ fn Report.listing(self, entries: [Entry]) -> Text {
     new_width = max(new_width, lines_text(entry.after).size)
   }
 
-  var rows = ""
+  var text = "old{padding("old", old_width)}new"
+  proof parts_one(text, '\n')
   for at, entry in entries {
-    invariant rows.bytes.count_of('\n') == at
+    invariant text.starts_with("old") and text.bytes.parts('\n').size == at + 1
+    invariant every done in 0..at { is_row_for(text.bytes.parts('\n')[done + 1], entries[done]) }
 
-    old_lines = lines_text(entry.before).pad_end(old_width)
-    new_lines = lines_text(entry.after).pad_end(new_width)
-    rows += table_row("{old_lines}  {new_lines}  {@sentence(entry)}")
+    row = table_row(entry, old_width, new_width, @sentence(entry))
+    proof parts_join(text, '\n', row)
+    text += "\n" + row
   }
 
-  "{"old".pad_end(old_width)}  new\n{rows}"
+  text
 }
 
 pub spec fn says_no_edits(text: [u8]) -> Bool { "No edits.\n".bytes.is_prefix_of(text) }
 
 pub fn Report.text(self, entries: [Entry], reformatted: Size) -> Text {
   claim says_no_edits(result) == entries.is_empty()
+  claim lists(result, entries)
 
-  var text = if entries.is_empty() { "No edits.\n" } else { @listing(entries) }
-  if reformatted > 0 {
-    text += "\nOnly the layout or comments changed in {reformatted.with_noun("statement")}.\n"
+  body = if entries.is_empty() { "No edits." } else { @listing(entries) }
+  footer = if reformatted == 0 {
+    ""
+  } else {
+    "\nOnly the layout or comments changed in {reformatted.with_noun("statement")}.\n"
   }
 
-  text
+  proof parts_join(body, '\n', footer)
+  body + "\n" + footer
 }
