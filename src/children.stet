@@ -32,6 +32,22 @@ fn Matcher.pair_children(edit self, family: Family) {
   left = @unmatched(family)
   @pair_moved(left.before, left.after)
   for gap in @gaps(family) { @pair_nested(gap) }
+  for gap in @gaps(family) { @pair_try_blocks(gap) }
+}
+
+// A `try` has no heading to know it by. So one that's left in another's place is the same one if
+// they have a statement or a clause in common, however much else came or went.
+fn Matcher.pair_try_blocks(edit self, gap: Gap) {
+  ([before], [after]) = (gap.before[..], gap.after[..]) else return
+  if @versions.before.row(before).kind != "Try" or @versions.after.row(after).kind != "Try" {
+    return
+  }
+
+  (old_version, new_version) = both(@versions)
+  old_keys = Set.of(old_version.keys(@versions.before.children(before)))
+  if new_version.keys(@versions.after.children(after)).any(key => old_keys.has(key)) {
+    @pair(before, after)
+  }
 }
 
 fn Matcher.unmatched(self, family: Family) -> Family {

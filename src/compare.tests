@@ -205,6 +205,11 @@ test "a function is renamed, even if no name in it is left" {
     == ["1 1 renamed function `c` to `count` in 2 places (old line 1; new line 1)"]
 }
 
+test "a small try that gains many statements is the same try" {
+  expect rows("try:\n  a\nfinally: b", "try:\n  del c\n  del d\n  del e\n  del f\n  a\nfinally: b")
+    == ["(1) 2-5 inserted 4 statements (`del c` to `del f`)"]
+}
+
 test "a try that now catches groups says so" {
   expect rows("try: a\nexcept E: b", "try: a\nexcept* E: b")
     == ["(1) 1 inserted `except*` in `try:`"]

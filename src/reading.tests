@@ -1,0 +1,221 @@
+// Reads printed accounts as a reviewer would, and holds their words and lines against the text of
+// generated programs. Nothing here looks at a tree or an edit.
+import ./compare
+import ./programs { Lines, Script, drafts, program }
+
+// This goes above the new version, so that its lines can't be taken for the old one's.
+const banner = "# One\n# Two\n# Three\n"
+const banner_size = 3
+
+// Returns the table's rows, with single spaces between their cells.
+fn rows(before: Str, after: Str) -> List<Text> {
+  text = compare.summarize(compare.parse(before), compare.parse(after)).text
+  text.cut_text("\n\n").0.lines()[1..].map(line => line.words().list().join(" "))
+}
+
+fn margin(line: Str) -> Str { line[..line.size - line.trim_start().size] }
+
+// Returns the headings of the blocks around a line, from the outside in.
+fn headings_above(lines: [Str], at: Int) -> List<Text> {
+  var headings = List<Text>(), depth = margin(lines[at]).size
+  for line in reverse lines[..at] {
+    if margin(line).size < depth {
+      headings.insert(0, line.trim())
+      depth = margin(line).size
+    }
+  }
+
+  headings
+}
+
+// As in "a.b: ". Each name is one letter.
+fn scope_at(lines: [Str], at: Int) -> Text {
+  names = headings_above(lines, at).filter_map(heading => {
+    rest = try (heading.strip_prefix("def ") else heading.strip_prefix("class "))
+    Text(rest[..1])
+  })
+
+  if names.is_empty() { "" } else { "{names.join(".")}: " }
+}
+
+fn is_docstring(line: Str) -> Bool { line.contains("Runs.") or line.contains("Twice.") }
+
+// Picks a line that's a whole statement. There's always a `pass`.
+fn pick_statement(lines: [Str], drawn: u8) -> Int {
+  simple = List.filled_by(lines.size, at => at).filter(at => {
+    not lines[at].ends_with(":") and not lines[at].contains("@") and not is_docstring(lines[at])
+  })
+
+  simple[Int(drawn) % simple.size]
+}
+
+// Returns a program with this code above one of its lines, and in the same block.
+fn with_code(lines: [Str], at: Int, code: Str) -> Text {
+  added = code.lines().map(line => "{margin(lines[at])}{line}")
+  (lines[..at].map(line => Text(line)) + added + lines[at..].map(line => Text(line))).join("\n")
+}
+
+fn range(first: Int, size: Int) -> Text {
+  if size == 1 { "{first}" } else { "{first}-{first + size - 1}" }
+}
+
+table Addition | code: Str                                | words: Str {
+  statement    | "del z"                                  | "`del z`"
+  call         | "z(\n  0,\n)"                            | "`z(0)`"
+  attempt      | "try:\n  del z\nfinally:\n  del y"       | "`try:` and its body"
+  function     | "@z\n@y\ndef z():\n  '''One.\n  Two.'''" | "function `z`"
+  run          | "del z\ndel y\n\ndel x\ndel w"           | "4 statements (`del z` to `del w`)"
+}
+
+test "code that came or went anywhere has its own lines, its scope and the line that it follows" (
+  generated: Lines,
+  drawn: u8,
+  addition: Addition,
+) {
+  shorter = program(generated)
+  lines = shorter.lines()
+  at = pick_statement(lines, drawn)
+  longer = banner + with_code(lines, at, addition.code)
+  own_lines = range(banner_size + at + 1, addition.code.lines().size)
+
+  // Python doesn't say where an `else` or a `finally` is written.
+  is_first_in_clause = at > 0 and lines[at - 1].trim() is "else:" | "finally:"
+  follows = "({max(1, at - Int(is_first_in_clause))})"
+  position = match headings_above(lines, at).last() else "" {
+    "else:" => " in the else branch of `"
+    "finally:" => " in the finally branch of `try:`"
+    else => ""
+  }
+
+  scope = scope_at(lines, at)
+  for (found, expected) in [
+    (rows(shorter, longer), "{follows} {own_lines} {scope}inserted {addition.words}{position}"),
+    (rows(longer, shorter), "{own_lines} {follows} {scope}deleted {addition.words}{position}"),
+  ] {
+    expect found.map(row => without_heading(row)) == [expected]
+  }
+}
+
+// Leaves out whose `else` it is.
+fn without_heading(row: Str) -> Text {
+  (start, rest) = row.cut_text(" else branch of `")
+  if rest is none { row } else { "{start} else branch of `" }
+}
+
+test "an edit inside a statement has the line of the part that changed" (
+  generated: Lines,
+  drawn: u8,
+) {
+  source = program(generated)
+  lines = source.lines()
+  at = pick_statement(lines, drawn)
+  before = with_code(lines, at, "z(\n  y,\n  7,\n)")
+  after = banner + with_code(lines, at, "z(y,\n  8)")
+  expect rows(before, after)
+    == ["{at + 3} {banner_size + at + 2} {scope_at(lines, at)}changed `7` to `8` in `z(y, 8)`"]
+}
+
+test "a block that came or went around a statement has its lines, and the statement's" (
+  generated: Lines,
+  drawn: u8,
+) {
+  source = program(generated)
+  lines = source.lines()
+  at = pick_statement(lines, drawn)
+  bare = with_code(lines, at, "del z, y")
+  wrapped = banner + with_code(lines, at, "with x:\n  del z, y\n  import w")
+  block = range(banner_size + at + 1, 3)
+  scope = scope_at(lines, at)
+  expect rows(bare, wrapped)
+    == ["{at + 1} {block} {scope}inserted `with x:` around `del z, y`, adding 1 statement"]
+  expect rows(wrapped, bare)
+    == ["{block} {at + 1} {scope}deleted `with x:` from around `del z, y`, dropping 1 statement"]
+}
+
+// A row of the table. A line in parentheses is a cell with no lines.
+data Row { before: List<Int>, after: List<Int>, verb: Text, quotes: List<Text>, sentence: Text }
+
+// Reads "3", "3-5" or "3, 7-9".
+fn numbers(ranges: Str) -> List<Int> {
+  ranges.split_text(", ").list().flat_map(part => {
+    (start, end) = part.cut('-')
+    first = start.to_int() else panic("{part} isn't a range")
+    last = (end else start).to_int() else panic("{part} isn't a range")
+    List.filled_by(last - first + 1, offset => first + offset)
+  })
+}
+
+fn Row.new(text: Str) -> Row {
+  words = text.words().list()
+  start = if words[2].ends_with(":") { 3 } else { 2 }
+  sentence = words[start..].join(" ")
+  pieces = sentence.split('`').list()
+  Row {
+    before: if words[0].starts_with("(") { [] } else { numbers(words[0]) },
+    after: if words[1].starts_with("(") { [] } else { numbers(words[1]) },
+    verb: words[start],
+    quotes: List.filled_by(pieces.size / 2, at => Text(pieces[2 * at + 1])),
+    sentence,
+  }
+}
+
+// Whether quoted code starts on the first of these lines, or below their decorators.
+fn starts_on(source: Str, cell: [Int], quote: Str) -> Bool {
+  lines = source.lines()
+  wanted = if is_docstring(quote) { "Runs." } else { quote.trim_prefix("el") }
+  for number in cell {
+    line = lines[number - 1]
+    if line.contains(wanted) { return true }
+    if not line.contains("@") { break }
+  }
+
+  false
+}
+
+test "what a row quotes is on the lines that it gives" (script: Script) {
+  (before, edited) = drafts(script)
+  after = banner + edited
+  for row in rows(before, after).map(text => Row(text)) {
+    is_in_old = starts_on(before, row.before, row.quotes[0])
+    is_around = row.sentence.contains(" around ")
+    expect match row.verb {
+      "inserted" =>
+        starts_on(after, row.after, row.quotes[0]) and row.before.is_empty() != is_around
+      "deleted" => is_in_old and row.after.is_empty() != is_around
+      "moved" => is_in_old and not row.after.is_empty()
+      else => is_in_old and starts_on(after, row.after, row.quotes[1])
+    }
+  }
+}
+
+// Returns the lines that aren't named, without what only says which block they're in.
+fn other_lines(source: Str, named: Set<Int>) -> List<Text> {
+  var others = List<Text>()
+  for at, line in source.lines() {
+    code = line.trim().trim_prefix("el")
+    if not named.has(at + 1) and code is not ("se:" | "finally:") and not code.starts_with("#") {
+      others.push(code)
+    }
+  }
+
+  others
+}
+
+test "the lines that no row names are the same in both versions" (script: Script) {
+  (before, edited) = drafts(script)
+  after = banner + edited
+  var old_named = Set<Int>(), new_named = Set<Int>()
+  for row in rows(before, after).map(text => Row(text)) {
+    old_named.extend(row.before)
+    new_named.extend(row.after)
+    if row.sentence.replace("lines", "line").cut_text("(old line ").1 is some(places) {
+      // A rename in very many places doesn't list them all.
+      if places.contains("…") { return }
+      (old_places, new_places) = places.cut(')').0.cut_text("; new line ")
+      old_named.extend(numbers(old_places))
+      new_named.extend(numbers(new_places else panic("a rename has new lines")))
+    }
+  }
+
+  expect other_lines(before, old_named) == other_lines(after, new_named)
+}
