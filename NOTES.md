@@ -34,6 +34,9 @@ None.
 - Statements that only gain or lose a block around them haven't moved. A function or class has.
 - One block replaces another only if they're around the same statements. Otherwise one is deleted and
   the other inserted, and each says what it's around.
+- A `try` in another's place is the same one if they have a statement or a clause in common.
+- Code at the top of a definition would follow its `def` or `class` line, and not its decorators. Code at
+  the top of an `else` or a `finally` would follow the last line of the block above.
 - A small statement or expression that turns up in an unrelated place is a deletion and an insertion.
 - Four or more neighbors that were inserted or deleted together are one entry, and so are two or more
   that moved together. Functions, classes and branches always have their own.
@@ -42,7 +45,10 @@ None.
 - A branch is an `if` or `elif` with its own body, and its lines stop before the next `elif` or `else`.
   One that came or went is ``inserted `elif …:` and its body``, or `deleted`, with the line that it would
   follow in the other version. Edits in the other branches and in the `else` are reported where they are.
-- If it's a chain's first branch, the entry ends with `, at the head of the chain`. That its neighbor's
+- A branch that came or went is found without guessing if at most one other statement or heading
+  changed in its function, besides renames to new names. With more edits, branches are paired by their
+  likeness, so a copy of the chain can make for a longer account.
+- For a chain's first branch, the entry ends with `, at the head of the chain`. That its neighbor's
   `if` becomes `elif`, or the reverse, is neither an entry nor reformatting.
 - An intact branch that changes its place in the chain is one move. It names the branch that it's now
   after, or before if it's now the first.

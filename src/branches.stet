@@ -25,78 +25,6 @@ fn Version.keys(self, ids: [Id]) -> List<(Text, Shape)> {
   ids.map(id => (@tree.row(id).field, @shapes[id]))
 }
 
-// Returns the branch that's the only difference between two subtrees, if `longer` has one. Of
-// several in a row that are the same, it's the last.
-fn extra_branch(longer: Version, longer_top: Id, shorter: Version, shorter_top: Id) -> Id? {
-  var long = longer_top, short = shorter_top, found: Id? = none
-  loop {
-    if longer.tree.next_branch(long) is some(next)
-        and longer.shapes[next] == shorter.shapes[short] {
-      found = long
-    }
-
-    long_row = longer.tree.row(long)
-    short_row = shorter.tree.row(short)
-    if long_row.kind != short_row.kind or long_row.value != short_row.value { return found }
-
-    long_children = longer.tree.children(long)
-    short_children = shorter.tree.children(short)
-    long_keys = longer.keys(long_children)
-    short_keys = shorter.keys(short_children)
-    if longer.tree.next_branch(long) is some(next)
-        and long_keys[..long_keys.size - 1] + longer.keys(longer.tree.else_part(next))
-          == short_keys {
-      found = next
-    }
-
-    // Any other has to be inside the only child that differs.
-    if long_keys.size != short_keys.size { return found }
-    [at] = List.filled_by(long_keys.size, at => at).filter(at => long_keys[at] != short_keys[at])
-      else return found
-    if long_keys[at].0 != short_keys[at].0 { return found }
-    long = long_children[at]
-    short = short_children[at]
-    if not longer.tree.is_statement(long) { return found }
-  }
-}
-
-// Returns a subtree's nodes, apart from a branch's own.
-fn nodes_without(tree: Tree, top: Id, branch: Id?) -> List<Id> {
-  var nodes = List.filled_by(tree.subtree_size(top), offset => top + offset)
-  if branch is some(id) { nodes.remove_range(id - top, tree.branch_end(id) - top) }
-  nodes
-}
-
-// If one branch is the only difference between two subtrees, this pairs all the rest. That takes no
-// guessing, so neither a large branch nor a copy of the chain can mislead it.
-fn Matcher.pair_around_branch(edit self, before: Id, after: Id) {
-  (old_version, new_version) = both(@versions)
-  removed = extra_branch(old_version, before, new_version, after)
-  added = extra_branch(new_version, after, old_version, before)
-  if removed is none and added is none { return }
-
-  new_nodes = nodes_without(@versions.after, after, added)
-  for at, id in nodes_without(@versions.before, before, removed) {
-    @matching.pair(id, new_nodes[at])
-  }
-}
-
-// Tries that on the whole file, and then on each definition that kept its name.
-fn Matcher.pair_around_branches(edit self) {
-  @pair_around_branch(root, root)
-  var scopes = Map.of_pairs([(root, root)])
-  after_definitions = definitions_by_name(@versions.after, @matching.in_before)
-  for (scope, kind, name), only in definitions_by_name(@versions.before, @matching.in_after) {
-    before = only else continue
-    after_scope = scopes.get(scope) else continue
-    some(some(after)) = after_definitions.get((after_scope, kind, name)) else continue
-    scopes[before] = after
-    if not @reserved_before[before] and not @reserved_after[after] {
-      @pair_around_branch(before, after)
-    }
-  }
-}
-
 // Maps each distinctive branch's parts to it, or to none if several have them.
 fn Version.unique_branches(self) -> Map<List<Shape>, Id?> {
   var branches = Map<List<Shape>, Id?>()

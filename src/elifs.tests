@@ -74,6 +74,26 @@ test "edits in the other branches are reported where they are" {
   expect rows(seconds([s, m, d]), seconds([s, m, h, d]).replace("unit", "name")).size == 2
 }
 
+test "a new branch is one entry beside an edited condition, or a copy of its chain" {
+  expect rows("if x == 1: a\nelse: b", "if x == 7: a\nelif check(x, y) and not y.done: b\nelse: b")
+    == [
+      "1 1 changed `1` to `7` in `if x == 7:`",
+      "(1) 2 inserted `elif check(x, y) and (not y.done):` and its body",
+    ]
+
+  longer = "if x == 3: return 2\nelif y: return 2\n"
+  expect rows("{longer}if y: return 2\n{longer}", "{longer}{longer}del z\n{longer}") == [
+    "(2) 3 inserted `if x == 3:` and its body, at the head of the chain",
+    "(3) 5 inserted `del z`",
+  ]
+}
+
+test "a function that moves intact into a new branch isn't taken for the one in its place" {
+  listed =
+    rows("def g(): return 1\nif a: b", "def g(): return 2\nif a: b\nelif c:\n  def g(): return 1")
+  expect listed.count(row => row.contains("moved function `g`")) == 1
+}
+
 test "a new branch isn't taken for the if around its chain" {
   outer = "if self.is_special:\n"
   rest = "self.exp == 'n':\n    return sign + 'NaN' + self.int\n  else:\n    return sign + 'sNaN' + self.int\n"
@@ -381,4 +401,169 @@ test "a function's one new branch is one entry, whatever its chain, beside anoth
   after = "def g():\n  {files.after.replace("\n", "\n  ")}\n"
   listed = rows("{before}z = 1", "{after}z = 2")
   expect listed.size == 2 and listed[..1] == rows(before, after)
+}
+
+// Another edit in a branch's function.
+type Touch = nothing | number | statement | argument | replacement
+
+fn can_touch(line: Str, touch: Touch) -> Bool {
+  code = line.trim()
+  match touch {
+    :nothing => true
+    :number => code.contains(" 1")
+    :statement => not code.starts_with("el") and not code.starts_with("finally")
+    :argument => code.starts_with("print") or code.starts_with("def")
+    :replacement => code.starts_with("return")
+  }
+}
+
+// Edits a drawn line, unless it's one of those to spare. What it writes always has a 7.
+fn touched(source: Str, touch: Touch, drawn: u8, spared: (Int, Int) = (0, 0)) -> Text {
+  var lines = source.lines().map(line => Text(line))
+  choices = List.filled_by(lines.size, at => at).filter(at => {
+    can_touch(lines[at], touch) and not spared.0 <= at + 1 <= spared.1
+  })
+
+  if choices.is_empty() { return source }
+  at = choices[Int(drawn) % choices.size]
+  line = lines[at]
+  margin = " ".repeat(line.size - line.trim_start().size)
+  lines[at] = match touch {
+    :nothing => line
+    :number => {
+      (start, rest) = line.cut_text(" 1")
+      "{start} 7{rest else ""}"
+    }
+    :statement => "{margin}del z[7]\n{line}"
+    :argument => line.replace(")", ", z=7)")
+    :replacement => "{margin}del z[7]"
+  }
+
+  lines.join("\n")
+}
+
+// Returns a file without the branch on these lines, which are written as in "4-5".
+fn without_lines(source: Str, range: Str) -> Text {
+  (start, end) = range.cut('-')
+  first = start.to_int() else panic("it's a number")
+  last = (end else start).to_int() else panic("it's a number")
+  var lines = source.lines().map(line => Text(line))
+  if lines[first - 1].trim().starts_with("if") { lines[last] = lines[last].replace("elif", "if") }
+  lines.remove_range(first - 1, last)
+  lines.join("\n")
+}
+
+// An `if` in an `else` gives the same line as an `elif`.
+fn code_lines(source: Str) -> List<Text> {
+  source.lines()
+    .filter(line => line.trim() != "else:")
+    .map(line => line.trim().replace("elif", "if"))
+}
+
+// Counts the lines from the first that differs to the last, in the version that has more.
+fn differing_lines(before: Str, after: Str) -> Size {
+  var olds = code_lines(before), news = code_lines(after)
+  for _ in 0..2 {
+    while not olds.is_empty() and olds.last() == news.last() {
+      _ = olds.pop()
+      _ = news.pop()
+    }
+
+    olds.reverse()
+    news.reverse()
+  }
+
+  max(olds.size, news.size)
+}
+
+fn in_function(code: Str) -> Text { "def ff():\n  {code.replace("\n", "\n  ")}\n" }
+
+test "a branch is one entry beside a rename and another edit in its function" (
+  shorter: Branches,
+  extra: Branch,
+  place: u8,
+  setting: Setting,
+  touch: Touch,
+  drawn: u8,
+  is_in_longer: Bool,
+  is_renamed: Bool,
+) {
+  at = Int(place) % (shorter.size + 1)
+  var longer: List<Branch> = shorter
+  longer.insert(at, extra)
+  files = drafts(shorter, longer, setting)
+  var short = files.before, long = files.after
+  if is_in_longer {
+    long = touched(long, touch, drawn, lines_of(longer, setting.ending, at, files.first_line))
+  } else {
+    short = touched(short, touch, drawn)
+  }
+
+  if is_renamed { long = long.replace("x", "q") }
+
+  // These two edits keep the function from being all that changed in the file.
+  old_ending = "a = 1\nb = 1"
+  new_ending = "a = 2\nb = 3"
+  short = in_function(short)
+  long = in_function(long)
+  for (verb, column, listed) in [
+    ("inserted", 1, rows(short + old_ending, long + new_ending)),
+    ("deleted", 0, rows(long + new_ending, short + old_ending)),
+  ] {
+    // If the `else` lost a statement that the new last branch has, that gained a condition.
+    if listed.any(row => row.contains("{verb} `elif") and row.contains(" around `return")) {
+      expect touch == :replacement and is_in_longer and setting.ending is not none
+      expect listed.count(row => not row.contains("`q`")) <= 4
+      continue
+    }
+
+    branches = listed.filter(row => row.contains("{verb} `") and row.contains("` and its body"))
+    expect branches.size == 1
+
+    // Without that branch, at most one line differs apart from the rename. Each has its entry.
+    rest = without_lines(long, branches[0].words().list()[column])
+    edited = differing_lines(short, rest.replace("q", "x"))
+    expect edited <= 1 and listed.size == 3 + edited + Int(rest.contains("q"))
+  }
+}
+
+// With more edits than that, branches are paired by their likeness.
+type Fate = intact | new_condition | new_value | new_statement
+type Fates = List<Fate> where 1 <= it.size <= 8
+
+fn numbered_branch(number: Int, fate: Fate) -> Text {
+  key = if fate == :new_condition { "other{number}" } else { "key{number}" }
+  value = if fate == :new_value { 100 + number } else { number }
+  added = if fate == :new_statement { "        del cache[{number}]\n" } else { "" }
+  "unit == '{key}':\n        log({number}, unit)\n{added}        return {value}\n"
+}
+
+test "a branch is one entry, with its own lines, however many of the others were edited" (
+  fates: Fates,
+  place: u8,
+  has_else: Bool,
+) {
+  at = Int(place) % (fates.size + 1)
+  old_branches = List.filled_by(fates.size, number => numbered_branch(number, :intact))
+  var new_branches = List.filled_by(fates.size, number => numbered_branch(number, fates[number]))
+  new_branches.insert(at, numbered_branch(99, :intact))
+  ending = if has_else { otherwise } else { "" }
+  short = seconds(old_branches.map(code => code[..]), ending)
+  long = seconds(new_branches.map(code => code[..]), ending)
+
+  first = 2 + 3 * at + fates[..at].count(fate => fate == :new_statement)
+  lines = "{first}-{first + 2}"
+  follows = "({1 + 3 * at})"
+  branch = if at == 0 {
+    "`if unit == 'key99':` and its body, at the head of the chain"
+  } else {
+    "`elif unit == 'key99':` and its body"
+  }
+
+  for (listed, row) in [
+    (rows(short, long), "{follows} {lines} seconds: inserted {branch}"),
+    (rows(long, short), "{lines} {follows} seconds: deleted {branch}"),
+  ] {
+    expect listed.has(row) and listed.size == 1 + fates.count(fate => fate != :intact)
+  }
 }

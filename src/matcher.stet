@@ -1,6 +1,6 @@
 // Decides which nodes of the two trees go together. Any matching of nodes of the same kind gives
 // correct edits, so what's here only affects how short and natural the account is.
-part branches, children, strays
+part branches, children, lone_branch, strays
 
 import diff
 import ./chain { Link }

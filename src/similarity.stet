@@ -10,11 +10,17 @@ pub type Profile {
   skeleton: u64,
 }
 
-// Whether a branch of an `if` is taken with all that follows it in its chain, or alone.
-pub type Extent = subtree | branch
+// How much of a statement to take: all of it, a branch of an `if` without those that follow it, or
+// just what comes before its body.
+pub type Extent = subtree | branch | heading
 
 pub fn Profile.new(tree: Tree, top: Id, extent: Extent = :subtree) -> Profile {
-  end = if extent == :branch { tree.branch_end(top) } else { tree.end(top) }
+  end = match extent {
+    :subtree => tree.end(top)
+    :branch => tree.branch_end(top)
+    :heading => tree.heading_end(top)
+  }
+
   var kinds = List<u64>(), values = List<u64>(), skeleton: u64 = 0
   is_tiny = end - top <= 2
   for id in top..end {

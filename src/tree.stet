@@ -161,6 +161,13 @@ pub fn Tree.children(self, id: Id) -> List<Id> {
   children
 }
 
+// Returns the first id in a statement's body, or after the statement if it has no body.
+pub fn Tree.heading_end(self, id: Id) -> Id {
+  var child = id + 1
+  while child < @end(id) and not @is_statement(child) { child = @end(child) }
+  child
+}
+
 // These two only find a sibling in the same field.
 pub fn Tree.sibling_before(self, id: Id) -> Id? {
   sibling = try @previous_siblings[id]
