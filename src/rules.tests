@@ -83,6 +83,34 @@ test "a function that's moved into a class is a move, whatever else changed" (
   expect touching.map(entry => (entry.action, entry.before.nodes)) == [(:moved, [1])]
 }
 
+test "no definition is deleted while a copy of it is inserted" (
+  script: Script,
+  body: Lines,
+  is_edited: Bool,
+) {
+  // The function goes from the top level into a branch, which may be the only one that's new.
+  (before, after) = drafts(script)
+  function = "def a(a):\n{program(body, margin: 1)}"
+  inside = "  {function.replace("\n", "\n  ")}\n"
+  above = if is_edited { after } else { before }
+  versions = versions_of("{function}{before}if z: pass\n", "{above}if z: pass\nelif y:\n{inside}")
+  var deleted = Set<Int>(), inserted = Set<Int>()
+  matching = matcher.match_trees(versions)
+  for id, partner in matching.in_after {
+    if partner is none and versions.before.category(id) == :definition {
+      deleted.add(versions.before_shapes[id])
+    }
+  }
+
+  for id, partner in matching.in_before {
+    if partner is none and versions.after.category(id) == :definition {
+      inserted.add(versions.after_shapes[id])
+    }
+  }
+
+  expect not deleted.has_any(inserted)
+}
+
 test "a rename is one entry" (lines: Lines) {
   before = program(lines)
   after = program(lines, Style { last_name: "count" })
