@@ -1,11 +1,13 @@
 #!/usr/bin/env python3
 """Checks the built program against ast.dump, on every small change to a file with all kinds of syntax.
 
-Stet checks the edits against the trees that the glue gives it. This checks that those trees lose nothing.
+Stet checks the edits against the trees that the glue gives it. This checks that those trees lose nothing,
+and that their nodes have the right lines.
 """
 import ast
 import copy
 import os
+import re
 import subprocess
 from concurrent.futures import ThreadPoolExecutor
 
@@ -35,6 +37,8 @@ match s:
     case [1, *t] | {"u": None, **v} if w: pass
     case X(y, z=_) as a: continue
 '''
+
+PLAIN = ast.unparse(ast.parse(SAMPLE))
 
 SWAPS = {ast.Mult: ast.Div, ast.Add: ast.Sub, ast.USub: ast.Invert, ast.Not: ast.UAdd, ast.And: ast.Or,
          ast.Lt: ast.Gt, ast.LtE: ast.In}
@@ -69,6 +73,26 @@ def mutants(tree):
                 yield source
 
 
+def unnamed_lines(source, cells):
+    """Returns the lines that no cell names, without what only says which block they're in."""
+    named = set()
+    for cell in cells:
+        numbers = [int(number) for number in re.findall(r"\d+", cell)]
+        named.update(range(numbers[0], numbers[-1] + 1))
+    lines = [line.strip() for number, line in enumerate(source.splitlines(), 1) if number not in named]
+    return [re.sub("^elif ", "if ", line) for line in lines if line not in ("", "else:", "finally:")]
+
+
+def check_lines(name, source):
+    """With both files in one layout, a line that no row names has to be in the other file too."""
+    result = subprocess.run([os.environ["PROGRAM"], "plain.py", name], capture_output=True, text=True)
+    rows = [line.split() for line in result.stdout.split("\n\n")[0].splitlines()[1:]]
+    for column, (one, other) in enumerate([(PLAIN, source), (source, PLAIN)]):
+        rest = iter(unnamed_lines(other, []))
+        unnamed = unnamed_lines(one, [row[column] for row in rows])
+        assert all(line in rest for line in unnamed), f"{source}\n{result.stdout}"
+
+
 def check(number, source):
     name = f"mutant{number}.py"
     with open(name, "w") as file:
@@ -76,12 +100,14 @@ def check(number, source):
     result = subprocess.run([os.environ["PROGRAM"], "sample.py", name], capture_output=True, text=True)
     expected = int(ast.dump(ast.parse(source)) != ast.dump(ast.parse(SAMPLE)))
     assert (result.returncode, result.stderr) == (expected, ""), f"{source}\n{result}"
+    check_lines(name, source)
 
 
-with open("sample.py", "w") as file:
-    file.write(SAMPLE)
+for name, source in ("sample.py", SAMPLE), ("plain.py", PLAIN):
+    with open(name, "w") as file:
+        file.write(source)
 
 sources = sorted(set(mutants(ast.parse(SAMPLE))))
-assert len(sources) > 150 and ast.unparse(ast.parse(SAMPLE)) in sources
+assert len(sources) > 150 and PLAIN in sources
 with ThreadPoolExecutor(4) as pool:
     list(pool.map(check, range(len(sources)), sources))
