@@ -63,21 +63,23 @@ pub spec fn have_same_tree(before: Parsed, after: Parsed) -> Bool {
   before.nodes.map(node => node.row) == after.nodes.map(node => node.row)
 }
 
-pub fn summarize(before: Parsed, after: Parsed) -> Summary {
-  claim if have_same_tree(before, after) { succeeds }
-  claim if succeeds { result.has_edits != have_same_tree(before, after) }
-  claim if succeeds { says_no_edits(result.text) == have_same_tree(before, after) }
+pub fn summarize(take before: Parsed, take after: Parsed) -> Summary {
+  claim if have_same_tree(old before, old after) { succeeds }
+  claim if succeeds { result.has_edits != have_same_tree(old before, old after) }
+  claim if succeeds {
+    says_no_edits(result.text) == have_same_tree(old before, old after)
+  }
 
   // The text lists the account of these two trees.
   claim if succeeds {
     any account.account_for(compared, _) returned listed {
-      compared.before.nodes == before.nodes
-        and compared.after.nodes == after.nodes
+      compared.before.nodes == old before.nodes
+        and compared.after.nodes == old after.nodes
         and lists(result.text, listed)
     }
   }
 
-  versions = Versions(Tree(before.nodes), Tree(after.nodes))
+  versions = Versions(Tree(take before.nodes), Tree(take after.nodes))
   matching = matcher.match_trees(versions)
   entries = account.account_for(versions, matching)
   report = Report {
