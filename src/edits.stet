@@ -38,6 +38,12 @@ spec fn changes(edits: [Edit], id: Id) -> Bool {
   any step in edits { step is :change(node, _) and node == id }
 }
 
+spec fn has_no_repeats(ids: [Id]) -> Bool {
+  every a in 0..ids.size {
+    every b in 0..a { ids[a] != ids[b] }
+  }
+}
+
 spec fn is_well_named(after: Outcome) -> Bool {
   after.ids.size == after.tree.nodes.size
     and after.ids[root] == root
@@ -85,6 +91,10 @@ spec fn is_explained(before: Tree, edits: [Edit], after: Outcome, at: Id) -> Boo
     and (has_old_place or moves(edits, id))
 }
 
+spec fn loses_only_deleted(before: Tree, edits: [Edit], ids: [Id]) -> Bool {
+  every id in 0..before.nodes.size { ids.has(id) or deletes(edits, id) }
+}
+
 spec fn stays(before: Tree, edits: [Edit], id: Id) -> Bool {
   is_old(before, id) and not moves(edits, id)
 }
@@ -107,7 +117,7 @@ spec fn keeps_order(before: Tree, edits: [Edit], after: Outcome, end: Int) -> Bo
 pub spec fn gives(before: Tree, edits: [Edit], after: Outcome) -> Bool {
   is_well_named(after)
     and every step in edits { has_effect(before, step, after) }
-    and every id in 0..before.nodes.size { after.ids.has(id) or deletes(edits, id) }
+    and loses_only_deleted(before, edits, after.ids)
     and every at in 0..after.ids.size { is_explained(before, edits, after, at) }
     and keeps_order(before, edits, after, after.ids.size)
 }
@@ -155,7 +165,7 @@ spec fn locates(positions: Map<Id, Id>, ids: [Id]) -> Bool {
 
 // Maps each id to its node, or returns none if two nodes have one id.
 fn positions_of(ids: [Id]) -> Map<Id, Id>? {
-  claim if result is some(positions) { locates(positions, ids) }
+  claim if result is some(positions) { locates(positions, ids) and has_no_repeats(ids) }
 
   var positions = Map<Id, Id>()
   for at, id in ids {
@@ -194,7 +204,35 @@ fn check_effect(before: Tree, step: Edit, after: Outcome, positions: Map<Id, Id>
   }
 }
 
-fn check_node(before: Tree, touched: Touched, after: Outcome, at: Id) -> Bool {
+fn check_survivors(
+  before: Tree,
+  edits: ProofOnly<[Edit]>,
+  touched: Touched,
+  ids: ProofOnly<[Id]>,
+  positions: Map<Id, Id>,
+) -> Bool {
+  proved require records(touched, edits) and locates(positions, ids)
+
+  claim if result { loses_only_deleted(before, edits, ids) }
+
+  for id in 0..before.size() {
+    if not positions.has(id) and not touched.deleted.has(id) { return false }
+  }
+
+  true
+}
+
+fn check_node(
+  before: Tree,
+  edits: ProofOnly<[Edit]>,
+  touched: Touched,
+  after: Outcome,
+  at: Id,
+) -> Bool {
+  proved require is_well_named(after) and records(touched, edits)
+
+  claim result == is_explained(before, edits, after, at)
+
   id = after.ids[at]
   if not before.has(id) { return touched.inserted.has(id) }
 
@@ -238,15 +276,21 @@ pub fn check(before: Tree, edits: [Edit], after: Outcome) -> Bool {
   if after.ids.size != after.tree.size() or after.ids[root] != root { return false }
   positions = positions_of(after.ids) else return false
   touched = touched_by(edits) else return false
-  if not edits.all(step => check_effect(before, step, after, positions)) { return false }
-  for id in 0..before.size() {
-    if not positions.has(id) and not touched.deleted.has(id) { return false }
+  prove is_well_named(after)
+  for at, step in edits {
+    invariant every done in 0..at { has_effect(before, edits[done], after) }
+
+    if not check_effect(before, step, after, positions) { return false }
+  }
+
+  if not check_survivors(before, proof_only(edits), touched, proof_only(after.ids), positions) {
+    return false
   }
 
   for at in 0..after.ids.size {
     invariant every done in 0..at { is_explained(before, edits, after, done) }
 
-    if not check_node(before, touched, after, at) { return false }
+    if not check_node(before, proof_only(edits), touched, after, at) { return false }
   }
 
   check_order(before, proof_only(edits), touched, after)
