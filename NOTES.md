@@ -6,7 +6,7 @@ None.
 ## Rules that must always hold
 1. **No change is hidden.** Applying the listed edits to the old tree gives exactly the new tree. So
    turning an `elif` into a separate `if` is an edit, and an `else` that holds only an `if` is the same
-   as an `elif`.
+   as an `elif`. Each entry's words and lines tell all that its edits do.
 2. **Nothing is counted twice.** Each node is matched at most once.
 3. **Reformatting isn't an edit.** Files that differ only in layout and comments have no edits.
 4. **A function that I moved intact is reported as a move,** and not as a deletion and an insertion.
