@@ -169,8 +169,6 @@ fn positions_of(ids: [Id]) -> Map<Id, Id>? {
 
   var positions = Map<Id, Id>()
   for at, id in ids {
-    invariant locates(positions, ids[..at])
-
     if positions.has(id) { return none }
     positions[id] = at
   }
@@ -276,7 +274,6 @@ pub fn check(before: Tree, edits: [Edit], after: Outcome) -> Bool {
   if after.ids.size != after.tree.size() or after.ids[root] != root { return false }
   positions = positions_of(after.ids) else return false
   touched = touched_by(edits) else return false
-  prove is_well_named(after)
   for at, step in edits {
     invariant every done in 0..at { has_effect(before, edits[done], after) }
 

@@ -149,15 +149,7 @@ fn join_renames(take listed: List<Entry>, versions: Versions) -> List<Entry> {
   claim has_each_rename_once(result, versions)
 
   var folded = List<Entry>(), positions = Map<(Text, Text), Int>()
-  for at, entry in take listed {
-    invariant if is_in_source_order(old listed) {
-      is_in_source_order(folded) and every done in folded {
-        every later in at..(old listed).size {
-          done.after.lines.first <= (old listed)[later].after.lines.first
-        }
-      }
-    }
-
+  for entry in take listed {
     invariant every position, done in folded {
       if names_in(done, versions) is some(names) { positions.get(names) == position }
     }

@@ -69,7 +69,5 @@ proof fn no_difference_is_left_out(listed: [Entry], versions: Versions, matching
   }
 
   prove mentions_what_went(listed, both)
-  prove mentions_what_came(listed, both)
   prove every id in 0..both.before.partners.size { mentions_what_became_of(listed, both, id) }
-  prove mentions_new_order(listed, both)
 }

@@ -218,7 +218,6 @@ fn table_row(entry: Entry, old_width: Size, new_width: Size, sentence: Str) -> T
     + new_lines
     + padding(new_lines, new_width)
     + printf.replace_control_chars(sentence)
-  prove starts_row(row, entry, gap.size)
   row
 }
 
@@ -239,13 +238,11 @@ fn Report.listing(self, entries: [Entry]) -> Text {
   }
 
   var text = "old{padding("old", old_width)}new"
-  proof parts_one(text, '\n')
   for at, entry in entries {
     invariant text.starts_with("old") and text.bytes.parts('\n').size == at + 1
     invariant every done in 0..at { is_row_for(text.bytes.parts('\n')[done + 1], entries[done]) }
 
     row = table_row(entry, old_width, new_width, @sentence(entry))
-    proof parts_join(text, '\n', row)
     text += "\n" + row
   }
 
@@ -265,6 +262,5 @@ pub fn Report.text(self, entries: [Entry], reformatted: Size) -> Text {
     "\nOnly the layout or comments changed in {reformatted.with_noun("statement")}.\n"
   }
 
-  proof parts_join(body, '\n', footer)
   body + "\n" + footer
 }

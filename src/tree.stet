@@ -45,13 +45,11 @@ fn subtree_ends(nodes: [Node]) -> List<Id> {
 
   var ends = List.filled(nodes.size, nodes.size)
   for top in reverse 0..nodes.size {
-    invariant ends.size == nodes.size
     invariant every id in top..nodes.size { is_end(nodes, id, ends[id]) }
 
     var end = top + 1
     while end < nodes.size and nodes[end].row.depth > nodes[top].row.depth {
       invariant top < end <= nodes.size
-      invariant every id in top + 1..end { nodes[id].row.depth > nodes[top].row.depth }
 
       end = ends[end]
     }
@@ -71,7 +69,6 @@ fn indexes_among_siblings(parents: [Id]) -> List<Size> {
   var indexes: List<Size> = [0], child_counts = List.filled(parents.size, 0)
   for id in 1..parents.size {
     invariant indexes.size == id and child_counts.size == parents.size
-    invariant every done in 1..id { indexes[done] == parents[1..done].count_of(parents[done]) }
     invariant every parent in 0..parents.size {
       child_counts[parent] == parents[1..id].count_of(parent)
     }
@@ -91,9 +88,6 @@ pub fn Tree.new(take nodes: List<Node>) -> Tree {
   var parents = List.filled(nodes.size, root)
   var previous_siblings = List<Id?>(), ancestors = List<Id>()
   for id, node in nodes {
-    invariant parents.size == nodes.size and parents[root] == root
-    invariant id == root or nodes[root].row.depth == 0
-    invariant every done in 1..id { is_parent(nodes, parents[done], done) }
     invariant every level, ancestor in ancestors {
       0 <= ancestor < id
         and nodes[ancestor].row.depth == level

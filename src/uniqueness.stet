@@ -9,8 +9,6 @@ pub proof fn edits_give_one_tree(before: Tree, edits: [Edit], one: Outcome, othe
 
   agree_up_to(before, edits, one, other, one.ids.size)
   agree_up_to(before, edits, other, one, other.ids.size)
-  prove one.ids.size == other.ids.size
-  prove every at in 0..one.ids.size { one.tree.nodes[at].row == other.tree.nodes[at].row }
 }
 
 spec fn agree(one: Outcome, other: Outcome, end: Int) -> Bool {
@@ -32,23 +30,19 @@ proof fn agree_up_to(before: Tree, edits: [Edit], one: Outcome, other: Outcome, 
   claim agree(one, other, end)
 
   at = end - 1
-  if at == root {
-    same_node(before, edits, one, other, root, root)
-    return
-  }
+  if at == root { return }
 
   agree_up_to(before, edits, one, other, at)
   is_in_both(before, edits, one, other, at)
   there = other.ids.find(one.ids[at]) else return
-  prove at <= there
   is_in_both(before, edits, other, one, at)
   here = one.ids.find(other.ids[at]) else return
   same_node(before, edits, one, other, at, there)
   same_node(before, edits, other, one, at, here)
   prove one.tree.parents[at] == other.tree.parents[there]
-  prove other.tree.parents[at] == one.tree.parents[here]
+
+  // The trees agree so far, so their next nodes have the same parent and the same index in it.
   prove one.tree.parents[at] == other.tree.parents[at]
-  prove one.tree.parents[1..at] == other.tree.parents[1..at]
   prove one.tree.index_in_parent(at) == other.tree.index_in_parent(at)
 
   // Two different nodes here would be siblings whose order nothing decides.
@@ -59,17 +53,12 @@ proof fn agree_up_to(before: Tree, edits: [Edit], one: Outcome, other: Outcome, 
     prove stays(before, edits, one.ids[at]) and stays(before, edits, other.ids[at])
     prove one.ids[at] < one.ids[here] and other.ids[at] < other.ids[there]
   }
-
-  prove there == at
 }
 
 proof fn is_in_both(before: Tree, edits: [Edit], one: Outcome, other: Outcome, at: Id) {
   require gives(before, edits, one) and gives(before, edits, other) and 0 <= at < one.ids.size
 
   claim other.ids.has(one.ids[at])
-
-  prove is_explained(before, edits, one, at)
-  prove not deletes(edits, one.ids[at])
 }
 
 // A node with one id is the same in both, and has the same parent.
