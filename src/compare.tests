@@ -214,3 +214,16 @@ test "a try that now catches groups says so" {
   expect rows("try: a\nexcept E: b", "try: a\nexcept* E: b")
     == ["(1) 1 inserted `except*` in `try:`"]
 }
+
+test "a statement that enters or leaves a block's else has moved" {
+  flat = "{call}print(d, e, f)"
+  split = "if x:\n  {call}else:\n  print(d, e, f)"
+  expect rows(flat, split) == [
+    "1 1-4 inserted `if x:` around `print(a, b, c)`",
+    "2 4 moved `print(d, e, f)` from the top level to the else branch of `if x:`",
+  ]
+  expect rows(split, "while y:\n  {call}  print(d, e, f)") == [
+    "1-4 1-3 replaced `if x:` with `while y:`, keeping 1 statement",
+    "4 3 moved `print(d, e, f)` from the else branch of `if x:` to `while y:`, now after `print(a, b, c)`",
+  ]
+}
