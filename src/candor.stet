@@ -16,6 +16,20 @@ fn Version.covers(self, site: Site, id: Id) -> Bool {
   first <= id < @tree.end(last) and (not site.is_branch or id < @tree.branch_end(last))
 }
 
+// Whether a node is in the block that a site names, and not in an `else` or another clause of it.
+// An entry only quotes the block's heading, which says nothing of those.
+fn Version.surrounds(self, site: Site, id: Id) -> Bool {
+  if not @covers(site, id) { return false }
+
+  var at = @tree.chain_head(id)
+  while at > site.nodes[0] {
+    if @tree.is_statement(at) and @tree.row(at).field != "body" { return false }
+    at = @tree.parent(at)
+  }
+
+  true
+}
+
 // What follows a branch gets a new parent whenever that branch comes, goes or moves.
 fn Version.follows(self, site: Site, id: Id) -> Bool {
   site.is_branch and site.nodes == [@tree.parent(id)] and @tree.row(id).field == "orelse"
@@ -55,7 +69,7 @@ fn Version.has_alone(self, site: Site) -> Bool {
 // Whether this site's nodes are all inside the other version's site.
 fn Version.is_inside(self, site: Site, other: Version, outer: Site) -> Bool {
   not site.nodes.is_empty()
-    and site.nodes.all(id => @partners[id] is some(partner) and other.covers(outer, partner))
+    and site.nodes.all(id => @partners[id] is some(partner) and other.surrounds(outer, partner))
 }
 
 pub data Comparison { before: Version, after: Version }
@@ -122,7 +136,8 @@ fn Comparison.tells_of_move(self, entry: Entry, named: Named, node: Id) -> Bool 
   match entry.action {
     :reordered | :moved | :wrapped(_) => named.before.has(node)
     :unwrapped(_) => named.after.has(partner)
-    :replaced(_, _, _) => @before.covers(entry.before, node) and @after.covers(entry.after, partner)
+    :replaced(_, _, _) =>
+      @before.surrounds(entry.before, node) and @after.surrounds(entry.after, partner)
     :inserted | :deleted | :changed | :renamed(_) => false
   }
 }

@@ -132,6 +132,36 @@ test "a block that came or went around a statement has its lines, and the statem
     == ["{block} {at + 1} {scope}deleted `with x:` from around `del z, y`, dropping 1 statement"]
 }
 
+// Blocks with a place for one statement, in a clause that the block's heading doesn't speak for.
+table Clause | code: Str {
+  else_of_if | "if x:\n  import w\nelse:\n  #"
+  later_if   | "if x:\n  import w\nelif w:\n  #"
+  loop_else  | "while x:\n  import w\nelse:\n  #"
+  handler    | "try:\n  import w\nexcept x:\n  #"
+  cleanup    | "try:\n  import w\nfinally:\n  #"
+  one_case   | "match x:\n  case 1:\n    #"
+  nested     | "with x:\n  if w:\n    import w\n  else:\n    #"
+}
+
+test "a statement that enters or leaves any clause but a body has a move of its own" (
+  generated: Lines,
+  drawn: u8,
+  clause: Clause,
+  is_replacement: Bool,
+) {
+  source = program(generated)
+  lines = source.lines()
+  at = pick_statement(lines, drawn)
+  statement = "del z, y, v, u"
+  outside =
+    with_code(lines, at, if is_replacement { "for t in s:\n  {statement}" } else { statement })
+  inside = with_code(lines, at, clause.code.replace("#", statement))
+  for listed in [rows(outside, inside), rows(inside, outside)] {
+    expect listed.count(row => row.contains("moved `{statement}` from ")) == 1
+    expect not listed.any(row => row.contains(" around ") or row.contains("keeping"))
+  }
+}
+
 // A row of the table. A line in parentheses is a cell with no lines.
 data Row { before: List<Int>, after: List<Int>, verb: Text, quotes: List<Text>, sentence: Text }
 
