@@ -31,7 +31,8 @@ None.
   place, with at most ten ranges of lines for each version.
 - A rename points to the first place where the old name is left, within the function or class that
   holds all its places. Attributes, keyword arguments and variables are looked at separately.
-- Statements that only gain or lose a block around them haven't moved. A function or class has.
+- Statements that only gain or lose a block around them haven't moved. A function or class has, and so
+  has code that enters or leaves the block's `elif`, `else`, `except`, `finally` or `case`.
 - One block replaces another only if they're around the same statements. Otherwise one is deleted and
   the other inserted, and each says what it's around.
 - A `try` in another's place is the same one if they have a statement or a clause in common.

@@ -2,7 +2,8 @@
 //
 // A node's *holder* is its nearest matched ancestor. A matched node *stays* if it has the same
 // holder in both trees, is under the same field of it, and keeps its order among the others that
-// stay. Otherwise it *moved*. So a statement that's wrapped in a new `if` stays.
+// stay. Otherwise it *moved*. So a statement that's wrapped in a new `if` stays. One that's in a
+// *clause* of that `if`, such as its `else`, has moved, since the heading says nothing of it.
 //
 // A branch that was spliced into a chain or out of it holds just its condition and its own body.
 // What's in its `else` are its *followers*, which count as its siblings here.
@@ -20,6 +21,7 @@ pub type Side {
   pub readonly splices: Splices,
   seats: List<Id>,  // for a follower, the spliced branch whose parent and field it has, or itself
   limbs: List<Id>,  // for each node, the child of its holder that it's under, or itself
+  in_clause: List<Bool>,  // whether it's in an `else` or another clause of a block below its holder
 }
 
 pub data Alignment { before: Side, after: Side }
@@ -35,14 +37,18 @@ pub data Fragment {
 
 fn Side.new(tree: read Tree, partners: [Id?], take spliced: Splices) -> Side {
   var seats = List.filled(tree.size(), root), limbs = List.filled(tree.size(), root)
+  var in_clause = List.filled(tree.size(), false)
   for id in 1..tree.size() {
     is_follower = spliced.has(tree.parent(id)) and tree.row(id).field == "orelse"
     seats[id] = if is_follower { seats[tree.parent(id)] } else { id }
     parent = tree.parent(seats[id])
     limbs[id] = if partners[parent] is none { limbs[parent] } else { id }
+    is_outside_body = tree.is_statement(id) and tree.row(seats[id]).field != "body"
+    in_clause[id] = partners[parent] is none and (in_clause[parent] or is_outside_body)
   }
 
-  Side { tree, partners, stays: List.filled(tree.size(), false), splices: spliced, seats, limbs }
+  stays = List.filled(tree.size(), false)
+  Side { tree, partners, stays, splices: spliced, seats, limbs, in_clause }
 }
 
 pub fn Side.is_follower(self, id: Id) -> Bool { @seats[id] != id }
@@ -122,6 +128,7 @@ pub fn Side.fragments_under(self, holder: Id) -> List<Fragment> {
 fn Alignment.can_stay(self, id: Id) -> Bool {
   partner = @before.partner(id)
   if @before.splices.has(id) or @after.splices.has(partner) { return false }
+  if @before.in_clause[id] or @after.in_clause[partner] { return false }
 
   before_limb = @before.limbs[id]
   after_limb = @after.limbs[partner]
