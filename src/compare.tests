@@ -227,3 +227,11 @@ test "a statement that enters or leaves a block's else has moved" {
     "4 3 moved `print(d, e, f)` from the else branch of `if x:` to `while y:`, now after `print(a, b, c)`",
   ]
 }
+
+test "a function that moves from one block to another doesn't take its block along" {
+  function = "  def clear(): run('cls', shell=True)\n"
+  expect rows(
+    "if os == 'nt':\n  a\n{function}if os == 'posix':\n  b\n",
+    "if os == 'nt':\n  a\nif os == 'posix':\n  b\n{function}",
+  ) == ["3 5 moved function `clear` from `if os == 'nt':` to `if os == 'posix':`, now after `b`"]
+}
