@@ -162,6 +162,28 @@ test "a statement that enters or leaves any clause but a body has a move of its 
   }
 }
 
+test "a function that moves intact from any block to any other is one move" (
+  generated: Lines,
+  from: u8,
+  to: u8,
+  body: Lines,
+) {
+  // No two blocks are the same, or it could as well be a block that moved.
+  var lines = List<Text>()
+  for at, line in program(generated).lines() { lines.push(line.replace("pass", "del p{at}")) }
+  views = lines.map(line => line[..])
+  function = "def z():\n{program(body, margin: 1)}"
+  before = with_code(views, pick_statement(views, from), function)
+  after = with_code(views, pick_statement(views, to), function)
+
+  // If it only passes another function or a class, either could be the one that moved.
+  listed = rows(before, after).map(text => Row(text))
+  expect listed.size == Int(before != after)
+  expect listed.all(row => {
+    row.sentence.starts_with("moved function") or row.sentence.starts_with("moved class")
+  })
+}
+
 // A row of the table. A line in parentheses is a cell with no lines.
 data Row { before: List<Int>, after: List<Int>, verb: Text, quotes: List<Text>, sentence: Text }
 
