@@ -15,10 +15,16 @@ fn both(versions: read Versions) -> (Version, Version) {
 // Returns the shapes of a branch's condition and then of its own statements.
 fn Version.parts(self, branch: Id) -> List<Shape> { @tree.own_part(branch).map(id => @shapes[id]) }
 
-// Returns a block's kind and name, and the shapes of all that's in it but its statements.
-fn Version.heading(self, block: Id) -> (Text, Text, List<Shape>) {
+// A block's kind and name, and the shapes of all that's in it but its statements.
+type Heading = (Text, Text, List<Shape>)
+
+fn Version.heading(self, block: Id) -> Heading {
   parts = @tree.children(block).filter(id => not @tree.is_statement(id))
   (@tree.row(block).kind, @tree.row(block).value, parts.map(id => @shapes[id]))
+}
+
+fn Version.blocks_by_heading(self, ids: [Id]) -> Map<Heading, List<Id>> {
+  ids.filter(id => @tree.is_block(id)).group_by(id => @heading(id))
 }
 
 fn Version.keys(self, ids: [Id]) -> List<(Text, Shape)> {

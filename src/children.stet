@@ -16,11 +16,36 @@ fn Matcher.pair_descendants(edit self) {
     if @versions.are_identical(before, after) { continue }
 
     if @versions.before.is_branch(before) { @pair_else_blocks(before, after) }
-    @pair_children(Family {
-      before: @versions.before.children(before),
-      after: @versions.after.children(after),
-    })
+    @pair_children(@family(before, after))
   }
+}
+
+// Pairs the blocks around intact definitions by their headings and places. This has to come before
+// blocks are paired by what's in them, or one would follow a function that moved out of it.
+fn Matcher.pair_blocks_in_place(edit self) {
+  for before in 0..@versions.before.size() {
+    after = @matching.in_after[before] else continue
+    if @versions.are_identical(before, after) { continue }
+
+    for gap in @gaps(@family(before, after)) { @pair_same_headings(gap) }
+  }
+}
+
+// Blocks that have one heading are paired in order, unless some of them came or went.
+fn Matcher.pair_same_headings(edit self, gap: Gap) {
+  (old_version, new_version) = both(@versions)
+  new_blocks = new_version.blocks_by_heading(gap.after)
+  for heading, blocks in old_version.blocks_by_heading(gap.before) {
+    others = new_blocks.get(heading) else continue
+    has_intact = blocks.any(id => @reserved_before[id..old_version.tree.end(id)].has(true))
+      or others.any(id => @reserved_after[id..new_version.tree.end(id)].has(true))
+    if not has_intact or blocks.size != others.size { continue }
+    for at, block in blocks { @pair(block, others[at]) }
+  }
+}
+
+fn Matcher.family(self, before: Id, after: Id) -> Family {
+  Family { before: @versions.before.children(before), after: @versions.after.children(after) }
 }
 
 fn Matcher.pair_children(edit self, family: Family) {

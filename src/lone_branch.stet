@@ -22,8 +22,6 @@ fn Scope.heading(self, id: Id) -> (Text, List<(Text, Shape)>) {
   (@tree.row(id).value, parts.map(part => (@tree.row(part).field, @shape(part))))
 }
 
-fn Scope.is_block(self, id: Id) -> Bool { @tree.heading_end(id) < @tree.end(id) }
-
 // The ids from `start` up to `end`.
 data Span { start: Id, end: Id }
 
@@ -131,7 +129,7 @@ fn Search.for_edit(self, before: Id, after: Id, offset: Int) -> Plan {
 
 // Returns the best plan that takes one statement for an edited version of the other.
 fn Search.for_statements(self, before: Id, after: Id, limit: Int) -> Plan? {
-  if not @before.is_block(before) and not @after.is_block(after) {
+  if not @before.tree.is_block(before) and not @after.tree.is_block(after) {
     return Plan { ..@for_edit(before, after, 0), edited: [(before, after)] }
   }
 

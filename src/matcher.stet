@@ -45,6 +45,7 @@ pub fn match_trees(versions: Versions) -> Matching {
   matcher.pair_unique_subtrees()
   matcher.pair_namesakes()
   matcher.pair_unique_branches()
+  matcher.pair_blocks_in_place()
   matcher.pair_similar_parents()
   matcher.pair_descendants()
 

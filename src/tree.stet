@@ -162,6 +162,8 @@ pub fn Tree.heading_end(self, id: Id) -> Id {
   child
 }
 
+pub fn Tree.is_block(self, id: Id) -> Bool { @heading_end(id) < @end(id) }
+
 // These two only find a sibling in the same field.
 pub fn Tree.sibling_before(self, id: Id) -> Id? {
   sibling = try @previous_siblings[id]
