@@ -235,3 +235,8 @@ test "a function that moves from one block to another doesn't take its block alo
     "if os == 'nt':\n  a\nif os == 'posix':\n  b\n{function}",
   ) == ["3 5 moved function `clear` from `if os == 'nt':` to `if os == 'posix':`, now after `b`"]
 }
+
+test "an edit beside a repeated item isn't taken for an edit of its copy" {
+  expect rows("{f}a\na", "a\n{f}a") == ["1 2 moved function `f`, now after `a`"]
+  expect rows("f(0, 0)", "f(1, 0)") == ["1 1 changed `0` to `1` in `f(1, 0)`"]
+}
