@@ -115,6 +115,26 @@ test "an edit inside a statement has the line of the part that changed" (
     == ["{at + 3} {banner_size + at + 2} {scope_at(lines, at)}changed `7` to `8` in `z(y, 8)`"]
 }
 
+type Digit = Int where 0 <= it <= 2
+type Digits = List<Digit> where 1 <= it.size <= 12
+
+test "one value that changed among its copies is one change, on its own line" (
+  digits: Digits,
+  drawn: u8,
+  digit: Digit,
+) {
+  at = Int(drawn) % digits.size
+  if digits[at] == digit { return }
+
+  var edited: List<Digit> = digits
+  edited[at] = digit
+  listed = rows(call_with(digits), call_with(edited))
+  expect listed.size == 1
+    and listed[0].starts_with("{at + 2} {at + 2} changed `{digits[at]}` to `{digit}`")
+}
+
+fn call_with(digits: [Digit]) -> Text { "f(\n{digits.map(digit => "{digit},\n").join("")})" }
+
 test "a block that came or went around a statement has its lines, and the statement's" (
   generated: Lines,
   drawn: u8,
