@@ -119,9 +119,7 @@ fn Matcher.pair_intact_branches(edit self, chains: Family) {
   (old_version, new_version) = both(@versions)
   old_parts = chains.before.map(id => old_version.parts(id))
   new_parts = chains.after.map(id => new_version.parts(id))
-  for change in diff.items(old_parts, new_parts) {
-    if change is :same(i, j) { @pair_nodes(chains.before[i], chains.after[j]) }
-  }
+  for (i, j) in same_items(old_parts, new_parts) { @pair_nodes(chains.before[i], chains.after[j]) }
 
   // What's left of them changed places.
   free = @unmatched(chains)

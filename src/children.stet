@@ -99,9 +99,24 @@ fn Matcher.pair_identical_children(edit self, family: Family) {
     (new_tree.row(id).field, shape)
   })
 
-  for change in diff.items(old_keys, new_keys) {
-    if change is :same(i, j) { @pair(family.before[i], family.after[j]) }
+  for (i, j) in same_items(old_keys, new_keys) { @pair(family.before[i], family.after[j]) }
+}
+
+// Returns the positions of the items that two lists share, in order. Their common start and end
+// stay as they are, since a diff may slide an edit along a run of copies, and so split it in two.
+fn same_items<T: Key>(olds: [T], news: [T]) -> List<(Int, Int)> {
+  start = olds.common_prefix(news).size
+  tail = olds[start..].common_suffix(news[start..]).size
+  old_end = olds.size - tail
+  new_end = news.size - tail
+  var pairs = List<(Int, Int)>()
+  for at in 0..start { pairs.push((at, at)) }
+  for change in diff.items(olds[start..old_end], news[start..new_end]) {
+    if change is :same(i, j) { pairs.push((start + i, start + j)) }
   }
+
+  for at in 0..tail { pairs.push((old_end + at, new_end + at)) }
+  pairs
 }
 
 // Groups the children that are copies of each other. A leaf is only a copy within its field, so

@@ -567,3 +567,8 @@ test "a branch is one entry, with its own lines, however many of the others were
     expect listed.has(row) and listed.size == 1 + fates.count(fate => fate != :intact)
   }
 }
+
+test "of two branches that are the same, the first can be edited" {
+  expect rows(seconds([s, s, m]), seconds([s.replace("1", "2"), s, m]))
+    == ["3 3 seconds: changed `1` to `2` in `return 2`"]
+}
