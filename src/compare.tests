@@ -240,3 +240,11 @@ test "an edit beside a repeated item isn't taken for an edit of its copy" {
   expect rows("{f}a\na", "a\n{f}a") == ["1 2 moved function `f`, now after `a`"]
   expect rows("f(0, 0)", "f(1, 0)") == ["1 1 changed `0` to `1` in `f(1, 0)`"]
 }
+
+test "a rename on each of very many lines is one entry, though code came above them" {
+  lines = List.filled_by(1000, n => "old.add({n}, 'n{n}')\n").join("")
+  expect rows(lines, "import a\n".repeat(200) + lines.replace("old", "new")) == [
+    "(1) 1-200 inserted 200 statements (`import a` to `import a`)",
+    "1 201 renamed `old` to `new` in 1000 places (old lines 1-1000; new lines 201-1200)",
+  ]
+}
