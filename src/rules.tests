@@ -116,3 +116,40 @@ test "a rename is one entry" (lines: Lines) {
   after = program(lines, Style { last_name: "count" })
   expect account_of(versions_of(before, after)).size == Int(before != after)
 }
+
+// Where a long run of similar lines is. The new version may have another heading above it.
+table Host  | old_top: Str | new_top: Str | margin: Str | ending: Str | bottom: Str {
+  top_level | ""           | ""           | ""          | "\n"        | ""
+  list      | "x = [\n"    | "x = [\n"    | "  "        | ",\n"       | "]"
+  new_block | ""           | "with z:\n"  | "  "        | "\n"        | ""
+}
+
+// No value is on one line alone unless the lines are numbered.
+fn long_run(host: Host, name: Str, is_numbered: Bool, margin: Str, skipped: (Int, Int)) -> Text {
+  var text = ""
+  for n in 0..900 {
+    if skipped.0 <= n < skipped.1 { continue }
+    values = if is_numbered { "{n}, 'n{n}'" } else { "{n / 30}, {n % 30}" }
+    text += "{margin}{name}.add({values}){host.ending}"
+  }
+
+  text + host.bottom
+}
+
+test "a rename in a long run is one entry, however much of the run came or went" {
+  set_time_limit(120s)
+  host = each(Host.all)
+  is_numbered = each(true, false)
+  (old_gap, new_gap) = each(((0, 0), (0, 300)), ((400, 700), (0, 0)))
+  old_margin = if host.old_top.is_empty() { "" } else { host.margin }
+  listed = account_of(
+    versions_of(
+      host.old_top + long_run(host, "old", is_numbered, old_margin, old_gap),
+      host.new_top + long_run(host, "new", is_numbered, host.margin, new_gap),
+    )
+  )
+
+  // Beside the rename, there's an entry for the lines that came or went, and one for a new block.
+  renames = listed.filter(entry => entry.action is :renamed(_))
+  expect renames.map(entry => entry.after.nodes.size) == [600] and listed.size <= 3
+}
