@@ -2,7 +2,7 @@
 part of matcher
 
 // Each node is scored against all the others in its gap, up to this many scores. In a larger gap,
-// it's scored against a band of those that are about as far along, which is at least this wide.
+// it's scored against a band of those around its likely position, which is at least this wide.
 const max_scores = 100_000
 const min_reach = 16
 
@@ -224,14 +224,21 @@ fn Matcher.candidates(
 ) -> List<Candidate> {
   if old_nodes.is_empty() or new_nodes.is_empty() { return [] }
 
+  old_profiles = old_nodes.map(id => Profile(@versions.before, id, extent))
   new_profiles = new_nodes.map(id => Profile(@versions.after, id, extent))
   new_titles = new_nodes.map(id => title_of(@versions.after, @versions.after_shapes, id))
   reach = max(min_reach, max_scores / old_nodes.size)
+  middles = if reach < new_nodes.size {
+    similarity.likely_positions(old_profiles, new_profiles)
+  } else {
+    List.filled(old_nodes.size, 0)
+  }
+
   var candidates = List<Candidate>()
   for i, before in old_nodes {
-    profile = Profile(@versions.before, before, extent)
+    profile = old_profiles[i]
     title = title_of(@versions.before, @versions.before_shapes, before)
-    middle = i * new_nodes.size / old_nodes.size
+    middle = middles[i]
     for j in reverse max(0, middle - reach)..min(new_nodes.size, middle + reach) {
       after = new_nodes[j]
       if @versions.before.row(before).kind != @versions.after.row(after).kind { continue }

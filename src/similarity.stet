@@ -1,5 +1,6 @@
 // Scores how alike two subtrees are, from 0 to 1.
 import fnv
+import ./chain { Link }
 import ./tree { Id, Tree }
 
 // A summary of a subtree. It's made of hashes, since a collision can only make for a longer
@@ -63,5 +64,44 @@ pub fn Profile.likeness(self, other: Profile) -> F64 {
 
 // Whether two subtrees differ only in their names, or are as simple as `1` and `2` are.
 pub fn Profile.has_skeleton_of(self, other: Profile) -> Bool { @skeleton == other.skeleton }
+
+// Maps each value and each skeleton to the position of the profile that has it, or to none if
+// several do.
+fn landmarks(profiles: [Profile]) -> Map<u64, Int?> {
+  var positions = Map<u64, Int?>()
+  for at, profile in profiles {
+    for mark in profile.values + [profile.skeleton] {
+      if positions.get_or_insert(mark, at) != at { positions[mark] = none }
+    }
+  }
+
+  positions
+}
+
+// Returns the most pairs of positions that rise in both lists, and that share a landmark.
+fn shared_landmarks(olds: [Profile], news: [Profile]) -> List<(Int, Int)> {
+  new_marks = landmarks(news)
+  var pairs = List<(Int, Int)>()
+  for mark, only in landmarks(olds) {
+    if only is some(i) and new_marks.get(mark) is some(some(j)) { pairs.push((i, j)) }
+  }
+
+  pairs.sort_by(((i, j)) => (i, -j))
+  links = pairs.map(((_, j)) => Link { position: j, weight: 1 })
+  chain.heaviest_rising(links).map(index => pairs[index])
+}
+
+// Returns where each old subtree is likely to be among the new ones. That's as far along between
+// two landmarks, so it allows for a run that came or went.
+pub fn likely_positions(olds: [Profile], news: [Profile]) -> List<Int> {
+  var positions = List<Int>(), start = 0
+  for (i, j) in shared_landmarks(olds, news) + [(olds.size, news.size)] {
+    count = i - positions.size
+    for step in 0..count { positions.push(start + step * (j - start) / count) }
+    start = j
+  }
+
+  positions
+}
 
 expect overlap([1, 1, 2, 5], [1, 2, 2, 3]) == 0.5 and overlap([1], []) == 0.0
