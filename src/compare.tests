@@ -248,3 +248,8 @@ test "a rename on each of very many lines is one entry, though code came above t
     "1 201 renamed `old` to `new` in 1000 places (old lines 1-1000; new lines 201-1200)",
   ]
 }
+
+test "what's added to a very long expression is quoted" {
+  long = "[{"item, ".repeat(400)}item]"
+  expect rows("x = {long}", "x = {long} + extra")[0].ends_with(" with `… + extra`")
+}
