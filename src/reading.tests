@@ -231,6 +231,30 @@ fn Row.new(text: Str) -> Row {
   }
 }
 
+// Two versions of some code around a list, of which only the second has a `z`.
+table Around | before: Str | after: Str {
+  operand    | "#"         | "# + z"
+  argument   | "#"         | "sorted(#, key=z)"
+  long_tail  | "#"         | "# + z({"y, ".repeat(90)})"
+  suffix     | "#.y"       | "#[z]"
+}
+
+type ItemCount = Int where 12 <= it <= 600
+
+test "however long an expression is, a row quotes the part that changed" (
+  count: ItemCount,
+  around: Around,
+  is_edited: Bool,
+) {
+  items = List.filled_by(count, n => "item{n}").join(", ")
+  before = "x = {around.before.replace("#", "[{items}]")}"
+  edited = if is_edited { items.replace("item9,", "other,") } else { items }
+  after = "x = {around.after.replace("#", "[{edited}]")}"
+  for listed in [rows(before, after), rows(after, before)] {
+    expect listed.any(row => Row(row).quotes.any(quote => quote.has('z')))
+  }
+}
+
 // Whether quoted code starts on the first of these lines, or below their decorators.
 fn starts_on(source: Str, cell: [Int], quote: Str) -> Bool {
   lines = source.lines()
