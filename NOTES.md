@@ -25,7 +25,8 @@ None.
 - A file is read as Python would read it, in the encoding that it declares. One that Python can't
   parse, even because it's nested too deeply, is refused.
 - Code is quoted as `ast.unparse` writes it, and cut off after 72 bytes. A block is quoted by its
-  heading. Two long values are quoted from where they start to differ.
+  heading. Two long values are quoted from where they start to differ. Where long code is replaced,
+  the largest part that both versions have is written as `…`.
 - A rename is the same change of name in two or more places anywhere in the file, or any change of a
   function's or class's name. It goes by spelling, and doesn't resolve scopes. It's listed at its first
   place, with at most ten ranges of lines for each version.

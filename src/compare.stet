@@ -83,8 +83,8 @@ pub fn summarize(take before: Parsed, take after: Parsed) -> Summary {
   matching = matcher.match_trees(versions)
   entries = account.account_for(versions, matching)
   report = Report {
-    before: Source { syntax: before.syntax, tree: versions.before },
-    after: Source { syntax: after.syntax, tree: versions.after },
+    before: Source { syntax: before.syntax, tree: versions.before, partners: matching.in_after },
+    after: Source { syntax: after.syntax, tree: versions.after, partners: matching.in_before },
   }
 
   reformatted = count_reformatted(before.syntax, after.syntax, versions, matching)

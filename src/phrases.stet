@@ -9,9 +9,9 @@ const context_size = 20
 // How many ranges of lines to list for a rename.
 const max_ranges = 10
 
-pub data Source { syntax: read Syntax, tree: read Tree }
+pub data Source { syntax: read Syntax, tree: read Tree, partners: [Id?] }
 
-pub fn is_short(code: Str) -> Bool { code.size <= max_quote_size }
+fn is_short(code: Str) -> Bool { code.size <= max_quote_size }
 
 pub fn quote(code: Str) -> Text {
   if is_short(code) { "`{code}`" } else { "`{code.first_bytes(max_quote_size)}…`" }
@@ -71,6 +71,23 @@ fn part_name(kind: Str, field: Str) -> Text {
 }
 
 pub fn Source.code(self, id: Id) -> Text { @syntax.code(id) }
+
+pub fn Source.whole_code(self, id: Id) -> Text { @syntax.whole_code(id) }
+
+// Returns the code of a node that came or went, as in "sorted(…, key=len)". A long part that both
+// versions have is left out, so that there's room to quote the rest.
+pub fn Source.outline(self, id: Id) -> Text {
+  code = @whole_code(id)
+  if is_short(code) { return code }
+
+  parts = List.filled_by(@tree.heading_end(id) - id, offset => id + offset)
+  largest = parts
+      .filter(part => @partners[part] is not none)
+      .max_by(part => @tree.subtree_size(part))
+    else return code
+  shared = @whole_code(largest)
+  if shared.size > max_quote_size / 2 { code.replace(shared, "…") } else { code }
+}
 
 // As in "function `parse`", "argument `1`" or "`x = 1`".
 pub fn Source.name(self, id: Id) -> Text {

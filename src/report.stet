@@ -57,22 +57,14 @@ fn tally(verb: Str, count: Size) -> Text {
 }
 
 fn Report.replacement(self, before: Id, after: Id) -> Text {
-  code = @after.code(after)
-  (from, to) = contrast(@before.code(before), code)
-  "replaced {from} with {to}{@after.context(after, code)}"
-}
-
-// Quotes an expression and the one that's around it, which needn't repeat a long one.
-fn inner_and_outer(inner: Str, outer: Str) -> (Text, Text) {
-  is_repeated = not phrases.is_short(outer) and inner.size > outer.size / 2
-  (quote(inner), quote(if is_repeated { outer.replace(inner, "…") } else { outer }))
+  (from, to) = contrast(@before.outline(before), @after.outline(after))
+  "replaced {from} with {to}{@after.context(after, @after.code(after))}"
 }
 
 fn Report.wrapping(self, before: [Id], after: Id) -> Text {
   if before is [only] and not @after.tree.is_statement(after) {
-    code = @after.code(after)
-    (inner, outer) = inner_and_outer(@before.code(only), code)
-    return "replaced {inner} with {outer}{@after.context(after, code)}"
+    context = @after.context(after, @after.code(after))
+    return "replaced {quote(@before.code(only))} with {quote(@after.outline(after))}{context}"
   }
 
   "inserted {@after.name(after)} around {kept(@before, before)}"
@@ -81,8 +73,7 @@ fn Report.wrapping(self, before: [Id], after: Id) -> Text {
 fn Report.unwrapping(self, before: Id, after: [Id]) -> Text {
   if after is [only] and not @before.tree.is_statement(before) {
     code = @after.code(only)
-    (inner, outer) = inner_and_outer(code, @before.code(before))
-    return "replaced {outer} with {inner}{@after.context(only, code)}"
+    return "replaced {quote(@before.outline(before))} with {quote(code)}{@after.context(only, code)}"
   }
 
   "deleted {@before.name(before)} from around {kept(@after, after)}"
@@ -94,8 +85,8 @@ fn Report.change(self, before: Id, after: Id) -> Text {
 
   // A value such as an f-string's !r may be absent, and then it takes the code to show the change.
   is_absent = old_value.is_empty() or new_value.is_empty()
-  shown = if is_absent { @after.code(after) } else { new_value }
-  (from, to) = contrast(if is_absent { @before.code(before) } else { old_value }, shown)
+  shown = if is_absent { @after.whole_code(after) } else { new_value }
+  (from, to) = contrast(if is_absent { @before.whole_code(before) } else { old_value }, shown)
   "changed {from} to {to}{@after.context(after, shown)}"
 }
 

@@ -244,15 +244,18 @@ class Syntax:
             lines[0] = lines[0][tree.col_offset:] if tree.lineno == first else lines[0].lstrip()
         return b"\n".join(lines).decode(errors="replace")
 
+    def whole_code(self, node):
+        tree = self.ast_nodes[node]
+        try:
+            code = unparse(tree).strip().replace("\n", "\\n")
+        except (RecursionError, ValueError):
+            # Python can parse deeper trees, longer integers and odder f-strings than it can print.
+            code = " ".join(self.spelling(node).split())
+        if isinstance(tree, ast.If) and self.lines[tree.lineno - 1].startswith(b"elif", tree.col_offset):
+            code = "el" + code.removeprefix("el")
+        return code.encode(errors="backslashreplace").decode()
+
     def code(self, node):
         if node not in self.codes:
-            tree = self.ast_nodes[node]
-            try:
-                code = unparse(tree).strip().replace("\n", "\\n")
-            except (RecursionError, ValueError):
-                # Python can parse deeper trees, longer integers and odder f-strings than it can print.
-                code = " ".join(self.spelling(node).split())
-            if isinstance(tree, ast.If) and self.lines[tree.lineno - 1].startswith(b"elif", tree.col_offset):
-                code = "el" + code.removeprefix("el")
-            self.codes[node] = code[:MAX_CODE_LENGTH].encode(errors="backslashreplace").decode()
+            self.codes[node] = self.whole_code(node)[:MAX_CODE_LENGTH]
         return self.codes[node]

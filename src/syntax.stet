@@ -36,8 +36,11 @@ pub port Parser {
   // Returns the nodes in preorder, starting with the module.
   Syntax.nodes(self) readonly -> List<Node>
 
-  // Returns a node's code on one line, in a standard layout, and cut off after 2,000 characters.
-  // For a statement with a body, that's just its heading.
+  // Returns a node's code on one line, in a standard layout. For a statement with a body, that's
+  // just its heading.
+  Syntax.whole_code(self, node: Int) readonly -> Text
+
+  // The same, cut off after 2,000 characters. This is quick to ask for again.
   Syntax.code(self, node: Int) readonly -> Text
 
   // Returns a node's code as the file has it, with its layout and comments.
