@@ -253,3 +253,9 @@ test "what's added to a very long expression is quoted" {
   long = "[{"item, ".repeat(400)}item]"
   expect rows("x = {long}", "x = {long} + extra")[0].ends_with(" with `… + extra`")
 }
+
+test "a module's new name is one entry, however it's imported" {
+  before = "from old import a\nimport old\ndef f():\n  from old import b"
+  expect rows(before, before.replace("old", "new"))
+    == ["1 1 renamed `old` to `new` in 3 places (old lines 1-2, 4; new lines 1-2, 4)"]
+}
