@@ -127,9 +127,8 @@ spec fn names_in(entry: Entry, versions: Versions) -> (Text, Text)? {
 
   before = try versions.before.nodes.get(try entry.before.nodes.first())
   after = try versions.after.nodes.get(try entry.after.nodes.first())
-  if before.category is :statement | :other or before.row.value == "" or after.row.value == "" {
-    return none
-  }
+  is_name = before.category is :definition | :identifier or before.row.kind == "ImportFrom"
+  if not is_name or before.row.value == "" or after.row.value == "" { return none }
 
   (before.row.value, after.row.value)
 }

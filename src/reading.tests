@@ -204,6 +204,34 @@ test "a function that moves intact from any block to any other is one move" (
   })
 }
 
+// Every way to write a name, which is # here.
+const namings: List<Text> = [
+  "x = #",
+  "x.#",
+  "x(#=1)",
+  "f'\{#}'",
+  "def #(): pass",
+  "class #: pass",
+  "def x(#, /): pass",
+  "lambda *#: 1",
+  "global x, #",
+  "import #",
+  "import x as #",
+  "from # import x",
+  "from x import #",
+  "try: x\nexcept y as #: x",
+  "match x:\n  case [y] as #: x",
+  "match x:\n  case [*#]: x",
+  "match x:\n  case \{1: y, **#}: x",
+  "match x:\n  case P(y=1, #=2): x",
+]
+
+test "a name that changed in two places is one entry, however each is written" {
+  source = "{each(namings)}\npass\n{each(namings)}"
+  listed = rows(source.replace("#", "old"), source.replace("#", "new"))
+  expect listed.size == 1 and listed[0].contains("`old` to `new` in 2 places")
+}
+
 // A row of the table. A line in parentheses is a cell with no lines.
 data Row { before: List<Int>, after: List<Int>, verb: Text, quotes: List<Text>, sentence: Text }
 
