@@ -29,9 +29,10 @@ None.
   the largest part that both versions have is written as `…`.
 - A rename is the same change of name in two or more places anywhere in the file, or any change of a
   function's or class's name. It goes by spelling, and doesn't resolve scopes. It's listed at its first
-  place, with at most ten ranges of lines for each version.
+  place, with at most ten ranges of lines for each version. A module's dotted path is one name.
 - A rename points to the first place where the old name is left, within the function or class that
-  holds all its places. Attributes, keyword arguments and variables are looked at separately.
+  holds all its places. Attributes, keyword arguments, modules after `from` and variables are looked
+  at separately.
 - Statements that only gain or lose a block around them haven't moved. A function or class has, and so
   has code that enters or leaves the block's `elif`, `else`, `except`, `finally` or `case`.
 - One block replaces another only if they're around the same statements. Otherwise one is deleted and

@@ -50,7 +50,7 @@ fn Version.has_true_lines(self, site: Site) -> Bool {
 // Whether a site has the line of its first node's name, or else the lines of its value.
 fn Version.points_to_value(self, site: Site) -> Bool {
   node = @tree.nodes[site.nodes[0]]
-  if node.category is :statement | :other { return site.lines == node.lines }
+  if not @tree.has_name(site.nodes[0]) { return site.lines == node.lines }
   site.lines.first == node.name_line == site.lines.last
 }
 

@@ -44,8 +44,12 @@ fn site_of_node(side: Side, id: Id) -> Site {
 
 fn site_of_value(tree: Tree, id: Id) -> Site {
   node = tree.nodes[id]
-  is_name = node.category is :definition | :identifier
-  lines = if is_name { Lines { first: node.name_line, last: node.name_line } } else { node.lines }
+  lines = if tree.has_name(id) {
+    Lines { first: node.name_line, last: node.name_line }
+  } else {
+    node.lines
+  }
+
   Site { nodes: [id], lines, start: id }
 }
 

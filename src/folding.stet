@@ -76,27 +76,26 @@ fn rename_in(entry: Entry, versions: Versions) -> (Text, Text)? {
   before = versions.before.nodes[entry.before.nodes[0]]
   after = versions.after.nodes[entry.after.nodes[0]]
   has_names = not before.row.value.is_empty() and not after.row.value.is_empty()
-  if before.category is :definition | :identifier and has_names {
+  if versions.before.has_name(entry.before.nodes[0]) and has_names {
     (before.row.value, after.row.value)
   } else {
     none
   }
 }
 
-// An attribute, a keyword argument and a variable can share a name and have nothing in common.
+// An attribute, a keyword argument, a module and a variable can share a name and nothing else.
 table namespace(kind: Str) -> Str {
-  "Attribute" => "attribute"
-  "keyword"   => "keyword"
-  else        => "variable"
+  "Attribute"  => "attribute"
+  "keyword"    => "keyword"
+  "ImportFrom" => "module"
+  else         => "variable"
 }
 
 // Maps each name to the nodes that have it, in order.
 fn mentions_by_name(tree: Tree) -> Map<Text, List<Id>> {
   var found = Map<Text, List<Id>>()
   for id, node in tree.nodes {
-    if node.category is :definition | :identifier {
-      found.get_or_insert(node.row.value, []).push(id)
-    }
+    if tree.has_name(id) { found.get_or_insert(node.row.value, []).push(id) }
   }
 
   found

@@ -22,7 +22,7 @@ pub data Node {
   row: Row,
   category: Category,
   lines: Lines,
-  name_line: Int,  // where a definition's or an identifier's name is written
+  name_line: Int,  // where its name is written, if it has one
 }
 
 pub data InvalidSource { line: Int?, message: Text }

@@ -124,6 +124,11 @@ pub fn Tree.category(self, id: Id) -> Category { @nodes[id].category }
 
 pub fn Tree.is_statement(self, id: Id) -> Bool { @category(id) is :definition | :statement }
 
+// Whether a node's value is a name. A `from` import's is that of its module.
+pub fn Tree.has_name(self, id: Id) -> Bool {
+  @category(id) is :definition | :identifier or @row(id).kind == "ImportFrom"
+}
+
 // Two files have the same tree if they have the same rows.
 pub fn Tree.rows(self) -> List<Row> { @nodes.map(node => node.row) }
 

@@ -29,7 +29,7 @@ fn Catalog.shapes_of(
   var shapes = List.filled(tree.subtree_size(top), 0)
   for id in reverse top..tree.end(top) {
     row = tree.row(id)
-    is_hidden = has_name(tree, id) and hidden.has(row.value)
+    is_hidden = tree.has_name(id) and hidden.has(row.value)
     var key: List<Int> = [@word(row.kind), if is_hidden { -1 } else { @word(row.value) }]
     for child in tree.children(id) {
       key.extend([@word(tree.row(child).field), shapes[child - top]])
@@ -42,12 +42,10 @@ fn Catalog.shapes_of(
   shapes
 }
 
-fn has_name(tree: Tree, id: Id) -> Bool { tree.category(id) is :definition | :identifier }
-
 fn names_in(tree: Tree, top: Id) -> Set<Text> {
   var names = Set<Text>()
   for id in top..tree.end(top) {
-    if has_name(tree, id) { names.add(tree.row(id).value) }
+    if tree.has_name(id) { names.add(tree.row(id).value) }
   }
 
   names
