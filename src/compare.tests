@@ -136,7 +136,10 @@ test "a rename is one entry, however often the name is used" {
 }
 
 test "two names that are swapped are two renames" {
-  expect rows("a = 1\nb = 2\nf(a)\ng(b)", "b = 1\na = 2\nf(b)\ng(a)").size == 2
+  expect rows("a = 1\nb = 2\nf(a)\ng(b)", "b = 1\na = 2\nf(b)\ng(a)") == [
+    "1 1 renamed `a` to `b` in 2 places (old lines 1, 3; new lines 1, 3)",
+    "2 2 renamed `b` to `a` in 2 places (old lines 2, 4; new lines 2, 4)",
+  ]
 }
 
 test "a rename says where it left the old name behind" {
