@@ -1,7 +1,7 @@
 // Reads printed accounts as a reviewer would, and holds their words and lines against the text of
 // generated programs. Nothing here looks at a tree or an edit.
 import ./compare
-import ./programs { Lines, Script, drafts, program }
+import ./programs { Lines, Name, Script, drafts, program }
 
 // This goes above the new version, so that its lines can't be taken for the old one's.
 const banner = "# One\n# Two\n# Three\n"
@@ -230,6 +230,28 @@ test "a name that changed in two places is one entry, however each is written" {
   source = "{each(namings)}\npass\n{each(namings)}"
   listed = rows(source.replace("#", "old"), source.replace("#", "new"))
   expect listed.size == 1 and listed[0].contains("`old` to `new` in 2 places")
+}
+
+// A line that uses a name, and whether a rename reaches it.
+data Use { name: Name, is_missed: Bool }
+type Uses = List<Use> where it.size <= 12
+
+test "a rename says that its old name is left just where a place wasn't renamed" (
+  places: Uses,
+  new_names: [Name; 3],
+) {
+  var before = "", after = "", missed = Map<Text, Int>()
+  for at, place in places {
+    name = place.name.name
+    new_name = if place.is_missed { name } else { new_names[Int(place.name)].name }
+    if new_name == name and not missed.has(name) { missed[name] = at + 1 }
+    before += "x[{at}] = {name}\n"
+    after += "x[{at}] = {new_name}\n"
+  }
+
+  for row in rows(before, after).map(text => Row(text)).filter(row => row.verb == "renamed") {
+    expect row.sentence.cut_text(" is still on line ").1?.to_int() == missed.get(row.quotes[0])
+  }
 }
 
 // A row of the table. A line in parentheses is a cell with no lines.
