@@ -32,7 +32,7 @@ None.
   place, with at most ten ranges of lines for each version. A module's dotted path is one name.
 - A rename points to the first place where the old name is left, within the function or class that
   holds all its places. Attributes, keyword arguments, modules after `from` and variables are looked
-  at separately.
+  at separately. A place whose name was changed to the old one doesn't count.
 - Statements that only gain or lose a block around them haven't moved. A function or class has, and so
   has code that enters or leaves the block's `elif`, `else`, `except`, `finally` or `case`.
 - One block replaces another only if they're around the same statements. Otherwise one is deleted and

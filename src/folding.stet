@@ -91,11 +91,16 @@ table namespace(kind: Str) -> Str {
   else         => "variable"
 }
 
-// Maps each name to the nodes that have it, in order.
-fn mentions_by_name(tree: Tree) -> Map<Text, List<Id>> {
+// Maps each name to the nodes of the new tree that have it, in order. It leaves out those that had
+// another name before, which no rename passed over.
+fn mentions_by_name(tree: Tree, listed: [Entry]) -> Map<Text, List<Id>> {
+  changes = listed.filter(entry => entry.action == :changed)
+  changed = Set.of(changes.flat_map(entry => entry.after.nodes))
   var found = Map<Text, List<Id>>()
   for id, node in tree.nodes {
-    if tree.has_name(id) { found.get_or_insert(node.row.value, []).push(id) }
+    if tree.has_name(id) and not changed.has(id) {
+      found.get_or_insert(node.row.value, []).push(id)
+    }
   }
 
   found
@@ -179,7 +184,7 @@ pub fn fold_renames(take listed: List<Entry>, versions: Versions) -> List<Entry>
   claim if is_in_source_order(old listed) { is_in_source_order(result) }
   claim has_each_rename_once(result, versions)
 
-  mentions = mentions_by_name(versions.after)
+  mentions = mentions_by_name(versions.after, listed)
   var folded = join_renames(listed, versions)
   spec unmarked = folded
   for at in 0..folded.size {
