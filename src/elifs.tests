@@ -190,6 +190,10 @@ test "turning an elif into a separate if is an edit" {
     == "2 2 moved `elif c:` from the else branch of `if a:` to the top level, now after `if a:`"
 }
 
+test "an elif that became a separate if wasn't only reformatted" {
+  expect not text_of("if a: b\nelif c: d", "if a: b\nif c: d").contains("Only the layout")
+}
+
 test "an else that gains a condition is wrapped in it" {
   expect rows("if a: b\nelse: f(c)", "if a: b\nelif d: f(c)\nelse: raise")
     == ["2 2-3 inserted `elif d:` around `f(c)`, adding 1 statement"]
