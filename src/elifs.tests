@@ -392,6 +392,19 @@ test "moving any branch of any chain is one entry, with that branch's lines" (
   expect before == after or accounts.has(rows(files.before, files.after))
 }
 
+test "splitting a chain anywhere, or joining two, reformats nothing" (
+  first: Branches,
+  second: Branches,
+  has_else: Bool,
+) {
+  ending: Body? = if has_else { :give_one } else { none }
+  joined = chain_code(first + second, ending).join("\n")
+  split = (chain_code(first, none) + chain_code(second, ending)).join("\n")
+  for text in [text_of(joined, split), text_of(split, joined)] {
+    expect not text.contains("Only the layout")
+  }
+}
+
 test "a function's one new branch is one entry, whatever its chain, beside another edit" (
   shorter: Branches,
   extra: Branch,
