@@ -5,15 +5,10 @@ import ./matching { Matching }
 import ./phrases { Source }
 import ./report { Report, lists, says_no_edits }
 import ./syntax { Node, Syntax }
-import ./tree { Id, Tree }
+import ./tree { Tree }
 import ./versions { Versions }
 
 pub data Summary { text: Text, has_edits: Bool }
-
-// Whether a branch is an `elif` only because of one before it that the other version lacks.
-fn owes_el(tree: Tree, partners: [Id?], id: Id, is_partner_elif: Bool) -> Bool {
-  tree.is_elif(id) and not is_partner_elif and partners[tree.parent(id)] is none
-}
 
 // Counts the statements that are the same but are written differently. One that's inside another
 // such statement isn't counted again.
@@ -30,8 +25,9 @@ fn count_reformatted(
         and matching.in_after[id] is some(partner)
         and versions.are_identical(id, partner) {
       var old_text = before.spelling(id), new_text = after.spelling(partner)
-      if owes_el(tree, matching.in_after, id, versions.after.is_elif(partner))
-          or owes_el(versions.after, matching.in_before, partner, tree.is_elif(id)) {
+
+      // An `if` that became an `elif`, or the reverse, did so through an edit.
+      if tree.is_elif(id) != versions.after.is_elif(partner) {
         old_text = old_text.trim_prefix("el")
         new_text = new_text.trim_prefix("el")
       }
