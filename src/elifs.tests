@@ -104,6 +104,29 @@ test "a new branch isn't taken for the if around its chain" {
   ]
 }
 
+test "edits in a chain don't trade a branch for the if around it" {
+  before = """
+    if s == '-':
+      if 'r' in self.mode:
+        return stdin
+      elif 'w' in self.mode:
+        return stdout
+      else:
+        msg = _('bad mode %r') % self.mode
+        raise ValueError(msg)
+    """
+
+  after = before
+    .replace("return stdin", "return stdin.buffer if 'b' in self.mode else stdin")
+    .replace("return stdout", "return stdout.buffer if 'b' in self.mode else stdout")
+    .replace("'w' in self.mode", "any(c in self.mode for c in 'wax')")
+  expect rows(before, after) == [
+    "3 3 replaced `return stdin` with `return stdin.buffer if 'b' in self.mode else stdin`",
+    "4-5 (3) deleted `elif 'w' in self.mode:` and its body",
+    "(3) 4-5 inserted `elif any((c in self.mode for c in 'wax')):` and its body",
+  ]
+}
+
 test "an intact branch that changes its place is one move" {
   expect text_of(seconds([s, m, h, d]), seconds([s, h, d, m]))
     == "old  new\n4-5  8-9  seconds: moved `elif unit == 'm':`, now after `elif unit == 'd':`\n"
