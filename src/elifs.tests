@@ -612,3 +612,26 @@ test "of two branches that are the same, the first can be edited" {
   expect rows(seconds([s, s, m]), seconds([s.replace("1", "2"), s, m]))
     == ["3 3 seconds: changed `1` to `2` in `return 2`"]
 }
+
+// How many terms a branch's condition and its statement each gain.
+type Terms = Int where 0 <= it <= 6
+type Growth = List<(Terms, Terms)> where 1 <= it.size <= 4
+
+fn grown_chain(growth: Growth, is_grown: Bool) -> Text {
+  var branches = List<Text>()
+  for at, (in_condition, in_body) in growth {
+    condition = " or self.mode".repeat(if is_grown { in_condition } else { 0 })
+    value = " + self.mode".repeat(if is_grown { in_body } else { 0 })
+    branches.push("key{at} in self.mode{condition}:\n    return value{at}{value}\n")
+  }
+
+  "if ready:\n  if {branches.join("  elif ")}  else:\n    log(self.mode, 'bad mode %r' % name)\n"
+}
+
+test "however its branches grow, a chain and the if around it haven't moved" (growth: Growth) {
+  (short, long) = (grown_chain(growth, false), grown_chain(growth, true))
+  for row in rows(short, long) + rows(long, short) {
+    expect not row.contains("moved `if") and not row.contains("moved `elif")
+    expect not row.contains("ready")
+  }
+}
