@@ -169,7 +169,7 @@ fn Matcher.pair_similar_parents(edit self) {
     other = partner else continue
     for before in unmatched_parents(old_tree, @matching.in_after, id) {
       for after in unmatched_parents(new_tree, @matching.in_before, other) {
-        if could_be_alike(@versions, before, after) { parents.add((before, after)) }
+        if old_tree.row(before).kind == new_tree.row(after).kind { parents.add((before, after)) }
       }
     }
   }
@@ -177,15 +177,29 @@ fn Matcher.pair_similar_parents(edit self) {
   var old_profiles = Map<Id, Profile>(), new_profiles = Map<Id, Profile>()
   var candidates = List<Candidate>()
   for (before, after) in parents {
+    is_known = @has_heading_and_parent(before, after)
+    if not is_known and not could_be_alike(@versions, before, after) { continue }
+
     old_profile = old_profiles.get_or_insert_by(before, () => Profile(old_tree, before))
-    score =
+    likeness =
       old_profile.likeness(new_profiles.get_or_insert_by(after, () => Profile(new_tree, after)))
+    score = if is_known { 1.0 + likeness } else { likeness }
     if score >= min_likeness {
-      candidates.push(Candidate { before, after, likeness: score, score })
+      candidates.push(Candidate { before, after, likeness, score })
     }
   }
 
   @pair_best_first(candidates)
+}
+
+// A block that grew may be less like its old self than one inside it is. This tells them apart,
+// unless it's a `try`, whose heading says nothing.
+fn Matcher.has_heading_and_parent(self, before: Id, after: Id) -> Bool {
+  (old_version, new_version) = both(@versions)
+  old_version.tree.is_block(before)
+    and old_version.tree.row(before).kind != "Try"
+    and @matching.in_after[old_version.tree.parent(before)] == new_version.tree.parent(after)
+    and old_version.heading(before) == new_version.heading(after)
 }
 
 // A quick test that saves comparing a large subtree with many small ones.
