@@ -19,7 +19,7 @@ fn Version.parts(self, branch: Id) -> List<Shape> { @tree.own_part(branch).map(i
 type Heading = (Text, Text, List<Shape>)
 
 fn Version.heading(self, block: Id) -> Heading {
-  parts = @tree.children(block).filter(id => not @tree.is_statement(id))
+  parts = @tree.heading_parts(block)
   (@tree.row(block).kind, @tree.row(block).value, parts.map(id => @shapes[id]))
 }
 

@@ -18,7 +18,7 @@ fn Scope.bodies(self, id: Id) -> Map<Text, List<Id>> {
 }
 
 fn Scope.heading(self, id: Id) -> (Text, List<(Text, Shape)>) {
-  parts = @tree.children(id).filter(child => not @tree.is_statement(child))
+  parts = @tree.heading_parts(id)
   (@tree.row(id).value, parts.map(part => (@tree.row(part).field, @shape(part))))
 }
 

@@ -177,13 +177,14 @@ fn Matcher.pair_similar_parents(edit self) {
   var old_profiles = Map<Id, Profile>(), new_profiles = Map<Id, Profile>()
   var candidates = List<Candidate>()
   for (before, after) in parents {
-    is_known = @has_heading_and_parent(before, after)
-    if not is_known and not could_be_alike(@versions, before, after) { continue }
-
-    old_profile = old_profiles.get_or_insert_by(before, () => Profile(old_tree, before))
-    likeness =
+    likeness = if could_be_alike(@versions, before, after) {
+      old_profile = old_profiles.get_or_insert_by(before, () => Profile(old_tree, before))
       old_profile.likeness(new_profiles.get_or_insert_by(after, () => Profile(new_tree, after)))
-    score = if is_known { 1.0 + likeness } else { likeness }
+    } else {
+      0.0
+    }
+
+    score = if @has_heading_and_parent(before, after) { 1.0 + likeness } else { likeness }
     if score >= min_likeness {
       candidates.push(Candidate { before, after, likeness, score })
     }

@@ -150,9 +150,14 @@ pub fn Tree.end(self, id: Id) -> Id { @ends[id] }
 
 pub fn Tree.subtree_size(self, id: Id) -> Int { @end(id) - id }
 
-pub fn Tree.children(self, id: Id) -> List<Id> {
+pub fn Tree.children(self, id: Id) -> List<Id> { @children_before(id, @end(id)) }
+
+// Returns a statement's children that come before its body.
+pub fn Tree.heading_parts(self, id: Id) -> List<Id> { @children_before(id, @heading_end(id)) }
+
+fn Tree.children_before(self, id: Id, end: Id) -> List<Id> {
   var children = List<Id>(), child = id + 1
-  while child < @end(id) {
+  while child < end {
     children.push(child)
     child = @end(child)
   }
