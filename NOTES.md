@@ -1,7 +1,16 @@
 # Notes
 
 ## Open questions
-None.
+1. **Should a docstring with a `\n` escape, or a backslash at the end of a line, still count as
+   reformatted when it's indented anew?** Today that's an edit, since `help()` then shows other text.
+   Taking the margin from the source would end that, but two spellings of one string could then differ.
+2. **Must rule 7 hold beside any number of other edits?** With two or more in its function, and a copy
+   of the chain next to it, one new branch reads as a chain inserted and a chain deleted. That's true
+   but longer. A search that allows more edits would be slower.
+3. **Should functions always be what moved?** When several pass one other statement, that statement is
+   reported as moved, in one entry. Naming the functions would take an entry for each.
+4. **Should the blank space around a docstring's text be layout?** It is today, so a change of just that
+   space gives "No edits.", even where a program reads the docstring as data.
 
 ## Rules that must always hold
 1. **No change is hidden.** Applying the listed edits to the old tree gives exactly the new tree. So
@@ -37,10 +46,14 @@ None.
   has code that enters or leaves the block's `elif`, `else`, `except`, `finally` or `case`.
 - One block replaces another only if they're around the same statements. Otherwise one is deleted and
   the other inserted, and each says what it's around.
-- A `try` in another's place is the same one if they have a statement or a clause in common.
+- A `try` that's alone in another's place is the same one if an unchanged statement or clause is directly
+  in both. Otherwise one that was much rewritten can read ``replaced `try:` with `try:` ``.
+- A name after `as`, `global` or `nonlocal`, or a key or `**` name in a pattern, has the first line of its
+  statement, clause or pattern. An imported name's alias has that name's line.
 - Code at the top of a definition would follow its `def` or `class` line, and not its decorators. Code at
   the top of an `else` or a `finally` would follow the last line of the block above.
-- A small statement or expression that turns up in an unrelated place is a deletion and an insertion.
+- A statement or expression that turns up in an unrelated place is a deletion and an insertion if it's
+  small or has copies. A function or class is a move.
 - Four or more neighbors that were inserted or deleted together are one entry, and so are two or more
   that moved together. Functions, classes and branches always have their own.
 - The count of reformatted statements takes an unchanged function or class as one statement. It leaves
