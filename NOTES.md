@@ -48,8 +48,8 @@
   the other inserted, and each says what it's around.
 - A `try` that's alone in another's place is the same one if an unchanged statement or clause is directly
   in both. Otherwise one that was much rewritten can read ``replaced `try:` with `try:` ``.
-- A name after `as`, `global` or `nonlocal`, or a key or `**` name in a pattern, has the first line of its
-  statement, clause or pattern. An imported name's alias has that name's line.
+- The name in `except … as`, `global` or `nonlocal`, or one in a pattern, has the first line of that clause,
+  statement or pattern. An imported name's alias has that name's line.
 - Code at the top of a definition would follow its `def` or `class` line, and not its decorators. Code at
   the top of an `else` or a `finally` would follow the last line of the block above.
 - A statement or expression that turns up in an unrelated place is a deletion and an insertion if it's
