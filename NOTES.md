@@ -1,36 +1,41 @@
 # Notes
 
 ## Open questions
-1. **Should a docstring with a `\n` escape, or a backslash at the end of a line, still count as
-   reformatted when it's indented anew?** Today that's an edit, since `help()` then shows other text.
-   Taking the margin from the source would end that, but two spellings of one string could then differ.
-2. **Must rule 7 hold beside any number of other edits?** With two or more in its function, and a copy
-   of the chain next to it, one new branch reads as a chain inserted and a chain deleted. That's true
-   but longer. A search that allows more edits would be slower.
-3. **Should functions always be what moved?** When several pass one other statement, that statement is
-   reported as moved, in one entry. Naming the functions would take an entry for each.
-4. **Should the blank space around a docstring's text be layout?** It is today, so a change of just that
-   space gives "No edits.", even where a program reads the docstring as data.
+1. **Is a function that leaves a namesake behind still a move?** It is if it arrived intact, so a stub
+   of the same name reads as inserted. If it was also edited, the namesake is taken for its new version.
+2. **Should a top-level variable that's renamed in just one place say `renamed`?** In a folder it does if
+   another file has the same change, or still imports the old name. Otherwise it's `changed`, as for two files.
+3. **Which of several files with enough shared names is the one that moved?** Any two that qualify count as
+   a tie, so it's the first by path, even if a later one shares more.
 
 ## Rules that must always hold
 1. **No change is hidden.** Applying the listed edits to the old tree gives exactly the new tree. So
    turning an `elif` into a separate `if` is an edit, and an `else` that holds only an `if` is the same
-   as an `elif`. Each entry's words and lines tell all that its edits do.
+   as an `elif`. Each entry's words and lines tell all that its edits do. The same goes for all the
+   trees of two folders together.
 2. **Nothing is counted twice.** Each node is matched at most once.
 3. **Reformatting isn't an edit.** Files that differ only in layout and comments have no edits.
 4. **A function that I moved intact is reported as a move,** and not as a deletion and an insertion.
-5. **A rename is one entry,** however often the name is used.
+   Between files, that's one that went from the top level to the top level.
+5. **A rename is one entry,** however often the name is used. In a folder that's one for each file, or one
+   for them all if a function, a class or a top-level variable was renamed where it's defined.
 6. **I can follow the account down the file.** It's in source order, and each entry points to lines
    in both versions.
 7. **Adding or removing one branch gives one entry,** however long its chain is and however alike the
-   branches are.
+   branches are. The limit is two or more other edits in its function, with a copy of the chain next to it.
+   One new branch can then read as a chain inserted and a chain deleted, which is true but longer.
+8. **No file slips through.** Each compared file that came, went or has another tree is named in what's
+   printed, and the exit code is 0 only if there's none.
 
 ## Other rules that a user would notice
 - How a literal is spelled is layout: its quotes, a `u` prefix, adjacent strings, `0x10` for `16`.
 - A docstring's indentation is layout: its margin, the spaces at the ends of its lines, and the blank
-  space around it. White space in any other string is an edit.
-- When neighbors swap, the fewest move, and on a tie it's a function or class that's intact. So three
-  functions that all move past one other statement are reported as that statement's move.
+  space around it. That's so even where a program reads the docstring as data. White space in any other
+  string is an edit.
+- Indenting a docstring anew is an edit if it has a `\n` escape, or a backslash at the end of a line, since
+  `help()` then shows other text.
+- When neighbors swap, the fewest move, and on a tie it's a function or class that's intact. So several
+  functions that all move past one other statement are reported as that statement's move, in one entry.
 - A file is read as Python would read it, in the encoding that it declares. One that Python can't
   parse, even because it's nested too deeply, is refused.
 - Code is quoted as `ast.unparse` writes it, and cut off after 72 bytes. A block is quoted by its
@@ -75,3 +80,30 @@
   unless they're both the last and have no `else`, which is a replacement.
 - An `else` whose statements gain a condition has an `elif` inserted around them.
 - A chain that came, went or moved as a whole is one statement.
+
+### In folders
+- Files are paired by path, and sections are in the byte order of their paths. A file whose only entries are
+  in other files' sections has no section, unless it came, went or moved.
+- A deleted and an added file are one moved file if their trees are equal and not empty. Of those left, they
+  are if more than half of each one's top-level function and class names are in the other. A name that's
+  defined twice counts once, and ties go by path order. Any other is compared with an empty file.
+- A function or class moves between files only from the top level to the top level, and not from or to a class
+  or an `if`. Intact ones are paired first, in path order. One whose file still has as many copies of it, at
+  any depth, hasn't left.
+- An edited one is paired if just one of its kind and name left, and just one arrived. One that could also have
+  been renamed or nested in its own file goes with whichever is more like it.
+- Old lines in a file other than the section's old one start with its path. In a rename's list each such range
+  does, after the file's own. A moved file goes by its old path there and after `from`, and otherwise by its
+  new one.
+- A rename in several files is listed in the first that renames a function, a class or a top-level variable
+  where it's defined. Its count of places, its scope and "is still on line" are about that file alone.
+- For a rename, the top level is all that's outside functions and classes, and a variable is defined where
+  `=` or an annotation has it as a target.
+- "Still imported" is the first `from` import, by path and line, that asks for a renamed top-level name,
+  from any module. A name after `as` doesn't count, nor one that was changed to the old name, nor a file that
+  can't be parsed or was left out.
+- A file that can't be read or parsed leaves its pair out, so a function that moved to or from it reads as
+  deleted or inserted. So does a subfolder that can't be listed, for all that's in it on either side. A broken
+  link or a pipe whose name ends in `.py` can't be read. A file that can't be parsed is trouble even if it
+  only moved.
+- With trouble and no section, only the count of reformatted statements is printed, if there are any.
