@@ -22,7 +22,9 @@ spec fn explains(listed: [Entry], versions: Versions, matching: Matching) -> Boo
 
 fn in_source_order(take listed: List<Entry>) -> List<Entry> {
   // A deletion comes before the code that now follows it.
-  listed.sort_by(entry => (entry.after.lines.first, entry.after.start, entry.after.nodes.size))
+  listed.sort_by(
+    entry => (entry.after.file, entry.after.lines.first, entry.after.start, entry.after.nodes.size)
+  )
   listed
 }
 

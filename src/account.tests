@@ -1,7 +1,8 @@
 import ./entries { Action }
-import ./helpers { versions_of }
+import ./helpers { folder_versions, versions_of }
 import ./matcher
 import ./model
+import ./transfers
 
 const f = "def f(): pass\n"
 const g = "def g(): pass\n"
@@ -75,4 +76,14 @@ test "any matching of branches gives edits that pass the check" (pairs: List<(u8
 
   steps = account_for(versions, drawn_matching(versions, pairs)).flat_map(entry => entry.edits)
   expect model.apply(versions.before, steps) == versions.after.rows()
+}
+
+test "a folder's entries go file by file, and so do its renames" {
+  versions = folder_versions(
+    ["\n\nf(a)\ng(a)\npass", "h(a)\ni(a)", "a"],
+    ["\n\nf(b)\ng(b)", "h(b)\ni(b)", "a"],
+  )
+  listed = account_for(versions, transfers.match_files(versions))
+  expect listed.map(entry => (entry.action, entry.after.file, entry.after.lines.first))
+    == [(:renamed(none), 0, 3), (:deleted, 0, 4), (:renamed(none), 1, 1)]
 }

@@ -3,7 +3,7 @@
 import ./edits { Edit }
 import ./entries { Entry, Site }
 import ./matching { Matching }
-import ./tree { Id, Tree }
+import ./tree { Id, Tree, root }
 import ./versions { Versions }
 
 // One of the two trees, and the partners of its nodes in the other.
@@ -52,6 +52,16 @@ fn Version.points_to_value(self, site: Site) -> Bool {
   node = @tree.nodes[site.nodes[0]]
   if not @tree.has_name(site.nodes[0]) { return site.lines == node.lines }
   site.lines.first == node.name_line == site.lines.last
+}
+
+// Whether a site is in the file of its first node. With no nodes, it's in the file that now has the
+// code around the other version's site.
+fn Version.has_true_file(self, site: Site, other: Version, counterpart: Site) -> Bool {
+  if site.nodes.first() is some(id) { return site.file == @tree.file_of(id) }
+
+  var at = counterpart.nodes[0]
+  while at != root and other.partners[at] is none { at = other.tree.parent(at) }
+  other.partners[at] is some(holder) and site.file == @tree.file_of(holder)
 }
 
 // Whether a site has one node, or neighbors with nothing between them.
@@ -227,12 +237,17 @@ fn Comparison.has_true_lines(self, entry: Entry) -> Bool {
   }
 }
 
+fn Comparison.has_true_files(self, entry: Entry) -> Bool {
+  @before.has_true_file(entry.before, @after, entry.after)
+    and @after.has_true_file(entry.after, @before, entry.before)
+}
+
 pub fn Comparison.is_candid(self, entry: Entry) -> Bool {
   claim if result {
     every step in entry.edits { @says(entry, step) }
   }
 
-  @tells_all(entry) and @is_true(entry) and @has_true_lines(entry)
+  @tells_all(entry) and @is_true(entry) and @has_true_lines(entry) and @has_true_files(entry)
 }
 
 pub fn Comparison.new(versions: read Versions, matching: read Matching) -> Comparison {

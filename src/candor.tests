@@ -63,6 +63,14 @@ test "an entry can't name other lines" {
   })
 }
 
+test "an entry can't name another file" {
+  is_old = each(true, false)
+  expect not sample_passes(each(0..samples.size), (edit entry) => {
+    edit site = if is_old { entry.before } else { entry.after }
+    site.file += 1
+  })
+}
+
 test "an entry can't have another action, or another count" {
   index = each(0..samples.size)
   action = each<Action>(

@@ -3,7 +3,7 @@ import ./alignment { Alignment, Fragment, Side }
 import ./edits { Edit, Place }
 import ./matching { Matching }
 import ./syntax { Lines }
-import ./tree { Id, Tree }
+import ./tree { FileIndex, Id, Tree }
 
 // The numbers count statements inside the code, since a report only quotes a block's heading.
 pub type Action =
@@ -18,9 +18,10 @@ pub type Action =
   | renamed(missed: Id?)  // `missed` is a node of the new tree that still has the old name
 
 // What an entry points to in one version. Code that isn't in that version has no nodes there, and
-// has the line that it would follow. A rename has the line of its first node.
+// has the line that it would follow. A rename has the file and the line of its first node.
 pub data Site {
   nodes: List<Id>,
+  file: FileIndex,
   lines: Lines,
   start: Id,                // orders the sites that start on one line
   is_branch: Bool = false,  // whether it's one branch of a chain, without those that follow it
@@ -34,12 +35,13 @@ pub fn site_of(tree: Tree, nodes: [Id]) -> Site {
 
   first = nodes.map(id => tree.nodes[id].lines.first).min() else panic("there's a node")
   last = nodes.map(id => tree.nodes[id].lines.last).max() else panic("there's a node")
-  Site { nodes, lines: Lines { first, last }, start: nodes[0] }
+  Site { nodes, file: tree.file_of(nodes[0]), lines: Lines { first, last }, start: nodes[0] }
 }
 
 fn site_of_node(side: Side, id: Id) -> Site {
-  if not side.splices.has(id) { return site_of(side.tree, [id]) }
-  Site { nodes: [id], lines: side.tree.branch_lines(id), start: id, is_branch: true }
+  site = site_of(side.tree, [id])
+  if not side.splices.has(id) { return site }
+  Site { ..site, lines: side.tree.branch_lines(id), is_branch: true }
 }
 
 fn site_of_value(tree: Tree, id: Id) -> Site {
@@ -50,7 +52,7 @@ fn site_of_value(tree: Tree, id: Id) -> Site {
     node.lines
   }
 
-  Site { nodes: [id], lines, start: id }
+  Site { nodes: [id], file: tree.file_of(id), lines, start: id }
 }
 
 // Returns where a fragment of one tree would be in the other.
@@ -76,7 +78,13 @@ fn site_in(other: Tree, side: Side, fragment: Fragment) -> Site {
     )
   }
 
-  Site { nodes: [], lines: Lines { first: line, last: line }, start }
+  // The start may be just past the end of its file.
+  Site {
+    nodes: [],
+    file: other.file_of(start - 1),
+    lines: Lines { first: line, last: line },
+    start,
+  }
 }
 
 // Returns the id by which edits refer to a node of the new tree.

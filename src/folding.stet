@@ -1,6 +1,6 @@
 // Folds several entries into one, to keep an account short.
-import ./entries { Action, Entry, site_of }
-import ./tree { Id, Tree }
+import ./entries { Action, Entry, Site, site_of }
+import ./tree { FileIndex, Id, Tree, root }
 import ./versions { Versions }
 
 // How many entries in a row it takes to be folded. Fewer are worth quoting one by one.
@@ -109,7 +109,8 @@ fn mentions_by_name(tree: Tree, listed: [Entry]) -> Map<Text, List<Id>> {
 // Returns the first of a name's mentions that a rename passed over, in the scope that the rename
 // spans.
 fn first_missed(tree: Tree, renamed: [Id], mentions: [Id]) -> Id? {
-  scope = tree.common_scope(renamed)
+  definition = tree.common_scope(renamed)
+  scope = if definition == root { tree.modules[tree.file_of(renamed[0])] } else { definition }
   namespaces = Set.of(renamed.map(id => namespace(tree.row(id).kind)))
   inside = mentions[
     mentions.partition_point(id => id <= scope)..mentions.partition_point(
@@ -119,9 +120,13 @@ fn first_missed(tree: Tree, renamed: [Id], mentions: [Id]) -> Id? {
   inside.first_where(id => namespaces.has(namespace(tree.row(id).kind)))
 }
 
+spec fn is_no_later(one: Site, other: Site) -> Bool {
+  one.file < other.file or (one.file == other.file and one.lines.first <= other.lines.first)
+}
+
 pub spec fn is_in_source_order(listed: [Entry]) -> Bool {
   every b in 0..listed.size {
-    every a in 0..b { listed[a].after.lines.first <= listed[b].after.lines.first }
+    every a in 0..b { is_no_later(listed[a].after, listed[b].after) }
   }
 }
 
@@ -142,23 +147,28 @@ pub spec fn has_each_rename_once(listed: [Entry], versions: Versions) -> Bool {
     every a in 0..b {
       names_in(listed[a], versions) is none
         or names_in(listed[a], versions) != names_in(listed[b], versions)
+        or listed[a].after.file != listed[b].after.file
     }
   }
 }
 
-// Folds the changes of one name to another into the first of them.
+// Folds a file's changes of one name to another into the first of them.
 fn join_renames(take listed: List<Entry>, versions: Versions) -> List<Entry> {
   claim if is_in_source_order(old listed) { is_in_source_order(result) }
   claim has_each_rename_once(result, versions)
 
-  var folded = List<Entry>(), positions = Map<(Text, Text), Int>()
+  var folded = List<Entry>(), positions = Map<(FileIndex, (Text, Text)), Int>()
   for entry in take listed {
     invariant every position, done in folded {
-      if names_in(done, versions) is some(names) { positions.get(names) == position }
+      if names_in(done, versions) is some(names) {
+        positions.get((done.after.file, names)) == position
+      }
     }
 
-    invariant every names, position in positions {
-      0 <= position < folded.size and names_in(folded[position], versions) == names
+    invariant every key, position in positions {
+      0 <= position < folded.size
+        and folded[position].after.file == key.0
+        and names_in(folded[position], versions) == key.1
     }
 
     names = rename_in(entry, versions) else {
@@ -166,7 +176,7 @@ fn join_renames(take listed: List<Entry>, versions: Versions) -> List<Entry> {
       continue
     }
 
-    position = positions.get_or_insert(names, folded.size)
+    position = positions.get_or_insert((entry.after.file, names), folded.size)
     if edit folded.get(position) is some(first) {
       first.before.nodes.extend(entry.before.nodes)
       first.after.nodes.extend(entry.after.nodes)
@@ -190,6 +200,7 @@ pub fn fold_renames(take listed: List<Entry>, versions: Versions) -> List<Entry>
   for at in 0..folded.size {
     invariant folded.size == unmarked.size and every position in 0..folded.size {
       folded[position].after.lines == unmarked[position].after.lines
+        and folded[position].after.file == unmarked[position].after.file
         and names_in(folded[position], versions) == names_in(unmarked[position], versions)
     }
 

@@ -7,7 +7,7 @@ const min_nested_likeness = 0.6
 const min_moved_likeness = 0.7
 
 // Returns all that can be reached from these unmatched nodes through other unmatched ones.
-fn free_nodes(tree: Tree, partners: [Id?], tops: [Id]) -> List<Id> {
+pub fn free_nodes(tree: Tree, partners: [Id?], tops: [Id]) -> List<Id> {
   var nodes = List<Id>()
   for top in tops {
     var id = top

@@ -3,15 +3,21 @@
 //
 // An `if` and its `elif`s are a *chain* of *branches*. As in Python's own tree, each branch is an
 // "If" node that's all of the `else` of the one before.
+//
+// A folder is one tree too, whose root has each file's module as a child.
 import ./syntax { Category, Lines, Node, Row }
 
 pub type Id = Int
+
+// Which of a tree's files, counted from 0.
+pub type FileIndex = Int
 
 pub const root = 0
 
 pub type Tree {
   pub readonly nodes: List<Node>,
   pub readonly parents: List<Id>,
+  pub readonly modules: List<Id> = [],  // the top of each file
   ends: List<Id>,
   indexes: List<Size>,
   previous_siblings: List<Id?>,
@@ -105,13 +111,34 @@ pub fn Tree.new(take nodes: List<Node>) -> Tree {
   ends = subtree_ends(nodes)
   indexes = indexes_among_siblings(parents)
   var tree = Tree { nodes, parents, ends, indexes, previous_siblings }
-  for id in 1..tree.size() {
+  for id in 0..tree.size() {
+    if tree.is_module(id) { tree.modules.push(id) }
     if tree.is_branch(id) and tree.else_part(id) is [only] and tree.is_branch(only) {
       tree.heads[only] = tree.chain_head(id)
     }
   }
 
   tree
+}
+
+// Makes a folder's tree from the nodes of each of its files.
+pub fn Tree.of_files(take files: List<List<Node>>) -> Tree {
+  row = Row { depth: 0, field: "", kind: "Folder", value: "" }
+  lines = Lines { first: 1, last: 1 }
+  var nodes: List<Node> = [Node { row, category: :other, lines, name_line: 1 }]
+  for edit file in files {
+    for edit node in file { node.row.depth += 1 }
+    nodes.append(replace(edit file, []))
+  }
+
+  Tree(nodes)
+}
+
+// Returns some of a subtree's nodes as a tree of their own. Each but the first needs its parent.
+pub fn Tree.excerpt(self, ids: [Id]) -> Tree {
+  var nodes = ids.map(id => @nodes[id])
+  for edit node in nodes { node.row.depth -= @row(ids[0]).depth }
+  Tree(nodes)
 }
 
 pub fn Tree.size(self) -> Size { @nodes.size }
@@ -123,6 +150,10 @@ pub fn Tree.row(self, id: Id) -> read Row { @nodes[id].row }
 pub fn Tree.category(self, id: Id) -> Category { @nodes[id].category }
 
 pub fn Tree.is_statement(self, id: Id) -> Bool { @category(id) is :definition | :statement }
+
+pub fn Tree.is_module(self, id: Id) -> Bool { @row(id).kind == "Module" }
+
+pub fn Tree.file_of(self, id: Id) -> FileIndex { @modules.partition_point(top => top <= id) - 1 }
 
 // Whether a node's value is a name. A `from` import's is that of its module.
 pub fn Tree.has_name(self, id: Id) -> Bool {

@@ -18,3 +18,11 @@ test "a chain goes on through an else that holds only an if" {
   expect [1, 4, 7, 10].map(id => tree.branch_end(id)) == [4, 7, 10, 13]
   expect tree.branch_lines(4) == Lines { first: 2, last: 3 }
 }
+
+test "a folder's tree has each file's module below its root" {
+  // 1 and 3 are the modules, and the last file is empty.
+  tree = Tree.of_files(["pass", "x = 1", ""].map(source => parse(source).nodes))
+  expect tree.modules == [1, 3, 7] and tree.children(root) == tree.modules
+  expect [1, 2, 3, 6, 7].map(id => tree.file_of(id)) == [0, 0, 1, 1, 2]
+  expect tree.excerpt([3, 4, 5, 6]).nodes == parse("x = 1").nodes
+}
