@@ -1,28 +1,22 @@
 // The whole comparison, from two parsed files to the text that's printed.
 import ./account
 import ./matcher
-import ./matching { Matching }
 import ./phrases { Source }
 import ./report { Report, lists, says_no_edits }
 import ./syntax { Node, Syntax }
 import ./tree { Tree }
 import ./versions { Versions }
 
-pub data Summary { text: Text, has_edits: Bool }
+pub data Summary { text: Text, has_edits: Bool, reformatted: Size }
 
 // Counts the statements that are the same but are written differently. One that's inside another
 // such statement isn't counted again.
-fn count_reformatted(
-  before: Syntax,
-  after: Syntax,
-  versions: Versions,
-  matching: Matching,
-) -> Size {
+pub fn count_reformatted(before: Source, after: Source, versions: Versions) -> Size {
   tree = versions.before
   var count = 0, id = 1
   while id < tree.size() {
     if tree.is_statement(id)
-        and matching.in_after[id] is some(partner)
+        and before.partners[id] is some(partner)
         and versions.are_identical(id, partner) {
       var old_text = before.spelling(id), new_text = after.spelling(partner)
 
@@ -78,11 +72,17 @@ pub fn summarize(take before: Parsed, take after: Parsed) -> Summary {
   versions = Versions(Tree(take before.nodes), Tree(take after.nodes))
   matching = matcher.match_trees(versions)
   entries = account.account_for(versions, matching)
+  old_syntaxes: List<Syntax> = [take before.syntax]
+  new_syntaxes: List<Syntax> = [take after.syntax]
   report = Report {
-    before: Source { syntax: before.syntax, tree: versions.before, partners: matching.in_after },
-    after: Source { syntax: after.syntax, tree: versions.after, partners: matching.in_before },
+    before: Source { syntaxes: old_syntaxes, tree: versions.before, partners: matching.in_after },
+    after: Source { syntaxes: new_syntaxes, tree: versions.after, partners: matching.in_before },
   }
 
-  reformatted = count_reformatted(before.syntax, after.syntax, versions, matching)
-  Summary { text: report.text(entries, reformatted), has_edits: not entries.is_empty() }
+  reformatted = count_reformatted(report.before, report.after, versions)
+  Summary {
+    text: report.text(entries, reformatted),
+    has_edits: not entries.is_empty(),
+    reformatted,
+  }
 }

@@ -1,3 +1,4 @@
+import ./folders
 import ./syntax { Syntax }
 import ./tree { Tree }
 import ./versions { Versions }
@@ -12,4 +13,23 @@ fn parse_files(sources: [Str]) -> Tree {
 
 pub fn folder_versions(before: [Str], after: [Str]) -> Versions {
   Versions(parse_files(before), parse_files(after))
+}
+
+// Compares two folders, each of which is a list of paths and sources.
+pub fn folder_summary(before: [(Text, Text)], after: [(Text, Text)]) -> folders.Summary {
+  var files = Map<Text, folders.File>()
+  for (path, _) in before + after {
+    files[path] = folders.File { path, before: :absent, after: :absent }
+  }
+
+  for (path, source) in before { files[path].before = :file("old/{path}", copy source.bytes) }
+  for (path, source) in after { files[path].after = :file("new/{path}", copy source.bytes) }
+  folders.summarize(files.values())
+}
+
+// Returns the lines that are printed, with single spaces, and without blank ones or tables'
+// headings.
+pub fn folder_rows(before: [(Text, Text)], after: [(Text, Text)]) -> List<Text> {
+  rows = folder_summary(before, after).text.lines().map(line => line.words().list().join(" "))
+  rows.filter(row => row is not ("" | "old new"))
 }

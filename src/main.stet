@@ -25,10 +25,7 @@ fn parse_file(file: cli.File) -> Parsed {
   }
 
   source = io.read(file.path()) catch e { fail Failure { message: "{e.unquoted()}" } }
-  compare.parse(source) catch e {
-    place = if e.line is some(line) { "{file}:{line}" } else { "{file}" }
-    fail Failure { message: "{place}: {e.message}" }
-  }
+  compare.parse(source) catch e { fail Failure { message: e.message_for("{file}") } }
 }
 
 // Returns whether there are edits.

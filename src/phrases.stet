@@ -9,7 +9,8 @@ const context_size = 20
 // How many ranges of lines to list for a rename.
 const max_ranges = 10
 
-pub data Source { syntax: read Syntax, tree: read Tree, partners: [Id?] }
+// It has a Syntax for each of the tree's files.
+pub data Source { syntaxes: [Syntax], tree: read Tree, partners: [Id?] }
 
 fn is_short(code: Str) -> Bool { code.size <= max_quote_size }
 
@@ -70,9 +71,13 @@ fn part_name(kind: Str, field: Str) -> Text {
   }
 }
 
-pub fn Source.code(self, id: Id) -> Text { @syntax.code(id) }
+fn Source.syntax(self, id: Id) -> read Syntax { @syntaxes[@tree.file_of(id)] }
 
-pub fn Source.whole_code(self, id: Id) -> Text { @syntax.whole_code(id) }
+pub fn Source.code(self, id: Id) -> Text { @syntax(id).code(@tree.id_in_file(id)) }
+
+pub fn Source.whole_code(self, id: Id) -> Text { @syntax(id).whole_code(@tree.id_in_file(id)) }
+
+pub fn Source.spelling(self, id: Id) -> Text { @syntax(id).spelling(@tree.id_in_file(id)) }
 
 // Returns the code of a node that came or went, as in "sorted(…, key=len)". A long part that both
 // versions have is left out, so that there's room to quote the rest.
@@ -91,7 +96,7 @@ pub fn Source.outline(self, id: Id) -> Text {
 
 // As in "function `parse`", "argument `1`" or "`x = 1`".
 pub fn Source.name(self, id: Id) -> Text {
-  if id == root { return "the top level" }
+  if @tree.is_module(id) { return "the top level" }
 
   row = @tree.row(id)
   quoted = quote(if @tree.category(id) == :definition { row.value } else { @code(id) })

@@ -30,10 +30,11 @@ pub data Style {
   gap: Text = "",  // goes wherever Python allows a space
   ending: Text = "\n",
   last_name: Text = "c",
+  prefix: Text = "",  // goes before every name
 }
 
 fn Style.name(self, name: Name) -> Text {
-  if name == :c { @last_name } else { name.name }
+  @prefix + (if name == :c { @last_name } else { name.name })
 }
 
 fn Style.code(self, line: Line, margin: Str) -> Text {
@@ -124,9 +125,9 @@ pub type Fate = kept | removed | added
 pub type Script = List<(Fate, Line)> where it.size <= 50
 
 // Returns an old and a new version.
-pub fn drafts(script: Script) -> (Text, Text) {
+pub fn drafts(script: Script, style: Style = Style {}) -> (Text, Text) {
   (
-    program(script.filter(((fate, _)) => fate != :added).map(((_, line)) => line)),
-    program(script.filter(((fate, _)) => fate != :removed).map(((_, line)) => line)),
+    program(script.filter(((fate, _)) => fate != :added).map(((_, line)) => line), style),
+    program(script.filter(((fate, _)) => fate != :removed).map(((_, line)) => line), style),
   )
 }

@@ -218,7 +218,7 @@ pub spec fn lists(text: [u8], entries: [Entry]) -> Bool {
   lines.size > entries.size and every at, entry in entries { is_row_for(lines[at + 1], entry) }
 }
 
-fn Report.listing(self, entries: [Entry]) -> Text {
+pub fn Report.listing(self, entries: [Entry]) -> Text {
   claim result.starts_with("old")
   claim lists(result, entries) and result.bytes.parts('\n').size == 1 + entries.size
 
@@ -242,16 +242,14 @@ fn Report.listing(self, entries: [Entry]) -> Text {
 
 pub spec fn says_no_edits(text: [u8]) -> Bool { "No edits.\n".bytes.is_prefix_of(text) }
 
+pub fn footer(reformatted: Size) -> Text {
+  "Only the layout or comments changed in {reformatted.with_noun("statement")}.\n"
+}
+
 pub fn Report.text(self, entries: [Entry], reformatted: Size) -> Text {
   claim says_no_edits(result) == entries.is_empty()
   claim lists(result, entries)
 
   body = if entries.is_empty() { "No edits." } else { @listing(entries) }
-  footer = if reformatted == 0 {
-    ""
-  } else {
-    "\nOnly the layout or comments changed in {reformatted.with_noun("statement")}.\n"
-  }
-
-  body + "\n" + footer
+  body + "\n" + (if reformatted == 0 { "" } else { "\n" + footer(reformatted) })
 }

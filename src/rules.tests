@@ -2,7 +2,7 @@
 import ./account
 import ./compare
 import ./entries { Entry }
-import ./helpers { versions_of }
+import ./helpers { folder_summary, versions_of }
 import ./matcher
 import ./model
 import ./programs { Lines, Script, Style, drafts, program }
@@ -152,4 +152,20 @@ test "a rename in a long run is one entry, however much of the run came or went"
   // Beside the rename, there's an entry for the lines that came or went, and one for a new block.
   renames = listed.filter(entry => entry.action is :renamed(_))
   expect renames.map(entry => entry.after.nodes.size) == [600] and listed.size <= 3
+}
+
+test "a file in a folder has the table that it has alone" (first: Script, second: Script) {
+  // No name is in both files, so nothing can move between them.
+  (old_a, new_a) = drafts(first)
+  (old_b, new_b) = drafts(second, Style { prefix: "my_" })
+  var expected = List<Text>()
+  for (path, before, after) in [("a.py", old_a, new_a), ("b.py", old_b, new_b)] {
+    if before != after {
+      expected.push("=== {path}\n{summary_of(before, after).text.cut_text("\n\n").0.trim_end()}")
+    }
+  }
+
+  text = folder_summary([("a.py", old_a), ("b.py", old_b)], [("a.py", new_a), ("b.py", new_b)]).text
+  parts = text.trim_end().split_text("\n\n").map(part => Text(part))
+  expect parts.filter(part => part.starts_with("===")) == expected
 }

@@ -27,6 +27,10 @@ pub data Node {
 
 pub data InvalidSource { line: Int?, message: Text }
 
+pub fn InvalidSource.message_for(self, file: Str) -> Text {
+  if @line is some(line) { "{file}:{line}: {@message}" } else { "{file}: {@message}" }
+}
+
 // A parsed file, which Python keeps so that it can quote the few nodes that a report mentions.
 pub foreign type Syntax
 

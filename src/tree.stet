@@ -155,6 +155,9 @@ pub fn Tree.is_module(self, id: Id) -> Bool { @row(id).kind == "Module" }
 
 pub fn Tree.file_of(self, id: Id) -> FileIndex { @modules.partition_point(top => top <= id) - 1 }
 
+// Returns the id that a node would have in a tree of its file alone.
+pub fn Tree.id_in_file(self, id: Id) -> Id { id - @modules[@file_of(id)] }
+
 // Whether a node's value is a name. A `from` import's is that of its module.
 pub fn Tree.has_name(self, id: Id) -> Bool {
   @category(id) is :definition | :identifier or @row(id).kind == "ImportFrom"
