@@ -2,6 +2,8 @@ stet 55 sha384:26ddffcae810c9e652173bd82c143449b901fbec22662ef3d37be99e9c436ea6b
 
 // All that this program may access. If its code needs more, stet check says what to add.
 limits src/main.stet
-  may read args
+  // A link in one of the folders may lead to a file anywhere, as those of `git difftool -d` do.
+  may read anything
+  only src/disk may use system.Path.any_links
 
 foreign src/syntax sandboxed

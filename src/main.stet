@@ -6,9 +6,11 @@ import io
 import system
 import ./account { FailedCheck }
 import ./compare { Parsed, have_same_tree }
+import ./disk
+import ./folders
 import ./report { says_no_edits }
 
-// Compares two versions of a Python file as syntax trees, and lists the moves, renames and edits.
+// Compares two Python files, or two folders of them, and lists the moves, renames and edits.
 data Options { before: cli.File, after: cli.File }
 
 Options is cli.Cli { before as "OLD", after as "NEW" }
@@ -28,20 +30,43 @@ fn parse_file(file: cli.File) -> Parsed {
   compare.parse(source) catch e { fail Failure { message: e.message_for("{file}") } }
 }
 
-// Returns whether there are edits.
-fn run(options: Options) -> Bool {
+const failed_check = "the account that was found doesn't match the files, which is a bug"
+
+fn print(text: Str) {
+  io.with_stdout(add => add(text)) catch e {
+    fail Failure { message: "the output is incomplete: {e.text()}" }
+  }
+}
+
+fn report_trouble(message: Str) -> u8 { io.report(2, "astdiff: {system.unquoted_line(message)}") }
+
+// This and the next function return the exit code.
+fn compare_files(options: Options) -> u8 {
   summary = compare.summarize(
     parse_file(options.before),
     parse_file(options.after),
   ) catch FailedCheck(_) {
-    fail Failure { message: "the account that was found doesn't match the files, which is a bug" }
+    fail Failure { message: failed_check }
   }
 
-  io.with_stdout(add => add(summary.text)) catch e {
-    fail Failure { message: "the output is incomplete: {e.text()}" }
+  print(summary.text)
+  if summary.has_edits { 1 } else { 0 }
+}
+
+fn compare_folders(options: Options) -> u8 {
+  files = disk.read_folders(options.before, options.after) catch e {
+    fail Failure { message: e.unquoted() }
   }
 
-  summary.has_edits
+  summary = folders.summarize(files) catch FailedCheck(_) { fail Failure { message: failed_check } }
+  for message in summary.troubles { _ = report_trouble(message) }
+  print(summary.text)
+  if not summary.troubles.is_empty() { 2 } else if summary.has_edits { 1 } else { 0 }
+}
+
+// One folder is enough, so that it's the other operand that a message names.
+fn names_folder(options: Options) -> Bool {
+  disk.is_folder(options.before.path()) or disk.is_folder(options.after.path())
 }
 
 // Whether the files that the command line names were parsed, and this is the truth about them.
@@ -75,18 +100,20 @@ fn main() -> u8 {
   claim result <= 2
 
   // The exit code and "No edits." both tell the truth about the trees.
-  claim if result < 2 { is_verdict(result == 0) }
+  claim if result < 2 and not names_folder returned true { is_verdict(result == 0) }
   claim if result < 2 {
     io.printed() is some(text) and says_no_edits(text) == (result == 0)
   }
 
   // What's printed is the summary of those two files, and nothing else.
-  claim if result < 2 { has_printed_summary() }
+  claim if result < 2 and not names_folder returned true { has_printed_summary() }
 
   options = cli.read<Options>("astdiff") catch e { return cli.report(e) }
-  has_edits = run(options) catch failure {
-    return io.report(2, "astdiff: {system.unquoted_line(failure.message)}")
+  (if names_folder(options) {
+    compare_folders(options)
+  } else {
+    compare_files(options)
+  }) catch failure {
+    report_trouble(failure.message)
   }
-
-  if has_edits { 1 } else { 0 }
 }

@@ -34,5 +34,23 @@ sed -n '/^    old  *new$/,/^    Only/p' "$project/README.md" | sed 's/^    //' |
 expect_exit 2 "$PROGRAM" old.py missing
 expect_text err 'no such file or folder'
 
+# Links to files are followed, even out of the folder. Links to subfolders aren't.
+mkdir left right elsewhere
+cp old.py left/a.py
+cp old.py elsewhere/b.py
+ln -s "$PWD/new.py" right/a.py
+ln -s ../elsewhere right/linked
+ln -s ../elsewhere right/linked.py
+expect_exit 1 "$PROGRAM" left right
+printf '=== a.py\nold  new\n1    1    changed `30` to `60` in `limit = 60`\n' > expected
+diff expected out
+
+ln -s missing right/broken.py
+mkfifo right/pipe.py
+expect_exit 2 "$PROGRAM" left right
+diff expected out
+expect_text err 'right/broken.py: no such file or folder'
+expect_text err 'right/pipe.py: '
+
 expect_exit 0 "$PROGRAM" --help
 expect_text out usage
