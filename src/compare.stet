@@ -3,7 +3,7 @@ import ./account
 import ./matcher
 import ./phrases { Source }
 import ./report { Report, lists, says_no_edits }
-import ./syntax { Node, Syntax }
+import ./syntax { Node, Row, Syntax }
 import ./tree { Tree }
 import ./versions { Versions }
 
@@ -38,6 +38,8 @@ pub fn count_reformatted(before: Source, after: Source, versions: Versions) -> S
 
 // A file, and the nodes that Python gave for it.
 pub data Parsed { syntax: Syntax, nodes: List<Node> }
+
+pub fn Parsed.rows(self) -> List<Row> { @nodes.map(node => node.row) }
 
 pub fn parse(source: [u8]) -> Parsed {
   claim if succeeds {

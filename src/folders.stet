@@ -56,7 +56,7 @@ fn Survey.add(edit self, file: File) {
   fate = fate_of(file)
 
   // A file that was only reformatted is done with here, so its trees needn't be kept.
-  if fate == :edited and before.nodes.map(node => node.row) == after.nodes.map(node => node.row) {
+  if fate == :edited and before.rows() == after.rows() {
     @reformatted += compare.summarize(before, after).reformatted
   } else {
     @pairs.push(Pair { label: Label { path: file.path, fate }, before, after })
@@ -72,10 +72,11 @@ fn Folder.add(edit self, take parsed: Parsed) {
 }
 
 fn heading(label: Label) -> Text {
-  fate = match label.fate {
+  fate: Text = match label.fate {
     :edited => ""
     :added => " (added)"
     :deleted => " (deleted)"
+    :moved(from) => " (moved from {from})"
   }
 
   printf.replace_control_chars("=== {label.path}{fate}")
@@ -133,7 +134,7 @@ pub fn summarize(take files: List<File>) -> Summary {
   for file in files { survey.add(file) }
 
   has_edits = not survey.pairs.is_empty()
-  (texts, count) = describe(take survey.pairs)
+  (texts, count) = describe(pairing.join_moved_files(take survey.pairs))
   var parts = texts
   if not has_edits and survey.troubles.is_empty() { parts.push("No edits.\n") }
   reformatted = survey.reformatted + count
