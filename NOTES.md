@@ -88,8 +88,8 @@
   are if more than half of each one's top-level function and class names are in the other. A name that's
   defined twice counts once, and ties go by path order. Any other is compared with an empty file.
 - A function or class moves between files only from the top level to the top level, and not from or to a class
-  or an `if`. Intact ones are paired first, in path order. One whose file still has as many copies of it, at
-  any depth, hasn't left.
+  or an `if`. Intact ones are paired first, in path order. One has left if its file's top level has fewer
+  copies of it than before.
 - An edited one is paired if just one of its kind and name left, and just one arrived. One that could also have
   been renamed or nested in its own file goes with whichever is more like it.
 - Old lines in a file other than the section's old one start with its path. In a rename's list each such range

@@ -83,7 +83,7 @@ test "a folder's entries go file by file, and so do its renames" {
     ["\n\nf(a)\ng(a)\npass", "h(a)\ni(a)", "a"],
     ["\n\nf(b)\ng(b)", "h(b)\ni(b)", "a"],
   )
-  listed = account_for(versions, transfers.match_files(versions))
+  listed = account_for(versions, transfers.match_files(versions, [0, 1, 2]))
   expect listed.map(entry => (entry.action, entry.after.file, entry.after.lines.first))
     == [(:renamed(none), 0, 3), (:deleted, 0, 4), (:renamed(none), 1, 1)]
 }

@@ -104,7 +104,7 @@ fn Matcher.pair_identical_children(edit self, family: Family) {
 
 // Returns the positions of the items that two lists share, in order. Their common start and end
 // stay as they are, since a diff may slide an edit along a run of copies, and so split it in two.
-fn same_items<T: Key>(olds: [T], news: [T]) -> List<(Int, Int)> {
+pub fn same_items<T: Key>(olds: [T], news: [T]) -> List<(Int, Int)> {
   start = olds.common_prefix(news).size
   tail = olds[start..].common_suffix(news[start..]).size
   old_end = olds.size - tail

@@ -67,7 +67,7 @@ pub fn summarize(take before: Parsed, take after: Parsed) -> Summary {
     any account.account_for(compared, _) returned listed {
       compared.before.nodes == old before.nodes
         and compared.after.nodes == old after.nodes
-        and lists(result.text, listed)
+        and lists(result.text, listed, [])
     }
   }
 
@@ -77,8 +77,18 @@ pub fn summarize(take before: Parsed, take after: Parsed) -> Summary {
   old_syntaxes: List<Syntax> = [take before.syntax]
   new_syntaxes: List<Syntax> = [take after.syntax]
   report = Report {
-    before: Source { syntaxes: old_syntaxes, tree: versions.before, partners: matching.in_after },
-    after: Source { syntaxes: new_syntaxes, tree: versions.after, partners: matching.in_before },
+    before: Source {
+      syntaxes: old_syntaxes,
+      tree: versions.before,
+      partners: matching.in_after,
+      paths: [],
+    },
+    after: Source {
+      syntaxes: new_syntaxes,
+      tree: versions.after,
+      partners: matching.in_before,
+      paths: [],
+    },
   }
 
   reformatted = count_reformatted(report.before, report.after, versions)

@@ -1,10 +1,9 @@
 // The whole comparison of two folders, from their files' bytes to the text that's printed.
-import printf
 import ./account
 import ./compare { Parsed }
 import ./entries { Entry }
 import ./pairing { Fate, Label, Pair, path_order }
-import ./phrases { Source }
+import ./phrases { Source, shown_path }
 import ./report { Report }
 import ./syntax { Node, Syntax }
 import ./transfers
@@ -76,10 +75,10 @@ fn heading(label: Label) -> Text {
     :edited => ""
     :added => " (added)"
     :deleted => " (deleted)"
-    :moved(from) => " (moved from {from})"
+    :moved(from) => " (moved from {shown_path(from)})"
   }
 
-  printf.replace_control_chars("=== {label.path}{fate}")
+  "=== {shown_path(label.path)}{fate}"
 }
 
 // Returns the sections, each of which ends its last line.
@@ -111,15 +110,25 @@ fn describe(take pairs: List<Pair>) -> (List<Text>, Size) {
   }
 
   versions = Versions(Tree.of_files(take before.files), Tree.of_files(take after.files))
-  matching = transfers.match_files(versions)
+  old_order =
+    List.filled_by(labels.size, file => file).sorted_by(file => path_order(labels[file].old_path()))
+  matching = transfers.match_files(versions, old_order)
   entries = account.account_for(versions, matching)
+  old_paths = labels.map(label => shown_path(label.old_path()))
+  new_paths = labels.map(label => shown_path(label.path))
   report = Report {
     before: Source {
       syntaxes: before.syntaxes,
       tree: versions.before,
       partners: matching.in_after,
+      paths: old_paths,
     },
-    after: Source { syntaxes: after.syntaxes, tree: versions.after, partners: matching.in_before },
+    after: Source {
+      syntaxes: after.syntaxes,
+      tree: versions.after,
+      partners: matching.in_before,
+      paths: new_paths,
+    },
   }
 
   (

@@ -8,6 +8,10 @@ pub type Fate = edited | added | deleted | moved(from: Text)
 // What a section's heading says. The path is the new one, unless the file was deleted.
 pub data Label { path: Text, fate: Fate }
 
+pub fn Label.old_path(self) -> Str {
+  if @fate is :moved(from) { from } else { @path }
+}
+
 // The version that a file doesn't have is an empty one.
 pub data Pair { label: Label, before: Parsed, after: Parsed }
 

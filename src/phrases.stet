@@ -1,4 +1,5 @@
 // The words with which a report refers to the nodes of one version.
+import printf
 import ./syntax { Syntax }
 import ./tree { Id, Tree, root }
 
@@ -9,8 +10,13 @@ const context_size = 20
 // How many ranges of lines to list for a rename.
 const max_ranges = 10
 
-// It has a Syntax for each of the tree's files.
-pub data Source { syntaxes: [Syntax], tree: read Tree, partners: [Id?] }
+// A path can't end a line early, or control the terminal.
+pub type ShownPath = Text where not it.has('\n')
+
+pub fn shown_path(path: Str) -> ShownPath { printf.replace_control_chars(path) }
+
+// It has a Syntax for each of the tree's files, and if they're in a folder, a path.
+pub data Source { syntaxes: [Syntax], tree: read Tree, partners: [Id?], paths: [ShownPath] }
 
 fn is_short(code: Str) -> Bool { code.size <= max_quote_size }
 

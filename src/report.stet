@@ -1,7 +1,7 @@
 // Writes an account as a table, with a line for each entry.
 import printf
 import ./entries { Entry, Site }
-import ./phrases { Source, contrast, quote }
+import ./phrases { ShownPath, Source, contrast, quote }
 import ./tree { Id }
 
 pub data Report { before: Source, after: Source }
@@ -24,6 +24,27 @@ fn lines_text(site: Site) -> Text {
 
   range = phrases.range_text(site.lines.first, site.lines.last)
   if site.nodes.is_empty() { "({range})" } else { range }
+}
+
+// Old lines that aren't in the section's own file start with their file's path.
+spec fn old_cell(entry: Entry, old_paths: [ShownPath]) -> [u8] {
+  if entry.before.file != entry.after.file and old_paths.get(entry.before.file) is some(path) {
+    path.bytes + [':'] + lines_cell(entry.before)
+  } else {
+    lines_cell(entry.before)
+  }
+}
+
+fn old_text(entry: Entry, old_paths: [ShownPath]) -> Text {
+  claim result.bytes == old_cell(entry, old_paths)
+  claim not result.has('\n')
+
+  lines = lines_text(entry.before)
+  if entry.before.file == entry.after.file {
+    lines
+  } else {
+    old_paths[entry.before.file] + ":" + lines
+  }
 }
 
 // Names the code that came or went, and says where if its lines and scope wouldn't.
@@ -147,6 +168,8 @@ fn Report.description(self, entry: Entry) -> Text {
       @replacement(before[0], after[0]) + tallies
     }
     :reordered => @reordering(entry)
+    :moved if entry.before.file != entry.after.file and @before.tree.is_top_definition(before[0]) =>
+      "moved {@before.name(before[0])} from {@before.paths[entry.before.file]}"
     :moved => {
       places = "from {@before.place(before[0])} to {@after.place(after[0])}"
       "moved {@before.run_name(before)} {places}{@neighbor(after)}"
@@ -180,26 +203,32 @@ fn Report.sentence(self, entry: Entry) -> Text {
 }
 
 // Whether a line starts with an entry's old lines and then its new ones, with spaces after each.
-spec fn is_row_for(line: [u8], entry: Entry) -> Bool {
-  any gap: Size { gap > 0 and starts_row(line, entry, gap) }
+spec fn is_row_for(line: [u8], entry: Entry, old_paths: [ShownPath]) -> Bool {
+  any gap: Size { gap > 0 and starts_row(line, entry, old_paths, gap) }
 }
 
-spec fn starts_row(line: [u8], entry: Entry, gap: Int) -> Bool {
+spec fn starts_row(line: [u8], entry: Entry, old_paths: [ShownPath], gap: Int) -> Bool {
   (
-    lines_cell(entry.before) + repeated_byte(' ', gap) + lines_cell(entry.after) + [' ']
+    old_cell(entry, old_paths) + repeated_byte(' ', gap) + lines_cell(entry.after) + [' ']
   ).is_prefix_of(line)
 }
 
 fn padding(cell: Str, width: Size) -> Text {
   claim result.size >= 2 and result.bytes == repeated_byte(' ', result.size)
 
-  " ".repeat(max(width - cell.size, 0) + 2)
+  " ".repeat(max(width - cell.char_count(), 0) + 2)
 }
 
-fn table_row(entry: Entry, old_width: Size, new_width: Size, sentence: Str) -> Text {
-  claim is_row_for(result, entry) and not result.has('\n')
+fn table_row(
+  entry: Entry,
+  old_paths: [ShownPath],
+  old_width: Size,
+  new_width: Size,
+  sentence: Str,
+) -> Text {
+  claim is_row_for(result, entry, old_paths) and not result.has('\n')
 
-  old_lines = lines_text(entry.before)
+  old_lines = old_text(entry, old_paths)
   new_lines = lines_text(entry.after)
   gap = padding(old_lines, old_width)
 
@@ -213,27 +242,30 @@ fn table_row(entry: Entry, old_width: Size, new_width: Size, sentence: Str) -> T
 }
 
 // Whether a text has a heading, and then a line for each entry in turn.
-pub spec fn lists(text: [u8], entries: [Entry]) -> Bool {
+pub spec fn lists(text: [u8], entries: [Entry], old_paths: [ShownPath]) -> Bool {
   lines = text.parts('\n')
-  lines.size > entries.size and every at, entry in entries { is_row_for(lines[at + 1], entry) }
+  lines.size > entries.size
+    and every at, entry in entries { is_row_for(lines[at + 1], entry, old_paths) }
 }
 
 pub fn Report.listing(self, entries: [Entry]) -> Text {
   claim result.starts_with("old")
-  claim lists(result, entries) and result.bytes.parts('\n').size == 1 + entries.size
+  claim lists(result, entries, @before.paths) and result.bytes.parts('\n').size == 1 + entries.size
 
   var old_width = "old".size, new_width = "new".size
   for entry in entries {
-    old_width = max(old_width, lines_text(entry.before).size)
+    old_width = max(old_width, old_text(entry, @before.paths).char_count())
     new_width = max(new_width, lines_text(entry.after).size)
   }
 
   var text = "old{padding("old", old_width)}new"
   for at, entry in entries {
     invariant text.starts_with("old") and text.bytes.parts('\n').size == at + 1
-    invariant every done in 0..at { is_row_for(text.bytes.parts('\n')[done + 1], entries[done]) }
+    invariant every done in 0..at {
+      is_row_for(text.bytes.parts('\n')[done + 1], entries[done], @before.paths)
+    }
 
-    row = table_row(entry, old_width, new_width, @sentence(entry))
+    row = table_row(entry, @before.paths, old_width, new_width, @sentence(entry))
     text += "\n" + row
   }
 
@@ -248,7 +280,7 @@ pub fn footer(reformatted: Size) -> Text {
 
 pub fn Report.text(self, entries: [Entry], reformatted: Size) -> Text {
   claim says_no_edits(result) == entries.is_empty()
-  claim lists(result, entries)
+  claim lists(result, entries, @before.paths)
 
   body = if entries.is_empty() { "No edits." } else { @listing(entries) }
   body + "\n" + (if reformatted == 0 { "" } else { "\n" + footer(reformatted) })

@@ -153,6 +153,11 @@ pub fn Tree.is_statement(self, id: Id) -> Bool { @category(id) is :definition | 
 
 pub fn Tree.is_module(self, id: Id) -> Bool { @row(id).kind == "Module" }
 
+// Whether a node is a function or a class that's directly in its file.
+pub fn Tree.is_top_definition(self, id: Id) -> Bool {
+  @category(id) == :definition and @is_module(@parent(id))
+}
+
 pub fn Tree.file_of(self, id: Id) -> FileIndex { @modules.partition_point(top => top <= id) - 1 }
 
 // Returns the id that a node would have in a tree of its file alone.
