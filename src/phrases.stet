@@ -1,7 +1,7 @@
 // The words with which a report refers to the nodes of one version.
 import printf
 import ./syntax { Syntax }
-import ./tree { Id, Tree, root }
+import ./tree { FileIndex, Id, Tree, root }
 
 // These count bytes.
 const max_quote_size = 72
@@ -157,8 +157,8 @@ pub fn Source.scope(self, ids: [Id]) -> Text {
   names.reversed().join(".")
 }
 
-// Says where these nodes' names are written, as in "lines 3, 7-9".
-pub fn Source.name_lines(self, ids: [Id]) -> Text {
+// Returns the runs of lines on which these nodes' names are written.
+fn Source.name_runs(self, ids: [Id]) -> List<(Int, Int)> {
   var runs = List<(Int, Int)>()
   for line in ids.map(id => @tree.nodes[id].name_line).sorted() {
     if edit runs.last() is some(run) and line <= run.1 + 1 {
@@ -168,8 +168,23 @@ pub fn Source.name_lines(self, ids: [Id]) -> Text {
     }
   }
 
-  word = if runs is [(first, last)] and first == last { "line" } else { "lines" }
-  var ranges = runs.map(((first, last)) => range_text(first, last))
+  runs
+}
+
+// Says where these nodes' names are written, as in "lines 3, 7-9, util.py:2". Lines in any file but
+// `own` come last, and start with its path.
+pub fn Source.name_lines(self, ids: [Id], own: FileIndex) -> Text {
+  by_file = ids.group_by(id => @tree.file_of(id))
+  var ranges = List<Text>(), line_count = 0
+  for file in by_file.keys().sorted_by(file => if file == own { "" } else { @paths[file][..] }) {
+    prefix: Text = if file == own { "" } else { "{@paths[file]}:" }
+    for (first, last) in @name_runs(by_file[file]) {
+      ranges.push(prefix + range_text(first, last))
+      line_count += last - first + 1
+    }
+  }
+
+  word = if line_count == 1 { "line" } else { "lines" }
   if ranges.size > max_ranges {
     ranges.remove_range(max_ranges - 1, ranges.size - 1)
     ranges.insert(max_ranges - 1, "…")

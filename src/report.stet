@@ -111,17 +111,23 @@ fn Report.change(self, before: Id, after: Id) -> Text {
   "changed {from} to {to}{@after.context(after, shown)}"
 }
 
+// Lists a rename's places in one of the new files.
+fn Report.rename_lines(self, before: [Id], after: [Id]) -> Text {
+  file = @after.tree.file_of(after[0])
+  "(old {@before.name_lines(before, file)}; new {@after.name_lines(after, file)})"
+}
+
 fn Report.rename(self, before: [Id], after: [Id], missed: Id?) -> Text {
   old_name = quote(@before.tree.row(before[0]).value)
   definition = before.first_where(id => @before.tree.category(id) == :definition)
   subject = if definition is some(id) { @before.name(id) } else { old_name }
   var text = "renamed {subject} to {quote(@after.tree.row(after[0]).value)}"
   if after.size > 1 {
-    text += " in {after.size} places (old {@before.name_lines(before)}; new {@after.name_lines(after)})"
+    text += " in {after.size} places {@rename_lines(before, after)}"
   }
 
   if missed is some(id) {
-    text += ", but {old_name} is still on {@after.name_lines([id])}"
+    text += ", but {old_name} is still on {@after.name_lines([id], @after.tree.file_of(id))}"
   }
 
   text

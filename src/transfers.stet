@@ -4,6 +4,7 @@
 // so that what's left of each file can't be taken for them.
 import ./matcher
 import ./matching { Matching }
+import ./similarity { Profile }
 import ./tree { FileIndex, Id, Tree, root }
 import ./versions { Shape, Versions }
 
@@ -67,15 +68,106 @@ fn pair_intact_transfers(edit matching: Matching, versions: Versions, old_order:
   }
 }
 
-// `old_order` has the files in the order of their old paths.
-pub fn match_files(versions: Versions, old_order: [FileIndex]) -> Matching {
-  var matching = Matching(versions.before.size(), versions.after.size())
-  matching.pair(root, root)
-  pair_intact_transfers(edit matching, versions, old_order)
+// One of the two trees, when each file has been matched with just its own other version.
+data Draft { tree: read Tree, other: read Tree, partners: [Id?] }
+
+type KindAndName = (Text, Text)
+
+fn kind_and_name(tree: Tree, id: Id) -> KindAndName { (tree.row(id).kind, tree.row(id).value) }
+
+// Returns the top-level definitions that aren't matched with a top-level namesake.
+fn Draft.loose_definitions(self) -> Map<KindAndName, List<Id>> {
+  statements = @tree.modules.flat_map(module => @tree.children(module))
+  loose = statements.filter(id => {
+    has_namesake = @partners[id] is some(partner)
+      and @other.is_top_definition(partner)
+      and kind_and_name(@other, partner) == kind_and_name(@tree, id)
+    @tree.category(id) == :definition and not has_namesake
+  })
+
+  loose.group_by(id => kind_and_name(@tree, id))
+}
+
+// Whether a loose definition is in only this version of its file. One that seems to have been
+// renamed or nested there is too, if one of its loose namesakes is more like it.
+fn Draft.is_alone(self, id: Id, namesakes: [Id]) -> Bool {
+  partner = @partners[id] else return true
+  profile = Profile(@tree, id)
+  likeness = profile.likeness(Profile(@other, partner))
+  namesakes.any(namesake => profile.likeness(Profile(@other, namesake)) > likeness)
+}
+
+fn edited_transfers(old_draft: Draft, new_draft: Draft) -> List<(Id, Id)> {
+  new_definitions = new_draft.loose_definitions()
+  old_draft.loose_definitions().filter_map((key, olds) => {
+    news = try new_definitions.get(key)
+    [before] = olds.filter(id => old_draft.is_alone(id, news)) else return none
+    [after] = news.filter(id => new_draft.is_alone(id, olds)) else return none
+    if old_draft.tree.file_of(before) == new_draft.tree.file_of(after) {
+      none
+    } else {
+      (before, after)
+    }
+  })
+}
+
+// Returns the definitions in a transfer that its other version lacks, but that are intact in its
+// file, each with its partner there. So a method that stays behind when its class leaves has moved.
+fn Draft.parted_from(
+  self,
+  transfer: Id,
+  shapes: [Shape],
+  other_shapes: [Shape],
+  partner: Id,
+) -> List<(Id, Id)> {
+  carried = Set.of(other_shapes[partner..@other.end(partner)])
+  var pairs = List<(Id, Id)>()
+  for id in transfer + 1..@tree.end(transfer) {
+    if @tree.category(id) != :definition or carried.has(shapes[id]) { continue }
+    if @partners[id] is some(other) and other_shapes[other] == shapes[id] {
+      pairs.push((id, other))
+    }
+  }
+
+  pairs
+}
+
+fn match_each_file(take matching: Matching, versions: Versions) -> Matching {
   for file, module in versions.before.modules {
     matching.pair(module, versions.after.modules[file])
     match_below(edit matching, versions, module, versions.after.modules[file])
   }
 
   matching
+}
+
+// `old_order` has the files in the order of their old paths.
+pub fn match_files(versions: Versions, old_order: [FileIndex]) -> Matching {
+  var matching = Matching(versions.before.size(), versions.after.size())
+  matching.pair(root, root)
+  pair_intact_transfers(edit matching, versions, old_order)
+
+  // It takes a draft to tell a definition that left from one that was renamed.
+  draft = match_each_file(matching, versions)
+  old_draft = Draft { tree: versions.before, other: versions.after, partners: draft.in_after }
+  new_draft = Draft { tree: versions.after, other: versions.before, partners: draft.in_before }
+  edited = edited_transfers(old_draft, new_draft)
+  if edited.is_empty() { return draft }
+
+  old_shapes = versions.before_shapes
+  new_shapes = versions.after_shapes
+  for (before, after) in edited {
+    for (id, other) in old_draft.parted_from(before, old_shapes, new_shapes, after) {
+      pair_whole(edit matching, versions, id, other)
+    }
+
+    for (other, id) in new_draft.parted_from(after, new_shapes, old_shapes, before) {
+      pair_whole(edit matching, versions, id, other)
+    }
+
+    matching.pair(before, after)
+    match_below(edit matching, versions, before, after)
+  }
+
+  match_each_file(matching, versions)
 }

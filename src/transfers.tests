@@ -89,3 +89,85 @@ test "a function that moved intact to another file is a move, whatever else chan
   expect rows.filter(row => row.contains("moved function `z`") or row.contains(" z: "))
     == ["a.py:1-{last} 1-{last} moved function `z` from a.py"]
 }
+
+const clean = "def clean(text):\n    text = text.strip()\n    return text[:80]\n"
+
+const edited_clean =
+  "def clean(text):\n    text = text.strip()\n    print(text)\n    return text[:79]\n"
+
+test "a function's edits follow its move" {
+  keep = "def keep():\n    return 1\n"
+  expect folder_summary(
+    [("util.py", "{parse}\n{keep}\n{clean}"), ("text.py", "WIDTH = 80\n")],
+    [("util.py", keep), ("text.py", "WIDTH = 80\n\n{parse}\n{edited_clean}")],
+  ).text == """
+    === text.py
+    old          new
+    util.py:1-2  3-4  moved function `parse` from util.py
+    util.py:7-9  6-9  moved function `clean` from util.py
+    util.py:(8)  8    clean: inserted `print(text)`
+    util.py:9    9    clean: changed `80` to `79` in `return text[:79]`
+
+    """
+}
+
+test "any kind of edit in a function that moved is told where it arrived" {
+  expect folder_rows(
+    [("a.py", "def f(s):\n  del x\n  g(s, 1)\n  pass\n  return s"), ("b.py", "h(s)")],
+    [("a.py", ""), ("b.py", "def f(t):\n  g(t, 1)\n  del x\n  return t\nh(t)")],
+  )
+    == [
+      "=== b.py",
+      "a.py:1-5 1-4 moved function `f` from a.py",
+      "a.py:1 1 renamed `s` to `t` in 4 places (old lines 1, a.py:1, a.py:3, a.py:5; new lines 1-2, 4-5)",
+      "a.py:4 (2) f: deleted `pass`",
+      "a.py:2 3 f: moved `del x`, now after `g(t, 1)`",
+    ]
+}
+
+// Returns the rows for moves between files, when each file has a statement that stays.
+fn transfers_in(before: [Text], after: [Text]) -> List<Text> {
+  folder_rows(
+    List.filled_by(before.size, at => ("{at}.py", "A\n" + before[at])),
+    List.filled_by(after.size, at => ("{at}.py", "A\n" + after[at])),
+  ).filter(row => row.ends_with(".py") and row.contains(" moved "))
+}
+
+test "an edited definition is only paired if just one of its kind and name left, and one arrived" {
+  other = "def clean(): pass\n"
+  expect transfers_in([clean, ""], ["", other]) == ["0.py:2-4 2 moved function `clean` from 0.py"]
+  expect transfers_in([clean, ""], ["", "class clean: pass"]) == []
+  expect transfers_in([clean, other, ""], ["", "", edited_clean]) == []
+  expect transfers_in([clean, "", ""], ["", other, edited_clean]) == []
+
+  // One that stays in its file doesn't count, and nor does one that moved intact.
+  expect transfers_in([clean, other, ""], ["", "def clean(a): pass", edited_clean]).size == 1
+  expect transfers_in([clean, other, "", ""], ["", "", other, edited_clean]).size == 2
+}
+
+test "a function that could have been renamed or have moved goes with what's more like it" {
+  renamed = clean.replace("clean", "tidy")
+  expect transfers_in([clean, ""], [renamed, "def clean(): pass"]) == []
+  expect transfers_in(["def clean(): pass", renamed], ["", clean]) == []
+
+  alike = "def tidy(row):\n    row = row.lower()\n    return row[:5]\n"
+  moved = "0.py:2-4 2-5 moved function `clean` from 0.py"
+  expect transfers_in([clean, ""], [alike, edited_clean]) == [moved]
+  expect transfers_in([clean, alike], ["", edited_clean]) == [moved]
+}
+
+test "a method that stays in its file has moved there, even if its class changed file" {
+  before: List<(Text, Text)> = [("a.py", "class K:\n  x\n  def f(): pass"), ("b.py", "")]
+  after: List<(Text, Text)> = [("a.py", "def f(): pass"), ("b.py", "class K:\n  x")]
+  expect folder_rows(before, after) == [
+    "=== a.py",
+    "3 1 moved function `f` from class `K` to the top level",
+    "=== b.py",
+    "a.py:1-3 1-2 moved class `K` from a.py",
+  ]
+  expect folder_rows(after, before) == [
+    "=== a.py",
+    "b.py:1-2 1-3 moved class `K` from b.py",
+    "1 3 K: moved function `f` from the top level to class `K`, now after `x`",
+  ]
+}
