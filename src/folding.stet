@@ -152,6 +152,12 @@ pub spec fn has_each_rename_once(listed: [Entry], versions: Versions) -> Bool {
   }
 }
 
+fn add_places(edit entry: Entry, other: Entry) {
+  entry.before.nodes.extend(other.before.nodes)
+  entry.after.nodes.extend(other.after.nodes)
+  entry.edits.extend(other.edits)
+}
+
 // Folds a file's changes of one name to another into the first of them.
 fn join_renames(take listed: List<Entry>, versions: Versions) -> List<Entry> {
   claim if is_in_source_order(old listed) { is_in_source_order(result) }
@@ -178,9 +184,7 @@ fn join_renames(take listed: List<Entry>, versions: Versions) -> List<Entry> {
 
     position = positions.get_or_insert((entry.after.file, names), folded.size)
     if edit folded.get(position) is some(first) {
-      first.before.nodes.extend(entry.before.nodes)
-      first.after.nodes.extend(entry.after.nodes)
-      first.edits.extend(entry.edits)
+      add_places(edit first, entry)
     } else {
       folded.push(entry)
     }
@@ -189,13 +193,51 @@ fn join_renames(take listed: List<Entry>, versions: Versions) -> List<Entry> {
   folded
 }
 
+// Maps the names of each function, class or top-level variable that was renamed where it's defined
+// to the position of the first entry that does so.
+fn defining_entries(listed: [Entry], versions: Versions) -> Map<(Text, Text), Int> {
+  tree = versions.before
+  var positions = Map<(Text, Text), Int>()
+  for at, entry in listed {
+    names = rename_in(entry, versions) else continue
+    if entry.before.nodes.any(id => tree.category(id) == :definition or tree.defines_top_name(id)) {
+      _ = positions.get_or_insert(names, at)
+    }
+  }
+
+  positions
+}
+
+// Folds the same change of name in other files into the entry where the name is defined. That one's
+// own nodes stay first, and the other files' follow in order.
+fn join_files(take listed: List<Entry>, versions: Versions) -> List<Entry> {
+  claim if is_in_source_order(old listed) { is_in_source_order(result) }
+  claim if has_each_rename_once(old listed, versions) { has_each_rename_once(result, versions) }
+
+  homes = defining_entries(listed, versions)
+  var joined = Set<Int>()
+  for at in 0..listed.size {
+    home = homes.get(rename_in(listed[at], versions) else continue) else continue
+    if home == at { continue }
+    add_places(edit listed[home], listed[at])
+    joined.add(at)
+  }
+
+  var kept = List<Entry>()
+  for at, entry in take listed {
+    if not joined.has(at) { kept.push(entry) }
+  }
+
+  kept
+}
+
 // Makes one entry of each rename, which is where its first place was in the list.
 pub fn fold_renames(take listed: List<Entry>, versions: Versions) -> List<Entry> {
   claim if is_in_source_order(old listed) { is_in_source_order(result) }
   claim has_each_rename_once(result, versions)
 
   mentions = mentions_by_name(versions.after, listed)
-  var folded = join_renames(listed, versions)
+  var folded = join_files(join_renames(listed, versions), versions)
   spec unmarked = folded
   for at in 0..folded.size {
     invariant folded.size == unmarked.size and every position in 0..folded.size {
@@ -209,8 +251,9 @@ pub fn fold_renames(take listed: List<Entry>, versions: Versions) -> List<Entry>
     is_definition = versions.after.category(entry.after.nodes[0]) == :definition
     if entry.after.nodes.size == 1 and not is_definition { continue }
 
+    own = entry.after.nodes.filter(id => versions.after.file_of(id) == entry.after.file)
     missed = if mentions.get(old_name) is some(ids) {
-      first_missed(versions.after, entry.after.nodes, ids)
+      first_missed(versions.after, own, ids)
     } else {
       none
     }

@@ -2,7 +2,7 @@
 import printf
 import ./entries { Entry, Site }
 import ./phrases { ShownPath, Source, contrast, quote }
-import ./tree { Id }
+import ./tree { FileIndex, Id }
 
 pub data Report { before: Source, after: Source }
 
@@ -111,23 +111,40 @@ fn Report.change(self, before: Id, after: Id) -> Text {
   "changed {from} to {to}{@after.context(after, shown)}"
 }
 
-// Lists a rename's places in one of the new files.
-fn Report.rename_lines(self, before: [Id], after: [Id]) -> Text {
-  file = @after.tree.file_of(after[0])
-  "(old {@before.name_lines(before, file)}; new {@after.name_lines(after, file)})"
-}
+// A rename's places in one of the new files.
+data Places { file: FileIndex, before: [Id], after: [Id] }
 
-fn Report.rename(self, before: [Id], after: [Id], missed: Id?) -> Text {
-  old_name = quote(@before.tree.row(before[0]).value)
-  definition = before.first_where(id => @before.tree.category(id) == :definition)
-  subject = if definition is some(id) { @before.name(id) } else { old_name }
-  var text = "renamed {subject} to {quote(@after.tree.row(after[0]).value)}"
-  if after.size > 1 {
-    text += " in {after.size} places {@rename_lines(before, after)}"
+// The first is the file whose section the entry is in.
+fn Report.places_by_file(self, entry: read Entry) -> List<Places> {
+  var groups = List<Places>(), start = 0
+  for after in entry.after.nodes.chunks_by(id => @after.tree.file_of(id)) {
+    before = entry.before.nodes[start..start + after.size]
+    groups.push(Places { file: @after.tree.file_of(after[0]), before, after })
+    start += after.size
   }
 
+  groups
+}
+
+fn Report.rename_lines(self, places: Places) -> Text {
+  old_lines = @before.name_lines(places.before, places.file)
+  "(old {old_lines}; new {@after.name_lines(places.after, places.file)})"
+}
+
+fn Report.rename(self, entry: Entry, missed: Id?) -> Text {
+  groups = @places_by_file(entry)
+  own = groups[0]
+  old_name = quote(@before.tree.row(own.before[0]).value)
+  definition = own.before.first_where(id => @before.tree.category(id) == :definition)
+  subject = if definition is some(id) { @before.name(id) } else { old_name }
+  var text = "renamed {subject} to {quote(@after.tree.row(own.after[0]).value)}"
+  if own.after.size > 1 { text += " in {own.after.size} places {@rename_lines(own)}" }
   if missed is some(id) {
-    text += ", but {old_name} is still on {@after.name_lines([id], @after.tree.file_of(id))}"
+    text += ", but {old_name} is still on {@after.name_lines([id], own.file)}"
+  }
+
+  for other in groups[1..] {
+    text += "; also in {@after.paths[other.file]} {@rename_lines(other)}"
   }
 
   text
@@ -181,7 +198,7 @@ fn Report.description(self, entry: Entry) -> Text {
       "moved {@before.run_name(before)} {places}{@neighbor(after)}"
     }
     :changed => @change(before[0], after[0])
-    :renamed(missed) => @rename(before, after, missed)
+    :renamed(missed) => @rename(entry, missed)
   }
 }
 
@@ -198,8 +215,9 @@ fn Report.position(self, entry: Entry) -> Str {
 }
 
 fn Report.scope(self, entry: Entry) -> Text {
-  is_gone = entry.action is :deleted | :unwrapped(_)
-  if is_gone { @before.scope(entry.before.nodes) } else { @after.scope(entry.after.nodes) }
+  if entry.action is :deleted | :unwrapped(_) { return @before.scope(entry.before.nodes) }
+
+  @after.scope(entry.after.nodes.filter(id => @after.tree.file_of(id) == entry.after.file))
 }
 
 fn Report.sentence(self, entry: Entry) -> Text {

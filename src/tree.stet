@@ -158,6 +158,20 @@ pub fn Tree.is_top_definition(self, id: Id) -> Bool {
   @category(id) == :definition and @is_module(@parent(id))
 }
 
+// Whether a node is a name that's assigned to, alone or among others.
+fn Tree.is_assigned(self, id: Id) -> Bool {
+  var at = id
+  while @row(@parent(at)).kind is "Tuple" | "List" | "Starred" { at = @parent(at) }
+  @row(id).kind == "Name"
+    and @row(at).field is "target" | "targets"
+    and @row(@parent(at)).kind is "Assign" | "AnnAssign"
+}
+
+// Whether a node defines a name that another file could import. It may be in an `if` or a `try`.
+pub fn Tree.defines_top_name(self, id: Id) -> Bool {
+  (@category(id) == :definition or @is_assigned(id)) and @enclosing_definition(id) == root
+}
+
 pub fn Tree.file_of(self, id: Id) -> FileIndex { @modules.partition_point(top => top <= id) - 1 }
 
 // Returns the id that a node would have in a tree of its file alone.
