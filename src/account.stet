@@ -28,7 +28,12 @@ fn in_source_order(take listed: List<Entry>) -> List<Entry> {
   listed
 }
 
-pub fn account_for(versions: Versions, matching: Matching) -> List<Entry> {
+// `imported` has the old top-level names that some file still imports.
+pub fn account_for(
+  versions: Versions,
+  matching: Matching,
+  imported: Set<Text> = Set(),
+) -> List<Entry> {
   require matching.in_after.size == versions.before.size()
 
   // **Reformatting isn't an edit.** Rows have nothing about layout or comments.
@@ -55,7 +60,7 @@ pub fn account_for(versions: Versions, matching: Matching) -> List<Entry> {
   if versions.before.rows() == versions.after.rows() { return [] }
 
   derived = folding.fold_runs(entries.derive(alignment.align(versions, matching)), versions)
-  listed = folding.fold_renames(in_source_order(derived), versions)
+  listed = folding.fold_renames(in_source_order(derived), versions, imported)
   ids = entries.edit_ids(matching)
   steps = listed.flat_map(entry => entry.edits)
   if not edits.check(versions.before, steps, Outcome { tree: versions.after, ids }) {

@@ -64,7 +64,7 @@ pub fn summarize(take before: Parsed, take after: Parsed) -> Summary {
 
   // The text lists the account of these two trees.
   claim if succeeds {
-    any account.account_for(compared, _) returned listed {
+    any account.account_for(compared, _, _) returned listed {
       compared.before.nodes == old before.nodes
         and compared.after.nodes == old after.nodes
         and lists(result.text, listed, [])

@@ -2,6 +2,7 @@
 import ./account
 import ./compare { Parsed }
 import ./entries { Entry }
+import ./imports { Unchanged }
 import ./pairing { Fate, Label, Pair, path_order }
 import ./phrases { Source, shown_path }
 import ./report { Report }
@@ -19,7 +20,12 @@ pub data File { path: Text, before: Content, after: Content }
 pub data Summary { text: Text, has_edits: Bool, troubles: List<Text> }
 
 // What comparing files path by path has found.
-data Survey { pairs: List<Pair> = [], reformatted: Size = 0, troubles: List<Text> = [] }
+data Survey {
+  pairs: List<Pair> = [],
+  unchanged: List<Unchanged> = [],
+  reformatted: Size = 0,
+  troubles: List<Text> = [],
+}
 
 fn has_same_bytes(file: File) -> Bool {
   file.before is :file(_, before) and file.after is :file(_, after) and before == after
@@ -45,8 +51,16 @@ fn parse(content: Content, edit troubles: List<Text>) -> Parsed? {
   }
 }
 
+fn Survey.add_unchanged(edit self, file: File) {
+  :file(_, source) = file.after else panic("both folders have it")
+  @unchanged.push(Unchanged { path: file.path, source })
+}
+
 fn Survey.add(edit self, file: File) {
-  if has_same_bytes(file) { return }
+  if has_same_bytes(file) {
+    @add_unchanged(file)
+    return
+  }
 
   old_version = parse(file.before, edit @troubles)
   new_version = parse(file.after, edit @troubles)
@@ -57,6 +71,7 @@ fn Survey.add(edit self, file: File) {
   // A file that was only reformatted is done with here, so its trees needn't be kept.
   if fate == :edited and before.rows() == after.rows() {
     @reformatted += compare.summarize(before, after).reformatted
+    @add_unchanged(file)
   } else {
     @pairs.push(Pair { label: Label { path: file.path, fate }, before, after })
   }
@@ -101,7 +116,7 @@ fn sections(report: Report, labels: [Label], entries: [Entry]) -> List<Text> {
 }
 
 // Returns the sections for these pairs, and how many of their statements were only reformatted.
-fn describe(take pairs: List<Pair>) -> (List<Text>, Size) {
+fn describe(take pairs: List<Pair>, unchanged: [Unchanged]) -> (List<Text>, Size) {
   var labels = List<Label>(), before = Folder {}, after = Folder {}
   for pair in take pairs {
     labels.push(pair.label)
@@ -113,7 +128,8 @@ fn describe(take pairs: List<Pair>) -> (List<Text>, Size) {
   old_order =
     List.filled_by(labels.size, file => file).sorted_by(file => path_order(labels[file].old_path()))
   matching = transfers.match_files(versions, old_order)
-  entries = account.account_for(versions, matching)
+  stale_imports = imports.find_stale(versions, matching, labels, unchanged)
+  entries = account.account_for(versions, matching, Set.of(stale_imports.keys()))
   old_paths = labels.map(label => shown_path(label.old_path()))
   new_paths = labels.map(label => shown_path(label.path))
   report = Report {
@@ -129,6 +145,7 @@ fn describe(take pairs: List<Pair>) -> (List<Text>, Size) {
       partners: matching.in_before,
       paths: new_paths,
     },
+    stale_imports,
   }
 
   (
@@ -143,7 +160,7 @@ pub fn summarize(take files: List<File>) -> Summary {
   for file in files { survey.add(file) }
 
   has_edits = not survey.pairs.is_empty()
-  (texts, count) = describe(pairing.join_moved_files(take survey.pairs))
+  (texts, count) = describe(pairing.join_moved_files(take survey.pairs), survey.unchanged)
   var parts = texts
   if not has_edits and survey.troubles.is_empty() { parts.push("No edits.\n") }
   reformatted = survey.reformatted + count

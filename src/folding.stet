@@ -231,8 +231,13 @@ fn join_files(take listed: List<Entry>, versions: Versions) -> List<Entry> {
   kept
 }
 
-// Makes one entry of each rename, which is where its first place was in the list.
-pub fn fold_renames(take listed: List<Entry>, versions: Versions) -> List<Entry> {
+// Makes one entry of each rename, which is where its first place was in the list. A top-level
+// variable's one change is a rename too, if its old name is still `imported`.
+pub fn fold_renames(
+  take listed: List<Entry>,
+  versions: Versions,
+  imported: Set<Text>,
+) -> List<Entry> {
   claim if is_in_source_order(old listed) { is_in_source_order(result) }
   claim has_each_rename_once(result, versions)
 
@@ -249,7 +254,8 @@ pub fn fold_renames(take listed: List<Entry>, versions: Versions) -> List<Entry>
     edit entry = folded[at]
     (old_name, _) = rename_in(entry, versions) else continue
     is_definition = versions.after.category(entry.after.nodes[0]) == :definition
-    if entry.after.nodes.size == 1 and not is_definition { continue }
+    is_imported = imported.has(old_name) and versions.before.defines_top_name(entry.before.nodes[0])
+    if entry.after.nodes.size == 1 and not is_definition and not is_imported { continue }
 
     own = entry.after.nodes.filter(id => versions.after.file_of(id) == entry.after.file)
     missed = if mentions.get(old_name) is some(ids) {

@@ -1,10 +1,11 @@
 // Writes an account as a table, with a line for each entry.
 import printf
 import ./entries { Entry, Site }
+import ./imports
 import ./phrases { ShownPath, Source, contrast, quote }
 import ./tree { FileIndex, Id }
 
-pub data Report { before: Source, after: Source }
+pub data Report { before: Source, after: Source, stale_imports: Map<Text, imports.Place> = Map() }
 
 // A line in parentheses is where code would be, in the version that doesn't have it.
 spec fn lines_cell(site: Site) -> [u8] {
@@ -134,7 +135,8 @@ fn Report.rename_lines(self, places: Places) -> Text {
 fn Report.rename(self, entry: Entry, missed: Id?) -> Text {
   groups = @places_by_file(entry)
   own = groups[0]
-  old_name = quote(@before.tree.row(own.before[0]).value)
+  old_value = @before.tree.row(own.before[0]).value
+  old_name = quote(old_value)
   definition = own.before.first_where(id => @before.tree.category(id) == :definition)
   subject = if definition is some(id) { @before.name(id) } else { old_name }
   var text = "renamed {subject} to {quote(@after.tree.row(own.after[0]).value)}"
@@ -145,6 +147,11 @@ fn Report.rename(self, entry: Entry, missed: Id?) -> Text {
 
   for other in groups[1..] {
     text += "; also in {@after.paths[other.file]} {@rename_lines(other)}"
+  }
+
+  if @stale_imports.get(old_value) is some(place)
+      and entry.before.nodes.any(id => @before.tree.defines_top_name(id)) {
+    text += "; but {old_name} is still imported on {place.path}:{place.line}"
   }
 
   text

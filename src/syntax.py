@@ -11,9 +11,10 @@ import functools
 import gc
 import importlib.util
 import textwrap
+import unicodedata
 import warnings
 
-from stet import Category, InvalidSource, Lines, Node, Row
+from stet import Category, Import, InvalidSource, Lines, Node, Row
 
 # What the parser has to say about the files' style is no part of a comparison.
 warnings.simplefilter("ignore")
@@ -208,10 +209,36 @@ def utf8_lines(source):
     """Returns the lines that positions refer to. A column counts UTF-8 bytes, whatever the encoding."""
     try:
         source = importlib.util.decode_source(source).encode()
-    except (SyntaxError, UnicodeError):
-        # The parser took it, so it's UTF-8 with some other bytes in a comment.
+    except (SyntaxError, UnicodeError, LookupError):
+        # If the parser takes it, it's UTF-8 with some other bytes in a comment.
         source = source.removeprefix(codecs.BOM_UTF8)
     return source.splitlines()
+
+
+def parse_module(source):
+    try:
+        return ast.parse(source)
+    except SyntaxError as error:
+        raise InvalidSource(error.lineno or None, error.msg) from None
+    except ValueError as error:
+        raise InvalidSource(None, str(error)) from None
+    except (RecursionError, MemoryError):
+        raise InvalidSource(None, "too deeply nested or too large for Python's parser") from None
+
+
+def imports_of(source, names):
+    # Most files never spell these names, and needn't be parsed. The parser normalizes names like this.
+    text = unicodedata.normalize("NFKC", b"\n".join(utf8_lines(source)).decode(errors="replace"))
+    if not any(name in text for name in names):
+        return []
+
+    found, pending = [], [parse_module(source)]
+    while pending:
+        node = pending.pop()
+        if isinstance(node, ast.ImportFrom):
+            found += [Import(alias.name, alias.lineno) for alias in node.names if alias.name in names]
+        pending += [child for field in BLOCK_FIELDS for child in getattr(node, field, ()) if isinstance(child, STATEMENTS)]
+    return found
 
 
 class Syntax:
@@ -222,15 +249,7 @@ class Syntax:
 
     @staticmethod
     def parse(source):
-        try:
-            module = ast.parse(source)
-        except SyntaxError as error:
-            raise InvalidSource(error.lineno or None, error.msg) from None
-        except ValueError as error:
-            raise InvalidSource(None, str(error)) from None
-        except (RecursionError, MemoryError):
-            raise InvalidSource(None, "too deeply nested or too large for Python's parser") from None
-        return Syntax(module, source)
+        return Syntax(parse_module(source), source)
 
     def nodes(self):
         return list(self.flat_nodes)

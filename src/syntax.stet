@@ -34,7 +34,13 @@ pub fn InvalidSource.message_for(self, file: Str) -> Text {
 // A parsed file, which Python keeps so that it can quote the few nodes that a report mentions.
 pub foreign type Syntax
 
+// A name that a `from` import asks for.
+pub data Import { name: Text, line: Int }
+
 pub port Parser {
+  // Returns the imports of these names, in any order. It's much quicker than parsing for a tree.
+  imports_of(source: [u8], names: [Text]) readonly -> List<Import> fails InvalidSource
+
   Syntax.parse(source: [u8]) -> Syntax fails InvalidSource
 
   // Returns the nodes in preorder, starting with the module.
