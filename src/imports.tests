@@ -51,6 +51,8 @@ table Usage | source: Str                                       | place: Str? {
   nested    | "def f():\n  try: x\n  except E:\n    from util import load" | "a.py:4"
   in_case   | "match x:\n  case 1:\n    from util import load"  | "a.py:3"
   wide      | "from util import ｌｏａｄ"                       | "a.py:1"
+  continued | "from util import x, \\\r\n  load;y"              | "a.py:2"
+  remarked  | "# import (\nfrom.import\\\n(x,  # (old)\n  load#\n)" | "a.py:4"
   alias     | "from util import read as load"                   | none
   module    | "import load\nfrom load import x"                 | none
   quoted    | "'from util import load'\nfrom util import loads" | none

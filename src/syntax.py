@@ -10,6 +10,7 @@ import copy
 import functools
 import gc
 import importlib.util
+import re
 import textwrap
 import unicodedata
 import warnings
@@ -41,6 +42,10 @@ STATEMENTS = (ast.stmt, ast.ExceptHandler, ast.match_case)
 BLOCK_FIELDS = ("decorator_list", "body", "orelse", "finalbody", "handlers", "cases")
 
 MAX_CODE_LENGTH = 2000
+
+# All that could be a list of imported names: up to a closing parenthesis, or else the end of the line. It only
+# looks ahead, so that the word in a string or a comment can't hide a real import.
+IMPORT_LIST = re.compile(r"import\b(?=((?:\s|\\\n)*\((?:[^)#]|#.*)*|(?:\\\n|.)*))")
 
 # The field that holds each kind's name.
 NAME_FIELDS = {
@@ -227,9 +232,9 @@ def parse_module(source):
 
 
 def imports_of(source, names):
-    # Most files never spell these names, and needn't be parsed. The parser normalizes names like this.
-    text = unicodedata.normalize("NFKC", b"\n".join(utf8_lines(source)).decode(errors="replace"))
-    if not any(name in text for name in names):
+    # Most files needn't be parsed, since no such name follows an `import`. The parser normalizes names too.
+    lists = " ".join(IMPORT_LIST.findall(b"\n".join(utf8_lines(source)).decode(errors="replace")))
+    if set(re.split(r"[\s\\(),;#]+", unicodedata.normalize("NFKC", lists))).isdisjoint(names):
         return []
 
     found, pending = [], [parse_module(source)]
