@@ -7,11 +7,11 @@ pub fn parse(source: Str) -> Tree { Tree(Syntax.parse(source).nodes()) }
 
 pub fn versions_of(before: Str, after: Str) -> Versions { Versions(parse(before), parse(after)) }
 
-fn parse_files(sources: [Str]) -> Tree {
+fn parse_files(sources: [Text]) -> Tree {
   Tree.of_files(sources.map(source => Syntax.parse(source).nodes()))
 }
 
-pub fn folder_versions(before: [Str], after: [Str]) -> Versions {
+pub fn folder_versions(before: [Text], after: [Text]) -> Versions {
   Versions(parse_files(before), parse_files(after))
 }
 

@@ -131,3 +131,45 @@ pub fn drafts(script: Script, style: Style = Style {}) -> (Text, Text) {
     program(script.filter(((fate, _)) => fate != :removed).map(((_, line)) => line), style),
   )
 }
+
+pub type FileName = p | q | r | s
+pub type PieceKind = function | class | statements
+pub type ShortScript = List<(Fate, Line)> where it.size <= 5
+
+// Some top-level code, and the file that it's in before and after.
+pub data Piece {
+  kind: PieceKind,
+  name: Name,
+  body: ShortScript,
+  is_edited: Bool,
+  from: FileName?,
+  to: FileName?,
+}
+
+pub type Pieces = List<Piece> where it.size <= 10
+
+fn Piece.code(self, left_out: Fate, style: Style) -> Text {
+  lines = @body.filter(((fate, _)) => not @is_edited or fate != left_out).map(((_, line)) => line)
+  match @kind {
+    :function => "def {style.name(@name)}():\n{program(lines, style, margin: 1)}"
+    :class => "class {style.name(@name)}:\n{program(lines, style, margin: 1)}"
+    :statements => program(lines, style)
+  }
+}
+
+// Returns an old and a new folder, as maps from paths to sources. The new one may have `d` for `c`.
+pub fn folder_drafts(pieces: [Piece], is_renamed: Bool) -> (Map<Text, Text>, Map<Text, Text>) {
+  var before = Map<Text, Text>(), after = Map<Text, Text>()
+  style = Style { last_name: if is_renamed { "d" } else { "c" } }
+  for piece in pieces {
+    if piece.from is some(file) {
+      before.get_or_insert("{file.name}.py", "") += piece.code(:added, Style {})
+    }
+
+    if piece.to is some(file) {
+      after.get_or_insert("{file.name}.py", "") += piece.code(:removed, style)
+    }
+  }
+
+  (before, after)
+}

@@ -1,7 +1,8 @@
 // Reads printed accounts as a reviewer would, and holds their words and lines against the text of
 // generated programs. Nothing here looks at a tree or an edit.
 import ./compare
-import ./programs { Lines, Name, Script, drafts, program }
+import ./helpers { folder_rows, folder_summary }
+import ./programs { Lines, Name, Pieces, Script, drafts, folder_drafts, program }
 
 // This goes above the new version, so that its lines can't be taken for the old one's.
 const banner = "# One\n# Two\n# Three\n"
@@ -318,20 +319,21 @@ fn starts_on(source: Str, cell: [Int], quote: Str) -> Bool {
   false
 }
 
+fn quotes_its_lines(row: Row, before: Str, after: Str) -> Bool {
+  is_in_old = starts_on(before, row.before, row.quotes[0])
+  is_around = row.sentence.contains(" around ")
+  match row.verb {
+    "inserted" => starts_on(after, row.after, row.quotes[0]) and row.before.is_empty() != is_around
+    "deleted" => is_in_old and row.after.is_empty() != is_around
+    "moved" => is_in_old and not row.after.is_empty()
+    else => is_in_old and starts_on(after, row.after, row.quotes[1])
+  }
+}
+
 test "what a row quotes is on the lines that it gives" (script: Script) {
   (before, edited) = drafts(script)
   after = banner + edited
-  for row in rows(before, after).map(text => Row(text)) {
-    is_in_old = starts_on(before, row.before, row.quotes[0])
-    is_around = row.sentence.contains(" around ")
-    expect match row.verb {
-      "inserted" =>
-        starts_on(after, row.after, row.quotes[0]) and row.before.is_empty() != is_around
-      "deleted" => is_in_old and row.after.is_empty() != is_around
-      "moved" => is_in_old and not row.after.is_empty()
-      else => is_in_old and starts_on(after, row.after, row.quotes[1])
-    }
-  }
+  for row in rows(before, after) { expect quotes_its_lines(Row(row), before, after) }
 }
 
 // Returns the lines that aren't named, without what only says which block they're in.
@@ -364,4 +366,40 @@ test "the lines that no row names are the same in both versions" (script: Script
   }
 
   expect other_lines(before, old_named) == other_lines(after, new_named)
+}
+
+fn files_of(folder: Map<Text, Text>) -> List<(Text, Text)> {
+  folder.map((path, source) => (path, source))
+}
+
+test "just the files that came, went or changed are named" (pieces: Pieces, is_renamed: Bool) {
+  (before, after) = folder_drafts(pieces, is_renamed)
+  summary = folder_summary(files_of(before), files_of(after))
+  expect summary.has_edits == (before != after)
+  for path in before.keys() + after.keys() {
+    expect summary.text.contains(path) == (before.get(path) != after.get(path))
+    if before.has(path) != after.has(path) {
+      expect summary.text.lines().count(line => line.starts_with("===") and line.contains(path))
+        == 1
+    }
+  }
+}
+
+test "what a row quotes is in the files that it gives" (pieces: Pieces, is_renamed: Bool) {
+  (before, after) = folder_drafts(pieces, is_renamed)
+  var old_path = "", new_path = ""
+  for text in folder_rows(files_of(before), files_of(after)) {
+    if text.strip_prefix("=== ") is some(heading) {
+      new_path = heading.cut(' ').0
+      old_path = heading.cut_text("(moved from ").1?.trim_suffix(")") else new_path
+    } else if not text.starts_with("No edits") and not text.starts_with("Only the layout") {
+      (path, row): (Text, Row) = if text[1..].starts_with(".py:") {
+        (text[..4], Row(text[5..]))
+      } else {
+        (old_path, Row(text))
+      }
+
+      expect quotes_its_lines(row, before.get(path) else "", after.get(new_path) else "")
+    }
+  }
 }

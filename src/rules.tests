@@ -2,10 +2,11 @@
 import ./account
 import ./compare
 import ./entries { Entry }
-import ./helpers { folder_summary, versions_of }
+import ./helpers { folder_summary, folder_versions, versions_of }
 import ./matcher
 import ./model
-import ./programs { Lines, Script, Style, drafts, program }
+import ./programs { FileName, Lines, Pieces, Script, Style, drafts, folder_drafts, program }
+import ./transfers
 import ./versions { Versions }
 
 fn account_of(versions: Versions) -> List<Entry> {
@@ -168,4 +169,33 @@ test "a file in a folder has the table that it has alone" (first: Script, second
   text = folder_summary([("a.py", old_a), ("b.py", old_b)], [("a.py", new_a), ("b.py", new_b)]).text
   parts = text.trim_end().split_text("\n\n").map(part => Text(part))
   expect parts.filter(part => part.starts_with("===")) == expected
+}
+
+fn sources_of(folder: Map<Text, Text>) -> List<Text> {
+  FileName.all.map(file => Text(folder.get("{file.name}.py") else ""))
+}
+
+test "the listed edits give the new folder's trees, and no intact function both went and came" (
+  pieces: Pieces,
+  is_renamed: Bool,
+) {
+  (before, after) = folder_drafts(pieces, is_renamed)
+  versions = folder_versions(sources_of(before), sources_of(after))
+  matching = transfers.match_files(versions, [0, 1, 2, 3])
+  listed = account.account_for(versions, matching)
+  expect model.apply(versions.before, listed.flat_map(entry => entry.edits))
+    == versions.after.rows()
+
+  var went = Set<Int>(), came = Set<Int>()
+  for entry in listed {
+    if entry.action == :deleted and versions.before.is_top_definition(entry.before.nodes[0]) {
+      went.add(versions.before_shapes[entry.before.nodes[0]])
+    }
+
+    if entry.action == :inserted and versions.after.is_top_definition(entry.after.nodes[0]) {
+      came.add(versions.after_shapes[entry.after.nodes[0]])
+    }
+  }
+
+  expect not went.has_any(came)
 }
