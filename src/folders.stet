@@ -1,11 +1,11 @@
 // The whole comparison of two folders, from their files' bytes to the text that's printed.
-import ./account
-import ./compare { Parsed }
+import ./account { FailedCheck }
+import ./compare { Parsed, have_same_tree }
 import ./entries { Entry }
 import ./imports { Unchanged }
 import ./pairing { Fate, Label, Pair, path_order }
 import ./phrases { Source, shown_path }
-import ./report { Report }
+import ./report { Report, says_no_edits }
 import ./syntax { Node, Syntax }
 import ./transfers
 import ./tree { Tree }
@@ -19,16 +19,24 @@ pub data File { path: Text, before: Content, after: Content }
 // There's a message in `troubles` for each file that couldn't be compared.
 pub data Summary { text: Text, has_edits: Bool, troubles: List<Text> }
 
-// What comparing files path by path has found.
-data Survey {
-  pairs: List<Pair> = [],
-  unchanged: List<Unchanged> = [],
-  reformatted: Size = 0,
-  troubles: List<Text> = [],
+// Whether both folders have a file, and it was found to have the same tree in each, or not to.
+spec fn was_compared(file: File, are_same: Bool) -> Bool {
+  file.before is :file(_, old_source)
+    and file.after is :file(_, new_source)
+    and any compare.parse(one) returned before {
+      any compare.parse(other) returned after {
+        one == old_source and other == new_source and are_same == have_same_tree(before, after)
+      }
+    }
 }
 
-fn has_same_bytes(file: File) -> Bool {
-  file.before is :file(_, before) and file.after is :file(_, after) and before == after
+pub spec fn is_unchanged(file: File) -> Bool {
+  (file.before is :file(_, before) and file.after is :file(_, after) and before == after)
+    or was_compared(file, true)
+}
+
+pub spec fn is_changed(file: File) -> Bool {
+  file.before is :absent or file.after is :absent or was_compared(file, false)
 }
 
 fn fate_of(file: File) -> Fate {
@@ -51,30 +59,76 @@ fn parse(content: Content, edit troubles: List<Text>) -> Parsed? {
   }
 }
 
-fn Survey.add_unchanged(edit self, file: File) {
-  :file(_, source) = file.after else panic("both folders have it")
-  @unchanged.push(Unchanged { path: file.path, source })
-}
+type Finding = same(reformatted: Size) | changed(Pair) | trouble(messages: List<Text>)
 
-fn Survey.add(edit self, file: File) {
-  if has_same_bytes(file) {
-    @add_unchanged(file)
-    return
+fn examine(file: File) -> Finding {
+  claim if succeeds {
+    match result {
+      :same(_) => is_unchanged(file)
+      :changed(_) => is_changed(file)
+      :trouble(messages) => not messages.is_empty()
+    }
   }
 
-  old_version = parse(file.before, edit @troubles)
-  new_version = parse(file.after, edit @troubles)
-  before = take old_version else return
-  after = take new_version else return
+  // A pair with the same bytes is never trouble.
+  claim if file.before is :file(_, before) and file.after is :file(_, after) and before == after {
+    succeeds and result is :same(0) and compare.parse never called
+  }
+
+  if file.before is :file(_, before) and file.after is :file(_, after) and before == after {
+    return :same(0)
+  }
+
+  var troubles = List<Text>()
+  old_version = parse(file.before, edit troubles)
+  new_version = parse(file.after, edit troubles)
+  before = take old_version else return :trouble(troubles)
+  after = take new_version else return :trouble(troubles)
   fate = fate_of(file)
 
   // A file that was only reformatted is done with here, so its trees needn't be kept.
   if fate == :edited and before.rows() == after.rows() {
-    @reformatted += compare.summarize(before, after).reformatted
-    @add_unchanged(file)
-  } else {
-    @pairs.push(Pair { label: Label { path: file.path, fate }, before, after })
+    return :same(compare.summarize(before, after).reformatted)
   }
+
+  :changed(Pair { label: Label { path: file.path, fate }, before, after })
+}
+
+// What comparing files path by path has found.
+data Survey {
+  pairs: List<Pair> = [],
+  changed_paths: List<Text> = [],
+  unchanged: List<Unchanged> = [],
+  reformatted: Size = 0,
+  troubles: List<Text> = [],
+}
+
+fn survey_of(files: [File]) -> Survey {
+  claim if succeeds and result.troubles.is_empty() {
+    every file in files { is_unchanged(file) or result.changed_paths.has(file.path) }
+  }
+
+  claim if succeeds and not result.changed_paths.is_empty() {
+    any file in files { is_changed(file) }
+  }
+
+  var survey = Survey {}
+  for file in files {
+    match take examine(file) {
+      :same(reformatted) => {
+        :file(_, source) = file.after else panic("both folders have it")
+        survey.unchanged.push(Unchanged { path: file.path, source })
+        survey.reformatted += reformatted
+      }
+      :changed(pair) => {
+        survey.pairs.push(pair)
+        survey.changed_paths.push(file.path)
+      }
+      :trouble(messages) => survey.troubles.append(messages)
+    }
+  }
+
+  survey
 }
 
 // One version of all the files that differ.
@@ -96,27 +150,29 @@ fn heading(label: Label) -> Text {
   "=== {shown_path(label.path)}{fate}"
 }
 
-// Returns the sections, each of which ends its last line.
-fn sections(report: Report, labels: [Label], entries: [Entry]) -> List<Text> {
-  var texts = List<Text>()
+fn sections(report: Report, labels: [Label], entries: [Entry]) -> Text {
+  claim result.is_empty() or result.starts_with("=")
+
+  by_file = entries.group_by(entry => entry.after.file)
+  var text = ""
   for file, label in labels {
-    own = entries[
-      entries.partition_point(entry => entry.after.file < file)..entries.partition_point(
-        entry => entry.after.file <= file
-      )
-    ]
-    if not own.is_empty() {
-      texts.push("{heading(label)}\n{report.listing(own)}\n")
-    } else if label.fate != :edited {
-      texts.push("{heading(label)}\n")
-    }
+    if not by_file.has(file) and label.fate == :edited { continue }
+
+    if not text.is_empty() { text += "\n" }
+    text += heading(label) + "\n"
+    if by_file.get(file) is some(own) { text += report.listing(own) + "\n" }
   }
 
-  texts
+  text
 }
 
 // Returns the sections for these pairs, and how many of their statements were only reformatted.
-fn describe(take pairs: List<Pair>, unchanged: [Unchanged]) -> (List<Text>, Size) {
+fn describe(take pairs: List<Pair>, unchanged: [Unchanged]) -> (Text, Size) {
+  claim if succeeds { result.0.is_empty() or result.0.starts_with("=") }
+
+  // No entry is printed without passing the account's checks.
+  claim before sections(_, _, listed) { account.account_for returned listed }
+
   var labels = List<Label>(), before = Folder {}, after = Folder {}
   for pair in take pairs {
     labels.push(pair.label)
@@ -154,16 +210,50 @@ fn describe(take pairs: List<Pair>, unchanged: [Unchanged]) -> (List<Text>, Size
   )
 }
 
-pub fn summarize(take files: List<File>) -> Summary {
-  files.sort_by(file => path_order(file.path))
-  var survey = Survey {}
-  for file in files { survey.add(file) }
+pub spec fn names(text: [u8], path: Str) -> Bool { text.contains(shown_path(path)) }
 
-  has_edits = not survey.pairs.is_empty()
-  (texts, count) = describe(pairing.join_moved_files(take survey.pairs), survey.unchanged)
-  var parts = texts
-  if not has_edits and survey.troubles.is_empty() { parts.push("No edits.\n") }
-  reformatted = survey.reformatted + count
-  if reformatted > 0 { parts.push(report.footer(reformatted)) }
-  Summary { text: parts.join("\n"), has_edits, troubles: take survey.troubles }
+fn names_all(text: Str, paths: [Text]) -> Bool {
+  claim if result {
+    every path in paths { names(text, path) }
+  }
+
+  // Searching all of the text for each of very many paths would take long, and most are one word.
+  var starts = Map<Text, Size>(), at = 0
+  for word in text.split_in(ascii_set(" )\n")) {
+    starts[word] = at
+    at += word.size + 1
+  }
+
+  paths.all(path => {
+    shown = shown_path(path)
+    text.bytes[(starts.get(shown) else 0)..].contains(shown)
+  })
+}
+
+pub fn summarize(take files: List<File>) -> Summary {
+  // **No file slips through.**
+  claim if succeeds and result.troubles.is_empty() {
+    every file in old files {
+      is_unchanged(file) or (result.has_edits and names(result.text, file.path))
+    }
+  }
+
+  claim if succeeds and result.has_edits {
+    any file in old files { is_changed(file) }
+  }
+
+  claim if succeeds {
+    says_no_edits(result.text) == (not result.has_edits and result.troubles.is_empty())
+  }
+
+  files.sort_by(file => path_order(file.path))
+  var survey = survey_of(files)
+  has_edits = not survey.changed_paths.is_empty()
+  (body, count) = describe(pairing.join_moved_files(take survey.pairs), survey.unchanged)
+  is_all_clear = not has_edits and survey.troubles.is_empty()
+  text =
+    report.with_footer(if is_all_clear { "No edits.\n" } else { body }, survey.reformatted + count)
+  if not names_all(text, survey.changed_paths) { fail FailedCheck {} }
+
+  Summary { text, has_edits, troubles: take survey.troubles }
 }

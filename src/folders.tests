@@ -98,3 +98,8 @@ test "a rename's old name is only looked for in its own file" {
       "1 1 changed `1` to `2` in `h(x, 2)`",
     ]
 }
+
+test "a text that leaves a file out fails the check" {
+  text = "=== a b.py (moved from c.py)\n"
+  expect names_all(text, ["a b.py", "c.py"]) and not names_all(text, ["c.py", "d.py"])
+}

@@ -152,6 +152,13 @@ pub spec fn has_each_rename_once(listed: [Entry], versions: Versions) -> Bool {
   }
 }
 
+// Whether two entries give the same names, and start at the same place in the new version.
+spec fn begin_alike(one: Entry, other: Entry, versions: Versions) -> Bool {
+  one.after.file == other.after.file
+    and one.after.lines == other.after.lines
+    and names_in(one, versions) == names_in(other, versions)
+}
+
 fn add_places(edit entry: Entry, other: Entry) {
   entry.before.nodes.extend(other.before.nodes)
   entry.after.nodes.extend(other.after.nodes)
@@ -196,6 +203,10 @@ fn join_renames(take listed: List<Entry>, versions: Versions) -> List<Entry> {
 // Maps the names of each function, class or top-level variable that was renamed where it's defined
 // to the position of the first entry that does so.
 fn defining_entries(listed: [Entry], versions: Versions) -> Map<(Text, Text), Int> {
+  claim every names, at in result {
+    0 <= at < listed.size and names_in(listed[at], versions) == names
+  }
+
   tree = versions.before
   var positions = Map<(Text, Text), Int>()
   for at, entry in listed {
@@ -208,6 +219,27 @@ fn defining_entries(listed: [Entry], versions: Versions) -> Map<(Text, Text), In
   positions
 }
 
+fn without(listed: [Entry], positions: Set<Int>, versions: ProofOnly<Versions>) -> List<Entry> {
+  claim if is_in_source_order(listed) { is_in_source_order(result) }
+  claim if has_each_rename_once(listed, versions) { has_each_rename_once(result, versions) }
+
+  var kept = List<Entry>()
+  spec var origins = List<Int>()
+  for at, entry in listed {
+    invariant origins.size == kept.size and every b in 0..kept.size {
+      0 <= origins[b] < at
+        and kept[b] == listed[origins[b]]
+        and every a in 0..b { origins[a] < origins[b] }
+    }
+
+    if positions.has(at) { continue }
+    kept.push(entry)
+    spec origins.push(at)
+  }
+
+  kept
+}
+
 // Folds the same change of name in other files into the entry where the name is defined. That one's
 // own nodes stay first, and the other files' follow in order.
 fn join_files(take listed: List<Entry>, versions: Versions) -> List<Entry> {
@@ -217,18 +249,17 @@ fn join_files(take listed: List<Entry>, versions: Versions) -> List<Entry> {
   homes = defining_entries(listed, versions)
   var joined = Set<Int>()
   for at in 0..listed.size {
+    invariant listed.size == (old listed).size and every position in 0..listed.size {
+      begin_alike(listed[position], (old listed)[position], versions)
+    }
+
     home = homes.get(rename_in(listed[at], versions) else continue) else continue
     if home == at { continue }
     add_places(edit listed[home], listed[at])
     joined.add(at)
   }
 
-  var kept = List<Entry>()
-  for at, entry in take listed {
-    if not joined.has(at) { kept.push(entry) }
-  }
-
-  kept
+  without(listed, joined, proof_only(versions))
 }
 
 // Makes one entry of each rename, which is where its first place was in the list. A top-level
@@ -246,9 +277,7 @@ pub fn fold_renames(
   spec unmarked = folded
   for at in 0..folded.size {
     invariant folded.size == unmarked.size and every position in 0..folded.size {
-      folded[position].after.lines == unmarked[position].after.lines
-        and folded[position].after.file == unmarked[position].after.file
-        and names_in(folded[position], versions) == names_in(unmarked[position], versions)
+      begin_alike(folded[position], unmarked[position], versions)
     }
 
     edit entry = folded[at]

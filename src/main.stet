@@ -96,11 +96,28 @@ spec fn was_parsed(file: cli.File, parsed: Parsed) -> Bool {
   any parse_file(named) returned found { named == file and found.nodes == parsed.nodes }
 }
 
+// Whether these are the files in the folders that the command line names, and this is the truth
+// about them. With a 1, each one that came, went or has another tree is named.
+spec fn is_folder_verdict(code: u8) -> Bool {
+  any cli.read<Options>(_, _, _, _, _) returned options {
+    any disk.read_folders(before, after) returned files {
+      before == options.before
+        and after == options.after
+        and (code == 0 or any file in files { folders.is_changed(file) })
+        and every file in files {
+          folders.is_unchanged(file)
+            or (code == 1 and io.printed() is some(text) and folders.names(text, file.path))
+        }
+    }
+  }
+}
+
 fn main() -> u8 {
   claim result <= 2
 
   // The exit code and "No edits." both tell the truth about the trees.
   claim if result < 2 and not names_folder returned true { is_verdict(result == 0) }
+  claim if result < 2 { not names_folder returned true or is_folder_verdict(result) }
   claim if result < 2 {
     io.printed() is some(text) and says_no_edits(text) == (result == 0)
   }

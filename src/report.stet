@@ -305,8 +305,11 @@ pub fn Report.listing(self, entries: [Entry]) -> Text {
 
 pub spec fn says_no_edits(text: [u8]) -> Bool { "No edits.\n".bytes.is_prefix_of(text) }
 
-pub fn footer(reformatted: Size) -> Text {
-  "Only the layout or comments changed in {reformatted.with_noun("statement")}.\n"
+pub fn with_footer(body: Str, reformatted: Size) -> Text {
+  if reformatted == 0 { return body }
+
+  gap = if body.is_empty() { "" } else { "\n" }
+  body + gap + "Only the layout or comments changed in {reformatted.with_noun("statement")}.\n"
 }
 
 pub fn Report.text(self, entries: [Entry], reformatted: Size) -> Text {
@@ -314,5 +317,5 @@ pub fn Report.text(self, entries: [Entry], reformatted: Size) -> Text {
   claim lists(result, entries, @before.paths)
 
   body = if entries.is_empty() { "No edits." } else { @listing(entries) }
-  body + "\n" + (if reformatted == 0 { "" } else { "\n" + footer(reformatted) })
+  with_footer(body + "\n", reformatted)
 }
