@@ -54,11 +54,7 @@ fn subtree_ends(nodes: [Node]) -> List<Id> {
     invariant every id in top..nodes.size { is_end(nodes, id, ends[id]) }
 
     var end = top + 1
-    while end < nodes.size and nodes[end].row.depth > nodes[top].row.depth {
-      invariant top < end <= nodes.size
-
-      end = ends[end]
-    }
+    while end < nodes.size and nodes[end].row.depth > nodes[top].row.depth { end = ends[end] }
 
     ends[top] = end
   }
@@ -74,7 +70,6 @@ fn indexes_among_siblings(parents: [Id]) -> List<Size> {
 
   var indexes: List<Size> = [0], child_counts = List.filled(parents.size, 0)
   for id in 1..parents.size {
-    invariant indexes.size == id and child_counts.size == parents.size
     invariant every parent in 0..parents.size {
       child_counts[parent] == parents[1..id].count_of(parent)
     }

@@ -41,8 +41,10 @@ proof fn agree_up_to(before: Tree, edits: [Edit], one: Outcome, other: Outcome, 
   same_node(before, edits, other, one, at, here)
   prove one.tree.parents[at] == other.tree.parents[there]
 
-  // The trees agree so far, so their next nodes have the same parent and the same index in it.
+  // The trees agree so far, so their next nodes have the same parent.
   prove one.tree.parents[at] == other.tree.parents[at]
+
+  // That parent has as many children so far in each, so they have the same index in it too.
   prove one.tree.index_in_parent(at) == other.tree.index_in_parent(at)
 
   // Two different nodes here would be siblings whose order nothing decides.
