@@ -1,4 +1,4 @@
-// astdiff OLD NEW
+// astdiff OLD NEW, for two files or two folders
 //
 // Exits as diff does: with 0 if there are no edits, 1 if there are some, and 2 for trouble.
 import cli

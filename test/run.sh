@@ -26,10 +26,15 @@ expect_text out 'No edits'
 
 expect_exit 1 "$PROGRAM" old.py new.py
 
-# The demo prints what README.md shows.
+# The demos print what README.md shows, up to the blank line before its next paragraph.
 project=$(dirname "$0")/..
-expect_exit 1 "$PROGRAM" "$project/demo/old.py" "$project/demo/new.py"
-sed -n '/^    old  *new$/,/^    Only/p' "$project/README.md" | sed 's/^    //' | diff - out
+expect_demo() {
+  expect_exit 1 "$PROGRAM" "$project/demo/$1" "$project/demo/$2"
+  sed -n "\|astdiff demo/$1|,/^[^ ]/p" "$project/README.md" | sed '1d; $d' | sed '$d; s/^    //' | diff - out
+}
+
+expect_demo old.py new.py
+expect_demo v1 v2
 
 expect_exit 2 "$PROGRAM" old.py missing
 expect_text err 'no such file or folder'

@@ -1,0 +1,2 @@
+RED = 1
+BLUE = 2

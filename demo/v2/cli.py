@@ -1,0 +1,3 @@
+from util import read_text
+
+print(read_text('a'))

@@ -1,0 +1,4 @@
+import sys
+from util import load
+
+print(load(sys.argv[1]))

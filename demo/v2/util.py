@@ -1,0 +1,2 @@
+def read_text(p):
+    return open(p).read()
