@@ -54,6 +54,11 @@ fn compare_files(options: Options) -> u8 {
 }
 
 fn compare_folders(options: Options) -> u8 {
+  // Trouble never reads as "No edits."
+  claim if succeeds {
+    io.printed() is some(text) and says_no_edits(text) == (result == 0)
+  }
+
   files = disk.read_folders(options.before, options.after) catch e {
     fail Failure { message: e.unquoted() }
   }
