@@ -1,22 +1,22 @@
 # Notes
 
 ## Open questions
-1. **Is a function that leaves a namesake behind still a move?** It is if it arrived intact, so a stub
-   of the same name reads as inserted. If it was also edited, the namesake is taken for its new version.
-2. **Should a top-level variable that's renamed in just one place say `renamed`?** In a folder it does if
-   another file has the same change, or still imports the old name. Otherwise it's `changed`, as for two files.
-3. **Which of several files with enough shared names is the one that moved?** Any two that qualify count as
-   a tie, so it's the first by path, even if a later one shares more.
+1. **What should `--only` print for a change that crosses the part's edge?** The ticket lists only the part's
+   changes, but rules 1, 4 and 5 outrank it. So a move in or out is still a move, and a rename that's defined
+   outside is still one entry. Their rows stay where the whole account has them, even in an outside file's
+   section. The cost is that if the part changed, the run takes as long as one without `--only`.
+2. **Is `--only .` a slip if neither folder has a Python file?** It takes in no file, but also every file. It
+   gives "No edits.", as without `--only`. Any other PATH exits with 2 there.
 
 ## Rules that must always hold
 1. **No change is hidden.** Applying the listed edits to the old tree gives exactly the new tree. So
    turning an `elif` into a separate `if` is an edit, and an `else` that holds only an `if` is the same
    as an `elif`. Each entry's words and lines tell all that its edits do. The same goes for all the
-   trees of two folders together.
+   trees of two folders together, and with `--only`, for those of the part.
 2. **Nothing is counted twice.** Each node is matched at most once.
 3. **Reformatting isn't an edit.** Files that differ only in layout and comments have no edits.
 4. **A function that I moved intact is reported as a move,** and not as a deletion and an insertion.
-   Between files, that's one that went from the top level to the top level.
+   Between files, that's one that went from the top level to the top level, even into or out of the part.
 5. **A rename is one entry,** however often the name is used. In a folder that's one for each file, or one
    for them all if a function, a class or a top-level variable was renamed where it's defined.
 6. **I can follow the account down the file.** It's in source order, and each entry points to lines
@@ -25,7 +25,10 @@
    branches are. The limit is two or more other edits in its function, with a copy of the chain next to it.
    One new branch can then read as a chain inserted and a chain deleted, which is true but longer.
 8. **No file slips through.** Each compared file that came, went or has another tree is named in what's
-   printed, and the exit code is 0 only if there's none.
+   printed, and the exit code is 0 only if there's none. With `--only`, that's each such file in the part.
+9. **A part that takes in every file gives the same answer as no `--only` at all.**
+10. **A typing slip never passes for "No edits."** A PATH that takes in no compared file is named, nothing
+    else is printed, and the exit code is 2, whatever the other PATHs take in.
 
 ## Other rules that a user would notice
 - How a literal is spelled is layout: its quotes, a `u` prefix, adjacent strings, `0x10` for `16`.
@@ -86,12 +89,17 @@
   in other files' sections has no section, unless it came, went or moved.
 - A deleted and an added file are one moved file if their trees are equal and not empty. Of those left, they
   are if more than half of each one's top-level function and class names are in the other. A name that's
-  defined twice counts once, and ties go by path order. Any other is compared with an empty file.
+  defined twice counts once. Of several that qualify it's the first by path, even if a later one shares more.
+  Any other is compared with an empty file.
 - A function or class moves between files only from the top level to the top level, and not from or to a class
   or an `if`. Intact ones are paired first, in path order. One has left if its file's top level has fewer
   copies of it than before.
 - An edited one is paired if just one of its kind and name left, and just one arrived. One that could also have
   been renamed or nested in its own file goes with whichever is more like it.
+- A function that arrives intact is a move even if it leaves a namesake behind, so a stub of the same name reads
+  as inserted. If it was also edited, the namesake is taken for its new version.
+- A top-level variable that's renamed in just one place says `renamed` if another file has the same change, or
+  still imports the old name. Otherwise it's `changed`, as for two files.
 - Old lines in a file other than the section's old one start with its path. In a rename's list each such range
   does, after the file's own. A moved file goes by its old path there and after `from`, and otherwise by its
   new one.
@@ -107,3 +115,13 @@
   link or a pipe whose name ends in `.py` can't be read. A file that can't be parsed is trouble even if it
   only moved.
 - With trouble and no section, only the count of reformatted statements is printed, if there are any.
+
+### With `--only`
+- A row is listed if it points to code in the part. A file, function or class that moved in or out counts as
+  the part's in both versions, so its edits are listed and its reformatted statements are counted.
+- A file outside the part has a section only for such rows, under its usual heading.
+- A rename says "also in" only for the files that have a place in the part. "Still imported" may name any file.
+- A rename outside the part isn't listed just because the part still imports the old name.
+- A subfolder that can't be listed is trouble if a PATH leads into it.
+- Only a leading `./` and a trailing `/` are dropped from a PATH. So an empty or absolute one takes in no file,
+  and nor does one with `..` or `//` inside it.
