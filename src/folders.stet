@@ -4,6 +4,7 @@ import ./compare { Parsed, have_same_tree }
 import ./entries { Entry }
 import ./imports { Unchanged }
 import ./pairing { Fate, Label, Pair, path_order }
+import ./parts { Part }
 import ./phrases { Source, shown_path }
 import ./report { Report, says_no_edits }
 import ./syntax { Node, Syntax }
@@ -15,6 +16,12 @@ import ./versions { Versions }
 pub type Content = absent | file(name: Text, bytes: List<u8>) | unreadable(message: Text)
 
 pub data File { path: Text, before: Content, after: Content }
+
+// Whether this is a file of the part, or a subfolder that can't be listed and may have some.
+pub fn File.is_in(self, part: Part) -> Bool {
+  is_unreadable = @before is :unreadable(_) or @after is :unreadable(_)
+  part.takes_in(@path) or (is_unreadable and part.leads_into(@path))
+}
 
 // There's a message in `troubles` for each file that couldn't be compared.
 pub data Summary { text: Text, has_edits: Bool, troubles: List<Text> }
@@ -230,16 +237,18 @@ fn names_all(text: Str, paths: [Text]) -> Bool {
   })
 }
 
-pub fn summarize(take files: List<File>) -> Summary {
+pub fn summarize(take files: List<File>, part: Part) -> Summary {
   // **No file slips through.**
   claim if succeeds and result.troubles.is_empty() {
     every file in old files {
-      is_unchanged(file) or (result.has_edits and names(result.text, file.path))
+      not file.is_in(part)
+        or is_unchanged(file)
+        or (result.has_edits and names(result.text, file.path))
     }
   }
 
   claim if succeeds and result.has_edits {
-    any file in old files { is_changed(file) }
+    any file in old files { file.is_in(part) and is_changed(file) }
   }
 
   claim if succeeds {
@@ -247,7 +256,7 @@ pub fn summarize(take files: List<File>) -> Summary {
   }
 
   files.sort_by(file => path_order(file.path))
-  var survey = survey_of(files)
+  var survey = survey_of(files.filter(file => file.is_in(part)))
   has_edits = not survey.changed_paths.is_empty()
   (body, count) = describe(pairing.join_moved_files(take survey.pairs), survey.unchanged)
   is_all_clear = not has_edits and survey.troubles.is_empty()

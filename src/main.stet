@@ -8,12 +8,17 @@ import ./account { FailedCheck }
 import ./compare { Parsed, have_same_tree }
 import ./disk
 import ./folders
+import ./parts { Part }
 import ./report { says_no_edits }
 
 // Compares two Python files, or two folders of them, and lists the moves, renames and edits.
-data Options { before: cli.File, after: cli.File }
+data Options {
+  before: cli.File,
+  after: cli.File,
+  only: List<Text>,  // in two folders, list only the changes at or under PATH
+}
 
-Options is cli.Cli { before as "OLD", after as "NEW" }
+Options is cli.Cli { before as "OLD", after as "NEW", only as "--only PATH" }
 
 type Failure { message: Text }
 
@@ -42,6 +47,8 @@ fn report_trouble(message: Str) -> u8 { io.report(2, "astdiff: {system.unquoted_
 
 // This and the next function return the exit code.
 fn compare_files(options: Options) -> u8 {
+  if not options.only.is_empty() { fail Failure { message: "--only is for folders" } }
+
   summary = compare.summarize(
     parse_file(options.before),
     parse_file(options.after),
@@ -63,7 +70,11 @@ fn compare_folders(options: Options) -> u8 {
     fail Failure { message: e.unquoted() }
   }
 
-  summary = folders.summarize(files) catch FailedCheck(_) { fail Failure { message: failed_check } }
+  part = Part { paths: options.only }
+  summary = folders.summarize(files, part) catch FailedCheck(_) {
+    fail Failure { message: failed_check }
+  }
+
   for message in summary.troubles { _ = report_trouble(message) }
   print(summary.text)
   if not summary.troubles.is_empty() { 2 } else if summary.has_edits { 1 } else { 0 }

@@ -104,3 +104,192 @@ test "a folder can only be compared with a folder" with scenarios {
       == CommandResult { exit_code: 2, stderr: "astdiff: x: no such file or folder\n" }
   })
 }
+
+test "--only takes in a subfolder by its whole name" with scenarios {
+  files: List<(Str, [u8])> = [
+    ("old/pkg/a.py", "A = 1\n"),
+    ("new/pkg/a.py", "A = 2\n"),
+    ("old/pkg/sub/b.py", "B = 3\n"),
+    ("new/pkg/sub/b.py", "B = 4\n"),
+    ("old/pkg2/c.py", "C = 5\n"),
+    ("new/pkg2/c.py", "C = 6\n"),
+    ("old/pkg.py", "D = 7\n"),
+    ("new/pkg.py", "D = 8\n"),
+    ("old/lib/pkg/e.py", "E = 9\n"),
+    ("new/lib/pkg/e.py", "E = 10\n"),
+  ]
+
+  scenarios.run(main, autostart: false, files: files, () => {
+    expect run_command("--only pkg old new") == CommandResult {
+      exit_code: 1,
+      stdout: """
+        === pkg/a.py
+        old  new
+        1    1    changed `1` to `2` in `A = 2`
+
+        === pkg/sub/b.py
+        old  new
+        1    1    changed `3` to `4` in `B = 4`
+
+        """,
+    }
+  })
+}
+
+test "--only can be given several times, in any order" with scenarios {
+  files: List<(Str, [u8])> = [
+    ("old/cli.py", "A = 1\n"),
+    ("new/cli.py", "A = 2\n"),
+    ("old/db.py", "B = 3\n"),
+    ("new/db.py", "B = 4\n"),
+    ("old/web/views.py", "C = 5\n"),
+    ("new/web/views.py", "C = 6\n"),
+  ]
+
+  scenarios.run(main, autostart: false, files: files, () => {
+    expect run_command(
+      each(
+        "--only web/ --only ./cli.py --only web/views.py old new",
+        "old new --only web/views.py --only cli.py --only web",
+      )
+    )
+      == CommandResult {
+        exit_code: 1,
+        stdout: """
+          === cli.py
+          old  new
+          1    1    changed `1` to `2` in `A = 2`
+
+          === web/views.py
+          old  new
+          1    1    changed `5` to `6` in `C = 6`
+
+          """,
+      }
+  })
+}
+
+test "with --only, the exit code and the count of reformatted statements are about the part"
+    with scenarios {
+  files: List<(Str, [u8])> = [
+    ("old/pkg/a.py", "A = 'x'\n"),
+    ("new/pkg/a.py", "A = \"x\"\n"),
+    ("old/other.py", "B = 1\nC = 'y'\nD = 'z'\n"),
+    ("new/other.py", "B = 2\nC = \"y\"\nD = \"z\"\n"),
+    ("new/extra.py", "E = 5\n"),
+  ]
+
+  scenarios.run(main, autostart: false, files: files, () => {
+    expect run_command("--only pkg old new") == CommandResult {
+      stdout: """
+        No edits.
+
+        Only the layout or comments changed in 1 statement.
+
+        """,
+    }
+  })
+}
+
+test "it's enough for one folder to have the part" with scenarios {
+  files: List<(Str, [u8])> = [
+    ("new/fresh/a.py", "import os\n"),
+    ("old/gone.py", "LIMIT = 3\n"),
+    ("old/other.py", "B = 1\n"),
+    ("new/other.py", "B = 2\n"),
+  ]
+
+  scenarios.run(main, autostart: false, files: files, () => {
+    expect run_command("--only fresh --only gone.py old new") == CommandResult {
+      exit_code: 1,
+      stdout: """
+        === fresh/a.py (added)
+        old  new
+        (1)  1    inserted `import os`
+
+        === gone.py (deleted)
+        old  new
+        1    (1)  deleted `LIMIT = 3`
+
+        """,
+    }
+  })
+}
+
+test "moves and renames inside the part read as they do without --only" with scenarios {
+  files: List<(Str, [u8])> = [
+    (
+      "old/pkg/util.py",
+      "def load(path):\n    return open(path).read()\n\ndef clean(text):\n    return text.strip()[:80]\n",
+    ),
+    ("new/pkg/util.py", "def read_text(path):\n    return open(path).read()\n"),
+    ("old/pkg/text.py", "WIDTH = 80\n"),
+    ("new/pkg/text.py", "WIDTH = 80\n\ndef clean(text):\n    return text.strip()[:80]\n"),
+    ("old/pkg/cli.py", "from pkg.util import load\n\nprint(load('a'))\n"),
+    ("new/pkg/cli.py", "from pkg.util import read_text\n\nprint(read_text('a'))\n"),
+    ("old/other.py", "B = 1\n"),
+    ("new/other.py", "B = 2\n"),
+  ]
+
+  scenarios.run(main, autostart: false, files: files, () => {
+    expect run_command("--only pkg old new") == CommandResult {
+      exit_code: 1,
+      stdout: """
+        === pkg/text.py
+        old              new
+        pkg/util.py:4-5  3-4  moved function `clean` from pkg/util.py
+
+        === pkg/util.py
+        old  new
+        1    1    renamed function `load` to `read_text`; also in pkg/cli.py (old lines 1, 3; new lines 1, 3)
+
+        """,
+    }
+  })
+}
+
+test "a file outside the part that can't be parsed isn't trouble" with scenarios {
+  files: List<(Str, [u8])> = [
+    ("old/pkg/a.py", "A = 1\n"),
+    ("new/pkg/a.py", "A = 2\n"),
+    ("old/legacy/b.py", "print 'a'\n"),
+    ("new/legacy/b.py", "print 'b'\n"),
+  ]
+
+  scenarios.run(main, autostart: false, files: files, () => {
+    expect run_command("--only pkg old new") == CommandResult {
+      exit_code: 1,
+      stdout: """
+        === pkg/a.py
+        old  new
+        1    1    changed `1` to `2` in `A = 2`
+
+        """,
+    }
+  })
+}
+
+test "trouble only counts in the part, or in a subfolder that the part is under" with scenarios {
+  with_folders(() => {
+    expect run_command("--only bad.py --only good.py old new")
+      == CommandResult { exit_code: 2, stdout: good_section, stderr: bad_message }
+
+    path = each("old/sub", "new/sub", "new/sub/same.py")
+    main_host().edit_disk((edit fake) => fake.denied = [path])
+    expect run_command("--only good.py old new")
+      == CommandResult { exit_code: 1, stdout: good_section }
+    expect run_command("--only good.py --only {each("sub", "sub/same.py")} old new")
+      == CommandResult {
+        exit_code: 2,
+        stdout: good_section,
+        stderr: "astdiff: {path}: access is denied\n",
+      }
+  })
+}
+
+test "--only is refused for two files" with scenarios {
+  with_folders(() => {
+    expect run_command("--only {each("good.py", ".")} old/good.py new/good.py")
+      == CommandResult { exit_code: 2, stderr: "astdiff: --only is for folders\n" }
+  })
+}

@@ -19,3 +19,8 @@ pub fn is_within(path: Str, top: Str) -> Bool {
 pub fn Part.takes_in(self, path: Str) -> Bool {
   @paths.is_empty() or @paths.any(typed => is_within(path, plain(typed)))
 }
+
+// Whether one of the part's paths is at or under this one.
+pub fn Part.leads_into(self, folder: Str) -> Bool {
+  @paths.any(typed => is_within(plain(typed), folder))
+}

@@ -59,3 +59,4 @@ expect_text err 'right/pipe.py: '
 
 expect_exit 0 "$PROGRAM" --help
 expect_text out usage
+expect_text out '--only PATH'
