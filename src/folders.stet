@@ -23,6 +23,14 @@ pub fn File.is_in(self, part: Part) -> Bool {
   part.takes_in(@path) or (is_unreadable and part.leads_into(@path))
 }
 
+// Returns the paths that take in none of these files. A "." can't have been mistyped.
+pub fn slips(files: [File], part: Part) -> List<Text> {
+  Set.of(part.paths).keys().sorted().filter(typed => {
+    alone = Part { paths: [typed] }
+    parts.plain(typed) != "." and not files.any(file => file.is_in(alone))
+  })
+}
+
 // There's a message in `troubles` for each file that couldn't be compared.
 pub data Summary { text: Text, has_edits: Bool, troubles: List<Text> }
 

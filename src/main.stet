@@ -71,6 +71,13 @@ fn compare_folders(options: Options) -> u8 {
   }
 
   part = Part { paths: options.only }
+  slips = folders.slips(files, part)
+  for path in slips {
+    _ = report_trouble("--only \"{path}\" takes in no file to compare")
+  }
+
+  if not slips.is_empty() { return 2 }
+
   summary = folders.summarize(files, part) catch FailedCheck(_) {
     fail Failure { message: failed_check }
   }

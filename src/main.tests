@@ -1,5 +1,5 @@
 // These tests run the real main on a simulated machine.
-import server/scenarios { CommandResult, main_host, run_command }
+import server/scenarios { CommandResult, main_host, run_command, write_file }
 
 fn with_files(scene: fn()) {
   files: List<(Str, [u8])> = [
@@ -284,6 +284,33 @@ test "trouble only counts in the part, or in a subfolder that the part is under"
         stdout: good_section,
         stderr: "astdiff: {path}: access is denied\n",
       }
+  })
+}
+
+fn slip_message(path: Str) -> Text { "astdiff: --only \"{path}\" takes in no file to compare\n" }
+
+test "each path that takes in no file is named, and nothing else is printed" with scenarios {
+  with_folders(() => {
+    for path in ["old/notes.txt", "old/docs/notes.txt", "old/.cache/x.py"] { write_file(path, "") }
+    slip = each("sbu", "su", "good", "", "/", "old/good.py", "notes.txt", "docs", ".cache")
+    expect run_command("{each("", "--only sub", "--only .")} --only={slip} old new")
+      == CommandResult { exit_code: 2, stderr: slip_message(slip) }
+  })
+}
+
+test "slips are named once each, whatever their order" with scenarios {
+  with_folders(() => {
+    expect run_command("--only y --only x --only y old new")
+      == CommandResult { exit_code: 2, stderr: slip_message("x") + slip_message("y") }
+  })
+}
+
+test "a dot is no slip, even if there's nothing to compare" with scenarios {
+  files: List<(Str, [u8])> = [("old/a.txt", "one"), ("new/a.txt", "two")]
+  scenarios.run(main, autostart: false, files: files, () => {
+    expect run_command("--only . old new") == CommandResult { stdout: "No edits.\n" }
+    expect run_command("--only pkg old new")
+      == CommandResult { exit_code: 2, stderr: slip_message("pkg") }
   })
 }
 
