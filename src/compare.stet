@@ -9,16 +9,16 @@ import ./versions { Versions }
 
 pub data Summary { text: Text, has_edits: Bool, reformatted: Size }
 
-// Counts the statements that are the same but are written differently. One that's inside another
-// such statement isn't counted again.
-pub fn count_reformatted(before: Source, after: Source, versions: Versions) -> Size {
+// Counts the part's statements that are the same but are written differently. One that's inside
+// another such statement isn't counted again.
+pub fn count_reformatted(report: Report, versions: Versions) -> Size {
   tree = versions.before
   var count = 0, id = 1
   while id < tree.size() {
     if tree.is_statement(id)
-        and before.partners[id] is some(partner)
+        and report.before.partners[id] is some(partner)
         and versions.are_identical(id, partner) {
-      var old_text = before.spelling(id), new_text = after.spelling(partner)
+      var old_text = report.before.spelling(id), new_text = report.after.spelling(partner)
 
       // An `if` that became an `elif`, or the reverse, did so through an edit.
       if tree.is_elif(id) != versions.after.is_elif(partner) {
@@ -26,7 +26,7 @@ pub fn count_reformatted(before: Source, after: Source, versions: Versions) -> S
         new_text = new_text.trim_prefix("el")
       }
 
-      count += Int(old_text != new_text)
+      count += Int(old_text != new_text and report.touches_part([id], [partner]))
       id = tree.end(id)
     } else {
       id += 1
@@ -91,7 +91,7 @@ pub fn summarize(take before: Parsed, take after: Parsed) -> Summary {
     },
   }
 
-  reformatted = count_reformatted(report.before, report.after, versions)
+  reformatted = count_reformatted(report, versions)
   Summary {
     text: report.text(entries, reformatted),
     has_edits: not entries.is_empty(),

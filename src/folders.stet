@@ -9,7 +9,7 @@ import ./phrases { Source, shown_path }
 import ./report { Report, says_no_edits }
 import ./syntax { Node, Syntax }
 import ./transfers
-import ./tree { Tree }
+import ./tree { FileIndex, Tree }
 import ./versions { Versions }
 
 // What one folder has at a path. The name is the one to give in a message.
@@ -146,6 +146,15 @@ fn survey_of(files: [File]) -> Survey {
   survey
 }
 
+// Adds the files outside the part, which its code may have come from or gone to. Their trouble and
+// their reformatting don't count.
+fn Survey.add_outside(edit self, files: [File]) {
+  outside = survey_of(files)
+  @pairs.append(take outside.pairs)
+  @pairs.sort_by(pair => path_order(pair.label.path))
+  @unchanged.append(take outside.unchanged)
+}
+
 // One version of all the files that differ.
 data Folder { syntaxes: List<Syntax> = [], files: List<List<Node>> = [] }
 
@@ -171,25 +180,33 @@ fn sections(report: Report, labels: [Label], entries: [Entry]) -> Text {
   by_file = entries.group_by(entry => entry.after.file)
   var text = ""
   for file, label in labels {
-    if not by_file.has(file) and label.fate == :edited { continue }
+    own = (by_file.get(file) else []).filter(entry => {
+      report.touches_part(entry.before.nodes, entry.after.nodes)
+    })
+
+    if own.is_empty() and (label.fate == :edited or report.outside.has(file)) { continue }
 
     if not text.is_empty() { text += "\n" }
     text += heading(label) + "\n"
-    if by_file.get(file) is some(own) { text += report.listing(own) + "\n" }
+    if not own.is_empty() { text += report.listing(own) + "\n" }
   }
 
   text
 }
 
-// Returns the sections for these pairs, and how many of their statements were only reformatted.
-fn describe(take pairs: List<Pair>, unchanged: [Unchanged]) -> (Text, Size) {
+// Returns the part's sections, and how many of its statements in these pairs were only reformatted.
+fn describe(take pairs: List<Pair>, unchanged: [Unchanged], part: Part) -> (Text, Size) {
   claim if succeeds { result.0.is_empty() or result.0.starts_with("=") }
 
   // No entry is printed without passing the account's checks.
   claim before sections(_, _, listed) { account.account_for returned listed }
 
-  var labels = List<Label>(), before = Folder {}, after = Folder {}
-  for pair in take pairs {
+  var labels = List<Label>(), before = Folder {}, after = Folder {}, outside = Set<FileIndex>()
+  for file, pair in take pairs {
+    if not part.takes_in(pair.label.path) and not part.takes_in(pair.label.old_path()) {
+      outside.add(file)
+    }
+
     labels.push(pair.label)
     before.add(take pair.before)
     after.add(take pair.after)
@@ -217,12 +234,10 @@ fn describe(take pairs: List<Pair>, unchanged: [Unchanged]) -> (Text, Size) {
       paths: new_paths,
     },
     stale_imports,
+    outside,
   }
 
-  (
-    sections(report, labels, entries),
-    compare.count_reformatted(report.before, report.after, versions),
-  )
+  (sections(report, labels, entries), compare.count_reformatted(report, versions))
 }
 
 pub spec fn names(text: [u8], path: Str) -> Bool { text.contains(shown_path(path)) }
@@ -264,9 +279,17 @@ pub fn summarize(take files: List<File>, part: Part) -> Summary {
   }
 
   files.sort_by(file => path_order(file.path))
-  var survey = survey_of(files.filter(file => file.is_in(part)))
+  var inside = List<File>(), outside = List<File>()
+  for file in take files {
+    if file.is_in(part) { inside.push(file) } else { outside.push(file) }
+  }
+
+  var survey = survey_of(inside)
   has_edits = not survey.changed_paths.is_empty()
-  (body, count) = describe(pairing.join_moved_files(take survey.pairs), survey.unchanged)
+
+  // Nothing can have entered or left a part that didn't change.
+  if has_edits { survey.add_outside(outside) }
+  (body, count) = describe(pairing.join_moved_files(take survey.pairs), survey.unchanged, part)
   is_all_clear = not has_edits and survey.troubles.is_empty()
   text =
     report.with_footer(if is_all_clear { "No edits.\n" } else { body }, survey.reformatted + count)

@@ -5,7 +5,26 @@ import ./imports
 import ./phrases { ShownPath, Source, contrast, quote }
 import ./tree { FileIndex, Id }
 
-pub data Report { before: Source, after: Source, stale_imports: Map<Text, imports.Place> = Map() }
+pub data Report {
+  before: Source,
+  after: Source,
+  stale_imports: Map<Text, imports.Place> = Map(),
+  outside: Set<FileIndex> = Set(),  // the files that aren't in the part by either of their paths
+}
+
+// A function or class that moved in or out is the part's in both versions.
+fn Report.is_in_part(self, source: Source, other: Source, id: Id) -> Bool {
+  if not @outside.has(source.tree.file_of(id)) { return true }
+
+  partner = source.partners[source.tree.top_statement(id)] else return false
+  not @outside.has(other.tree.file_of(partner))
+}
+
+// Whether any of these old and new nodes is in the part.
+pub fn Report.touches_part(self, before: [Id], after: [Id]) -> Bool {
+  before.any(id => @is_in_part(@before, @after, id))
+    or after.any(id => @is_in_part(@after, @before, id))
+}
 
 // A line in parentheses is where code would be, in the version that doesn't have it.
 spec fn lines_cell(site: Site) -> [u8] {
@@ -146,6 +165,7 @@ fn Report.rename(self, entry: Entry, missed: Id?) -> Text {
   }
 
   for other in groups[1..] {
+    if not @touches_part(other.before, other.after) { continue }
     text += "; also in {@after.paths[other.file]} {@rename_lines(other)}"
   }
 

@@ -240,6 +240,13 @@ pub fn Tree.enclosing_definition(self, id: Id) -> Id {
   at
 }
 
+// Returns the statement that a node is in, or is, at the top level of its file.
+pub fn Tree.top_statement(self, id: Id) -> Id {
+  var at = id
+  while at != root and not @is_module(@parent(at)) { at = @parent(at) }
+  at
+}
+
 // Returns the nearest definition that's above all of these nodes, or else the root.
 pub fn Tree.common_scope(self, ids: [Id]) -> Id {
   var scope = @enclosing_definition(ids[0])
