@@ -2,7 +2,7 @@
 // generated programs. Nothing here looks at a tree or an edit.
 import ./compare
 import ./helpers { folder_rows, folder_summary }
-import ./programs { Lines, Name, Pieces, Script, drafts, folder_drafts, program }
+import ./programs { FileName, Lines, Name, Pieces, Script, drafts, folder_drafts, program }
 
 // This goes above the new version, so that its lines can't be taken for the old one's.
 const banner = "# One\n# Two\n# Three\n"
@@ -402,4 +402,63 @@ test "what a row quotes is in the files that it gives" (pieces: Pieces, is_renam
       expect quotes_its_lines(row, before.get(path) else "", after.get(new_path) else "")
     }
   }
+}
+
+test "a part that takes in every file gives the same answer as none" (
+  pieces: Pieces,
+  is_renamed: Bool,
+  is_broken: Bool,
+) {
+  (before, after) = folder_drafts(pieces, is_renamed)
+  old_files = files_of(before)
+  var new_files = files_of(after)
+  if is_broken { new_files.push(("t.py", "(")) }
+  whole = folder_summary(old_files, new_files)
+  expect folder_summary(old_files, new_files, ["."]) == whole
+  expect folder_summary(old_files, new_files, (new_files + old_files).map(file => file.0)) == whole
+}
+
+// Returns each row with its section's heading. Each other file of a rename makes a row of its own.
+fn placed_rows(rows: [Text]) -> List<(Text, Text)> {
+  var placed = List<(Text, Text)>(), heading = ""
+  for row in rows {
+    if row.starts_with("=== ") {
+      heading = row
+    } else if not row.starts_with("No edits") and not row.starts_with("Only the layout") {
+      for clause in row.split_text("; also in ") {
+        placed.push((heading, clause.cut_text("; but ").0))
+      }
+    }
+  }
+
+  placed
+}
+
+test "a part has the whole account's rows about it, in their order, and nothing new" (
+  pieces: Pieces,
+  is_renamed: Bool,
+  first: FileName,
+  second: FileName,
+) {
+  (before, after) = folder_drafts(pieces, is_renamed)
+  only: List<Text> = ["{first.name}.py", "{second.name}.py"]
+  summary = folder_summary(files_of(before), files_of(after), only)
+  changed = only.filter(path => before.get(path) != after.get(path))
+  expect summary.has_edits == not changed.is_empty()
+  expect changed.all(path => summary.text.contains(path))
+  if changed.is_empty() { expect summary.text == "No edits.\n" }
+
+  listed = placed_rows(folder_rows(files_of(before), files_of(after), only))
+  var found = 0
+  for (heading, row) in placed_rows(folder_rows(files_of(before), files_of(after))) {
+    if listed.get(found) == (heading, row) {
+      found += 1
+    } else {
+      is_other_file = row[1..].starts_with(".py (")
+      expect not only.any(path => row.contains(path))
+      expect is_other_file or not only.any(path => heading.contains(path))
+    }
+  }
+
+  expect found == listed.size
 }

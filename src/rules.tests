@@ -5,7 +5,9 @@ import ./entries { Entry }
 import ./helpers { folder_summary, folder_versions, versions_of }
 import ./matcher
 import ./model
+import ./phrases { Source }
 import ./programs { FileName, Lines, Pieces, Script, Style, drafts, folder_drafts, program }
+import ./report { Report }
 import ./transfers
 import ./versions { Versions }
 
@@ -198,4 +200,41 @@ test "the listed edits give the new folder's trees, and no intact function both 
   }
 
   expect not went.has_any(came)
+}
+
+test "no edit that a part leaves out changes one of its trees" (
+  pieces: Pieces,
+  is_renamed: Bool,
+  name: FileName,
+) {
+  (before, after) = folder_drafts(pieces, is_renamed)
+  versions = folder_versions(sources_of(before), sources_of(after))
+  matching = transfers.match_files(versions, [0, 1, 2, 3])
+  own = Int(name)
+  report = Report {
+    before: Source { syntaxes: [], tree: versions.before, partners: matching.in_after, paths: [] },
+    after: Source { syntaxes: [], tree: versions.after, partners: matching.in_before, paths: [] },
+    outside: Set.of([0, 1, 2, 3].filter(file => file != own)),
+  }
+
+  // These are the file's nodes in either version, as the edits know them.
+  var nodes = Set<Int>()
+  for at, id in entries.edit_ids(matching) {
+    if versions.after.file_of(at) == own { nodes.add(id) }
+  }
+
+  for id in 0..versions.before.size() {
+    if versions.before.file_of(id) == own { nodes.add(id) }
+  }
+
+  for entry in account.account_for(versions, matching) {
+    if report.touches_part(entry.before.nodes, entry.after.nodes) { continue }
+    for step in entry.edits {
+      if step is :delete(id) | :move(id, _) | :change(id, _) {
+        expect not nodes.has(id) and not nodes.has(versions.before.parent(id))
+      }
+
+      if step is :insert(_, _, _, place) | :move(_, place) { expect not nodes.has(place.parent) }
+    }
+  }
 }
