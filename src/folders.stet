@@ -17,18 +17,43 @@ pub type Content = absent | file(name: Text, bytes: List<u8>) | unreadable(messa
 
 pub data File { path: Text, before: Content, after: Content }
 
-// Whether this is a file of the part, or a subfolder that can't be listed and may have some.
-pub fn File.is_in(self, part: Part) -> Bool {
+// Whether a file is at or under a typed path, or is a subfolder above it that can't be listed.
+spec fn is_reached(file: File, typed: [u8]) -> Bool {
+  path = parts.plain_form(typed)
+  is_unreadable = file.before is :unreadable(_) or file.after is :unreadable(_)
+  parts.is_at_or_under(file.path, path) or (is_unreadable and parts.is_at_or_under(path, file.path))
+}
+
+// Without `--only`, every file belongs to the part.
+pub spec fn belongs(file: File, part: Part) -> Bool {
+  part.paths.is_empty() or any typed in part.paths { is_reached(file, typed) }
+}
+
+fn File.is_in(self, part: Part) -> Bool {
+  claim result == belongs(self, part)
+
+  // There's no telling what a subfolder that can't be listed has of the part.
   is_unreadable = @before is :unreadable(_) or @after is :unreadable(_)
   part.takes_in(@path) or (is_unreadable and part.leads_into(@path))
 }
 
-// Returns the paths that take in none of these files. A "." can't have been mistyped.
+pub spec fn finds_file(typed: [u8], files: [File]) -> Bool {
+  parts.plain_form(typed) == ['.'] or any file in files { is_reached(file, typed) }
+}
+
+// A "." can't have been mistyped.
+fn is_slip(typed: Text, files: [File]) -> Bool {
+  claim result != finds_file(typed, files)
+
+  alone = Part { paths: [typed] }
+  parts.plain(typed) != "." and not files.any(file => file.is_in(alone))
+}
+
+// Returns the paths that take in none of these files.
 pub fn slips(files: [File], part: Part) -> List<Text> {
-  Set.of(part.paths).keys().sorted().filter(typed => {
-    alone = Part { paths: [typed] }
-    parts.plain(typed) != "." and not files.any(file => file.is_in(alone))
-  })
+  claim every typed in part.paths { result.has(typed) != finds_file(typed, files) }
+
+  Set.of(part.paths).keys().sorted().filter(typed => is_slip(typed, files))
 }
 
 // There's a message in `troubles` for each file that couldn't be compared.
@@ -45,10 +70,11 @@ spec fn was_compared(file: File, are_same: Bool) -> Bool {
     }
 }
 
-pub spec fn is_unchanged(file: File) -> Bool {
-  (file.before is :file(_, before) and file.after is :file(_, after) and before == after)
-    or was_compared(file, true)
+spec fn has_same_bytes(file: File) -> Bool {
+  file.before is :file(_, before) and file.after is :file(_, after) and before == after
 }
+
+pub spec fn is_unchanged(file: File) -> Bool { has_same_bytes(file) or was_compared(file, true) }
 
 pub spec fn is_changed(file: File) -> Bool {
   file.before is :absent or file.after is :absent or was_compared(file, false)
@@ -127,6 +153,10 @@ fn survey_of(files: [File]) -> Survey {
     any file in files { is_changed(file) }
   }
 
+  claim if succeeds and every file in files { has_same_bytes(file) } {
+    result.changed_paths.is_empty() and result.troubles.is_empty()
+  }
+
   var survey = Survey {}
   for file in files {
     match take examine(file) {
@@ -201,6 +231,9 @@ fn describe(take pairs: List<Pair>, unchanged: [Unchanged], part: Part) -> (Text
   // No entry is printed without passing the account's checks.
   claim before sections(_, _, listed) { account.account_for returned listed }
 
+  // Without `--only`, no entry is left out.
+  claim before sections(shown, _, _) { not part.paths.is_empty() or shown.outside.is_empty() }
+
   var labels = List<Label>(), before = Folder {}, after = Folder {}, outside = Set<FileIndex>()
   for file, pair in take pairs {
     if not part.takes_in(pair.label.path) and not part.takes_in(pair.label.old_path()) {
@@ -260,18 +293,37 @@ fn names_all(text: Str, paths: [Text]) -> Bool {
   })
 }
 
+// Returns the files that are in the part, and the others.
+fn split(take files: List<File>, part: Part) -> (List<File>, List<File>) {
+  claim every file in old files { not belongs(file, part) or result.0.has(file) }
+  claim every file in result.0 { belongs(file, part) and (old files).has(file) }
+
+  var inside = List<File>(), outside = List<File>()
+  for file in take files {
+    if file.is_in(part) { inside.push(file) } else { outside.push(file) }
+  }
+
+  (inside, outside)
+}
+
 pub fn summarize(take files: List<File>, part: Part) -> Summary {
   // **No file slips through.**
   claim if succeeds and result.troubles.is_empty() {
     every file in old files {
-      not file.is_in(part)
+      not belongs(file, part)
         or is_unchanged(file)
         or (result.has_edits and names(result.text, file.path))
     }
   }
 
   claim if succeeds and result.has_edits {
-    any file in old files { file.is_in(part) and is_changed(file) }
+    any file in old files { belongs(file, part) and is_changed(file) }
+  }
+
+  // Nothing outside the part can spoil the answer for a part that wasn't touched.
+  claim if succeeds
+      and every file in old files { not belongs(file, part) or has_same_bytes(file) } {
+    says_no_edits(result.text)
   }
 
   claim if succeeds {
@@ -279,11 +331,7 @@ pub fn summarize(take files: List<File>, part: Part) -> Summary {
   }
 
   files.sort_by(file => path_order(file.path))
-  var inside = List<File>(), outside = List<File>()
-  for file in take files {
-    if file.is_in(part) { inside.push(file) } else { outside.push(file) }
-  }
-
+  (inside, outside) = split(files, part)
   var survey = survey_of(inside)
   has_edits = not survey.changed_paths.is_empty()
 

@@ -120,17 +120,32 @@ spec fn was_parsed(file: cli.File, parsed: Parsed) -> Bool {
 }
 
 // Whether these are the files in the folders that the command line names, and this is the truth
-// about them. With a 1, each one that came, went or has another tree is named.
+// about those in its part. With a 1, each one that came, went or has another tree is named.
 spec fn is_folder_verdict(code: u8) -> Bool {
   any cli.read<Options>(_, _, _, _, _) returned options {
     any disk.read_folders(before, after) returned files {
+      any folders.summarize(_, part) returned _ {
+        before == options.before
+          and after == options.after
+          and part.paths == options.only
+          and (code == 0
+            or any file in files { folders.belongs(file, part) and folders.is_changed(file) })
+          and every file in files {
+            not folders.belongs(file, part)
+              or folders.is_unchanged(file)
+              or (code == 1 and io.printed() is some(text) and folders.names(text, file.path))
+          }
+      }
+    }
+  }
+}
+
+spec fn has_no_slip() -> Bool {
+  any cli.read<Options>(_, _, _, _, _) returned options {
+    options.only.is_empty() or any disk.read_folders(before, after) returned files {
       before == options.before
         and after == options.after
-        and (code == 0 or any file in files { folders.is_changed(file) })
-        and every file in files {
-          folders.is_unchanged(file)
-            or (code == 1 and io.printed() is some(text) and folders.names(text, file.path))
-        }
+        and every typed in options.only { folders.finds_file(typed, files) }
     }
   }
 }
@@ -144,6 +159,9 @@ fn main() -> u8 {
   claim if result < 2 {
     io.printed() is some(text) and says_no_edits(text) == (result == 0)
   }
+
+  // **A typing slip never passes for "No edits.",** and nor does `--only` with two files.
+  claim if result < 2 { has_no_slip() }
 
   // What's printed is the summary of those two files, and nothing else.
   claim if result < 2 and not names_folder returned true { has_printed_summary() }

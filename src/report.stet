@@ -22,7 +22,10 @@ fn Report.is_in_part(self, source: Source, other: Source, id: Id) -> Bool {
 
 // Whether any of these old and new nodes is in the part.
 pub fn Report.touches_part(self, before: [Id], after: [Id]) -> Bool {
-  before.any(id => @is_in_part(@before, @after, id))
+  claim if @outside.is_empty() { result }
+
+  @outside.is_empty()
+    or before.any(id => @is_in_part(@before, @after, id))
     or after.any(id => @is_in_part(@after, @before, id))
 }
 
