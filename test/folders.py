@@ -32,10 +32,18 @@ for top, files in ("old", before), ("new", after):
         with open(f"{top}/{name}", "w") as file:
             file.write(source)
 
-start = time.monotonic()
-result = subprocess.run([os.environ["PROGRAM"], "old", "new"], capture_output=True, text=True)
-seconds = time.monotonic() - start
-assert (result.returncode, result.stderr) == (1, ""), result
+
+def rows(*options):
+    start = time.monotonic()
+    result = subprocess.run([os.environ["PROGRAM"], *options, "old", "new"], capture_output=True, text=True)
+    seconds = time.monotonic() - start
+    assert (result.returncode, result.stderr) == (1, ""), result
+
+    # It takes about a second. Making a tree of every file would take a minute.
+    assert seconds < 15, seconds
+    lines = [" ".join(line.split()) for line in result.stdout.splitlines()]
+    return [line for line in lines if line not in ("", "old new")]
+
 
 expected = [
     "=== p00/m0000.py",
@@ -46,8 +54,9 @@ expected = [
 ]
 for number in range(3, 10):
     expected += [f"=== {path(number)}", f"201 201 f{number}_99: changed `99` to `100` in `return x.load(100) + {number}`"]
-rows = [" ".join(line.split()) for line in result.stdout.splitlines()]
-assert [row for row in rows if row not in ("", "old new")] == expected, result.stdout
+listed = rows()
+assert listed == expected, listed
 
-# It takes about a second. Making a tree of every file would take a minute.
-assert seconds < 15, seconds
+# All that happened in p01 is that a function left it.
+listed = rows("--only", "p01")
+assert listed == expected[2:5], listed

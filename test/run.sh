@@ -29,12 +29,14 @@ expect_exit 1 "$PROGRAM" old.py new.py
 # The demos print what README.md shows, up to the blank line before its next paragraph.
 project=$(dirname "$0")/..
 expect_demo() {
-  expect_exit 1 "$PROGRAM" "$project/demo/$1" "$project/demo/$2"
-  sed -n "\|astdiff demo/$1|,/^[^ ]/p" "$project/README.md" | sed '1d; $d' | sed '$d; s/^    //' | diff - out
+  option=${3:+--only $3 }
+  expect_exit 1 "$PROGRAM" $option "$project/demo/$1" "$project/demo/$2"
+  sed -n "\|astdiff ${option}demo/$1|,/^[^ ]/p" "$project/README.md" | sed '1d; $d' | sed '$d; s/^    //' | diff - out
 }
 
 expect_demo old.py new.py
 expect_demo v1 v2
+expect_demo v1 v2 util.py
 
 expect_exit 2 "$PROGRAM" old.py missing
 expect_text err 'no such file or folder'
@@ -56,6 +58,11 @@ expect_exit 2 "$PROGRAM" left right
 diff expected out
 expect_text err 'right/broken.py: no such file or folder'
 expect_text err 'right/pipe.py: '
+
+# Outside the part, they aren't trouble.
+expect_exit 1 "$PROGRAM" --only a.py left right
+diff expected out
+diff /dev/null err
 
 expect_exit 0 "$PROGRAM" --help
 expect_text out usage
