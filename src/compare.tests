@@ -213,6 +213,35 @@ test "a small try that gains many statements is the same try" {
     == ["(1) 2-5 inserted 4 statements (`del c` to `del f`)"]
 }
 
+test "an edit in an except clause is listed, though a statement moved to the else" {
+  start = "def read(path):\n  try:\n    data = load(path)\n"
+  expect rows(
+    "{start}    return parse(data)\n  except OSError:\n    raise",
+    "{start}  except OSError:\n    return None\n  else:\n    return parse(data)",
+  )
+    == [
+      "6 5 read: replaced `raise` with `return None`",
+      "4 7 read: moved `return parse(data)` from `try:` to the else branch of `try:`",
+    ]
+}
+
+test "an edit in a bare except is listed" {
+  start = "try:\n  db.commit()\nexcept:\n"
+  expect rows("{start}  raise", "{start}  db.rollback()\n  raise")
+    == ["(3) 4 inserted `db.rollback()`"]
+}
+
+test "a try that was wholly rewritten has its edits listed" {
+  expect rows("try:\n  del a\nfinally:\n  pass", "try:\n  import b\nfinally:\n  f(c, d)")
+    == ["2 2 replaced `del a` with `import b`", "4 4 replaced `pass` with `f(c, d)`"]
+}
+
+test "two long headings are quoted where they differ, even in a part that both have" {
+  long = "if f({"item, ".repeat(15)}#):\n"
+  listed = rows("{long.replace("#", "1")}  pass", long.replace("#", "2") + "  del a\n".repeat(50))
+  expect listed[0].contains(", 1):` with `…") and listed[0].contains(", 2):`")
+}
+
 test "a try that now catches groups says so" {
   expect rows("try: a\nexcept E: b", "try: a\nexcept* E: b")
     == ["(1) 1 inserted `except*` in `try:`"]
