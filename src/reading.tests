@@ -336,6 +336,70 @@ test "what a row quotes is on the lines that it gives" (script: Script) {
   for row in rows(before, after) { expect quotes_its_lines(Row(row), before, after) }
 }
 
+test "no row says that a block was replaced by one with the same heading" (
+  script: Script,
+  is_bare: Bool,
+) {
+  (before, after) = drafts(script)
+  clause = if is_bare { "except:" } else { "except a.Error:" }
+  for text in rows(
+    before.replace("except a.Error:", clause),
+    after.replace("except a.Error:", clause),
+  ) {
+    row = Row(text)
+    if row.verb == "replaced" and row.quotes[0].ends_with(":") {
+      expect row.quotes[0].trim_prefix("el") != row.quotes[1].trim_prefix("el")
+    }
+  }
+}
+
+// Blocks with two bodies, and two places for a statement that may move. Each is a letter.
+table Frame | code: Str {
+  attempt   | "try:\n  A\n  M\nfinally:\n  N\n  B"
+  handlers  | "try:\n  pass\n  M\nexcept x:\n  A\nexcept y:\n  B\nelse:\n  N\n  pass"
+  bare      | "try:\n  pass\n  M\nexcept x:\n  A\nexcept:\n  B\nelse:\n  N\n  pass"
+  nested    | "try:\n  M\n  try:\n    A\n  except:\n    B\nfinally:\n  N\n  pass"
+  in_branch | "if x:\n  M\n  with y:\n    A\n  while w:\n    B\nelse:\n  N\n  pass"
+  cases     | "M\nmatch x:\n  case 1:\n    A\n  case _:\n    B\nN"
+}
+
+table Simple | code: Str {
+  throw      | "raise"
+  give       | "return None"
+  call       | "db.rollback()"
+  long_call  | "log(db, 'failed', level=2)"
+  removal    | "del db"
+  module     | "import os"
+}
+
+type Body = List<Simple> where 1 <= it.size <= 6
+
+fn Frame.filled(self, bodies: [Body; 2], is_moved: Bool) -> Text {
+  var lines = List<Text>()
+  for line in @code.lines() {
+    match line.trim() {
+      "A" => lines.append(bodies[0].map(simple => line.replace("A", simple.code)))
+      "B" => lines.append(bodies[1].map(simple => line.replace("B", simple.code)))
+      "M" => if not is_moved { lines.push(line.replace("M", "z = parse(v, u)")) }
+      "N" => if is_moved { lines.push(line.replace("N", "z = parse(v, u)")) }
+      else => lines.push(line)
+    }
+  }
+
+  lines.join("\n")
+}
+
+test "if every heading is as it was, the rows are about the statements inside" (
+  frame: Frame,
+  old_bodies: [Body; 2],
+  new_bodies: [Body; 2],
+  is_moved: Bool,
+) {
+  for row in rows(frame.filled(old_bodies, false), frame.filled(new_bodies, is_moved)) {
+    expect not Row(row).quotes[0].ends_with(":")
+  }
+}
+
 // Returns the lines that aren't named, without what only says which block they're in.
 fn other_lines(source: Str, named: Set<Int>) -> List<Text> {
   var others = List<Text>()
