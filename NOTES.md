@@ -29,6 +29,8 @@
 9. **A part that takes in every file gives the same answer as no `--only` at all.**
 10. **A typing slip never passes for "No edits."** A PATH that takes in no compared file is named, nothing
     else is printed, and the exit code is 2, whatever the other PATHs take in.
+11. **No row says that a block was replaced by one with the same heading.** It's the same block or clause,
+    and the edits inside it are listed.
 
 ## Other rules that a user would notice
 - How a literal is spelled is layout: its quotes, a `u` prefix, adjacent strings, `0x10` for `16`.
@@ -43,7 +45,7 @@
   parse, even because it's nested too deeply, is refused.
 - Code is quoted as `ast.unparse` writes it, and cut off after 72 bytes. A block is quoted by its
   heading. Two long values are quoted from where they start to differ. Where long code is replaced,
-  the largest part that both versions have is written as `…`.
+  the largest part that both versions have is written as `…`, unless the two would then read the same.
 - A rename is the same change of name in two or more places anywhere in the file, or any change of a
   function's or class's name. It goes by spelling, and doesn't resolve scopes. It's listed at its first
   place, with at most ten ranges of lines for each version. A module's dotted path is one name.
@@ -54,8 +56,8 @@
   has code that enters or leaves the block's `elif`, `else`, `except`, `finally` or `case`.
 - One block replaces another only if they're around the same statements. Otherwise one is deleted and
   the other inserted, and each says what it's around.
-- A `try` that's alone in another's place is the same one if an unchanged statement or clause is directly
-  in both. Otherwise one that was much rewritten can read ``replaced `try:` with `try:` ``.
+- A `try` that's alone in another's place is the same one, however much it was rewritten. If its neighbors
+  changed too, a much rewritten one can read as deleted and inserted.
 - The name in `except … as`, `global` or `nonlocal`, or one in a pattern, has the first line of that clause,
   statement or pattern. An imported name's alias has that name's line.
 - Code at the top of a definition would follow its `def` or `class` line, and not its decorators. Code at

@@ -10,8 +10,8 @@ const min_reach = 16
 data Family { before: List<Id>, after: List<Id> }
 
 // A node comes before its descendants, so this also visits the pairs that it makes.
-fn Matcher.pair_descendants(edit self) {
-  for before in 0..@versions.before.size() {
+fn Matcher.pair_descendants(edit self, top: Id = root) {
+  for before in top..@versions.before.end(top) {
     after = @matching.in_after[before] else continue
     if @versions.are_identical(before, after) { continue }
 
@@ -150,6 +150,11 @@ fn title_of(tree: Tree, shapes: [Shape], id: Id) -> Title? {
     return :name(row.kind, row.value)
   }
 
+  // A bare `except:` has no type to know it by, so it takes a number that no shape has.
+  if row.kind == "ExceptHandler" and tree.heading_parts(id).is_empty() {
+    return :heading(row.kind, -1)
+  }
+
   has_heading =
     (tree.is_statement(id) or row.kind is "DictItem" | "Call") and tree.subtree_size(id) > 1
   if has_heading { :heading(row.kind, shapes[id + 1]) } else { none }
@@ -188,7 +193,10 @@ fn Matcher.gaps(self, family: Family, extent: Extent = :subtree) -> List<Gap> {
   new_children = Set.of(family.after)
   links = family.before.filter_map(id => {
     partner = try @matching.in_after[id]
-    if new_children.has(partner) { Link { position: partner, weight: 1 } } else { none }
+    changed_clause = @versions.before.is_statement(id)
+      and gap_field(@versions.before, id, extent) != gap_field(@versions.after, partner, extent)
+    if changed_clause or not new_children.has(partner) { return none }
+    Link { position: partner, weight: 1 }
   })
 
   // Children that moved don't divide gaps. The others are known by their ids in the new tree.

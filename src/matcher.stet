@@ -1,9 +1,11 @@
 // Decides which nodes of the two trees go together. Any matching of nodes of the same kind gives
 // correct edits, so what's here only affects how short and natural the account is.
-part branches, children, lone_branch, strays
+part branches, children, headings, lone_branch, strays
 
 import diff
+import ./alignment
 import ./chain { Link }
+import ./entries
 import ./matching { Matching }
 import ./similarity { Extent, Profile }
 import ./tree { Id, Tree, root }
@@ -54,6 +56,7 @@ pub fn match_trees(versions: Versions) -> Matching {
   matcher.pair_descendants()
   matcher.pair_edited_definitions()
   matcher.pair_descendants()
+  matcher.pair_unchanged_headings()
   matcher.matching
 }
 

@@ -336,6 +336,12 @@ test "what a row quotes is on the lines that it gives" (script: Script) {
   for row in rows(before, after) { expect quotes_its_lines(Row(row), before, after) }
 }
 
+fn is_self_replacement(row: Row) -> Bool {
+  row.verb == "replaced"
+    and row.quotes[0].ends_with(":")
+    and row.quotes[0].trim_prefix("el") == row.quotes[1].trim_prefix("el")
+}
+
 test "no row says that a block was replaced by one with the same heading" (
   script: Script,
   is_bare: Bool,
@@ -346,10 +352,7 @@ test "no row says that a block was replaced by one with the same heading" (
     before.replace("except a.Error:", clause),
     after.replace("except a.Error:", clause),
   ) {
-    row = Row(text)
-    if row.verb == "replaced" and row.quotes[0].ends_with(":") {
-      expect row.quotes[0].trim_prefix("el") != row.quotes[1].trim_prefix("el")
-    }
+    expect not is_self_replacement(Row(text))
   }
 }
 
@@ -360,7 +363,7 @@ table Frame | code: Str {
   bare      | "try:\n  pass\n  M\nexcept x:\n  A\nexcept:\n  B\nelse:\n  N\n  pass"
   nested    | "try:\n  M\n  try:\n    A\n  except:\n    B\nfinally:\n  N\n  pass"
   in_branch | "if x:\n  M\n  with y:\n    A\n  while w:\n    B\nelse:\n  N\n  pass"
-  cases     | "M\nmatch x:\n  case 1:\n    A\n  case _:\n    B\nN"
+  cases     | "if w:\n  M\n  match x:\n    case 1:\n      A\n    case _:\n      B\nelse:\n  N\n  pass"
 }
 
 table Simple | code: Str {
@@ -395,8 +398,11 @@ test "if every heading is as it was, the rows are about the statements inside" (
   new_bodies: [Body; 2],
   is_moved: Bool,
 ) {
-  for row in rows(frame.filled(old_bodies, false), frame.filled(new_bodies, is_moved)) {
-    expect not Row(row).quotes[0].ends_with(":")
+  // Statements that go from one body to the other may take their block along.
+  has_crossed = [0, 1].any(at => old_bodies[at].any(simple => new_bodies[1 - at].has(simple)))
+  for text in rows(frame.filled(old_bodies, false), frame.filled(new_bodies, is_moved)) {
+    row = Row(text)
+    expect not is_self_replacement(row) and (has_crossed or not row.quotes[0].ends_with(":"))
   }
 }
 

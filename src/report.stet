@@ -101,7 +101,15 @@ fn tally(verb: Str, count: Size) -> Text {
 }
 
 fn Report.replacement(self, before: Id, after: Id) -> Text {
-  (from, to) = contrast(@before.outline(before), @after.outline(after))
+  (old_outline, new_outline) = (@before.outline(before), @after.outline(after))
+
+  // They may differ only in the part that an outline leaves out.
+  (from, to) = if old_outline == new_outline {
+    contrast(@before.whole_code(before), @after.whole_code(after))
+  } else {
+    contrast(old_outline, new_outline)
+  }
+
   "replaced {from} with {to}{@after.context(after, @after.code(after))}"
 }
 
