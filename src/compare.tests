@@ -43,6 +43,32 @@ test "a block that's put around statements, or taken away, doesn't edit them" {
     == ["1-3 1-3 replaced `if x:` with `while y:`, keeping 2 statements"]
 }
 
+const guarded = "def reset(db, u):\n  if u.active:\n    if u.is_admin:\n      wipe(db, u)"
+const unguarded = "def reset(db, u):\n  wipe(db, u)"
+const retried = "def reset(db, u):\n  with db.lock:\n    for _ in range(3):\n      wipe(db, u)"
+
+test "each block that came or went around a statement has its own row" {
+  expect rows(guarded, unguarded) == [
+    "2-4 2 reset: deleted `if u.active:` from around `wipe(db, u)`",
+    "3-4 2 reset: deleted `if u.is_admin:` from around `wipe(db, u)`",
+  ]
+  expect rows(unguarded, retried) == [
+    "2 2-4 reset: inserted `with db.lock:` around `wipe(db, u)`",
+    "2 3-4 reset: inserted `for _ in range(3):` around `wipe(db, u)`",
+  ]
+}
+
+test "so has a block inside one that was replaced" {
+  expect rows(guarded, "def reset(db, u):\n  with db.lock:\n    wipe(db, u)") == [
+    "2-4 2-3 reset: replaced `if u.active:` with `with db.lock:`, keeping 1 statement",
+    "3-4 3 reset: deleted `if u.is_admin:` from around `wipe(db, u)`",
+  ]
+  expect rows(guarded, retried) == [
+    "2-4 2-4 reset: replaced `if u.active:` with `with db.lock:`, keeping 1 statement",
+    "3-4 3-4 reset: replaced `if u.is_admin:` with `for _ in range(3):`, keeping 1 statement",
+  ]
+}
+
 test "a block only replaces one that's around the same statements" {
   before = "if x:\n  {call}print(d, e, f)"
   after = "while y:\n  {call}  print(d, e, f)"
