@@ -29,11 +29,11 @@ fn headings_above(lines: [Str], at: Int) -> List<Text> {
   headings
 }
 
-// As in "a.b: ". Each name is one letter.
+// As in "a.b: ".
 fn scope_at(lines: [Str], at: Int) -> Text {
   names = headings_above(lines, at).filter_map(heading => {
     rest = try (heading.strip_prefix("def ") else heading.strip_prefix("class "))
-    Text(rest[..1])
+    Text(rest.cut(':').0.cut('(').0)
   })
 
   if names.is_empty() { "" } else { "{names.join(".")}: " }
@@ -151,6 +151,86 @@ test "a block that came or went around a statement has its lines, and the statem
     == ["{at + 1} {block} {scope}inserted `with x:` around `del z, y`, adding 1 statement"]
   expect rows(wrapped, bare)
     == ["{block} {at + 1} {scope}deleted `with x:` from around `del z, y`, dropping 1 statement"]
+}
+
+table Wrapper | heading: Str | ending: Str              | ending_size: Size {
+  guard       | "if z#:"     | ""                       | 0
+  choice      | "if z#:"     | "else:\n  global w"      | 1
+  repeat      | "while z#:"  | ""                       | 0
+  context     | "with z#:"   | ""                       | 0
+  attempt     | "try:"       | "except z#:\n  global w" | 2
+  function    | "def z#():"  | ""                       | 0
+}
+
+// A block, which may have a statement that's kept, and one that isn't, after the block inside it.
+data Layer { wrapper: Wrapper, has_kept: Bool, has_extra: Bool }
+type Layers = List<Layer> where 1 <= it.size <= 5
+
+// Returns the code of the first of these blocks, which has the rest inside it.
+fn nest(layers: [Layer]) -> Text {
+  [layer, ..] = layers else return "del z, y"
+  var body = nest(layers[1..])
+  if layer.has_kept { body += "\ndel z, y{layers.size}" }
+  if layer.has_extra { body += "\nimport w" }
+  code = "{layer.wrapper.heading}\n  {body.replace("\n", "\n  ")}\n{layer.wrapper.ending}"
+  code.trim_end().replace("#", "{layers.size}")
+}
+
+test "every block that came or went around kept code has its row, outermost first" (
+  generated: Lines,
+  drawn: u8,
+  layers: Layers,
+) {
+  source = program(generated)
+  lines = source.lines()
+  at = pick_statement(lines, drawn)
+  kept = nest(layers).lines().map(line => line.trim()).filter(line => line.starts_with("del"))
+  bare = with_code(lines, at, kept.join("\n"))
+  wrapped = banner + with_code(lines, at, nest(layers))
+
+  var insertions = List<Text>(), deletions = List<Text>()
+  for depth, layer in layers {
+    code = nest(layers[depth..])
+    scope = scope_at(wrapped.lines(), banner_size + at + depth)
+    name: Text = if layer.wrapper == :function {
+      "function `z{layers.size - depth}`"
+    } else {
+      "`{code.lines()[0]}`"
+    }
+
+    count = code.count("del ")
+    inside: Text = if count == 1 { "`del z, y`" } else { "{count} statements" }
+    others = Int(layer.has_extra) + layer.wrapper.ending_size
+    tally: Text = if others == 0 { "" } else { ", # {others.with_noun("statement")}" }
+    bare_lines = range(at + 1, count)
+    own_lines = range(banner_size + at + depth + 1, code.lines().size)
+    insertions.push(
+      "{bare_lines} {own_lines} {scope}inserted {name} around {inside}{tally.replace("#", "adding")}"
+    )
+    deletions.push(
+      "{own_lines} {bare_lines} {scope}deleted {name} from around {inside}{tally.replace("#", "dropping")}"
+    )
+  }
+
+  expect rows(bare, wrapped) == insertions
+  expect rows(wrapped, bare) == deletions
+}
+
+test "when some blocks take the place of others, each that's in just one version is named" (
+  old_layers: Layers,
+  new_layers: Layers,
+) {
+  (before, after) = (nest(old_layers), nest(new_layers).replace("z", "v").replace("del v", "del z"))
+  listed = rows(before, after).map(text => Row(text))
+  expect not listed.any(row => is_self_replacement(row))
+  for line in before.lines() + after.lines() {
+    if not line.ends_with(":") or line.trim() is "try:" | "else:" or line.contains("except") {
+      continue
+    }
+
+    name = line.trim().trim_suffix(":").trim_suffix("()").cut(' ').1 else panic("it has a name")
+    expect listed.any(row => row.quotes.any(quote => quote.contains(name)))
+  }
 }
 
 // Blocks with a place for one statement, in a clause that the block's heading doesn't speak for.
