@@ -31,6 +31,8 @@
     else is printed, and the exit code is 2, whatever the other PATHs take in.
 11. **No row says that a block was replaced by one with the same heading.** It's the same block or clause,
     and the edits inside it are listed.
+12. **Every block that came or went around kept code is named.** Each has its own row, outermost first, even
+    inside a block that was replaced. Kept code is code that didn't move.
 
 ## Other rules that a user would notice
 - How a literal is spelled is layout: its quotes, a `u` prefix, adjacent strings, `0x10` for `16`.
@@ -55,7 +57,10 @@
 - Statements that only gain or lose a block around them haven't moved. A function or class has, and so
   has code that enters or leaves the block's `elif`, `else`, `except`, `finally` or `case`.
 - One block replaces another only if they're around the same statements. Otherwise one is deleted and
-  the other inserted, and each says what it's around.
+  the other inserted, and each says what it's around. An inner block only replaces another if the blocks
+  around them did too.
+- A block with its own row isn't counted as added or dropped in another. Any other statement is counted once,
+  in the row of the nearest block around it that has one.
 - A `try` that's alone in another's place is the same one, however much it was rewritten. If its neighbors
   changed too, a much rewritten one can read as deleted and inserted.
 - The name in `except … as`, `global` or `nonlocal`, or one in a pattern, has the first line of that clause,

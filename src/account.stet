@@ -21,10 +21,13 @@ spec fn explains(listed: [Entry], versions: Versions, matching: Matching) -> Boo
 }
 
 fn in_source_order(take listed: List<Entry>) -> List<Entry> {
-  // A deletion comes before the code that now follows it.
-  listed.sort_by(
-    entry => (entry.after.file, entry.after.lines.first, entry.after.start, entry.after.nodes.size)
-  )
+  // A deletion comes before the code that now follows it. Blocks that went from around the same
+  // code stay outermost first, though the outer one may have been around more.
+  listed.sort_by(entry => {
+    size = if entry.action is :unwrapped(_) { 1 } else { entry.after.nodes.size }
+    (entry.after.file, entry.after.lines.first, entry.after.start, size)
+  })
+
   listed
 }
 

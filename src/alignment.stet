@@ -27,12 +27,14 @@ pub type Side {
 pub data Alignment { before: Side, after: Side }
 
 // An unmatched child of a matched node, along with all that it reaches through unmatched nodes.
-// A spliced branch is always a fragment of its own.
+// A spliced branch is always a fragment of its own, and so is a block around nodes that stay.
 pub data Fragment {
   top: Id,
   nodes: List<Id>,
-  kept: List<Id>,  // the nodes just below it that stay
-  previous: Id?,   // the last node before it that stays under the same holder
+  kept: List<Id>,              // the nodes that stay, and that it's around
+  children: List<Id> = [],     // those of them that aren't in an inner fragment
+  inner: List<Fragment> = [],  // the fragments just inside it
+  previous: Id?,               // the last node before it that stays under the same holder
 }
 
 fn Side.new(tree: read Tree, partners: [Id?], take spliced: Splices) -> Side {
@@ -85,16 +87,27 @@ pub fn Side.held_by(self, holder: Id) -> List<Id> {
   held
 }
 
-// Adds the fragment that starts at a node, and then those of the spliced branches inside it.
-fn Side.add_fragment(self, edit fragments: List<Fragment>, top: Id, previous: Id?) {
-  var fragment = Fragment { top, nodes: [], kept: [], previous }, inner = List<Id>(), id = top
+// Returns the nodes that stay, and that an unmatched one is around. An `elif` answers for its own.
+pub fn Side.kept_in(self, top: Id) -> List<Id> {
+  var kept = List<Id>(), id = top + 1
+  end = @end(top)
+  while id < end {
+    if @stays[id] { kept.push(id) }
+    id = if @partners[id] is none and not @tree.is_elif(id) { id + 1 } else { @end(id) }
+  }
+
+  kept
+}
+
+fn Side.fragment_at(self, top: Id, previous: Id?) -> Fragment {
+  var fragment = Fragment { top, nodes: [top], kept: @kept_in(top), previous }, id = top + 1
   end = @end(top)
   while id < end {
     if @partners[id] is not none {
-      if @stays[id] { fragment.kept.push(id) }
+      if @stays[id] { fragment.children.push(id) }
       id = @end(id)
-    } else if id != top and @splices.has(id) {
-      inner.push(id)
+    } else if @splices.has(id) or (@tree.is_block(id) and not @kept_in(id).is_empty()) {
+      fragment.inner.push(@fragment_at(id, previous))
       id = @end(id)
     } else {
       fragment.nodes.push(id)
@@ -102,8 +115,7 @@ fn Side.add_fragment(self, edit fragments: List<Fragment>, top: Id, previous: Id
     }
   }
 
-  fragments.push(fragment)
-  for branch in inner { @add_fragment(edit fragments, branch, previous) }
+  fragment
 }
 
 pub fn Side.fragments_under(self, holder: Id) -> List<Fragment> {
@@ -111,9 +123,9 @@ pub fn Side.fragments_under(self, holder: Id) -> List<Fragment> {
   end = @end(holder)
   while top < end {
     if @partners[top] is none {
-      at = fragments.size
-      @add_fragment(edit fragments, top, previous)
-      previous = fragments[at].kept.last() else previous
+      fragment = @fragment_at(top, previous)
+      previous = fragment.kept.last() else previous
+      fragments.push(fragment)
     } else if @stays[top] {
       previous = top
     }

@@ -38,5 +38,5 @@ test "a fragment knows what it keeps and what it follows" {
   versions = versions_of(f + call, "{f}if x:\n  {call}")
   matching = matcher.match_trees(versions)
   expect align(versions, matching).after.fragments_under(0)
-    == [Fragment { top: 3, nodes: [3, 4], kept: [5], previous: 1 }]
+    == [Fragment { top: 3, nodes: [3, 4], kept: [5], children: [5], previous: 1 }]
 }

@@ -69,6 +69,13 @@ test "so has a block inside one that was replaced" {
   ]
 }
 
+test "a block that stays around a statement isn't taken for the one that went outside it" {
+  expect rows(
+    "if x:\n  try:\n    {call}    del a\n  finally: b",
+    "try:\n  with y:\n    {call}except E:\n{"  import c\n".repeat(30)}",
+  )[0] == "1-5 1-34 deleted `if x:` from around `try:`"
+}
+
 test "a block only replaces one that's around the same statements" {
   before = "if x:\n  {call}print(d, e, f)"
   after = "while y:\n  {call}  print(d, e, f)"

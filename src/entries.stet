@@ -5,7 +5,8 @@ import ./matching { Matching }
 import ./syntax { Lines }
 import ./tree { FileIndex, Id, Tree }
 
-// The numbers count statements inside the code, since a report only quotes a block's heading.
+// The numbers count statements inside the code, since a report only quotes a block's heading. They
+// leave out an inner block that has an entry of its own, and what that one counts.
 pub type Action =
   | inserted
   | deleted
@@ -144,7 +145,7 @@ fn insertion(alignment: Alignment, fragment: Fragment) -> Entry {
     edits.push(:insert(edit_id(alignment, id), row.kind, row.value, place_of(alignment, id)))
   }
 
-  edits.append(moves_into(alignment, fragment.top, fragment.kept))
+  edits.append(moves_into(alignment, fragment.top, fragment.children))
 
   Entry {
     action: if fragment.kept.is_empty() {
@@ -159,8 +160,8 @@ fn insertion(alignment: Alignment, fragment: Fragment) -> Entry {
 }
 
 fn deletion(alignment: Alignment, fragment: Fragment) -> Entry {
-  edits =
-    fragment.nodes.map(id => Edit.delete(id)) + moves_out_of(alignment, fragment.top, fragment.kept)
+  edits = fragment.nodes.map(id => Edit.delete(id))
+    + moves_out_of(alignment, fragment.top, fragment.children)
   Entry {
     action: if fragment.kept.is_empty() {
       :deleted
@@ -241,25 +242,35 @@ fn by_slot(side: Side, fragments: [Fragment], old_id: fn(Id) -> Id) -> Map<Slot,
   slots
 }
 
-fn add_fragments(edit entries: List<Entry>, alignment: Alignment, before: Id, after: Id) {
-  removed = alignment.before.fragments_under(before)
-  added = alignment.after.fragments_under(after)
+// Each fragment's entry comes before those of the ones inside it. An inner block can only replace
+// another if the blocks around them did, since its row would otherwise come first in the file.
+fn add_fragments(
+  edit entries: List<Entry>,
+  alignment: Alignment,
+  removed: [Fragment],
+  added: [Fragment],
+) {
   added_slots = by_slot(alignment.after, added, id => alignment.after.partner(id))
   var replaced = Set<Int>(), replacing = Set<Int>()
   for slot, only in by_slot(alignment.before, removed, id => id) {
     if only is some(index) and added_slots.get(slot) is some(some(other)) {
       entries.push(replacement(alignment, removed[index], added[other]))
+      add_fragments(edit entries, alignment, removed[index].inner, added[other].inner)
       replaced.add(index)
       replacing.add(other)
     }
   }
 
   for index, fragment in removed {
-    if not replaced.has(index) { entries.push(deletion(alignment, fragment)) }
+    if replaced.has(index) { continue }
+    entries.push(deletion(alignment, fragment))
+    add_fragments(edit entries, alignment, fragment.inner, [])
   }
 
   for index, fragment in added {
-    if not replacing.has(index) { entries.push(insertion(alignment, fragment)) }
+    if replacing.has(index) { continue }
+    entries.push(insertion(alignment, fragment))
+    add_fragments(edit entries, alignment, [], fragment.inner)
   }
 }
 
@@ -279,7 +290,8 @@ pub fn derive(alignment: Alignment) -> List<Entry> {
       })
     }
 
-    add_fragments(edit entries, alignment, before, after)
+    removed = alignment.before.fragments_under(before)
+    add_fragments(edit entries, alignment, removed, alignment.after.fragments_under(after))
     for held in alignment.after.held_by(after) {
       if not alignment.after.stays[held] { entries.push(movement(alignment, held)) }
     }

@@ -3,7 +3,7 @@
 part branches, children, headings, lone_branch, strays
 
 import diff
-import ./alignment
+import ./alignment { Alignment, Side }
 import ./chain { Link }
 import ./entries
 import ./matching { Matching }

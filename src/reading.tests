@@ -220,9 +220,14 @@ test "when some blocks take the place of others, each that's in just one version
   old_layers: Layers,
   new_layers: Layers,
 ) {
-  (before, after) = (nest(old_layers), nest(new_layers).replace("z", "v").replace("del v", "del z"))
+  // A small statement in an unrelated function isn't taken to be kept.
+  before = nest(old_layers).replace("del z", "del a, b, c")
+  after = nest(new_layers).replace("del z", "del a, b, c").replace("z", "v")
   listed = rows(before, after).map(text => Row(text))
   expect not listed.any(row => is_self_replacement(row))
+
+  // Code that's said to have moved, as a function that gains a block has, isn't kept code.
+  if listed.any(row => row.verb == "moved") { return }
   for line in before.lines() + after.lines() {
     if not line.ends_with(":") or line.trim() is "try:" | "else:" or line.contains("except") {
       continue
