@@ -58,6 +58,22 @@ test "an intact function isn't taken for what's now in its place" {
     ]
 }
 
+fn fee(rate: Int) -> Text { "def fee(t):\n    return t * {rate}\n" }
+
+test "two copies of a function that were each edited don't swap files" {
+  before: List<(Text, Text)> = [("pkg/a.py", fee(2)), ("vendor/a.py", fee(1))]
+  expect folder_rows(before, [("pkg/a.py", fee(3)), ("vendor/a.py", fee(2))]) == [
+    "=== pkg/a.py",
+    "2 2 fee: changed `2` to `3` in `return t * 3`",
+    "=== vendor/a.py",
+    "2 2 fee: changed `1` to `2` in `return t * 2`",
+  ]
+
+  // Not even if they traded texts.
+  expect folder_rows(before, [("pkg/a.py", fee(1)), ("vendor/a.py", fee(2))], ["pkg"])
+    == ["=== pkg/a.py", "2 2 fee: changed `2` to `1` in `return t * 1`"]
+}
+
 test "copies are paired in path order, and one that kept its place stays" {
   others = "def f(): pass\ndef g(): pass\n"
   expect folder_rows(
