@@ -74,6 +74,13 @@ test "two copies of a function that were each edited don't swap files" {
     == ["=== pkg/a.py", "2 2 fee: changed `2` to `1` in `return t * 1`"]
 }
 
+test "an edited function doesn't move between two such files, though each has another move" {
+  expect transfers_in([fee(1), fee(2), fee(3), ""], [fee(3), fee(4), "", fee(2)]) == [
+    "2.py:2-3 2-3 moved function `fee` from 2.py",
+    "1.py:2-3 2-3 moved function `fee` from 1.py",
+  ]
+}
+
 test "copies are paired in path order, and one that kept its place stays" {
   others = "def f(): pass\ndef g(): pass\n"
   expect folder_rows(
@@ -159,6 +166,49 @@ test "an edited definition is only paired if just one of its kind and name left,
   // One that stays in its file doesn't count, and nor does one that moved intact.
   expect transfers_in([clean, other, ""], ["", "def clean(a): pass", edited_clean]).size == 1
   expect transfers_in([clean, other, "", ""], ["", "", other, edited_clean]).size == 2
+}
+
+// The versions of one definition that a file has, before and after.
+type Rate = Int where 1 <= it <= 3
+type Rates = List<Rate> where it.size <= 2
+type Holdings = List<(Rates, Rates)> where 2 <= it.size <= 5
+
+test "a definition never moves between two files that each have one before and after" (
+  holdings: Holdings,
+  is_class: Bool,
+) {
+  heading = if is_class { "class fee:" } else { "def fee(t):" }
+  var before = List<(Text, Text)>(), after = List<(Text, Text)>(), settled = Set<Text>()
+  for at, (olds, news) in holdings {
+    before.push(("{at}.py", olds.map(rate => "{heading} t *= {rate}\n").join("")))
+    after.push(("{at}.py", news.map(rate => "{heading} t *= {rate}\n").join("")))
+    if olds.size == 1 and news.size == 1 { settled.add("{at}.py") }
+  }
+
+  var section = "", went = List<(Text, Text)>(), came = List<(Text, Text)>()
+  for row in folder_rows(before, after) {
+    if row.strip_prefix("=== ") is some(path) { section = path }
+    if row.cut_text("`fee` from ").1 is some(from) {
+      expect not (settled.has(section) and settled.has(from))
+    }
+
+    if row.contains(" deleted ") { went.push((section, line_at(before, section, row, 0))) }
+    if row.contains(" inserted ") { came.push((section, line_at(after, section, row, 1))) }
+  }
+
+  // Between any other two files, an intact one has still moved.
+  for (from, code) in went {
+    for (to, other) in came {
+      expect code != other or (settled.has(from) and settled.has(to))
+    }
+  }
+}
+
+// Returns the line that one of a row's first two cells gives.
+fn line_at(files: [(Text, Text)], path: Str, row: Str, column: Int) -> Text {
+  file = files.first_where(file => file.0 == path) else panic("it's one of them")
+  number = row.words().list()[column].to_int() else panic("each is on one line")
+  file.1.lines()[number - 1]
 }
 
 test "a function that could have been renamed or have moved goes with what's more like it" {
