@@ -17,6 +17,8 @@
 3. **Reformatting isn't an edit.** Files that differ only in layout and comments have no edits.
 4. **A function that I moved intact is reported as a move,** and not as a deletion and an insertion.
    Between files, that's one that went from the top level to the top level, even into or out of the part.
+   The limit is two files that each have just one top-level function of that name, both before and after.
+   It doesn't move between those two, intact or edited, even if they traded texts. The same goes for a class.
 5. **A rename is one entry,** however often the name is used. In a folder that's one for each file, or one
    for them all if a function, a class or a top-level variable was renamed where it's defined.
 6. **I can follow the account down the file.** It's in source order, and each entry points to lines

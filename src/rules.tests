@@ -188,18 +188,24 @@ test "the listed edits give the new folder's trees, and no intact function both 
   expect model.apply(versions.before, listed.flat_map(entry => entry.edits))
     == versions.after.rows()
 
-  var went = Set<Int>(), came = Set<Int>()
-  for entry in listed {
-    if entry.action == :deleted and versions.before.is_top_definition(entry.before.nodes[0]) {
-      went.add(versions.before_shapes[entry.before.nodes[0]])
-    }
+  went = listed
+    .filter(entry => entry.action == :deleted)
+    .map(entry => entry.before.nodes[0])
+    .filter(id => versions.before.is_top_definition(id))
+  came = listed
+    .filter(entry => entry.action == :inserted)
+    .map(entry => entry.after.nodes[0])
+    .filter(id => versions.after.is_top_definition(id))
 
-    if entry.action == :inserted and versions.after.is_top_definition(entry.after.nodes[0]) {
-      came.add(versions.after_shapes[entry.after.nodes[0]])
-    }
-  }
-
-  expect not went.has_any(came)
+  // The limit is two files that each have just one of that kind and name, before and after.
+  expect went.all(id => came.all(other => {
+    row = versions.before.row(id)
+    heading = "{if row.kind == "ClassDef" { "class" } else { "def" }} {row.value}"
+    files = [versions.before.file_of(id), versions.after.file_of(other)]
+    sources = files.flat_map(file => [sources_of(before)[file], sources_of(after)[file]])
+    not versions.are_identical(id, other)
+      or sources.all(source => source.lines().count(line => line.starts_with(heading)) == 1)
+  }))
 }
 
 test "no edit that a part leaves out changes one of its trees" (

@@ -49,8 +49,46 @@ fn pair_whole(edit matching: Matching, versions: Versions, before: Id, after: Id
   }
 }
 
-fn pair_intact_transfers(edit matching: Matching, versions: Versions, old_order: [FileIndex]) {
-  var departures = List<List<Id>>(), arrivals = Map<Shape, Deque<Id>>()
+type KindAndName = (Text, Text)
+
+fn kind_and_name(tree: Tree, id: Id) -> KindAndName { (tree.row(id).kind, tree.row(id).value) }
+
+fn top_definitions(tree: Tree, module: Id) -> Map<KindAndName, List<Id>> {
+  tree.children(module)
+    .filter(id => tree.category(id) == :definition)
+    .group_by(id => kind_and_name(tree, id))
+}
+
+// The top-level definitions whose file has just one of their kind and name, both before and after.
+data Residents { before: Set<Id> = Set(), after: Set<Id> = Set() }
+
+fn Residents.new(versions: Versions) -> Residents {
+  var residents = Residents {}
+  for file, module in versions.before.modules {
+    new_definitions = top_definitions(versions.after, versions.after.modules[file])
+    for key, olds in top_definitions(versions.before, module) {
+      if olds is [before] and new_definitions.get(key) is some([after]) {
+        residents.before.add(before)
+        residents.after.add(after)
+      }
+    }
+  }
+
+  residents
+}
+
+// Two residents were each edited in their own file, even if they traded texts.
+fn Residents.allow_transfer(self, before: Id, after: Id) -> Bool {
+  not @before.has(before) or not @after.has(after)
+}
+
+fn pair_intact_transfers(
+  edit matching: Matching,
+  versions: Versions,
+  old_order: [FileIndex],
+  residents: Residents,
+) {
+  var departures = List<List<Id>>(), arrivals = Map<Shape, List<Id>>()
   for file, module in versions.before.modules {
     olds = versions.before.children(module)
     news = versions.after.children(versions.after.modules[file])
@@ -58,22 +96,19 @@ fn pair_intact_transfers(edit matching: Matching, versions: Versions, old_order:
     new_shapes = news.map(id => versions.after_shapes[id])
     departures.push(spare_definitions(versions.before, versions.before_shapes, olds, new_shapes))
     for id in spare_definitions(versions.after, versions.after_shapes, news, old_shapes) {
-      arrivals.get_or_insert(versions.after_shapes[id], Deque()).push_back(id)
+      arrivals.get_or_insert(versions.after_shapes[id], []).push(id)
     }
   }
 
   for before in old_order.flat_map(file => departures[file]) {
     edit copies = arrivals.get(versions.before_shapes[before]) else continue
-    if copies.pop_front() is some(after) { pair_whole(edit matching, versions, before, after) }
+    at = copies.find_where(after => residents.allow_transfer(before, after)) else continue
+    pair_whole(edit matching, versions, before, copies.remove(at))
   }
 }
 
 // One of the two trees, when each file has been matched with just its own other version.
 data Draft { tree: read Tree, other: read Tree, partners: [Id?] }
-
-type KindAndName = (Text, Text)
-
-fn kind_and_name(tree: Tree, id: Id) -> KindAndName { (tree.row(id).kind, tree.row(id).value) }
 
 // Returns the top-level definitions that aren't matched with a top-level namesake.
 fn Draft.loose_definitions(self) -> Map<KindAndName, List<Id>> {
@@ -145,13 +180,15 @@ fn match_each_file(take matching: Matching, versions: Versions) -> Matching {
 pub fn match_files(versions: Versions, old_order: [FileIndex]) -> Matching {
   var matching = Matching(versions.before.size(), versions.after.size())
   matching.pair(root, root)
-  pair_intact_transfers(edit matching, versions, old_order)
+  residents = Residents(versions)
+  pair_intact_transfers(edit matching, versions, old_order, residents)
 
   // It takes a draft to tell a definition that left from one that was renamed.
   draft = match_each_file(matching, versions)
   old_draft = Draft { tree: versions.before, other: versions.after, partners: draft.in_after }
   new_draft = Draft { tree: versions.after, other: versions.before, partners: draft.in_before }
   edited = edited_transfers(old_draft, new_draft)
+    .filter(((before, after)) => residents.allow_transfer(before, after))
   if edited.is_empty() { return draft }
 
   old_shapes = versions.before_shapes

@@ -81,6 +81,14 @@ test "an edited function doesn't move between two such files, though each has an
   ]
 }
 
+test "nor does an intact one, so it can read as deleted from one and inserted in the other" {
+  expect folder_rows(
+    [("a.py", fee(2)), ("b.py", fee(2)), ("c.py", ""), ("d.py", fee(1))],
+    [("a.py", fee(1)), ("b.py", ""), ("c.py", fee(2)), ("d.py", fee(2))],
+  ).filter(row => not row.contains("moved") and not row.starts_with("==="))
+    == ["(1) 1-2 inserted function `fee`", "1-2 (1) deleted function `fee`"]
+}
+
 test "copies are paired in path order, and one that kept its place stays" {
   others = "def f(): pass\ndef g(): pass\n"
   expect folder_rows(
