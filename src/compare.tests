@@ -275,6 +275,25 @@ test "two long headings are quoted where they differ, even in a part that both h
   expect listed[0].contains(", 1):` with `…") and listed[0].contains(", 2):`")
 }
 
+test "a line that's added inside nested trys, or removed, is one row" {
+  longer = """
+    def sync(src, dst):
+      try:
+        lock(src)
+        try:
+          lock(src.parent)
+          copy(src, dst, size=4096)
+        finally:
+          unlock(src)
+      except OSError:
+        pass
+    """
+
+  shorter = longer.replace("      lock(src.parent)\n", "")
+  expect rows(shorter, longer) == ["(4) 5 sync: inserted `lock(src.parent)`"]
+  expect rows(longer, shorter) == ["5 (4) sync: deleted `lock(src.parent)`"]
+}
+
 test "a try that now catches groups says so" {
   expect rows("try: a\nexcept E: b", "try: a\nexcept* E: b")
     == ["(1) 1 inserted `except*` in `try:`"]
