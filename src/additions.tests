@@ -1,0 +1,83 @@
+// What a reviewer reads when code is added among code that's much like it, or removed from there.
+import ./compare
+
+// Returns the table's rows, with single spaces between their cells.
+fn rows(before: Str, after: Str) -> List<Text> {
+  text = compare.summarize(compare.parse(before), compare.parse(after)).text
+  text.cut_text("\n\n").0.lines()[1..].map(line => line.words().list().join(" "))
+}
+
+table Call | code: Str {
+  lock     | "lock(src)"
+  parent   | "lock(src.parent)"
+  unlock   | "unlock(src)"
+  transfer | "copy(src, dst, size=4096)"
+}
+
+// A block's body goes where the # is.
+table Block | code: Str {
+  cleanup   | "try:\n#\nfinally:\n  unlock(src)"
+  attempt   | "try:\n#\nexcept OSError:\n  pass"
+  handler   | "try:\n  pass\nexcept:\n#"
+  guard     | "if src:\n#"
+  choice    | "if dst:\n#\nelse:\n  lock(src)"
+  context   | "with src:\n#"
+  function  | "def f():\n#"
+}
+
+type Calls = List<Call> where it.size <= 2
+data Level { block: Block, above: Calls, below: Calls }
+type Levels = List<Level> where it.size <= 5
+
+fn indented(lines: [Text], margin: Str = "  ") -> List<Text> { lines.map(line => "{margin}{line}") }
+
+// Returns one statement, in which each block has the next inside it, and the last has the call.
+fn nest(levels: [Level], call: Call) -> List<Text> {
+  [level, ..] = levels else return [Text(call.code)]
+  body = level.above.map(above => Text(above.code))
+    + nest(levels[1..], call)
+    + level.below.map(below => Text(below.code))
+  level.block.code.replace("#", indented(body).join("\n")).lines().map(line => Text(line))
+}
+
+fn margin(line: Str) -> Str { line[..line.size - line.trim_start().size] }
+
+// Picks a line on which a statement starts.
+fn pick_start(lines: [Text], drawn: u8) -> Int {
+  starts = List.filled_by(lines.size, at => at).filter(at => {
+    not ["except", "else", "finally"].any(word => lines[at].trim().starts_with(word))
+  })
+
+  starts[Int(drawn) % starts.size]
+}
+
+// With `is_alone` false, the code is in a function, and a value outside that changes too.
+fn file_of(lines: [Text], is_alone: Bool, value: Int) -> Text {
+  if is_alone { lines.join("\n") } else { "def g():\n{indented(lines).join("\n")}\nz = {value}" }
+}
+
+test "one statement that came or went is one row, whatever it resembles nearby" (
+  levels: Levels,
+  call: Call,
+  drawn: u8,
+  extra: (Levels, Call),
+  is_block: Bool,
+  is_alone: Bool,
+) {
+  shorter = nest(levels, call)
+  at = pick_start(shorter, drawn)
+  added = nest(if is_block { extra.0[..] } else { [] }, extra.1)
+  longer = shorter[..at] + indented(added, margin(shorter[at])) + shorter[at..]
+  (short, long) = (file_of(shorter, is_alone, 1), file_of(longer, is_alone, 2))
+  for (listed, verb, column) in [
+    (rows(short, long), "inserted", 1),
+    (rows(long, short), "deleted", 0),
+  ] {
+    expect listed.size == 1 + Int(not is_alone) and listed[0].contains(" {verb} ")
+
+    // Of several copies in a row, any could be the one. So the row's lines are taken out again.
+    cell = listed[0].words().list()[column]
+    first = (cell.cut('-').0.to_int() else panic("it has lines")) - 1 - Int(not is_alone)
+    expect longer[..first] + longer[first + added.size..] == shorter
+  }
+}
