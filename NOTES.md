@@ -35,6 +35,9 @@
     and the edits inside it are listed.
 12. **Every block that came or went around kept code is named.** Each has its own row, outermost first, even
     inside a block that was replaced. Kept code is code that didn't move.
+13. **Adding or removing just one statement gives one row,** whatever it resembles nearby. The limit is one
+    that goes above a docstring, or leaves a string at the top as the docstring. That string's margin then
+    starts or stops being data, and rule 1 gives it a row if it has any.
 
 ## Other rules that a user would notice
 - How a literal is spelled is layout: its quotes, a `u` prefix, adjacent strings, `0x10` for `16`.
@@ -75,6 +78,8 @@
   that moved together. Functions, classes and branches always have their own.
 - The count of reformatted statements takes an unchanged function or class as one statement. It leaves
   out statements that have edits, and comments and blank lines between the statements that it counts.
+- A statement that came or went is found without guessing if nothing else changed in its function, unless
+  that would hide an intact function's move. Of several in a row that are the same, it's the last.
 - A branch is an `if` or `elif` with its own body, and its lines stop before the next `elif` or `else`.
   One that came or went is ``inserted `elif …:` and its body``, or `deleted`, with the line that it would
   follow in the other version. Edits in the other branches and in the `else` are reported where they are.

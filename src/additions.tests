@@ -66,7 +66,10 @@ test "one statement that came or went is one row, whatever it resembles nearby" 
 ) {
   shorter = nest(levels, call)
   at = pick_start(shorter, drawn)
-  added = nest(if is_block { extra.0[..] } else { [] }, extra.1)
+  var added = nest(if is_block { extra.0[..] } else { [] }, extra.1)
+
+  // With other changes in the file, a function whose old self turns up intact has moved there.
+  if not is_alone { added = added.map(line => line.replace("def f", "def h")) }
   longer = shorter[..at] + indented(added, margin(shorter[at])) + shorter[at..]
   (short, long) = (file_of(shorter, is_alone, 1), file_of(longer, is_alone, 2))
   for (listed, verb, column) in [
@@ -80,4 +83,10 @@ test "one statement that came or went is one row, whatever it resembles nearby" 
     first = (cell.cut('-').0.to_int() else panic("it has lines")) - 1 - Int(not is_alone)
     expect longer[..first] + longer[first + added.size..] == shorter
   }
+}
+
+test "a statement that goes above a docstring also makes data of its margin" {
+  docstring = "  '''One.\n  Two.'''"
+  expect rows("def f():\n{docstring}", "def f():\n  del a\n{docstring}")
+    == ["(1) 2 f: inserted `del a`", "2-3 3-4 f: changed `'One.\\nTwo.'` to `'One.\\n Two.'`"]
 }

@@ -102,11 +102,16 @@ fn Matcher.pair_identical_children(edit self, family: Family) {
   for (i, j) in same_items(old_keys, new_keys) { @pair(family.before[i], family.after[j]) }
 }
 
+// Returns how many items two lists share at their start, and then how many at their end.
+fn common_ends<T: Key>(olds: [T], news: [T]) -> (Size, Size) {
+  start = olds.common_prefix(news).size
+  (start, olds[start..].common_suffix(news[start..]).size)
+}
+
 // Returns the positions of the items that two lists share, in order. Their common start and end
 // stay as they are, since a diff may slide an edit along a run of copies, and so split it in two.
 pub fn same_items<T: Key>(olds: [T], news: [T]) -> List<(Int, Int)> {
-  start = olds.common_prefix(news).size
-  tail = olds[start..].common_suffix(news[start..]).size
+  (start, tail) = common_ends(olds, news)
   old_end = olds.size - tail
   new_end = news.size - tail
   var pairs = List<(Int, Int)>()

@@ -155,6 +155,16 @@ fn nodes_without(tree: Tree, top: Id, spans: [Span]) -> List<Id> {
     .filter(id => not spans.any(span => span.start <= id < span.end))
 }
 
+fn Plan.pairs(self, versions: Versions, before: Id, after: Id) -> List<(Id, Id)> {
+  new_nodes = nodes_without(versions.after, after, @left_after)
+  var pairs = List<(Id, Id)>()
+  for at, id in nodes_without(versions.before, before, @left_before) {
+    pairs.push((id, new_nodes[at]))
+  }
+
+  pairs
+}
+
 fn branch_count(tree: Tree, top: Id) -> Size {
   tree.nodes[top..tree.end(top)].count(node => node.row.kind == "If")
 }
@@ -175,11 +185,14 @@ fn surplus_of(versions: Versions) -> Surplus {
   surplus
 }
 
-// Whether this takes a definition for edited, though the other tree has as many copies of it.
-fn hides_intact_move(versions: Versions, surplus: Surplus, before: Id, after: Id) -> Bool {
-  versions.before.category(before) == :definition
-    and not versions.are_identical(before, after)
-    and (surplus[versions.before_shapes[before]] >= 0 or surplus[versions.after_shapes[after]] <= 0)
+// Whether these take a definition for edited, though the other tree has as many copies of it.
+fn hides_intact_move(versions: Versions, surplus: Surplus, pairs: [(Id, Id)]) -> Bool {
+  pairs.any(((before, after)) => {
+    versions.before.category(before) == :definition
+      and not versions.are_identical(before, after)
+      and (surplus[versions.before_shapes[before]] >= 0
+        or surplus[versions.after_shapes[after]] <= 0)
+  })
 }
 
 // If a plan for two subtrees has just one branch that came or went, this makes its pairs.
@@ -197,22 +210,19 @@ fn Matcher.pair_around_branch(edit self, before: Id, after: Id, surplus: Surplus
   plan = search.for_statements(before, after, max_differences) else return
   if plan.branches != 1 { return }
 
-  new_nodes = nodes_without(new_tree, after, plan.left_after)
-  var pairs = List<(Id, Id)>()
-  for at, id in nodes_without(old_tree, before, plan.left_before) {
-    pairs.push((id, new_nodes[at]))
-  }
-
-  if pairs.any(((id, other)) => hides_intact_move(@versions, surplus, id, other)) { return }
+  pairs = plan.pairs(@versions, before, after)
+  if hides_intact_move(@versions, surplus, pairs) { return }
 
   for (id, other) in pairs { @matching.pair(id, other) }
   for (id, other) in plan.edited { @pair_in_order(@candidates([id], [other])) }
 }
 
-// Tries that on the whole file, and then on each definition that kept its name.
-fn Matcher.pair_around_branches(edit self) {
+// Looks for a lone branch or addition in the whole file, and then in each definition that kept its
+// name.
+fn Matcher.pair_around_lone_changes(edit self) {
   surplus = surplus_of(@versions)
   @pair_around_branch(root, root, surplus)
+  @pair_around_addition(root, root, surplus)
   var scopes = Map.of_pairs([(root, root)])
   after_definitions = definitions_by_name(@versions.after, @matching.in_before)
   for (scope, kind, name), only in definitions_by_name(@versions.before, @matching.in_after) {
@@ -221,5 +231,6 @@ fn Matcher.pair_around_branches(edit self) {
     some(some(after)) = after_definitions.get((after_scope, kind, name)) else continue
     scopes[before] = after
     @pair_around_branch(before, after, surplus)
+    @pair_around_addition(before, after, surplus)
   }
 }

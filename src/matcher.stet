@@ -1,6 +1,6 @@
 // Decides which nodes of the two trees go together. Any matching of nodes of the same kind gives
 // correct edits, so what's here only affects how short and natural the account is.
-part branches, children, headings, lone_branch, strays
+part branches, children, headings, lone_addition, lone_branch, strays
 
 import diff
 import ./alignment { Alignment, Side }
@@ -43,7 +43,7 @@ pub fn match_trees(versions: Versions) -> Matching {
   }
 
   matcher.pair(root, root)
-  matcher.pair_around_branches()
+  matcher.pair_around_lone_changes()
   matcher.pair_unique_subtrees()
   matcher.pair_namesakes()
   matcher.pair_unique_branches()
