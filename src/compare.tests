@@ -69,6 +69,21 @@ test "so has a block inside one that was replaced" {
   ]
 }
 
+test "a guard that went isn't taken for the one that stayed outside it" {
+  source = """
+    def peek(self, want):
+      if self.have < want:
+        current = self.raw.read(want)
+        if current:
+          #self.buffer = self.buffer[self.at:] + current
+    """
+
+  expect rows(source.replace("#", "if a:\n        if b:\n          "), source.replace("#", "")) == [
+    "5-7 5 peek: deleted `if a:` from around `self.buffer = self.buffer[self.at:] + current`",
+    "6-7 5 peek: deleted `if b:` from around `self.buffer = self.buffer[self.at:] + current`",
+  ]
+}
+
 test "a block that stays around a statement isn't taken for the one that went outside it" {
   expect rows(
     "if x:\n  try:\n    {call}    del a\n  finally: b",
