@@ -42,12 +42,20 @@ fn nest(levels: [Level], call: Call) -> List<Text> {
 
 fn margin(line: Str) -> Str { line[..line.size - line.trim_start().size] }
 
+fn is_clause(line: Str) -> Bool {
+  ["except", "else", "finally"].any(word => line.trim().starts_with(word))
+}
+
+// Returns the first line after the statement that starts on this one.
+fn statement_end(lines: [Text], start: Int) -> Int {
+  depth = margin(lines[start]).size
+  size = lines[start + 1..].find_where(line => margin(line).size + Int(is_clause(line)) <= depth)
+  if size is some(count) { start + 1 + count } else { lines.size }
+}
+
 // Picks a line on which a statement starts.
 fn pick_start(lines: [Text], drawn: u8) -> Int {
-  starts = List.filled_by(lines.size, at => at).filter(at => {
-    not ["except", "else", "finally"].any(word => lines[at].trim().starts_with(word))
-  })
-
+  starts = List.filled_by(lines.size, at => at).filter(at => not is_clause(lines[at]))
   starts[Int(drawn) % starts.size]
 }
 
@@ -89,4 +97,45 @@ test "a statement that goes above a docstring also makes data of its margin" {
   docstring = "  '''One.\n  Two.'''"
   expect rows("def f():\n{docstring}", "def f():\n  del a\n{docstring}")
     == ["(1) 2 f: inserted `del a`", "2-3 3-4 f: changed `'One.\\nTwo.'` to `'One.\\n Two.'`"]
+}
+
+// Blocks like those of a nest, but each with a name of its own for the #.
+table Wrapper | heading: Str {
+  guard       | "if z#:"
+  context     | "with z#:"
+  repeat      | "while z#:"
+}
+
+type Wrappers = List<Wrapper> where 1 <= it.size <= 3
+
+test "blocks that came or went around a statement are named, whatever they resemble nearby" (
+  levels: Levels,
+  call: Call,
+  drawn: u8,
+  wrappers: Wrappers,
+  is_alone: Bool,
+) {
+  // A function that gains a block has moved.
+  shorter = nest(levels, call)
+  at = pick_start(shorter, drawn)
+  if shorter[at].contains("def ") { return }
+
+  end = statement_end(shorter, at)
+  var wrapped = copy shorter[at..end], headings = List<Text>()
+  for number, wrapper in wrappers {
+    headings.insert(0, wrapper.heading.replace("#", "{number}"))
+    wrapped = ["{margin(shorter[at])}{headings[0]}"] + indented(wrapped)
+  }
+
+  longer = shorter[..at] + wrapped + shorter[end..]
+  (short, long) = (file_of(shorter, is_alone, 1), file_of(longer, is_alone, 2))
+  for (listed, words) in [
+    (rows(short, long), "inserted `#` around"),
+    (rows(long, short), "deleted `#` from around"),
+  ] {
+    expect listed.size == headings.size + Int(not is_alone)
+    for depth, heading in headings {
+      expect listed[depth].ends_with("{words.replace("#", heading)} `{shorter[at].trim()}`")
+    }
+  }
 }
