@@ -78,8 +78,9 @@
   that moved together. Functions, classes and branches always have their own.
 - The count of reformatted statements takes an unchanged function or class as one statement. It leaves
   out statements that have edits, and comments and blank lines between the statements that it counts.
-- A statement that came or went is found without guessing if nothing else changed in its function, unless
-  that would hide an intact function's move. Of several in a row that are the same, it's the last.
+- A statement that came or went, even a block around others, is found without guessing if nothing else changed
+  in its function, unless that would hide an intact function's move. Of several in a row that are the same,
+  it's the last.
 - A branch is an `if` or `elif` with its own body, and its lines stop before the next `elif` or `else`.
   One that came or went is ``inserted `elif …:` and its body``, or `deleted`, with the line that it would
   follow in the other version. Edits in the other branches and in the `else` are reported where they are.

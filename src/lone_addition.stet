@@ -1,31 +1,56 @@
-// Finds the one statement that came or went in a file or a definition where nothing else changed.
-// It goes by what's identical, so nothing that the statement resembles can mislead it.
+// Finds the one statement that came or went in a file or a definition where nothing else changed,
+// even if it's a block around some that stay. It goes by what's identical, so nothing that the
+// statement resembles can mislead it.
 part of matcher
 
-// Returns what a longer subtree has beyond a shorter one, if that's just one statement. Of several
-// in a row that are the same, it's the last.
+// Finds statements with these shapes in a row, in a block's body or in one further down.
+fn Version.find_run(self, block: Id, wanted: [Shape]) -> Span? {
+  body = @tree.children(block).filter(id => @tree.row(id).field == "body")
+  shapes = body.map(id => @shapes[id])
+  for at, id in body {
+    if shapes[at..].strip_prefix(wanted) is not none {
+      return Span { start: id, end: @tree.end(body[at + wanted.size - 1]) }
+    }
+  }
+
+  for id in body {
+    if @find_run(id, wanted) is some(run) { return run }
+  }
+
+  none
+}
+
+// Returns what a longer subtree has beyond a shorter one. That's one whole statement if it can be,
+// and the last of several in a row that are the same. Otherwise it's the outermost block that will
+// do.
 fn addition_to(short: Version, short_top: Id, long: Version, long_top: Id) -> List<Span>? {
-  var own = short_top, other = long_top
+  var own = short_top, other = long_top, wrapping: List<Span>? = none
   while short.heading(own) == long.heading(other) {
     owns = short.tree.children(own)
     others = long.tree.children(other)
     (start, tail) = common_ends(short.keys(owns), long.keys(others))
     [added] = others[start..others.size - tail] else break
-    if not long.tree.is_statement(added) { break }
+    differing = owns[start..owns.size - tail]
+    is_in_field = differing.all(id => short.tree.row(id).field == long.tree.row(added).field)
+    if not long.tree.is_statement(added) or not is_in_field { break }
 
     // An `elif` is a branch, and may have others after it.
-    differing = owns[start..owns.size - tail]
-    if differing.is_empty() and not long.tree.is_elif(added) {
-      return [Span { start: added, end: long.tree.end(added) }]
+    whole = Span { start: added, end: long.tree.end(added) }
+    if differing.is_empty() {
+      return if long.tree.is_elif(added) { wrapping } else { [whole] }
+    }
+
+    if wrapping is none
+        and long.find_run(added, differing.map(id => short.shapes[id])) is some(run) {
+      wrapping = [Span { ..whole, end: run.start }, Span { ..whole, start: run.end }]
     }
 
     [next] = differing else break
-    if short.tree.row(next).field != long.tree.row(added).field { break }
     own = next
     other = added
   }
 
-  none
+  wrapping
 }
 
 // If that's all that differs between two subtrees, this pairs the rest of them.
