@@ -63,6 +63,25 @@ test "any new file's from-import counts, by the name that it asks for" {
   expect imported_on("def load(): pass", usage.source, each(Importer.all)) == usage.place
 }
 
+// What could mislead a search of the text for a list of imports.
+table Decoy    | text: Str {
+  word         | "import "
+  opening      | "("
+  closing      | ")"
+  comment      | "#"
+  line_end     | "\n"
+  continuation | "\\\n"
+}
+
+type Decoys = List<Decoy> where it.size <= 8
+
+test "nothing in a string before an import hides it" (decoys: Decoys, usage: Usage) {
+  text = decoys.map(decoy => decoy.text).join("")
+  separator = if usage.source.starts_with("from") { "; " } else { "\n" }
+  source = "'''{text}'''{separator}{usage.source}"
+  expect (imported_on("def load(): pass", source, :same) is none) == (usage.place is none)
+}
+
 test "only a name that was defined at the top level is looked for" {
   source = "from util import load"
   expect imported_on(
