@@ -43,9 +43,13 @@ BLOCK_FIELDS = ("decorator_list", "body", "orelse", "finalbody", "handlers", "ca
 
 MAX_CODE_LENGTH = 2000
 
-# All that could be a list of imported names: up to a closing parenthesis, or else the end of the line. It only
-# looks ahead, so that the word in a string or a comment can't hide a real import.
-IMPORT_LIST = re.compile(r"import\b(?=((?:\s|\\\n)*\((?:[^)#]|#.*)*|(?:\\\n|.)*))")
+# All that could be a list of imported names: up to the end of the line, and up to a closing parenthesis. The word
+# in a string or a comment can't hide a real import, since a match that runs into one of its kind takes all of it.
+# Matches of one kind don't overlap, so the cost is in step with the file's size.
+IMPORT_LISTS = (
+    re.compile(r"import\b.*(?:(?<=\\)\n.*)*"),
+    re.compile(r"import[\s\\]*\([^)#]*(?:#.*[^)#]*)*"),
+)
 
 # The field that holds each kind's name.
 NAME_FIELDS = {
@@ -231,10 +235,21 @@ def parse_module(source):
         raise InvalidSource(None, "too deeply nested or too large for Python's parser") from None
 
 
+def could_import(source, names):
+    """Whether any of these names follows an `import`."""
+    text = b"\n".join(utf8_lines(source)).decode(errors="replace")
+    lists = " ".join(found for pattern in IMPORT_LISTS for found in pattern.findall(text))
+    words = set(re.split(r"[\s\\(),;#]+", lists))
+
+    # The parser normalizes names too. That can be slow for a long word, and no spelling of a name is longer
+    # than its decomposed one.
+    longest = max((len(unicodedata.normalize("NFKD", name)) for name in names), default=0)
+    return not {unicodedata.normalize("NFKC", word) for word in words if len(word) <= longest}.isdisjoint(names)
+
+
 def imports_of(source, names):
-    # Most files needn't be parsed, since no such name follows an `import`. The parser normalizes names too.
-    lists = " ".join(IMPORT_LIST.findall(b"\n".join(utf8_lines(source)).decode(errors="replace")))
-    if set(re.split(r"[\s\\(),;#]+", unicodedata.normalize("NFKC", lists))).isdisjoint(names):
+    # Most files needn't be parsed.
+    if not could_import(source, names):
         return []
 
     found, pending = [], [parse_module(source)]
@@ -264,7 +279,8 @@ class Syntax:
         first, last = self.flat_nodes[node].lines
         lines = self.lines[first - 1:last]
         if hasattr(tree, "lineno"):
-            lines[-1] = lines[-1][:tree.end_col_offset]
+            # A view doesn't copy the start of a line, which may have very many statements.
+            lines[-1] = memoryview(lines[-1])[:tree.end_col_offset]
             lines[0] = lines[0][tree.col_offset:] if tree.lineno == first else lines[0].lstrip()
         return b"\n".join(lines).decode(errors="replace")
 
