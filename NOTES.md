@@ -1,12 +1,13 @@
 # Notes
 
 ## Open questions
-1. **What should `--only` print for a change that crosses the part's edge?** The ticket lists only the part's
-   changes, but rules 1, 4 and 5 outrank it. So a move in or out is still a move, and a rename that's defined
-   outside is still one entry. Their rows stay where the whole account has them, even in an outside file's
-   section. The cost is that if the part changed, the run takes as long as one without `--only`.
-2. **Is `--only .` a slip if neither folder has a Python file?** It takes in no file, but also every file. It
-   gives "No edits.", as without `--only`. Any other PATH exits with 2 there.
+1. **Which row counts a statement that went with an inner block?** The ticket says that such statements are
+   "counted as today", when there was one row. Each is counted once, in the inner block's row and not the outer's.
+2. **Is code that moved "kept code"?** It's taken not to be, as in a row's "keeping". So blocks that go from
+   around a function, or from around code in an `else`, read as before: the outermost is deleted with its body,
+   and the move names the innermost. A third between them isn't named.
+3. **Should a statement that goes above a docstring be one row?** If the docstring has a margin it's two, since
+   rule 1 outranks rule 13. One row would take treating the margins of all strings that stand alone as layout.
 
 ## Rules that must always hold
 1. **No change is hidden.** Applying the listed edits to the old tree gives exactly the new tree. So
@@ -37,7 +38,7 @@
     inside a block that was replaced. Kept code is code that didn't move.
 13. **Adding or removing just one statement gives one row,** whatever it resembles nearby. The limit is one
     that goes above a docstring, or leaves a string at the top as the docstring. That string's margin then
-    starts or stops being data, and rule 1 gives it a row if it has any.
+    starts or stops being data, and rule 1 gives it a row if it has any. An `elif` goes by rule 7.
 
 ## Other rules that a user would notice
 - How a literal is spelled is layout: its quotes, a `u` prefix, adjacent strings, `0x10` for `16`.
@@ -132,6 +133,11 @@
 - With trouble and no section, only the count of reformatted statements is printed, if there are any.
 
 ### With `--only`
+- A move into or out of the part is still a move, and a rename that's defined outside it is still one entry.
+  Their rows stay where the whole account has them, even in an outside file's section. So if the part changed,
+  the run takes as long as one without `--only`.
+- `--only .` is never a slip. If neither folder has a Python file it gives "No edits.", as without `--only`,
+  and any other PATH exits with 2.
 - A row is listed if it points to code in the part. A file, function or class that moved in or out counts as
   the part's in both versions, so its edits are listed and its reformatted statements are counted.
 - A file outside the part has a section only for such rows, under its usual heading.
