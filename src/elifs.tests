@@ -220,6 +220,11 @@ test "an elif that became a separate if wasn't only reformatted" {
 test "an else that gains a condition is wrapped in it" {
   expect rows("if a: b\nelse: f(c)", "if a: b\nelif d: f(c)\nelse: raise")
     == ["2 2-3 inserted `elif d:` around `f(c)`, adding 1 statement"]
+  expect rows("if a: b\nelse: f(c)", "if a: b\nelif d:\n  if e: f(c)\n  elif g: h\nelse: raise")
+    == [
+      "2 2-5 inserted `elif d:` around `f(c)`, adding 1 statement",
+      "2 3-4 inserted `if e:` around `f(c)`, adding 2 statements",
+    ]
 }
 
 // Generated chains have few conditions and bodies, so their branches are alike or even the same.
@@ -553,7 +558,10 @@ test "a branch is one entry beside a rename and another edit in its function" (
     // If the `else` lost a statement that the new last branch has, that gained a condition.
     if listed.any(row => row.contains("{verb} `elif") and row.contains(" around `return")) {
       expect touch == :replacement and is_in_longer and setting.ending is not none
-      expect listed.count(row => not row.contains("`q`")) <= 4
+
+      // If that statement is in an `if` inside the branch, the `if` has its own row.
+      inner = listed.count(row => row.contains("{verb} `if") and row.contains(" around `return"))
+      expect inner <= 1 and listed.count(row => not row.contains("`q`")) <= 4 + inner
       continue
     }
 
