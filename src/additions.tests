@@ -139,3 +139,14 @@ test "blocks that came or went around a statement are named, whatever they resem
     }
   }
 }
+
+test "a statement that goes above a docstring with a margin is two rows" {
+  before = "def f():\n    \"\"\"One.\n    Two.\"\"\"\n    return 1\n"
+  after = "def f():\n    x = 1\n    \"\"\"One.\n    Two.\"\"\"\n    return 1\n"
+  expect compare.summarize(compare.parse(before), compare.parse(after)).text == """
+    old  new
+    (1)  2    f: inserted `x = 1`
+    2-3  3-4  f: changed `'One.\\nTwo.'` to `'One.\\n    Two.'`
+
+    """
+}

@@ -358,3 +358,44 @@ test "a module's new name is one entry, however it's imported" {
   expect rows(before, before.replace("old", "new"))
     == ["1 1 renamed `old` to `new` in 3 places (old lines 1-2, 4; new lines 1-2, 4)"]
 }
+
+test "a variable that's renamed in all but one place names the line that was missed" {
+  before = "def total(lines):\n    s = 0\n    for line in lines:\n        s += line\n    return s\n"
+  after = "def total(lines):\n    amount = 0\n    for line in lines:\n        amount += line\n    return s\n"
+  expect text_of(before, after) == """
+    old  new
+    2    2    total: renamed `s` to `amount` in 2 places (old lines 2, 4; new lines 2, 4), but `s` is still on line 5
+
+    """
+}
+
+test "a method that moves to another class is one move" {
+  before = "class A:\n    x = 1\n    def run(self):\n        return self.x\n\nclass B:\n    y = 2\n"
+  after = "class A:\n    x = 1\n\nclass B:\n    y = 2\n    def run(self):\n        return self.x\n"
+  expect text_of(before, after) == """
+    old  new
+    3-4  6-7  B: moved function `run` from class `A` to class `B`, now after `y = 2`
+
+    """
+}
+
+test "four statements that are inserted between two others are one row" {
+  before = "import os\nstart()\n"
+  after = "import os\na = 1\nb = 2\nc = 3\nd = 4\nstart()\n"
+  expect text_of(before, after) == """
+    old  new
+    (1)  2-5  inserted 4 statements (`a = 1` to `d = 4`)
+
+    """
+}
+
+test "a guard inside one that was replaced is named, with the statement that it dropped" {
+  before = "def f(u):\n    if u.active:\n        if u.admin:\n            log(1)\n            wipe(db, u)\n"
+  after = "def f(u):\n    with lock:\n        wipe(db, u)\n"
+  expect text_of(before, after) == """
+    old  new
+    2-5  2-3  f: replaced `if u.active:` with `with lock:`, keeping 1 statement
+    3-5  3    f: deleted `if u.admin:` from around `wipe(db, u)`, dropping 1 statement
+
+    """
+}

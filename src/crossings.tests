@@ -87,3 +87,23 @@ test "a rename is one entry where it's defined, and is also in just the part's f
   expect rename_rows(["util.py"]) == ["=== util.py", start + end]
   expect rename_rows(["stale.py"]) == ["No edits."]
 }
+
+test "a function that left the part is listed with its edit, and its new file's own edit isn't" {
+  expect folder_summary(
+    [
+      ("pkg/a.py", "A = 1\ndef clean(text):\n    return text.strip()[:80]\n"),
+      ("lib/b.py", "B = 2\n"),
+    ],
+    [
+      ("pkg/a.py", "A = 1\n"),
+      ("lib/b.py", "B = 3\ndef clean(text):\n    return text.strip()[:79]\n"),
+    ],
+    ["pkg"],
+  ).text == """
+    === lib/b.py
+    old           new
+    pkg/a.py:2-3  2-3  moved function `clean` from pkg/a.py
+    pkg/a.py:3    3    clean: changed `80` to `79` in `return text.strip()[:79]`
+
+    """
+}

@@ -640,3 +640,15 @@ test "however a chain's branches grow, no row mentions the if around it" (growth
   (short, long) = (grown_chain(growth, false), grown_chain(growth, true))
   for row in rows(short, long) + rows(long, short) { expect not row.contains("ready") }
 }
+
+test "a rename, a new branch and a changed value in one function have a row each" {
+  before = "def f(x):\n    if x == 1:\n        return 10\n    elif x == 2:\n        return 20\n    return 0\n"
+  after = "def f(n):\n    if n == 1:\n        return 10\n    elif n == 3:\n        return 30\n    elif n == 2:\n        return 20\n    return 5\n"
+  expect text_of(before, after) == """
+    old  new
+    1    1    f: renamed `x` to `n` in 3 places (old lines 1-2, 4; new lines 1-2, 6)
+    (3)  4-5  f: inserted `elif n == 3:` and its body
+    6    8    f: changed `0` to `5` in `return 5`
+
+    """
+}

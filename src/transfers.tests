@@ -245,3 +245,22 @@ test "a method that stays in its file has moved there, even if its class changed
     "1 3 K: moved function `f` from the top level to class `K`, now after `x`",
   ]
 }
+
+test "a stub that's left where a function moved from reads as inserted" {
+  expect folder_summary(
+    [("a.py", "def fee(t):\n    return t * 2\n"), ("b.py", "B = 1\n")],
+    [
+      ("a.py", "def fee(t):\n    import b\n    return b.fee(t)\n"),
+      ("b.py", "B = 1\ndef fee(t):\n    return t * 2\n"),
+    ],
+  ).text == """
+    === a.py
+    old  new
+    (1)  1-3  inserted function `fee`
+
+    === b.py
+    old       new
+    a.py:1-2  2-3  moved function `fee` from a.py
+
+    """
+}
