@@ -1,12 +1,8 @@
 import ./entries { Action }
-import ./helpers { folder_versions, versions_of }
+import ./helpers { call, f, folder_versions, g, versions_of }
 import ./matcher
 import ./model
 import ./transfers
-
-const f = "def f(): pass\n"
-const g = "def g(): pass\n"
-const call = "print(a, b, c)\n"
 
 // Returns each entry's action and first lines.
 fn outline(before: Str, after: Str) -> List<(Action, Int, Int)> {

@@ -1,11 +1,5 @@
 // What a reviewer reads when code is added among code that's much like it, or removed from there.
-import ./compare
-
-// Returns the table's rows, with single spaces between their cells.
-fn rows(before: Str, after: Str) -> List<Text> {
-  text = compare.summarize(compare.parse(before), compare.parse(after)).text
-  text.cut_text("\n\n").0.lines()[1..].map(line => line.words().list().join(" "))
-}
+import ./helpers { indented, margin, rows, text_of }
 
 table Call | code: Str {
   lock     | "lock(src)"
@@ -29,8 +23,6 @@ type Calls = List<Call> where it.size <= 2
 data Level { block: Block, above: Calls, below: Calls }
 type Levels = List<Level> where it.size <= 5
 
-fn indented(lines: [Text], margin: Str = "  ") -> List<Text> { lines.map(line => "{margin}{line}") }
-
 // Returns one statement, in which each block has the next inside it, and the last has the call.
 fn nest(levels: [Level], call: Call) -> List<Text> {
   [level, ..] = levels else return [Text(call.code)]
@@ -39,8 +31,6 @@ fn nest(levels: [Level], call: Call) -> List<Text> {
     + level.below.map(below => Text(below.code))
   level.block.code.replace("#", indented(body).join("\n")).lines().map(line => Text(line))
 }
-
-fn margin(line: Str) -> Str { line[..line.size - line.trim_start().size] }
 
 fn is_clause(line: Str) -> Bool {
   ["except", "else", "finally"].any(word => line.trim().starts_with(word))
@@ -143,7 +133,7 @@ test "blocks that came or went around a statement are named, whatever they resem
 test "a statement that goes above a docstring with a margin is two rows" {
   before = "def f():\n    \"\"\"One.\n    Two.\"\"\"\n    return 1\n"
   after = "def f():\n    x = 1\n    \"\"\"One.\n    Two.\"\"\"\n    return 1\n"
-  expect compare.summarize(compare.parse(before), compare.parse(after)).text == """
+  expect text_of(before, after) == """
     old  new
     (1)  2    f: inserted `x = 1`
     2-3  3-4  f: changed `'One.\\nTwo.'` to `'One.\\n    Two.'`

@@ -1,9 +1,5 @@
-import ./helpers { versions_of }
+import ./helpers { call, f, g, versions_of }
 import ./matcher
-
-const f = "def f(): pass\n"
-const g = "def g(): pass\n"
-const call = "print(a, b, c)\n"
 
 // Returns the old lines of the nodes that moved.
 fn moved_lines(before: Str, after: Str) -> List<Int> {

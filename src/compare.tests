@@ -1,17 +1,5 @@
 // Whole comparisons, as a reviewer would read them.
-
-const f = "def f(): pass\n"
-const g = "def g(): pass\n"
-const call = "print(a, b, c)\n"
-
-fn text_of(before: Str, after: Str) -> Text { summarize(parse(before), parse(after)).text }
-
-// Returns the table's rows, with single spaces between their cells.
-fn rows(before: Str, after: Str) -> List<Text> {
-  text = text_of(before, after)
-  (listing, _) = text.cut_text("\n\n")
-  listing.lines()[1..].map(line => line.words().list().join(" "))
-}
+import ./helpers { call, f, g, rows, text_of }
 
 test "code that came or went points to where it would be in the other version" {
   expect rows(f, f + "\nclass A:\n  x = 1") == ["(1) 3-4 inserted class `A`"]

@@ -1,5 +1,5 @@
 // What a reviewer reads when a chain of `if` and `elif` branches changes.
-import ./compare
+import ./helpers { indented, margin, rows_and_footer, text_of }
 
 const s = "unit == 's':\n        return 1\n"
 const m = "unit == 'm':\n        return 60\n"
@@ -10,10 +10,6 @@ const otherwise = "    else:\n        raise ValueError(unit)\n"
 // Each branch has two lines, and the first starts on line 2.
 fn seconds(branches: [Str], ending: Str = otherwise) -> Text {
   "def seconds(unit):\n    if {branches.join("    elif ")}{ending}"
-}
-
-fn text_of(before: Str, after: Str) -> Text {
-  compare.summarize(compare.parse(before), compare.parse(after)).text
 }
 
 test "a branch that came or went is one entry" {
@@ -32,7 +28,7 @@ test "a first branch says so, and its neighbor's keyword is no change" {
 }
 
 test "of two branches that are the same, the second is the new one" {
-  expect rows(seconds([s, m]), seconds([s, s, m]))
+  expect rows_and_footer(seconds([s, m]), seconds([s, s, m]))
     == ["(3) 4-5 seconds: inserted `elif unit == 's':` and its body"]
 }
 
@@ -66,31 +62,38 @@ test "edits in the other branches are reported where they are" {
 
     """
 
-  expect rows(seconds([s, m]), seconds([s, m, h], otherwise.replace("Value", "Key"))) == [
-    "(5) 6-7 seconds: inserted `elif unit == 'h':` and its body",
-    "7 9 seconds: changed `ValueError` to `KeyError` in `raise KeyError(unit)`",
-  ]
+  expect rows_and_footer(seconds([s, m]), seconds([s, m, h], otherwise.replace("Value", "Key")))
+    == [
+      "(5) 6-7 seconds: inserted `elif unit == 'h':` and its body",
+      "7 9 seconds: changed `ValueError` to `KeyError` in `raise KeyError(unit)`",
+    ]
 
-  expect rows(seconds([s, m, d]), seconds([s, m, h, d]).replace("unit", "name")).size == 2
+  expect rows_and_footer(seconds([s, m, d]), seconds([s, m, h, d]).replace("unit", "name")).size
+    == 2
 }
 
 test "a new branch is one entry beside an edited condition, or a copy of its chain" {
-  expect rows("if x == 1: a\nelse: b", "if x == 7: a\nelif check(x, y) and not y.done: b\nelse: b")
+  expect rows_and_footer(
+    "if x == 1: a\nelse: b",
+    "if x == 7: a\nelif check(x, y) and not y.done: b\nelse: b",
+  )
     == [
       "1 1 changed `1` to `7` in `if x == 7:`",
       "(1) 2 inserted `elif check(x, y) and (not y.done):` and its body",
     ]
 
   longer = "if x == 3: return 2\nelif y: return 2\n"
-  expect rows("{longer}if y: return 2\n{longer}", "{longer}{longer}del z\n{longer}") == [
+  expect rows_and_footer("{longer}if y: return 2\n{longer}", "{longer}{longer}del z\n{longer}") == [
     "(2) 3 inserted `if x == 3:` and its body, at the head of the chain",
     "(3) 5 inserted `del z`",
   ]
 }
 
 test "a function that moves intact into a new branch isn't taken for the one in its place" {
-  listed =
-    rows("def g(): return 1\nif a: b", "def g(): return 2\nif a: b\nelif c:\n  def g(): return 1")
+  listed = rows_and_footer(
+    "def g(): return 1\nif a: b",
+    "def g(): return 2\nif a: b\nelif c:\n  def g(): return 1",
+  )
   expect listed.count(row => row.contains("moved function `g`")) == 1
 }
 
@@ -98,7 +101,7 @@ test "a new branch isn't taken for the if around its chain" {
   outer = "if self.is_special:\n"
   rest = "self.exp == 'n':\n    return sign + 'NaN' + self.int\n  else:\n    return sign + 'sNaN' + self.int\n"
   added = "  if self.exp == 'F':\n    return sign + 'Infinity'\n"
-  expect rows("{outer}  if {rest}x = 1", "{outer}{added}  elif {rest}x = 2") == [
+  expect rows_and_footer("{outer}  if {rest}x = 1", "{outer}{added}  elif {rest}x = 2") == [
     "(1) 2-3 inserted `if self.exp == 'F':` and its body, at the head of the chain",
     "6 8 changed `1` to `2` in `x = 2`",
   ]
@@ -120,7 +123,7 @@ test "edits in a chain don't trade a branch for the if around it" {
     .replace("return stdin", "return stdin.buffer if 'b' in self.mode else stdin")
     .replace("return stdout", "return stdout.buffer if 'b' in self.mode else stdout")
     .replace("'w' in self.mode", "any(c in self.mode for c in 'wax')")
-  expect rows(before, after) == [
+  expect rows_and_footer(before, after) == [
     "3 3 replaced `return stdin` with `return stdin.buffer if 'b' in self.mode else stdin`",
     "4-5 (3) deleted `elif 'w' in self.mode:` and its body",
     "(3) 4-5 inserted `elif any((c in self.mode for c in 'wax')):` and its body",
@@ -130,42 +133,46 @@ test "edits in a chain don't trade a branch for the if around it" {
 test "an intact branch that changes its place is one move" {
   expect text_of(seconds([s, m, h, d]), seconds([s, h, d, m]))
     == "old  new\n4-5  8-9  seconds: moved `elif unit == 'm':`, now after `elif unit == 'd':`\n"
-  expect rows(seconds([s, m, h]), seconds([h, s, m]))
+  expect rows_and_footer(seconds([s, m, h]), seconds([h, s, m]))
     == ["6-7 2-3 seconds: moved `elif unit == 'h':`, now before `elif unit == 's':`"]
-  expect rows(seconds([s, m, h], ""), seconds([m, h, s], ""))
+  expect rows_and_footer(seconds([s, m, h], ""), seconds([m, h, s], ""))
     == ["2-3 6-7 seconds: moved `if unit == 's':`, now after `elif unit == 'h':`"]
 }
 
 test "a branch that was moved and edited is both" {
-  expect rows(seconds([s, m, h, d]), seconds([s, h, d, m.replace("60", "61")])) == [
+  expect rows_and_footer(seconds([s, m, h, d]), seconds([s, h, d, m.replace("60", "61")])) == [
     "4-5 8-9 seconds: moved `elif unit == 'm':`, now after `elif unit == 'd':`",
     "5 9 seconds: changed `60` to `61` in `return 61`",
   ]
 }
 
 test "a branch that's edited while another passes it stays in its place" {
-  expect rows(seconds([d, s, m]), seconds([s, m.replace("'m'", "'min'"), d])) == [
+  expect rows_and_footer(seconds([d, s, m]), seconds([s, m.replace("'m'", "'min'"), d])) == [
     "6 4 seconds: changed `'m'` to `'min'` in `elif unit == 'min':`",
     "2-3 6-7 seconds: moved `if unit == 'd':`, now after `elif unit == 'min':`",
   ]
 }
 
 test "a branch that leaves its chain doesn't take the later ones with it" {
-  expect rows(seconds([s, m, h]), seconds([s, h], "{otherwise}    if {m}")) == [
+  expect rows_and_footer(seconds([s, m, h]), seconds([s, h], "{otherwise}    if {m}")) == [
     "4-5 8-9 seconds: moved `elif unit == 'm':` from the else branch of `if unit == 's':` to function `seconds`, now after `if unit == 's':`",
   ]
 }
 
 test "branches that came or went together have an entry each" {
-  expect rows("if a: pass", "if a: pass\nelif b: 1\nelif c: 2\nelif d: 3\nelif e: 4\nelse: 5") == [
-    "(1) 2 inserted `elif b:` and its body",
-    "(1) 3 inserted `elif c:` and its body",
-    "(1) 4 inserted `elif d:` and its body",
-    "(1) 5 inserted `elif e:` and its body",
-    "(1) 6 inserted `5` in the else branch of `elif e:`",
-  ]
+  expect rows_and_footer(
+    "if a: pass",
+    "if a: pass\nelif b: 1\nelif c: 2\nelif d: 3\nelif e: 4\nelse: 5",
+  )
+    == [
+      "(1) 2 inserted `elif b:` and its body",
+      "(1) 3 inserted `elif c:` and its body",
+      "(1) 4 inserted `elif d:` and its body",
+      "(1) 5 inserted `elif e:` and its body",
+      "(1) 6 inserted `5` in the else branch of `elif e:`",
+    ]
 
-  expect rows(seconds([s, m, h, d]), seconds([h])) == [
+  expect rows_and_footer(seconds([s, m, h, d]), seconds([h])) == [
     "2-3 (1) seconds: deleted `if unit == 's':` and its body, at the head of the chain",
     "4-5 (1) seconds: deleted `elif unit == 'm':` and its body",
     "8-9 (3) seconds: deleted `elif unit == 'd':` and its body",
@@ -174,42 +181,46 @@ test "branches that came or went together have an entry each" {
 
 test "a branch isn't taken for an unrelated one in its place" {
   other = "f():\n        del x\n"
-  expect rows(seconds([s, m, d]), seconds([s, other, d])) == [
+  expect rows_and_footer(seconds([s, m, d]), seconds([s, other, d])) == [
     "4-5 (3) seconds: deleted `elif unit == 'm':` and its body",
     "(3) 4-5 seconds: inserted `elif f():` and its body",
   ]
 
-  expect rows(seconds([s, m], ""), seconds([s, other], "")) == [
+  expect rows_and_footer(seconds([s, m], ""), seconds([s, other], "")) == [
     "4-5 4-5 seconds: replaced `elif unit == 'm':` with `elif f():`, dropping 1 statement, adding 1 statement",
   ]
 }
 
 test "a statement next to an else's only if doesn't move its branches" {
-  expect rows(
+  expect rows_and_footer(
     "if a: b\nelif c: d\nelse: e = 1",
     "if a: b\nelse:\n  e = 2\n  if c: del d\n  else: e = 1",
   ) == ["(1) 3 inserted `e = 2` in the else branch of `if a:`", "2 4 replaced `d` with `del d`"]
 }
 
 test "a branch that's written inside an else is an elif too" {
-  expect rows("if a: b\nelse: c", "if a: b\nelse:\n  if d: e\n  else: c")
+  expect rows_and_footer("if a: b\nelse: c", "if a: b\nelse:\n  if d: e\n  else: c")
     == ["(1) 3 inserted `elif d:` and its body"]
 }
 
 test "branches whose conditions were swapped or rewritten haven't moved" {
-  expect rows("if f(a, b): x = 0\nelif c is d: x = 1", "if c is d: x = 0\nelif f(a, b): x = 1") == [
-    "1 1 replaced `f(a, b)` with `c is d` in `if c is d:`",
-    "2 2 replaced `c is d` with `f(a, b)` in `elif f(a, b):`",
-  ]
+  expect rows_and_footer(
+    "if f(a, b): x = 0\nelif c is d: x = 1",
+    "if c is d: x = 0\nelif f(a, b): x = 1",
+  )
+    == [
+      "1 1 replaced `f(a, b)` with `c is d` in `if c is d:`",
+      "2 2 replaced `c is d` with `f(a, b)` in `elif f(a, b):`",
+    ]
 
-  expect rows("if a: b\nelif f(g, h).i: return 1", "if a: b\nelif c is not d: return 1")
+  expect rows_and_footer("if a: b\nelif f(g, h).i: return 1", "if a: b\nelif c is not d: return 1")
     == ["2 2 replaced `elif f(g, h).i:` with `elif c is not d:`, keeping 1 statement"]
 }
 
 test "turning an elif into a separate if is an edit" {
-  expect rows("if a == 1: b\nif c: d", "if a == 1: b\nelif c: d")[0]
+  expect rows_and_footer("if a == 1: b\nif c: d", "if a == 1: b\nelif c: d")[0]
     == "2 2 moved `if c:` from the top level to the else branch of `if a == 1:`"
-  expect rows("if a: b\nelif c: d", "if a: b\nif c: d")[0]
+  expect rows_and_footer("if a: b\nelif c: d", "if a: b\nif c: d")[0]
     == "2 2 moved `elif c:` from the else branch of `if a:` to the top level, now after `if a:`"
 }
 
@@ -218,9 +229,12 @@ test "an elif that became a separate if wasn't only reformatted" {
 }
 
 test "an else that gains a condition is wrapped in it" {
-  expect rows("if a: b\nelse: f(c)", "if a: b\nelif d: f(c)\nelse: raise")
+  expect rows_and_footer("if a: b\nelse: f(c)", "if a: b\nelif d: f(c)\nelse: raise")
     == ["2 2-3 inserted `elif d:` around `f(c)`, adding 1 statement"]
-  expect rows("if a: b\nelse: f(c)", "if a: b\nelif d:\n  if e: f(c)\n  elif g: h\nelse: raise")
+  expect rows_and_footer(
+    "if a: b\nelse: f(c)",
+    "if a: b\nelif d:\n  if e: f(c)\n  elif g: h\nelse: raise",
+  )
     == [
       "2 2-5 inserted `elif d:` around `f(c)`, adding 1 statement",
       "2 3-4 inserted `if e:` around `f(c)`, adding 2 statements",
@@ -260,8 +274,6 @@ fn body_code(body: Body) -> List<Text> {
   }
 }
 
-fn indented(lines: [Text]) -> List<Text> { lines.map(line => "  {line}") }
-
 fn heading(branches: [Branch], at: Int) -> Text {
   "{if at == 0 { "if" } else { "elif" }} {condition_code(branches[at].condition)}:"
 }
@@ -290,8 +302,9 @@ fn neighbor_code(neighbor: Neighbor, before: [Text], after: [Text]) -> List<Text
   }
 }
 
-// Two files that differ only in a chain, which starts on the same line in both.
-data Drafts { before: Text, after: Text, first_line: Int }
+// Two files that differ only in a chain, which starts on the same line in both. Its rows name the
+// scope, as in "f.f: ".
+data Drafts { before: Text, after: Text, first_line: Int, scope: Text }
 
 fn drafts(before: [Branch], after: [Branch], setting: Setting) -> Drafts {
   old_chain = chain_code(before, setting.ending)
@@ -311,11 +324,13 @@ fn drafts(before: [Branch], after: [Branch], setting: Setting) -> Drafts {
     below = indented(below) + closing
   }
 
-  margin = "  ".repeat(setting.blocks.size)
+  indent = "  ".repeat(setting.blocks.size)
+  functions = setting.blocks.filter(block => block == :function).map(_ => Text("f"))
   Drafts {
-    before: (above + old_chain.map(line => "{margin}{line}") + below).join("\n"),
-    after: (above + new_chain.map(line => "{margin}{line}") + below).join("\n"),
+    before: (above + indented(old_chain, indent) + below).join("\n"),
+    after: (above + indented(new_chain, indent) + below).join("\n"),
     first_line: above.size + 1,
+    scope: if functions.is_empty() { "" } else { "{functions.join(".")}: " },
   }
 }
 
@@ -338,13 +353,6 @@ fn lines_of(written: [Branch], ending: Body?, at: Int, first_line: Int) -> (Int,
 }
 
 fn without(branches: [Branch], at: Int) -> List<Branch> { branches[..at] + branches[at + 1..] }
-
-// Returns all that's printed below the table's heading, with single spaces and without scopes.
-fn rows(before: Str, after: Str) -> List<Text> {
-  text_of(before, after).lines()[1..].map(line => {
-    line.words().filter(word => not (word.starts_with("f") and word.ends_with("f:"))).join(" ")
-  })
-}
 
 test "adding or removing any branch of any chain is one entry, with that branch's lines" (
   shorter: Branches,
@@ -373,13 +381,15 @@ test "adding or removing any branch of any chain is one entry, with that branch'
     branch = "`{heading(branches, at)}` and its body{position}"
     accounts.push(
       (
-        ["{follows} {first}-{last} inserted {branch}"],
-        ["{first}-{last} {follows} deleted {branch}"],
+        ["{follows} {first}-{last} {files.scope}inserted {branch}"],
+        ["{first}-{last} {follows} {files.scope}deleted {branch}"],
       )
     )
   }
 
-  expect accounts.has((rows(files.before, files.after), rows(files.after, files.before)))
+  expect accounts.has(
+    (rows_and_footer(files.before, files.after), rows_and_footer(files.after, files.before))
+  )
 }
 
 test "moving any branch of any chain is one entry, with that branch's lines" (
@@ -413,11 +423,11 @@ test "moving any branch of any chain is one entry, with that branch's lines" (
         "after `{heading(new_branches, to - 1)}`"
       }
 
-      accounts.push(["{lines} moved `{heading(old_branches, from)}`, now {neighbor}"])
+      accounts.push(["{lines} {files.scope}moved `{heading(old_branches, from)}`, now {neighbor}"])
     }
   }
 
-  expect before == after or accounts.has(rows(files.before, files.after))
+  expect before == after or accounts.has(rows_and_footer(files.before, files.after))
 }
 
 test "splitting a chain anywhere, or joining two, reformats nothing" (
@@ -444,8 +454,8 @@ test "a function's one new branch is one entry, whatever its chain, beside anoth
   files = drafts(shorter, longer, setting)
   before = "def g():\n  {files.before.replace("\n", "\n  ")}\n"
   after = "def g():\n  {files.after.replace("\n", "\n  ")}\n"
-  listed = rows("{before}z = 1", "{after}z = 2")
-  expect listed.size == 2 and listed[..1] == rows(before, after)
+  listed = rows_and_footer("{before}z = 1", "{after}z = 2")
+  expect listed.size == 2 and listed[..1] == rows_and_footer(before, after)
 }
 
 // Another edit in a branch's function.
@@ -472,16 +482,15 @@ fn touched(source: Str, touch: Touch, drawn: u8, spared: (Int, Int) = (0, 0)) ->
   if choices.is_empty() { return source }
   at = choices[Int(drawn) % choices.size]
   line = lines[at]
-  margin = " ".repeat(line.size - line.trim_start().size)
   lines[at] = match touch {
     :nothing => line
     :number => {
       (start, rest) = line.cut_text(" 1")
       "{start} 7{rest else ""}"
     }
-    :statement => "{margin}del z[7]\n{line}"
+    :statement => "{margin(line)}del z[7]\n{line}"
     :argument => line.replace(")", ", z=7)")
-    :replacement => "{margin}del z[7]"
+    :replacement => "{margin(line)}del z[7]"
   }
 
   lines.join("\n")
@@ -521,7 +530,7 @@ fn differing_lines(before: Str, after: Str) -> Size {
   max(olds.size, news.size)
 }
 
-fn in_function(code: Str) -> Text { "def ff():\n  {code.replace("\n", "\n  ")}\n" }
+fn in_function(code: Str) -> Text { "def outer():\n  {code.replace("\n", "\n  ")}\n" }
 
 test "a branch is one entry beside a rename and another edit in its function" (
   shorter: Branches,
@@ -552,8 +561,8 @@ test "a branch is one entry beside a rename and another edit in its function" (
   short = in_function(short)
   long = in_function(long)
   for (verb, column, listed) in [
-    ("inserted", 1, rows(short + old_ending, long + new_ending)),
-    ("deleted", 0, rows(long + new_ending, short + old_ending)),
+    ("inserted", 1, rows_and_footer(short + old_ending, long + new_ending)),
+    ("deleted", 0, rows_and_footer(long + new_ending, short + old_ending)),
   ] {
     // If the `else` lost a statement that the new last branch has, that gained a condition.
     if listed.any(row => row.contains("{verb} `elif") and row.contains(" around `return")) {
@@ -609,15 +618,15 @@ test "a branch is one entry, with its own lines, however many of the others were
   }
 
   for (listed, row) in [
-    (rows(short, long), "{follows} {lines} seconds: inserted {branch}"),
-    (rows(long, short), "{lines} {follows} seconds: deleted {branch}"),
+    (rows_and_footer(short, long), "{follows} {lines} seconds: inserted {branch}"),
+    (rows_and_footer(long, short), "{lines} {follows} seconds: deleted {branch}"),
   ] {
     expect listed.has(row) and listed.size == 1 + fates.count(fate => fate != :intact)
   }
 }
 
 test "of two branches that are the same, the first can be edited" {
-  expect rows(seconds([s, s, m]), seconds([s.replace("1", "2"), s, m]))
+  expect rows_and_footer(seconds([s, s, m]), seconds([s.replace("1", "2"), s, m]))
     == ["3 3 seconds: changed `1` to `2` in `return 2`"]
 }
 
@@ -638,7 +647,9 @@ fn grown_chain(growth: Growth, is_grown: Bool) -> Text {
 
 test "however a chain's branches grow, no row mentions the if around it" (growth: Growth) {
   (short, long) = (grown_chain(growth, false), grown_chain(growth, true))
-  for row in rows(short, long) + rows(long, short) { expect not row.contains("ready") }
+  for row in rows_and_footer(short, long) + rows_and_footer(long, short) {
+    expect not row.contains("ready")
+  }
 }
 
 test "a rename, a new branch and a changed value in one function have a row each" {

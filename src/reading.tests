@@ -1,20 +1,11 @@
 // Reads printed accounts as a reviewer would, and holds their words and lines against the text of
 // generated programs. Nothing here looks at a tree or an edit.
-import ./compare
-import ./helpers { folder_rows, folder_summary }
+import ./helpers { folder_rows, folder_summary, margin, rows }
 import ./programs { FileName, Lines, Name, Pieces, Script, drafts, folder_drafts, program }
 
 // This goes above the new version, so that its lines can't be taken for the old one's.
 const banner = "# One\n# Two\n# Three\n"
 const banner_size = 3
-
-// Returns the table's rows, with single spaces between their cells.
-fn rows(before: Str, after: Str) -> List<Text> {
-  text = compare.summarize(compare.parse(before), compare.parse(after)).text
-  text.cut_text("\n\n").0.lines()[1..].map(line => line.words().list().join(" "))
-}
-
-fn margin(line: Str) -> Str { line[..line.size - line.trim_start().size] }
 
 // Returns the headings of the blocks around a line, from the outside in.
 fn headings_above(lines: [Str], at: Int) -> List<Text> {

@@ -1,8 +1,7 @@
 // Tries the rules in NOTES.md on generated programs.
 import ./account
-import ./compare
 import ./entries { Entry }
-import ./helpers { folder_summary, folder_versions, versions_of }
+import ./helpers { folder_summary, folder_versions, summary_of, versions_of }
 import ./matcher
 import ./model
 import ./phrases { Source }
@@ -13,10 +12,6 @@ import ./versions { Versions }
 
 fn account_of(versions: Versions) -> List<Entry> {
   account.account_for(versions, matcher.match_trees(versions))
-}
-
-fn summary_of(before: Str, after: Str) -> compare.Summary {
-  compare.summarize(compare.parse(before), compare.parse(after))
 }
 
 test "the listed edits give the new tree, and each has its line in the report" (script: Script) {
