@@ -1,5 +1,6 @@
 // Generated Python programs. They have few names and kinds of statement, so they're full of the
 // copies and near copies that mislead a matcher.
+import ./helpers { margin }
 
 pub type Name = a | b | c
 
@@ -37,7 +38,7 @@ fn Style.name(self, name: Name) -> Text {
   @prefix + (if name == :c { @last_name } else { name.name })
 }
 
-fn Style.code(self, line: Line, margin: Str) -> Text {
+fn Style.code(self, line: Line, indent: Str) -> Text {
   gap = @gap
   match line {
     :assign(x, y) => "{@name(x)} {gap}= {gap}{@name(y)} {gap}+ {gap}1"
@@ -45,7 +46,7 @@ fn Style.code(self, line: Line, margin: Str) -> Text {
     :table_row(x, y) => "{@name(x)} = \{'k': {gap}[{@name(y)}, 1, 2], {@name(x)}: {gap}({@name(y)} * 2, f'\{{@name(x)}}')}"
     :give(x) => "return {gap}{@name(x)}"
     :docstring(is_long) => if is_long {
-      "'''{gap}Runs.{gap}\n{margin}Twice.{gap}'''"
+      "'''{gap}Runs.{gap}\n{indent}Twice.{gap}'''"
     } else {
       "'{gap}Runs.'"
     }
@@ -73,7 +74,7 @@ fn can_follow(clause: Line, block: Line?) -> Bool {
 
 type Writer {
   style: Style,
-  margin: Size,
+  depth: Size,
   text: Text = "",
   open: List<Line> = [],
   decorators: List<Line> = [],
@@ -81,8 +82,8 @@ type Writer {
 }
 
 fn Writer.write(edit self, line: Line) {
-  margin = @style.indent.repeat(@margin + @open.size)
-  @text += margin + @style.code(line, margin) + @style.ending
+  indent = @style.indent.repeat(@depth + @open.size)
+  @text += indent + @style.code(line, indent) + @style.ending
   @allows_docstring = line is :open_function(_, _, _) | :open_class(_)
   if Style {}.code(line, "").ends_with(":") { @open.push(line) }
 }
@@ -113,12 +114,33 @@ fn Writer.add(edit self, line: Line) {
 }
 
 // No block is empty, since each ends with a `pass` or with a block that does.
-pub fn program(lines: [Line], style: Style = Style {}, margin: Size = 0) -> Text {
-  var writer = Writer { style, margin }
+pub fn program(lines: [Line], style: Style = Style {}, depth: Size = 0) -> Text {
+  var writer = Writer { style, depth }
   for line in lines { writer.add(line) }
   writer.add(:close)
   while writer.open.has(:open_try) { writer.add(:close) }
   writer.text
+}
+
+// This goes above the new version, so that its lines can't be taken for the old one's.
+pub const banner = "# One\n# Two\n# Three\n"
+pub const banner_size = 3
+
+pub fn is_docstring(line: Str) -> Bool { line.contains("Runs.") or line.contains("Twice.") }
+
+// Picks a line that's a whole statement. There's always a `pass`.
+pub fn pick_statement(lines: [Str], drawn: u8) -> Int {
+  simple = List.filled_by(lines.size, at => at).filter(at => {
+    not lines[at].ends_with(":") and not lines[at].contains("@") and not is_docstring(lines[at])
+  })
+
+  simple[Int(drawn) % simple.size]
+}
+
+// Returns a program with this code above one of its lines, and in the same block.
+pub fn with_code(lines: [Str], at: Int, code: Str) -> Text {
+  added = code.lines().map(line => "{margin(lines[at])}{line}")
+  (lines[..at].map(line => Text(line)) + added + lines[at..].map(line => Text(line))).join("\n")
 }
 
 pub type Fate = kept | removed | added
@@ -151,8 +173,8 @@ pub type Pieces = List<Piece> where it.size <= 10
 fn Piece.code(self, left_out: Fate, style: Style) -> Text {
   lines = @body.filter(((fate, _)) => not @is_edited or fate != left_out).map(((_, line)) => line)
   match @kind {
-    :function => "def {style.name(@name)}():\n{program(lines, style, margin: 1)}"
-    :class => "class {style.name(@name)}:\n{program(lines, style, margin: 1)}"
+    :function => "def {style.name(@name)}():\n{program(lines, style, depth: 1)}"
+    :class => "class {style.name(@name)}:\n{program(lines, style, depth: 1)}"
     :statements => program(lines, style)
   }
 }
@@ -172,4 +194,8 @@ pub fn folder_drafts(pieces: [Piece], is_renamed: Bool) -> (Map<Text, Text>, Map
   }
 
   (before, after)
+}
+
+pub fn files_of(folder: Map<Text, Text>) -> List<(Text, Text)> {
+  folder.map((path, source) => (path, source))
 }

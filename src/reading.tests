@@ -1,54 +1,12 @@
-// Reads printed accounts as a reviewer would, and holds their words and lines against the text of
-// generated programs. Nothing here looks at a tree or an edit.
-import ./helpers { folder_rows, folder_summary, margin, rows }
-import ./programs { FileName, Lines, Name, Pieces, Script, drafts, folder_drafts, program }
-
-// This goes above the new version, so that its lines can't be taken for the old one's.
-const banner = "# One\n# Two\n# Three\n"
-const banner_size = 3
-
-// Returns the headings of the blocks around a line, from the outside in.
-fn headings_above(lines: [Str], at: Int) -> List<Text> {
-  var headings = List<Text>(), depth = margin(lines[at]).size
-  for line in reverse lines[..at] {
-    if margin(line).size < depth {
-      headings.insert(0, line.trim())
-      depth = margin(line).size
-    }
-  }
-
-  headings
+// Holds the words and lines of printed rows against the text of generated programs.
+import ./helpers { folder_rows, folder_summary, rows }
+import ./programs {
+  FileName, Lines, Name, Pieces, Script, banner, banner_size, drafts, files_of, folder_drafts,
+  pick_statement, program, with_code,
 }
-
-// As in "a.b: ".
-fn scope_at(lines: [Str], at: Int) -> Text {
-  names = headings_above(lines, at).filter_map(heading => {
-    rest = try (heading.strip_prefix("def ") else heading.strip_prefix("class "))
-    Text(rest.cut(':').0.cut('(').0)
-  })
-
-  if names.is_empty() { "" } else { "{names.join(".")}: " }
-}
-
-fn is_docstring(line: Str) -> Bool { line.contains("Runs.") or line.contains("Twice.") }
-
-// Picks a line that's a whole statement. There's always a `pass`.
-fn pick_statement(lines: [Str], drawn: u8) -> Int {
-  simple = List.filled_by(lines.size, at => at).filter(at => {
-    not lines[at].ends_with(":") and not lines[at].contains("@") and not is_docstring(lines[at])
-  })
-
-  simple[Int(drawn) % simple.size]
-}
-
-// Returns a program with this code above one of its lines, and in the same block.
-fn with_code(lines: [Str], at: Int, code: Str) -> Text {
-  added = code.lines().map(line => "{margin(lines[at])}{line}")
-  (lines[..at].map(line => Text(line)) + added + lines[at..].map(line => Text(line))).join("\n")
-}
-
-fn range(first: Int, size: Int) -> Text {
-  if size == 1 { "{first}" } else { "{first}-{first + size - 1}" }
+import ./reader {
+  Row, headings_above, is_self_replacement, numbers, other_lines, placed_rows, quotes_its_lines,
+  range, scope_at,
 }
 
 table Addition | code: Str                                | words: Str {
@@ -269,7 +227,7 @@ test "a function that moves intact from any block to any other is one move" (
   var lines = List<Text>()
   for at, line in program(generated).lines() { lines.push(line.replace("pass", "del p{at}")) }
   views = lines.map(line => line[..])
-  function = "def z():\n{program(body, margin: 1)}"
+  function = "def z():\n{program(body, depth: 1)}"
   before = with_code(views, pick_statement(views, from), function)
   after = with_code(views, pick_statement(views, to), function)
 
@@ -331,33 +289,6 @@ test "a rename says that its old name is left just where a place wasn't renamed"
   }
 }
 
-// A row of the table. A line in parentheses is a cell with no lines.
-data Row { before: List<Int>, after: List<Int>, verb: Text, quotes: List<Text>, sentence: Text }
-
-// Reads "3", "3-5" or "3, 7-9".
-fn numbers(ranges: Str) -> List<Int> {
-  ranges.split_text(", ").list().flat_map(part => {
-    (start, end) = part.cut('-')
-    first = start.to_int() else panic("{part} isn't a range")
-    last = (end else start).to_int() else panic("{part} isn't a range")
-    List.filled_by(last - first + 1, offset => first + offset)
-  })
-}
-
-fn Row.new(text: Str) -> Row {
-  words = text.words().list()
-  start = if words[2].ends_with(":") { 3 } else { 2 }
-  sentence = words[start..].join(" ")
-  pieces = sentence.split('`').list()
-  Row {
-    before: if words[0].starts_with("(") { [] } else { numbers(words[0]) },
-    after: if words[1].starts_with("(") { [] } else { numbers(words[1]) },
-    verb: words[start],
-    quotes: List.filled_by(pieces.size / 2, at => Text(pieces[2 * at + 1])),
-    sentence,
-  }
-}
-
 // Two versions of some code around a list, of which only the second has a `z`.
 table Around | before: Str | after: Str {
   operand    | "#"         | "# + z"
@@ -382,40 +313,10 @@ test "however long an expression is, a row quotes the part that changed" (
   }
 }
 
-// Whether quoted code starts on the first of these lines, or below their decorators.
-fn starts_on(source: Str, cell: [Int], quote: Str) -> Bool {
-  lines = source.lines()
-  wanted = if is_docstring(quote) { "Runs." } else { quote.trim_prefix("el") }
-  for number in cell {
-    line = lines[number - 1]
-    if line.contains(wanted) { return true }
-    if not line.contains("@") { break }
-  }
-
-  false
-}
-
-fn quotes_its_lines(row: Row, before: Str, after: Str) -> Bool {
-  is_in_old = starts_on(before, row.before, row.quotes[0])
-  is_around = row.sentence.contains(" around ")
-  match row.verb {
-    "inserted" => starts_on(after, row.after, row.quotes[0]) and row.before.is_empty() != is_around
-    "deleted" => is_in_old and row.after.is_empty() != is_around
-    "moved" => is_in_old and not row.after.is_empty()
-    else => is_in_old and starts_on(after, row.after, row.quotes[1])
-  }
-}
-
 test "what a row quotes is on the lines that it gives" (script: Script) {
   (before, edited) = drafts(script)
   after = banner + edited
   for row in rows(before, after) { expect quotes_its_lines(Row(row), before, after) }
-}
-
-fn is_self_replacement(row: Row) -> Bool {
-  row.verb == "replaced"
-    and row.quotes[0].ends_with(":")
-    and row.quotes[0].trim_prefix("el") == row.quotes[1].trim_prefix("el")
 }
 
 test "no row says that a block was replaced by one with the same heading" (
@@ -482,19 +383,6 @@ test "if every heading is as it was, the rows are about the statements inside" (
   }
 }
 
-// Returns the lines that aren't named, without what only says which block they're in.
-fn other_lines(source: Str, named: Set<Int>) -> List<Text> {
-  var others = List<Text>()
-  for at, line in source.lines() {
-    code = line.trim().trim_prefix("el")
-    if not named.has(at + 1) and code is not ("se:" | "finally:") and not code.starts_with("#") {
-      others.push(code)
-    }
-  }
-
-  others
-}
-
 test "the lines that no row names are the same in both versions" (script: Script) {
   (before, edited) = drafts(script)
   after = banner + edited
@@ -512,10 +400,6 @@ test "the lines that no row names are the same in both versions" (script: Script
   }
 
   expect other_lines(before, old_named) == other_lines(after, new_named)
-}
-
-fn files_of(folder: Map<Text, Text>) -> List<(Text, Text)> {
-  folder.map((path, source) => (path, source))
 }
 
 test "just the files that came, went or changed are named" (pieces: Pieces, is_renamed: Bool) {
@@ -562,22 +446,6 @@ test "a part that takes in every file gives the same answer as none" (
   whole = folder_summary(old_files, new_files)
   expect folder_summary(old_files, new_files, ["."]) == whole
   expect folder_summary(old_files, new_files, (new_files + old_files).map(file => file.0)) == whole
-}
-
-// Returns each row with its section's heading. Each other file of a rename makes a row of its own.
-fn placed_rows(rows: [Text]) -> List<(Text, Text)> {
-  var placed = List<(Text, Text)>(), heading = ""
-  for row in rows {
-    if row.starts_with("=== ") {
-      heading = row
-    } else if not row.starts_with("No edits") and not row.starts_with("Only the layout") {
-      for clause in row.split_text("; also in ") {
-        placed.push((heading, clause.cut_text("; but ").0))
-      }
-    }
-  }
-
-  placed
 }
 
 test "a part has the whole account's rows about it, in their order, and nothing new" (

@@ -44,7 +44,7 @@ test "layout and comments make no edits" (lines: Lines) {
 test "a function that's moved among others is one move" (bodies: [Lines; 4], from: u8, to: u8) {
   var functions = List<Text>()
   for index, body in bodies {
-    functions.push("def f{index}():\n" + program(body, margin: 1))
+    functions.push("def f{index}():\n" + program(body, depth: 1))
   }
 
   before = functions.join("")
@@ -66,8 +66,8 @@ test "a function that's moved into a class is a move, whatever else changed" (
 ) {
   (before, after) = drafts(script)
   versions = versions_of(
-    "def f():\n{program(body, margin: 1)}{before}",
-    "{after}class K:\n  def f():\n{program(body, margin: 2)}",
+    "def f():\n{program(body, depth: 1)}{before}",
+    "{after}class K:\n  def f():\n{program(body, depth: 2)}",
   )
 
   // The function is node 1, and its move is the only edit of any node in it.
@@ -88,7 +88,7 @@ test "no definition is deleted while a copy of it is inserted" (
 ) {
   // The function goes from the top level into a branch, which may be the only one that's new.
   (before, after) = drafts(script)
-  function = "def a(a):\n{program(body, margin: 1)}"
+  function = "def a(a):\n{program(body, depth: 1)}"
   inside = "  {function.replace("\n", "\n  ")}\n"
   above = if is_edited { after } else { before }
   versions = versions_of("{function}{before}if z: pass\n", "{above}if z: pass\nelif y:\n{inside}")

@@ -111,7 +111,7 @@ test "a function that moved intact to another file is a move, whatever else chan
 ) {
   (old_a, new_a) = drafts(source)
   (old_b, new_b) = drafts(target)
-  function = "def z():\n{program(body, margin: 1)}"
+  function = "def z():\n{program(body, depth: 1)}"
   last = function.lines().size
   rows = folder_rows(
     [("a.py", function + old_a), ("b.py", old_b)],
