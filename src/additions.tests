@@ -24,10 +24,10 @@ data Level { block: Block, above: Calls, below: Calls }
 type Levels = List<Level> where it.size <= 5
 
 // Returns one statement, in which each block has the next inside it, and the last has the call.
-fn nest(levels: [Level], call: Call) -> List<Text> {
+fn nested_lines(levels: [Level], call: Call) -> List<Text> {
   [level, ..] = levels else return [Text(call.code)]
   body = level.above.map(above => Text(above.code))
-    + nest(levels[1..], call)
+    + nested_lines(levels[1..], call)
     + level.below.map(below => Text(below.code))
   level.block.code.replace("#", indented(body).join("\n")).lines().map(line => Text(line))
 }
@@ -62,9 +62,9 @@ test "one statement that came or went is one row, whatever it resembles nearby" 
   is_block: Bool,
   is_alone: Bool,
 ) {
-  shorter = nest(levels, call)
+  shorter = nested_lines(levels, call)
   at = pick_start(shorter, drawn)
-  var added = nest(if is_block { extra.0[..] } else { [] }, extra.1)
+  var added = nested_lines(if is_block { extra.0[..] } else { [] }, extra.1)
 
   // With other changes in the file, a function whose old self turns up intact has moved there.
   if not is_alone { added = added.map(line => line.replace("def f", "def h")) }
@@ -89,31 +89,31 @@ test "a statement that goes above a docstring also makes data of its margin" {
     == ["(1) 2 f: inserted `del a`", "2-3 3-4 f: changed `'One.\\nTwo.'` to `'One.\\n Two.'`"]
 }
 
-// Blocks like those of a nest, but each with a name of its own for the #.
-table Wrapper | heading: Str {
-  guard       | "if z#:"
-  context     | "with z#:"
-  repeat      | "while z#:"
+// A block that's put around a statement. It's like the others, but has a name of its own for the #.
+table NewBlock | heading: Str {
+  guard        | "if z#:"
+  context      | "with z#:"
+  repeat       | "while z#:"
 }
 
-type Wrappers = List<Wrapper> where 1 <= it.size <= 3
+type NewBlocks = List<NewBlock> where 1 <= it.size <= 3
 
 test "blocks that came or went around a statement are named, whatever they resemble nearby" (
   levels: Levels,
   call: Call,
   drawn: u8,
-  wrappers: Wrappers,
+  new_blocks: NewBlocks,
   is_alone: Bool,
 ) {
   // A function that gains a block has moved.
-  shorter = nest(levels, call)
+  shorter = nested_lines(levels, call)
   at = pick_start(shorter, drawn)
   if shorter[at].contains("def ") { return }
 
   end = statement_end(shorter, at)
   var wrapped = copy shorter[at..end], headings = List<Text>()
-  for number, wrapper in wrappers {
-    headings.insert(0, wrapper.heading.replace("#", "{number}"))
+  for number, new_block in new_blocks {
+    headings.insert(0, new_block.heading.replace("#", "{number}"))
     wrapped = ["{margin(shorter[at])}{headings[0]}"] + indented(wrapped)
   }
 
@@ -139,4 +139,23 @@ test "a statement that goes above a docstring with a margin is two rows" {
     2-3  3-4  f: changed `'One.\\nTwo.'` to `'One.\\n    Two.'`
 
     """
+}
+
+test "a line that's added inside nested trys, or removed, is one row" {
+  longer = """
+    def sync(src, dst):
+      try:
+        lock(src)
+        try:
+          lock(src.parent)
+          copy(src, dst, size=4096)
+        finally:
+          unlock(src)
+      except OSError:
+        pass
+    """
+
+  shorter = longer.replace("      lock(src.parent)\n", "")
+  expect rows(shorter, longer) == ["(4) 5 sync: inserted `lock(src.parent)`"]
+  expect rows(longer, shorter) == ["5 (4) sync: deleted `lock(src.parent)`"]
 }

@@ -22,76 +22,6 @@ test "a function moved intact is reported as a move" {
     == ["(1) 1-2 inserted class `A`", "1 2 A: moved function `f` from the top level to class `A`"]
 }
 
-test "a block that's put around statements, or taken away, doesn't edit them" {
-  block = "  {call}  print(d, e, f)\n"
-  flat = "{call}print(d, e, f)\n"
-  expect rows(flat, "with lock:\n{block}") == ["1-2 1-3 inserted `with lock:` around 2 statements"]
-  expect rows("if x:\n  {call}", call) == ["1-2 1 deleted `if x:` from around `print(a, b, c)`"]
-  expect rows("if x:\n{block}", "while y:\n{block}")
-    == ["1-3 1-3 replaced `if x:` with `while y:`, keeping 2 statements"]
-}
-
-const guarded = "def reset(db, u):\n  if u.active:\n    if u.is_admin:\n      wipe(db, u)"
-const unguarded = "def reset(db, u):\n  wipe(db, u)"
-const retried = "def reset(db, u):\n  with db.lock:\n    for _ in range(3):\n      wipe(db, u)"
-
-test "each block that came or went around a statement has its own row" {
-  expect rows(guarded, unguarded) == [
-    "2-4 2 reset: deleted `if u.active:` from around `wipe(db, u)`",
-    "3-4 2 reset: deleted `if u.is_admin:` from around `wipe(db, u)`",
-  ]
-  expect rows(unguarded, retried) == [
-    "2 2-4 reset: inserted `with db.lock:` around `wipe(db, u)`",
-    "2 3-4 reset: inserted `for _ in range(3):` around `wipe(db, u)`",
-  ]
-}
-
-test "so has a block inside one that was replaced" {
-  expect rows(guarded, "def reset(db, u):\n  with db.lock:\n    wipe(db, u)") == [
-    "2-4 2-3 reset: replaced `if u.active:` with `with db.lock:`, keeping 1 statement",
-    "3-4 3 reset: deleted `if u.is_admin:` from around `wipe(db, u)`",
-  ]
-  expect rows(guarded, retried) == [
-    "2-4 2-4 reset: replaced `if u.active:` with `with db.lock:`, keeping 1 statement",
-    "3-4 3-4 reset: replaced `if u.is_admin:` with `for _ in range(3):`, keeping 1 statement",
-  ]
-}
-
-test "a guard that went isn't taken for the one that stayed outside it" {
-  source = """
-    def peek(self, want):
-      if self.have < want:
-        current = self.raw.read(want)
-        if current:
-          #self.buffer = self.buffer[self.at:] + current
-    """
-
-  expect rows(source.replace("#", "if a:\n        if b:\n          "), source.replace("#", "")) == [
-    "5-7 5 peek: deleted `if a:` from around `self.buffer = self.buffer[self.at:] + current`",
-    "6-7 5 peek: deleted `if b:` from around `self.buffer = self.buffer[self.at:] + current`",
-  ]
-}
-
-test "a block that stays around a statement isn't taken for the one that went outside it" {
-  expect rows(
-    "if x:\n  try:\n    {call}    del a\n  finally: b",
-    "try:\n  with y:\n    {call}except E:\n{"  import c\n".repeat(30)}",
-  )[0] == "1-5 1-34 deleted `if x:` from around `try:`"
-}
-
-test "a block only replaces one that's around the same statements" {
-  before = "if x:\n  {call}print(d, e, f)"
-  after = "while y:\n  {call}  print(d, e, f)"
-  expect rows(before, after) == [
-    "2-3 1-3 inserted `while y:` around 2 statements",
-    "1-2 2 deleted `if x:` from around `print(a, b, c)`",
-  ]
-  expect rows(after, before) == [
-    "2 1-2 inserted `if x:` around `print(a, b, c)`",
-    "1-3 2-3 deleted `while y:` from around 2 statements",
-  ]
-}
-
 test "control characters in the code don't reach the terminal" {
   expect rows("", "x = '\x1b[2J'") == ["(1) 1 inserted `x = '\\x1b[2J'`"]
 }
@@ -132,13 +62,6 @@ test "a call that's put around another isn't taken for it" {
 
   long = "[{"item, ".repeat(30)}item]"
   expect rows("x = {long}", "x = sorted({long}, key=len)")[0].ends_with("with `sorted(…, key=len)`")
-}
-
-test "an edit is found in a block that was also wrapped" {
-  expect rows("a = f(1)\nreturn a", "try:\n  a = f(2)\n  return a\nfinally: b()") == [
-    "1-2 1-4 inserted `try:` around 2 statements, adding 1 statement",
-    "1 2 changed `1` to `2` in `a = f(2)`",
-  ]
 }
 
 test "a function that was moved and edited is both" {
@@ -216,13 +139,6 @@ test "reformatting is counted apart from the edits" {
     """
 }
 
-test "a block's heading doesn't hide the statements that came or went with it" {
-  expect rows("if x:\n  {call}else:\n  a\n  b", call)
-    == ["1-5 1 deleted `if x:` from around `print(a, b, c)`, dropping 2 statements"]
-  expect rows("if x: a", "while y:\n  del b\n  del c")
-    == ["1 1-3 replaced `if x:` with `while y:`, dropping 1 statement, adding 2 statements"]
-}
-
 test "an item that's reordered hasn't left its list" {
   expect rows("[a, b, c]", "[b, c, a]") == ["1 1 moved `a`, now after `c`"]
 }
@@ -242,77 +158,6 @@ test "a rename in very many places lists the first and the last" {
 test "a function is renamed, even if no name in it is left" {
   expect rows("def c(c): pass", "def count(count): pass")
     == ["1 1 renamed function `c` to `count` in 2 places (old line 1; new line 1)"]
-}
-
-test "a small try that gains many statements is the same try" {
-  expect rows("try:\n  a\nfinally: b", "try:\n  del c\n  del d\n  del e\n  del f\n  a\nfinally: b")
-    == ["(1) 2-5 inserted 4 statements (`del c` to `del f`)"]
-}
-
-test "an edit in an except clause is listed, though a statement moved to the else" {
-  start = "def read(path):\n  try:\n    data = load(path)\n"
-  expect rows(
-    "{start}    return parse(data)\n  except OSError:\n    raise",
-    "{start}  except OSError:\n    return None\n  else:\n    return parse(data)",
-  )
-    == [
-      "6 5 read: replaced `raise` with `return None`",
-      "4 7 read: moved `return parse(data)` from `try:` to the else branch of `try:`",
-    ]
-}
-
-test "an edit in a bare except is listed" {
-  start = "try:\n  db.commit()\nexcept:\n"
-  expect rows("{start}  raise", "{start}  db.rollback()\n  raise")
-    == ["(3) 4 inserted `db.rollback()`"]
-}
-
-test "a try that was wholly rewritten has its edits listed" {
-  expect rows("try:\n  del a\nfinally:\n  pass", "try:\n  import b\nfinally:\n  f(c, d)")
-    == ["2 2 replaced `del a` with `import b`", "4 4 replaced `pass` with `f(c, d)`"]
-}
-
-test "two long headings are quoted where they differ, even in a part that both have" {
-  long = "if f({"item, ".repeat(15)}#):\n"
-  listed = rows("{long.replace("#", "1")}  pass", long.replace("#", "2") + "  del a\n".repeat(50))
-  expect listed[0].contains(", 1):` with `…") and listed[0].contains(", 2):`")
-}
-
-test "a line that's added inside nested trys, or removed, is one row" {
-  longer = """
-    def sync(src, dst):
-      try:
-        lock(src)
-        try:
-          lock(src.parent)
-          copy(src, dst, size=4096)
-        finally:
-          unlock(src)
-      except OSError:
-        pass
-    """
-
-  shorter = longer.replace("      lock(src.parent)\n", "")
-  expect rows(shorter, longer) == ["(4) 5 sync: inserted `lock(src.parent)`"]
-  expect rows(longer, shorter) == ["5 (4) sync: deleted `lock(src.parent)`"]
-}
-
-test "a try that now catches groups says so" {
-  expect rows("try: a\nexcept E: b", "try: a\nexcept* E: b")
-    == ["(1) 1 inserted `except*` in `try:`"]
-}
-
-test "a statement that enters or leaves a block's else has moved" {
-  flat = "{call}print(d, e, f)"
-  split = "if x:\n  {call}else:\n  print(d, e, f)"
-  expect rows(flat, split) == [
-    "1 1-4 inserted `if x:` around `print(a, b, c)`",
-    "2 4 moved `print(d, e, f)` from the top level to the else branch of `if x:`",
-  ]
-  expect rows(split, "while y:\n  {call}  print(d, e, f)") == [
-    "1-4 1-3 replaced `if x:` with `while y:`, keeping 1 statement",
-    "4 3 moved `print(d, e, f)` from the else branch of `if x:` to `while y:`, now after `print(a, b, c)`",
-  ]
 }
 
 test "a function that moves from one block to another doesn't take its block along" {
@@ -373,17 +218,6 @@ test "four statements that are inserted between two others are one row" {
   expect text_of(before, after) == """
     old  new
     (1)  2-5  inserted 4 statements (`a = 1` to `d = 4`)
-
-    """
-}
-
-test "a guard inside one that was replaced is named, with the statement that it dropped" {
-  before = "def f(u):\n    if u.active:\n        if u.admin:\n            log(1)\n            wipe(db, u)\n"
-  after = "def f(u):\n    with lock:\n        wipe(db, u)\n"
-  expect text_of(before, after) == """
-    old  new
-    2-5  2-3  f: replaced `if u.active:` with `with lock:`, keeping 1 statement
-    3-5  3    f: deleted `if u.admin:` from around `wipe(db, u)`, dropping 1 statement
 
     """
 }

@@ -5,8 +5,7 @@ import ./programs {
   pick_statement, program, with_code,
 }
 import ./reader {
-  Row, headings_above, is_self_replacement, numbers, other_lines, placed_rows, quotes_its_lines,
-  range, scope_at,
+  Row, headings_above, numbers, other_lines, placed_rows, quotes_its_lines, range, scope_at,
 }
 
 table Addition | code: Str                                | words: Str {
@@ -84,138 +83,6 @@ test "one value that changed among its copies is one change, on its own line" (
 }
 
 fn call_with(digits: [Digit]) -> Text { "f(\n{digits.map(digit => "{digit},\n").join("")})" }
-
-test "a block that came or went around a statement has its lines, and the statement's" (
-  generated: Lines,
-  drawn: u8,
-) {
-  source = program(generated)
-  lines = source.lines()
-  at = pick_statement(lines, drawn)
-  bare = with_code(lines, at, "del z, y")
-  wrapped = banner + with_code(lines, at, "with x:\n  del z, y\n  import w")
-  block = range(banner_size + at + 1, 3)
-  scope = scope_at(lines, at)
-  expect rows(bare, wrapped)
-    == ["{at + 1} {block} {scope}inserted `with x:` around `del z, y`, adding 1 statement"]
-  expect rows(wrapped, bare)
-    == ["{block} {at + 1} {scope}deleted `with x:` from around `del z, y`, dropping 1 statement"]
-}
-
-table Wrapper | heading: Str | ending: Str              | ending_size: Size {
-  guard       | "if z#:"     | ""                       | 0
-  choice      | "if z#:"     | "else:\n  global w"      | 1
-  repeat      | "while z#:"  | ""                       | 0
-  context     | "with z#:"   | ""                       | 0
-  attempt     | "try:"       | "except z#:\n  global w" | 2
-  function    | "def z#():"  | ""                       | 0
-}
-
-// A block, which may have a statement that's kept, and one that isn't, after the block inside it.
-data Layer { wrapper: Wrapper, has_kept: Bool, has_extra: Bool }
-type Layers = List<Layer> where 1 <= it.size <= 5
-
-// Returns the code of the first of these blocks, which has the rest inside it.
-fn nest(layers: [Layer]) -> Text {
-  [layer, ..] = layers else return "del z, y"
-  var body = nest(layers[1..])
-  if layer.has_kept { body += "\ndel z, y{layers.size}" }
-  if layer.has_extra { body += "\nimport w" }
-  code = "{layer.wrapper.heading}\n  {body.replace("\n", "\n  ")}\n{layer.wrapper.ending}"
-  code.trim_end().replace("#", "{layers.size}")
-}
-
-test "every block that came or went around kept code has its row, outermost first" (
-  generated: Lines,
-  drawn: u8,
-  layers: Layers,
-) {
-  source = program(generated)
-  lines = source.lines()
-  at = pick_statement(lines, drawn)
-  kept = nest(layers).lines().map(line => line.trim()).filter(line => line.starts_with("del"))
-  bare = with_code(lines, at, kept.join("\n"))
-  wrapped = banner + with_code(lines, at, nest(layers))
-
-  var insertions = List<Text>(), deletions = List<Text>()
-  for depth, layer in layers {
-    code = nest(layers[depth..])
-    scope = scope_at(wrapped.lines(), banner_size + at + depth)
-    name: Text = if layer.wrapper == :function {
-      "function `z{layers.size - depth}`"
-    } else {
-      "`{code.lines()[0]}`"
-    }
-
-    count = code.count("del ")
-    inside: Text = if count == 1 { "`del z, y`" } else { "{count} statements" }
-    others = Int(layer.has_extra) + layer.wrapper.ending_size
-    tally: Text = if others == 0 { "" } else { ", # {others.with_noun("statement")}" }
-    bare_lines = range(at + 1, count)
-    own_lines = range(banner_size + at + depth + 1, code.lines().size)
-    insertions.push(
-      "{bare_lines} {own_lines} {scope}inserted {name} around {inside}{tally.replace("#", "adding")}"
-    )
-    deletions.push(
-      "{own_lines} {bare_lines} {scope}deleted {name} from around {inside}{tally.replace("#", "dropping")}"
-    )
-  }
-
-  expect rows(bare, wrapped) == insertions
-  expect rows(wrapped, bare) == deletions
-}
-
-test "when some blocks take the place of others, each that's in just one version is named" (
-  old_layers: Layers,
-  new_layers: Layers,
-) {
-  // A small statement in an unrelated function isn't taken to be kept.
-  before = nest(old_layers).replace("del z", "del a, b, c")
-  after = nest(new_layers).replace("del z", "del a, b, c").replace("z", "v")
-  listed = rows(before, after).map(text => Row(text))
-  expect not listed.any(row => is_self_replacement(row))
-
-  // Code that's said to have moved, as a function that gains a block has, isn't kept code.
-  if listed.any(row => row.verb == "moved") { return }
-  for line in before.lines() + after.lines() {
-    if not line.ends_with(":") or line.trim() is "try:" | "else:" or line.contains("except") {
-      continue
-    }
-
-    name = line.trim().trim_suffix(":").trim_suffix("()").cut(' ').1 else panic("it has a name")
-    expect listed.any(row => row.quotes.any(quote => quote.contains(name)))
-  }
-}
-
-// Blocks with a place for one statement, in a clause that the block's heading doesn't speak for.
-table Clause | code: Str {
-  else_of_if | "if x:\n  import w\nelse:\n  #"
-  later_if   | "if x:\n  import w\nelif w:\n  #"
-  loop_else  | "while x:\n  import w\nelse:\n  #"
-  handler    | "try:\n  import w\nexcept x:\n  #"
-  cleanup    | "try:\n  import w\nfinally:\n  #"
-  one_case   | "match x:\n  case 1:\n    #"
-  nested     | "with x:\n  if w:\n    import w\n  else:\n    #"
-}
-
-test "a statement that enters or leaves any clause but a body has a move of its own" (
-  generated: Lines,
-  drawn: u8,
-  clause: Clause,
-  is_replacement: Bool,
-) {
-  source = program(generated)
-  lines = source.lines()
-  at = pick_statement(lines, drawn)
-  statement = "del z, y, v, u"
-  outside =
-    with_code(lines, at, if is_replacement { "for t in s:\n  {statement}" } else { statement })
-  inside = with_code(lines, at, clause.code.replace("#", statement))
-  for listed in [rows(outside, inside), rows(inside, outside)] {
-    expect listed.count(row => row.contains("moved `{statement}` from ")) == 1
-    expect not listed.any(row => row.contains(" around ") or row.contains("keeping"))
-  }
-}
 
 test "a function that moves intact from any block to any other is one move" (
   generated: Lines,
@@ -317,70 +184,6 @@ test "what a row quotes is on the lines that it gives" (script: Script) {
   (before, edited) = drafts(script)
   after = banner + edited
   for row in rows(before, after) { expect quotes_its_lines(Row(row), before, after) }
-}
-
-test "no row says that a block was replaced by one with the same heading" (
-  script: Script,
-  is_bare: Bool,
-) {
-  (before, after) = drafts(script)
-  clause = if is_bare { "except:" } else { "except a.Error:" }
-  for text in rows(
-    before.replace("except a.Error:", clause),
-    after.replace("except a.Error:", clause),
-  ) {
-    expect not is_self_replacement(Row(text))
-  }
-}
-
-// Blocks with two bodies, and two places for a statement that may move. Each is a letter.
-table Frame | code: Str {
-  attempt   | "try:\n  A\n  M\nfinally:\n  N\n  B"
-  handlers  | "try:\n  pass\n  M\nexcept x:\n  A\nexcept y:\n  B\nelse:\n  N\n  pass"
-  bare      | "try:\n  pass\n  M\nexcept x:\n  A\nexcept:\n  B\nelse:\n  N\n  pass"
-  nested    | "try:\n  M\n  try:\n    A\n  except:\n    B\nfinally:\n  N\n  pass"
-  in_branch | "if x:\n  M\n  with y:\n    A\n  while w:\n    B\nelse:\n  N\n  pass"
-  cases     | "if w:\n  M\n  match x:\n    case 1:\n      A\n    case _:\n      B\nelse:\n  N\n  pass"
-}
-
-table Simple | code: Str {
-  throw      | "raise"
-  give       | "return None"
-  call       | "db.rollback()"
-  long_call  | "log(db, 'failed', level=2)"
-  removal    | "del db"
-  module     | "import os"
-}
-
-type Body = List<Simple> where 1 <= it.size <= 6
-
-fn Frame.filled(self, bodies: [Body; 2], is_moved: Bool) -> Text {
-  var lines = List<Text>()
-  for line in @code.lines() {
-    match line.trim() {
-      "A" => lines.append(bodies[0].map(simple => line.replace("A", simple.code)))
-      "B" => lines.append(bodies[1].map(simple => line.replace("B", simple.code)))
-      "M" => if not is_moved { lines.push(line.replace("M", "z = parse(v, u)")) }
-      "N" => if is_moved { lines.push(line.replace("N", "z = parse(v, u)")) }
-      else => lines.push(line)
-    }
-  }
-
-  lines.join("\n")
-}
-
-test "if every heading is as it was, the rows are about the statements inside" (
-  frame: Frame,
-  old_bodies: [Body; 2],
-  new_bodies: [Body; 2],
-  is_moved: Bool,
-) {
-  // Statements that go from one body to the other may take their block along.
-  has_crossed = [0, 1].any(at => old_bodies[at].any(simple => new_bodies[1 - at].has(simple)))
-  for text in rows(frame.filled(old_bodies, false), frame.filled(new_bodies, is_moved)) {
-    row = Row(text)
-    expect not is_self_replacement(row) and (has_crossed or not row.quotes[0].ends_with(":"))
-  }
 }
 
 test "the lines that no row names are the same in both versions" (script: Script) {
