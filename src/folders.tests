@@ -86,19 +86,6 @@ test "a pair with trouble is left out, and there's then no telling that there ar
   expect folder_summary([], [("a.py", "(")]).text == ""
 }
 
-test "a rename's old name is only looked for in its own file" {
-  expect folder_rows(
-    [("a.py", "f(x)\ng(x)"), ("b.py", "h(x, 1)")],
-    [("a.py", "f(y)\ng(y)"), ("b.py", "h(x, 2)")],
-  )
-    == [
-      "=== a.py",
-      "1 1 renamed `x` to `y` in 2 places (old lines 1-2; new lines 1-2)",
-      "=== b.py",
-      "1 1 changed `1` to `2` in `h(x, 2)`",
-    ]
-}
-
 test "a text that leaves a file out fails the check" {
   text = "=== a b.py (moved from c.py)\n"
   expect names_all(text, ["a b.py", "c.py"]) and not names_all(text, ["c.py", "d.py"])

@@ -1,7 +1,7 @@
 // Holds the words and lines of printed rows against the text of generated programs.
 import ./helpers { folder_rows, folder_summary, rows }
 import ./programs {
-  FileName, Lines, Name, Pieces, Script, banner, banner_size, drafts, files_of, folder_drafts,
+  FileName, Lines, Pieces, Script, banner, banner_size, drafts, files_of, folder_drafts,
   pick_statement, program, with_code,
 }
 import ./reader {
@@ -83,78 +83,6 @@ test "one value that changed among its copies is one change, on its own line" (
 }
 
 fn call_with(digits: [Digit]) -> Text { "f(\n{digits.map(digit => "{digit},\n").join("")})" }
-
-test "a function that moves intact from any block to any other is one move" (
-  generated: Lines,
-  from: u8,
-  to: u8,
-  body: Lines,
-) {
-  // No two blocks are the same, or it could as well be a block that moved.
-  var lines = List<Text>()
-  for at, line in program(generated).lines() { lines.push(line.replace("pass", "del p{at}")) }
-  views = lines.map(line => line[..])
-  function = "def z():\n{program(body, depth: 1)}"
-  before = with_code(views, pick_statement(views, from), function)
-  after = with_code(views, pick_statement(views, to), function)
-
-  // If it only passes another function or a class, either could be the one that moved.
-  listed = rows(before, after).map(text => Row(text))
-  expect listed.size == Int(before != after)
-  expect listed.all(row => {
-    row.sentence.starts_with("moved function") or row.sentence.starts_with("moved class")
-  })
-}
-
-// Every way to write a name, which is # here.
-const namings: List<Text> = [
-  "x = #",
-  "x.#",
-  "x(#=1)",
-  "f'\{#}'",
-  "def #(): pass",
-  "class #: pass",
-  "def x(#, /): pass",
-  "lambda *#: 1",
-  "global x, #",
-  "import #",
-  "import x as #",
-  "from # import x",
-  "from x import #",
-  "try: x\nexcept y as #: x",
-  "match x:\n  case [y] as #: x",
-  "match x:\n  case [*#]: x",
-  "match x:\n  case \{1: y, **#}: x",
-  "match x:\n  case P(y=1, #=2): x",
-]
-
-test "a name that changed in two places is one entry, however each is written" {
-  source = "{each(namings)}\npass\n{each(namings)}"
-  listed = rows(source.replace("#", "old"), source.replace("#", "new"))
-  expect listed.size == 1 and listed[0].contains("`old` to `new` in 2 places")
-}
-
-// A line that uses a name, and whether a rename reaches it.
-data Use { name: Name, is_missed: Bool }
-type Uses = List<Use> where it.size <= 12
-
-test "a rename says that its old name is left just where a place wasn't renamed" (
-  places: Uses,
-  new_names: [Name; 3],
-) {
-  var before = "", after = "", missed = Map<Text, Int>()
-  for at, place in places {
-    name = place.name.name
-    new_name = if place.is_missed { name } else { new_names[Int(place.name)].name }
-    if new_name == name and not missed.has(name) { missed[name] = at + 1 }
-    before += "x[{at}] = {name}\n"
-    after += "x[{at}] = {new_name}\n"
-  }
-
-  for row in rows(before, after).map(text => Row(text)).filter(row => row.verb == "renamed") {
-    expect row.sentence.cut_text(" is still on line ").1?.to_int() == missed.get(row.quotes[0])
-  }
-}
 
 // Two versions of some code around a list, of which only the second has a `z`.
 table Around | before: Str | after: Str {

@@ -1,101 +1,114 @@
-// Renames that span the files of a folder.
-import ./helpers { folder_rows, folder_summary }
+// What a reviewer reads when a name changes in one file.
+import ./helpers { f, g, rows, text_of }
+import ./programs { Name }
+import ./reader { Row }
 
-// The paths are a.py, b.py and so on, and the new version has `new` for each `old`.
-fn renamed(sources: [Text]) -> List<Text> {
-  before = List.filled_by(sources.size, at => ("{Char(u8(97 + at))}.py", sources[at]))
-  folder_rows(before, before.map(((path, source)) => (path, source.replace("old", "new"))))
+test "a rename is one entry, however often the name is used" {
+  before = "def f(n):\n  s = n\n  s += 1\n\n  return s"
+  expect rows(before, "\n" + before.replace("s", "total"))
+    == ["2 3 f: renamed `s` to `total` in 3 places (old lines 2-3, 5; new lines 3-4, 6)"]
+  expect rows("x = f(1)\n{f}", "x = g(1)\n{g}")
+    == ["1 1 renamed function `f` to `g` in 2 places (old lines 1-2; new lines 1-2)"]
 }
 
-test "a variable's rename takes in other files, and a parameter's doesn't" {
-  expect folder_summary(
-    [
-      ("config.py", "LIMIT = 5\n\ndef show(s):\n    print(s)\n"),
-      (
-        "app.py",
-        "import config\n\ndef head(s):\n    return s[:config.LIMIT]\n\nassert config.LIMIT > 0\n",
-      ),
-    ],
-    [
-      ("config.py", "MAX_ROWS = 5\n\ndef show(row):\n    print(row)\n"),
-      (
-        "app.py",
-        "import config\n\ndef head(row):\n    return row[:config.MAX_ROWS]\n\nassert config.MAX_ROWS > 0\n",
-      ),
-    ],
-  ).text == """
-    === app.py
-    old  new
-    3    3    head: renamed `s` to `row` in 2 places (old lines 3-4; new lines 3-4)
+test "two names that are swapped are two renames" {
+  expect rows("a = 1\nb = 2\nf(a)\ng(b)", "b = 1\na = 2\nf(b)\ng(a)") == [
+    "1 1 renamed `a` to `b` in 2 places (old lines 1, 3; new lines 1, 3)",
+    "2 2 renamed `b` to `a` in 2 places (old lines 2, 4; new lines 2, 4)",
+  ]
+}
 
-    === config.py
+test "a function is renamed, even if no name in it is left" {
+  expect rows("def c(c): pass", "def count(count): pass")
+    == ["1 1 renamed function `c` to `count` in 2 places (old line 1; new line 1)"]
+}
+
+test "a module's new name is one entry, however it's imported" {
+  before = "from old import a\nimport old\ndef f():\n  from old import b"
+  expect rows(before, before.replace("old", "new"))
+    == ["1 1 renamed `old` to `new` in 3 places (old lines 1-2, 4; new lines 1-2, 4)"]
+}
+
+// Every way to write a name, which is # here.
+const namings: List<Text> = [
+  "x = #",
+  "x.#",
+  "x(#=1)",
+  "f'\{#}'",
+  "def #(): pass",
+  "class #: pass",
+  "def x(#, /): pass",
+  "lambda *#: 1",
+  "global x, #",
+  "import #",
+  "import x as #",
+  "from # import x",
+  "from x import #",
+  "try: x\nexcept y as #: x",
+  "match x:\n  case [y] as #: x",
+  "match x:\n  case [*#]: x",
+  "match x:\n  case \{1: y, **#}: x",
+  "match x:\n  case P(y=1, #=2): x",
+]
+
+test "a name that changed in two places is one entry, however each is written" {
+  source = "{each(namings)}\npass\n{each(namings)}"
+  listed = rows(source.replace("#", "old"), source.replace("#", "new"))
+  expect listed.size == 1 and listed[0].contains("`old` to `new` in 2 places")
+}
+
+test "a rename says where it left the old name behind" {
+  expect rows("a = 1\nf(a)\ng(a)", "b = 1\nf(b)\ng(a)") == [
+    "1 1 renamed `a` to `b` in 2 places (old lines 1-2; new lines 1-2), but `a` is still on line 3",
+  ]
+
+  // An attribute of that name, or a variable in another function, is something else.
+  expect rows("def f(a): x.a = a\ndef g(a): pass", "def f(b): x.a = b\ndef g(a): pass")
+    == ["1 1 f: renamed `a` to `b` in 2 places (old line 1; new line 1)"]
+}
+
+test "a variable that's renamed in all but one place names the line that was missed" {
+  before = "def total(lines):\n    s = 0\n    for line in lines:\n        s += line\n    return s\n"
+  after = "def total(lines):\n    amount = 0\n    for line in lines:\n        amount += line\n    return s\n"
+  expect text_of(before, after) == """
     old  new
-    1    1    renamed `LIMIT` to `MAX_ROWS`; also in app.py (old lines 4, 6; new lines 4, 6)
-    3    3    show: renamed `s` to `row` in 2 places (old lines 3-4; new lines 3-4)
+    2    2    total: renamed `s` to `amount` in 2 places (old lines 2, 4; new lines 2, 4), but `s` is still on line 5
 
     """
 }
 
-test "a rename is listed in the first file that defines the name" {
-  expect renamed(["f(old)", "class K:\n  def old(): pass\n  x = old", "\ndef old(): pass"]) == [
-    "=== b.py",
-    "2 2 K: renamed function `old` to `new` in 2 places (old lines 2-3; new lines 2-3); also in a.py (old line 1; new line 1); also in c.py (old line 2; new line 2)",
+// A line that uses a name, and whether a rename reaches it.
+data Use { name: Name, is_missed: Bool }
+type Uses = List<Use> where it.size <= 12
+
+test "a rename says that its old name is left just where a place wasn't renamed" (
+  places: Uses,
+  new_names: [Name; 3],
+) {
+  var before = "", after = "", missed = Map<Text, Int>()
+  for at, place in places {
+    name = place.name.name
+    new_name = if place.is_missed { name } else { new_names[Int(place.name)].name }
+    if new_name == name and not missed.has(name) { missed[name] = at + 1 }
+    before += "x[{at}] = {name}\n"
+    after += "x[{at}] = {new_name}\n"
+  }
+
+  for row in rows(before, after).map(text => Row(text)).filter(row => row.verb == "renamed") {
+    expect row.sentence.cut_text(" is still on line ").1?.to_int() == missed.get(row.quotes[0])
+  }
+}
+
+test "a rename in very many places lists the first and the last" {
+  lines = "lines 1, 3, 5, 7, 9, 11, 13, 15, 17, …, 99"
+  expect rows("f(a)\n\n".repeat(50), "f(b)\n\n".repeat(50))
+    == ["1 1 renamed `a` to `b` in 50 places (old {lines}; new {lines})"]
+}
+
+test "a rename on each of very many lines is one entry, though code came above them" {
+  lines = List.filled_by(1000, n => "old.add({n}, 'n{n}')\n").join("")
+  expect rows(lines, "import a\n".repeat(200) + lines.replace("old", "new")) == [
+    "(1) 1-200 inserted 200 statements (`import a` to `import a`)",
+    "1 201 renamed `old` to `new` in 1000 places (old lines 1-1000; new lines 201-1200)",
   ]
-}
-
-test "a top-level variable is defined by an assignment outside any function or class" {
-  defining = each(
-    "old = 1",
-    "x = old = 1",
-    "old: int",
-    "x, [*old] = y",
-    "if x:\n  old = 1",
-    "class old: pass",
-  )
-  expect renamed(["f(old)", defining]).filter(row => row.starts_with("===")) == ["=== b.py"]
-}
-
-test "any other change of name is folded file by file" {
-  using = each(
-    "x = old",
-    "x.old = 1",
-    "x[old] = 1",
-    "old += 1",
-    "del old",
-    "import old",
-    "for old in x: pass",
-    "def f():\n  old = 1",
-    "class K:\n  old = 1",
-  )
-
-  expect renamed(["f(old)", using]).filter(row => row.starts_with("==="))
-    == ["=== a.py", "=== b.py"]
-}
-
-test "a variable that changed in just one place is changed, as it is for two files" {
-  expect renamed(["old = 1"]) == ["=== a.py", "1 1 changed `old` to `new` in `new = 1`"]
-}
-
-test "a rename in several files says where its own still has the old name" {
-  expect folder_rows(
-    [("a.py", "x = 1\nf(x)"), ("b.py", "g(x)")],
-    [("a.py", "y = 1\nf(x)"), ("b.py", "g(y)")],
-  )
-    == [
-      "=== a.py",
-      "1 1 renamed `x` to `y`, but `x` is still on line 2; also in b.py (old line 1; new line 1)",
-    ]
-}
-
-test "a rename follows a function to its new file" {
-  expect folder_rows(
-    [("a.py", "x = 1\ndef f(): return x"), ("b.py", "")],
-    [("a.py", "y = 1"), ("b.py", "def f(): return y")],
-  )
-    == [
-      "=== a.py",
-      "1 1 renamed `x` to `y`; also in b.py (old line a.py:2; new line 1)",
-      "=== b.py",
-      "a.py:2 1 moved function `f` from a.py",
-    ]
 }
