@@ -1,6 +1,8 @@
 // Whole comparisons of folders, as a reviewer would read them.
 import system
 import ./helpers { folder_rows, folder_summary }
+import ./programs { Pieces, files_of, folder_drafts }
+import ./reader { Row, quotes_its_lines }
 
 test "each file with entries has a section, and reformatting is counted once" {
   summary = folder_summary(
@@ -89,4 +91,36 @@ test "a pair with trouble is left out, and there's then no telling that there ar
 test "a text that leaves a file out fails the check" {
   text = "=== a b.py (moved from c.py)\n"
   expect names_all(text, ["a b.py", "c.py"]) and not names_all(text, ["c.py", "d.py"])
+}
+
+test "just the files that came, went or changed are named" (pieces: Pieces, is_renamed: Bool) {
+  (before, after) = folder_drafts(pieces, is_renamed)
+  summary = folder_summary(files_of(before), files_of(after))
+  expect summary.has_edits == (before != after)
+  for path in before.keys() + after.keys() {
+    expect summary.text.contains(path) == (before.get(path) != after.get(path))
+    if before.has(path) != after.has(path) {
+      expect summary.text.lines().count(line => line.starts_with("===") and line.contains(path))
+        == 1
+    }
+  }
+}
+
+test "what a row quotes is in the files that it gives" (pieces: Pieces, is_renamed: Bool) {
+  (before, after) = folder_drafts(pieces, is_renamed)
+  var old_path = "", new_path = ""
+  for text in folder_rows(files_of(before), files_of(after)) {
+    if text.strip_prefix("=== ") is some(heading) {
+      new_path = heading.cut(' ').0
+      old_path = heading.cut_text("(moved from ").1?.trim_suffix(")") else new_path
+    } else if not text.starts_with("No edits") and not text.starts_with("Only the layout") {
+      (path, row): (Text, Row) = if text[1..].starts_with(".py:") {
+        (text[..4], Row(text[5..]))
+      } else {
+        (old_path, Row(text))
+      }
+
+      expect quotes_its_lines(row, before.get(path) else "", after.get(new_path) else "")
+    }
+  }
 }

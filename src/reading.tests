@@ -1,12 +1,7 @@
-// Holds the words and lines of printed rows against the text of generated programs.
-import ./helpers { folder_rows, folder_summary, rows }
-import ./programs {
-  FileName, Lines, Pieces, Script, banner, banner_size, drafts, files_of, folder_drafts,
-  pick_statement, program, with_code,
-}
-import ./reader {
-  Row, headings_above, numbers, other_lines, placed_rows, quotes_its_lines, range, scope_at,
-}
+// Holds the words and lines of the rows for two files against the text of generated programs.
+import ./helpers { rows }
+import ./programs { Lines, Script, banner, banner_size, drafts, pick_statement, program, with_code }
+import ./reader { Row, headings_above, numbers, other_lines, quotes_its_lines, range, scope_at }
 
 table Addition | code: Str                                | words: Str {
   statement    | "del z"                                  | "`del z`"
@@ -131,79 +126,4 @@ test "the lines that no row names are the same in both versions" (script: Script
   }
 
   expect other_lines(before, old_named) == other_lines(after, new_named)
-}
-
-test "just the files that came, went or changed are named" (pieces: Pieces, is_renamed: Bool) {
-  (before, after) = folder_drafts(pieces, is_renamed)
-  summary = folder_summary(files_of(before), files_of(after))
-  expect summary.has_edits == (before != after)
-  for path in before.keys() + after.keys() {
-    expect summary.text.contains(path) == (before.get(path) != after.get(path))
-    if before.has(path) != after.has(path) {
-      expect summary.text.lines().count(line => line.starts_with("===") and line.contains(path))
-        == 1
-    }
-  }
-}
-
-test "what a row quotes is in the files that it gives" (pieces: Pieces, is_renamed: Bool) {
-  (before, after) = folder_drafts(pieces, is_renamed)
-  var old_path = "", new_path = ""
-  for text in folder_rows(files_of(before), files_of(after)) {
-    if text.strip_prefix("=== ") is some(heading) {
-      new_path = heading.cut(' ').0
-      old_path = heading.cut_text("(moved from ").1?.trim_suffix(")") else new_path
-    } else if not text.starts_with("No edits") and not text.starts_with("Only the layout") {
-      (path, row): (Text, Row) = if text[1..].starts_with(".py:") {
-        (text[..4], Row(text[5..]))
-      } else {
-        (old_path, Row(text))
-      }
-
-      expect quotes_its_lines(row, before.get(path) else "", after.get(new_path) else "")
-    }
-  }
-}
-
-test "a part that takes in every file gives the same answer as none" (
-  pieces: Pieces,
-  is_renamed: Bool,
-  is_broken: Bool,
-) {
-  (before, after) = folder_drafts(pieces, is_renamed)
-  old_files = files_of(before)
-  var new_files = files_of(after)
-  if is_broken { new_files.push(("t.py", "(")) }
-  whole = folder_summary(old_files, new_files)
-  expect folder_summary(old_files, new_files, ["."]) == whole
-  expect folder_summary(old_files, new_files, (new_files + old_files).map(file => file.0)) == whole
-}
-
-test "a part has the whole account's rows about it, in their order, and nothing new" (
-  pieces: Pieces,
-  is_renamed: Bool,
-  first: FileName,
-  second: FileName,
-) {
-  (before, after) = folder_drafts(pieces, is_renamed)
-  only: List<Text> = ["{first.name}.py", "{second.name}.py"]
-  summary = folder_summary(files_of(before), files_of(after), only)
-  changed = only.filter(path => before.get(path) != after.get(path))
-  expect summary.has_edits == not changed.is_empty()
-  expect changed.all(path => summary.text.contains(path))
-  if changed.is_empty() { expect summary.text == "No edits.\n" }
-
-  listed = placed_rows(folder_rows(files_of(before), files_of(after), only))
-  var found = 0
-  for (heading, row) in placed_rows(folder_rows(files_of(before), files_of(after))) {
-    if listed.get(found) == (heading, row) {
-      found += 1
-    } else {
-      is_other_file = row[1..].starts_with(".py (")
-      expect not only.any(path => row.contains(path))
-      expect is_other_file or not only.any(path => heading.contains(path))
-    }
-  }
-
-  expect found == listed.size
 }

@@ -1,5 +1,7 @@
-// Changes that cross the edge of the part that `--only` takes in.
+// Which rows `--only` lists, above all for changes that cross the edge of its part.
 import ./helpers { folder_rows, folder_summary }
+import ./programs { FileName, Pieces, files_of, folder_drafts }
+import ./reader { placed_rows }
 
 const clean = "def clean(text):\n    return text.strip()[:80]\n"
 
@@ -106,4 +108,47 @@ test "a function that left the part is listed with its edit, and its new file's 
     pkg/a.py:3    3    clean: changed `80` to `79` in `return text.strip()[:79]`
 
     """
+}
+
+test "a part that takes in every file gives the same answer as none" (
+  pieces: Pieces,
+  is_renamed: Bool,
+  is_broken: Bool,
+) {
+  (before, after) = folder_drafts(pieces, is_renamed)
+  old_files = files_of(before)
+  var new_files = files_of(after)
+  if is_broken { new_files.push(("t.py", "(")) }
+  whole = folder_summary(old_files, new_files)
+  expect folder_summary(old_files, new_files, ["."]) == whole
+  expect folder_summary(old_files, new_files, (new_files + old_files).map(file => file.0)) == whole
+}
+
+test "a part has the whole account's rows about it, in their order, and nothing new" (
+  pieces: Pieces,
+  is_renamed: Bool,
+  first: FileName,
+  second: FileName,
+) {
+  (before, after) = folder_drafts(pieces, is_renamed)
+  only: List<Text> = ["{first.name}.py", "{second.name}.py"]
+  summary = folder_summary(files_of(before), files_of(after), only)
+  changed = only.filter(path => before.get(path) != after.get(path))
+  expect summary.has_edits == not changed.is_empty()
+  expect changed.all(path => summary.text.contains(path))
+  if changed.is_empty() { expect summary.text == "No edits.\n" }
+
+  listed = placed_rows(folder_rows(files_of(before), files_of(after), only))
+  var found = 0
+  for (heading, row) in placed_rows(folder_rows(files_of(before), files_of(after))) {
+    if listed.get(found) == (heading, row) {
+      found += 1
+    } else {
+      is_other_file = row[1..].starts_with(".py (")
+      expect not only.any(path => row.contains(path))
+      expect is_other_file or not only.any(path => heading.contains(path))
+    }
+  }
+
+  expect found == listed.size
 }
