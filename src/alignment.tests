@@ -21,7 +21,7 @@ test "as few nodes as possible move" {
   expect moved_lines(f + g + call, call + f + g) == [3]
 }
 
-test "of two that swap, it's the function that moves" {
+test "of a function and a call that swap, it's the function that moves" {
   expect moved_lines(f + call, call + f) == [1] and moved_lines(call + f, f + call) == [2]
 }
 

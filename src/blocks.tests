@@ -255,7 +255,7 @@ test "a try that was wholly rewritten has its edits listed" {
     == ["2 2 replaced `del a` with `import b`", "4 4 replaced `pass` with `f(c, d)`"]
 }
 
-test "a try that now catches groups says so" {
+test "a try whose except becomes except* has a row for that" {
   expect rows("try: a\nexcept E: b", "try: a\nexcept* E: b")
     == ["(1) 1 inserted `except*` in `try:`"]
 }

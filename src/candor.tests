@@ -33,7 +33,7 @@ fn sample_passes(index: Int, alter: fn(edit Entry)) -> Bool {
   passes("\n" + samples[index].0, "\n" + samples[index].1, alter)
 }
 
-test "a true entry passes" {
+test "the check of an entry's words passes a true entry of each action" {
   expect sample_passes(each(0..samples.size), _ => {})
 }
 

@@ -59,7 +59,7 @@ test "neighbors that came, went or moved together are one entry" {
     == ["1-2 5-6 moved 2 statements (`del x` to `pass`), now after `d = 4`"]
 }
 
-test "a short run, or one of functions, has an entry for each" {
+test "fewer than four inserted neighbors, or functions that moved together, have an entry each" {
   expect rows("", "a\nb\nif c: d")
     == ["(1) 1 inserted `a`", "(1) 2 inserted `b`", "(1) 3 inserted `if c:` and its body"]
   expect rows(f + g + "a\nb\nc\n", "a\nb\nc\n" + f + g)

@@ -19,7 +19,7 @@ test "a branch that came or went is one entry" {
     == "old  new\n(7)  8-9  seconds: inserted `elif unit == 'd':` and its body\n"
 }
 
-test "a first branch says so, and its neighbor's keyword is no change" {
+test "a row for a chain's first branch says so, and its neighbor's keyword is no change" {
   ending = "`if unit == 's':` and its body, at the head of the chain\n"
   expect text_of(seconds([m, h, d]), seconds([s, m, h, d]))
     == "old  new\n(1)  2-3  seconds: inserted {ending}"
@@ -54,7 +54,7 @@ test "an else that holds only an if is the same as an elif" {
     == "No edits.\n\nOnly the layout or comments changed in 1 statement.\n"
 }
 
-test "edits in the other branches are reported where they are" {
+test "beside a branch that came or went, edits in the others are reported where they are" {
   expect text_of(seconds([s, m, h, d]), seconds([s, h, d.replace("86400", "86000")])) == """
     old  new
     4-5  (3)  seconds: deleted `elif unit == 'm':` and its body
@@ -304,9 +304,9 @@ fn neighbor_code(neighbor: Neighbor, before: [Text], after: [Text]) -> List<Text
 
 // Two files that differ only in a chain, which starts on the same line in both. Its rows name the
 // scope, as in "f.f: ".
-data Drafts { before: Text, after: Text, first_line: Int, scope: Text }
+data ChainDrafts { before: Text, after: Text, first_line: Int, scope: Text }
 
-fn drafts(before: [Branch], after: [Branch], setting: Setting) -> Drafts {
+fn chain_drafts(before: [Branch], after: [Branch], setting: Setting) -> ChainDrafts {
   old_chain = chain_code(before, setting.ending)
   new_chain = chain_code(after, setting.ending)
   var above = neighbor_code(setting.above, old_chain, new_chain)
@@ -326,7 +326,7 @@ fn drafts(before: [Branch], after: [Branch], setting: Setting) -> Drafts {
 
   indent = "  ".repeat(setting.blocks.size)
   functions = setting.blocks.filter(block => block == :function).map(_ => Text("f"))
-  Drafts {
+  ChainDrafts {
     before: (above + indented(old_chain, indent) + below).join("\n"),
     after: (above + indented(new_chain, indent) + below).join("\n"),
     first_line: above.size + 1,
@@ -362,7 +362,7 @@ test "adding or removing any branch of any chain is one entry, with that branch'
 ) {
   var longer: List<Branch> = shorter
   longer.insert(Int(place) % (shorter.size + 1), extra)
-  files = drafts(shorter, longer, setting)
+  files = chain_drafts(shorter, longer, setting)
 
   // Of several branches in a row that are the same, any could be the new one.
   var accounts = List<(List<Text>, List<Text>)>()
@@ -402,7 +402,8 @@ test "moving any branch of any chain is one entry, with that branch's lines" (
   var before: List<Branch> = others, after: List<Branch> = others
   before.insert(Int(places.0) % (others.size + 1), moved)
   after.insert(Int(places.1) % (others.size + 1), moved)
-  files = drafts(before, after, Setting { ending, above: :statement, below: :nothing, blocks })
+  files =
+    chain_drafts(before, after, Setting { ending, above: :statement, below: :nothing, blocks })
 
   // Another branch's move can come to the same thing.
   var accounts = List<List<Text>>()
@@ -451,7 +452,7 @@ test "a function's one new branch is one entry, whatever its chain, beside anoth
 ) {
   var longer: List<Branch> = shorter
   longer.insert(Int(place) % (shorter.size + 1), extra)
-  files = drafts(shorter, longer, setting)
+  files = chain_drafts(shorter, longer, setting)
   before = "def g():\n  {files.before.replace("\n", "\n  ")}\n"
   after = "def g():\n  {files.after.replace("\n", "\n  ")}\n"
   listed = rows_and_footer("{before}z = 1", "{after}z = 2")
@@ -545,7 +546,7 @@ test "a branch is one entry beside a rename and another edit in its function" (
   at = Int(place) % (shorter.size + 1)
   var longer: List<Branch> = shorter
   longer.insert(at, extra)
-  files = drafts(shorter, longer, setting)
+  files = chain_drafts(shorter, longer, setting)
   var short = files.before, long = files.after
   if is_in_longer {
     long = touched(long, touch, drawn, lines_of(longer, setting.ending, at, files.first_line))
@@ -585,10 +586,10 @@ test "a branch is one entry beside a rename and another edit in its function" (
 }
 
 // With more edits than that, branches are paired by their likeness.
-type Fate = intact | new_condition | new_value | new_statement
-type Fates = List<Fate> where 1 <= it.size <= 8
+type BranchFate = intact | new_condition | new_value | new_statement
+type BranchFates = List<BranchFate> where 1 <= it.size <= 8
 
-fn numbered_branch(number: Int, fate: Fate) -> Text {
+fn numbered_branch(number: Int, fate: BranchFate) -> Text {
   key = if fate == :new_condition { "other{number}" } else { "key{number}" }
   value = if fate == :new_value { 100 + number } else { number }
   added = if fate == :new_statement { "        del cache[{number}]\n" } else { "" }
@@ -596,7 +597,7 @@ fn numbered_branch(number: Int, fate: Fate) -> Text {
 }
 
 test "a branch is one entry, with its own lines, however many of the others were edited" (
-  fates: Fates,
+  fates: BranchFates,
   place: u8,
   has_else: Bool,
 ) {

@@ -55,7 +55,7 @@ test "a top-level variable is defined by an assignment outside any function or c
   expect renamed(["f(old)", defining]).filter(row => row.starts_with("===")) == ["=== b.py"]
 }
 
-test "any other change of name is folded file by file" {
+test "a changed name that no file defines at its top level has an entry in each file" {
   using = each(
     "x = old",
     "x.old = 1",

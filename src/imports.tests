@@ -82,7 +82,7 @@ test "nothing in a string before an import hides it" (decoys: Decoys, usage: Usa
   expect (imported_on("def load(): pass", source, :same) is none) == (usage.place is none)
 }
 
-test "only a name that was defined at the top level is looked for" {
+test "imports are only searched for a name that was defined at the top level" {
   source = "from util import load"
   expect imported_on(
     each("load = 1", "class load: pass", "if x:\n  def load(): pass"),
@@ -96,12 +96,12 @@ test "only a name that was defined at the top level is looked for" {
   ) is none
 }
 
-test "a file with the same bytes is never trouble, even if it has the name" {
+test "a file with the same bytes is never trouble, even if it imports a renamed name" {
   heading = each("print 'hi'", "# coding: nonsense", "# coding: rot13", "# coding: utf-16", "\0")
   expect imported_on("def load(): pass", "{heading}\nfrom util import load", :same) is none
 }
 
-test "the first place is named, and a variable with one change is then renamed" {
+test "the first import of an old name is named, and makes a rename of a variable's one change" {
   line = "from c import X\n"
   expect folder_rows(
     [("a.py", "\n" + line), ("c.py", "X = 1"), ("d.py", "")],

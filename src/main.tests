@@ -191,7 +191,7 @@ test "with --only, the exit code and the count of reformatted statements are abo
   })
 }
 
-test "it's enough for one folder to have the part" with scenarios {
+test "--only takes in a path that just one of the folders has" with scenarios {
   files: List<(Str, [u8])> = [
     ("new/fresh/a.py", "import os\n"),
     ("old/gone.py", "LIMIT = 3\n"),
@@ -289,7 +289,7 @@ test "trouble only counts in the part, or in a subfolder that the part is under"
 
 fn slip_message(path: Str) -> Text { "astdiff: --only \"{path}\" takes in no file to compare\n" }
 
-test "each path that takes in no file is named, and nothing else is printed" with scenarios {
+test "each --only path that takes in no file is named, and nothing else is printed" with scenarios {
   with_folders(() => {
     for path in ["old/notes.txt", "old/docs/notes.txt", "old/.cache/x.py"] { write_file(path, "") }
     slip = each("sbu", "su", "good", "", "/", "old/good.py", "notes.txt", "docs", ".cache")
@@ -298,14 +298,14 @@ test "each path that takes in no file is named, and nothing else is printed" wit
   })
 }
 
-test "slips are named once each, whatever their order" with scenarios {
+test "mistyped --only paths are named once each, whatever their order" with scenarios {
   with_folders(() => {
     expect run_command("--only y --only x --only y old new")
       == CommandResult { exit_code: 2, stderr: slip_message("x") + slip_message("y") }
   })
 }
 
-test "a dot is no slip, even if there's nothing to compare" with scenarios {
+test "--only . is never taken for mistyped, even if there's nothing to compare" with scenarios {
   files: List<(Str, [u8])> = [("old/a.txt", "one"), ("new/a.txt", "two")]
   scenarios.run(main, autostart: false, files: files, () => {
     expect run_command("--only . old new") == CommandResult { stdout: "No edits.\n" }

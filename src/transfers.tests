@@ -74,14 +74,14 @@ test "two copies of a function that were each edited don't swap files" {
     == ["=== pkg/a.py", "2 2 fee: changed `2` to `1` in `return t * 1`"]
 }
 
-test "an edited function doesn't move between two such files, though each has another move" {
+test "an edited function doesn't move between two files that each keep one of its name" {
   expect transfers_in([fee(1), fee(2), fee(3), ""], [fee(3), fee(4), "", fee(2)]) == [
     "2.py:2-3 2-3 moved function `fee` from 2.py",
     "1.py:2-3 2-3 moved function `fee` from 1.py",
   ]
 }
 
-test "nor does an intact one, so it can read as deleted from one and inserted in the other" {
+test "an intact function can read as deleted and inserted in two files that each keep its name" {
   expect folder_rows(
     [("a.py", fee(2)), ("b.py", fee(2)), ("c.py", ""), ("d.py", fee(1))],
     [("a.py", fee(1)), ("b.py", ""), ("c.py", fee(2)), ("d.py", fee(2))],
@@ -89,7 +89,7 @@ test "nor does an intact one, so it can read as deleted from one and inserted in
     == ["(1) 1-2 inserted function `fee`", "1-2 (1) deleted function `fee`"]
 }
 
-test "copies are paired in path order, and one that kept its place stays" {
+test "a function's copies move between files in path order, and one that kept its place stays" {
   others = "def f(): pass\ndef g(): pass\n"
   expect folder_rows(
     [("b.py", "{parse}A\nB\n{parse}"), ("c.py", ""), ("d.py", ""), ("z.py", others + parse)],
@@ -126,7 +126,7 @@ const clean = "def clean(text):\n    text = text.strip()\n    return text[:80]\n
 const edited_clean =
   "def clean(text):\n    text = text.strip()\n    print(text)\n    return text[:79]\n"
 
-test "a function's edits follow its move" {
+test "the edits in a function that changed file are listed after its move" {
   keep = "def keep():\n    return 1\n"
   expect folder_summary(
     [("util.py", "{parse}\n{keep}\n{clean}"), ("text.py", "WIDTH = 80\n")],
