@@ -7,8 +7,8 @@
 //
 // A branch that was spliced into a chain or out of it holds just its condition and its own body.
 // What's in its `else` are its *followers*, which count as its siblings here.
-import ./chain { Link }
 import ./matching { Matching }
+import ./rising { Item }
 import ./splices { Splices }
 import ./tree { Id, Tree, root }
 import ./versions { Versions }
@@ -158,7 +158,7 @@ fn Alignment.can_stay(self, id: Id) -> Bool {
 fn weight(versions: Versions, before: Id, after: Id, count: Size) -> Int {
   is_intact =
     versions.before.category(before) == :definition and versions.are_identical(before, after)
-  chain.weight(versions.before.subtree_size(before), count) + if is_intact { 0 } else { 64 }
+  rising.weight(versions.before.subtree_size(before), count, is_preferred: not is_intact)
 }
 
 pub fn align(versions: read Versions, matching: read Matching) -> Alignment {
@@ -171,14 +171,14 @@ pub fn align(versions: read Versions, matching: read Matching) -> Alignment {
   for holder, partner in matching.in_after {
     if partner is none { continue }
     candidates = alignment.before.held_by(holder).filter(id => alignment.can_stay(id))
-    links = candidates.map(id => {
+    items = candidates.map(id => {
       position = alignment.before.partner(id)
-      Link { position, weight: weight(versions, id, position, candidates.size) }
+      Item { position, weight: weight(versions, id, position, candidates.size) }
     })
 
-    for index in chain.heaviest_rising(links) {
+    for index in rising.heaviest(items) {
       alignment.before.stays[candidates[index]] = true
-      alignment.after.stays[links[index].position] = true
+      alignment.after.stays[items[index].position] = true
     }
   }
 

@@ -196,16 +196,16 @@ fn gap_field(tree: Tree, id: Id, extent: Extent) -> Text {
 
 fn Matcher.gaps(self, family: Family, extent: Extent = :subtree) -> List<Gap> {
   new_children = Set.of(family.after)
-  links = family.before.filter_map(id => {
+  items = family.before.filter_map(id => {
     partner = try @matching.in_after[id]
     changed_clause = @versions.before.is_statement(id)
       and gap_field(@versions.before, id, extent) != gap_field(@versions.after, partner, extent)
     if changed_clause or not new_children.has(partner) { return none }
-    Link { position: partner, weight: 1 }
+    Item { position: partner, weight: 1 }
   })
 
   // Children that moved don't divide gaps. The others are known by their ids in the new tree.
-  dividers = Set.of(chain.heaviest_rising(links).map(index => links[index].position))
+  dividers = Set.of(rising.heaviest(items).map(index => items[index].position))
   var gaps = Map<(Text, Id), Gap>(), previous = root
   for id in family.before {
     match @matching.in_after[id] {
@@ -278,15 +278,15 @@ fn Matcher.candidates(
 
 // Returns the best set of pairs that don't cross. One good pair outweighs several poor ones.
 fn best_in_order(candidates: [Candidate]) -> List<Candidate> {
-  links = candidates.map(candidate => {
+  items = candidates.map(candidate => {
     margin = (candidate.score - min_likeness) * 1000.0
-    Link {
+    Item {
       position: candidate.after,
       weight: 1 + (margin.to_int() else panic("a score is a number")),
     }
   })
 
-  chain.heaviest_rising(links).map(index => candidates[index])
+  rising.heaviest(items).map(index => candidates[index])
 }
 
 fn Matcher.pair_in_order(edit self, candidates: [Candidate]) {

@@ -4,9 +4,9 @@ part branches, children, headings, lone_addition, lone_branch, strays
 
 import diff
 import ./alignment { Alignment, Side }
-import ./chain { Link }
 import ./entries
 import ./matching { Matching }
+import ./rising { Item }
 import ./similarity { Extent, Profile }
 import ./tree { Id, Tree, root }
 import ./versions { Shape, Versions }

@@ -1,6 +1,6 @@
 // Scores how alike two subtrees are, from 0 to 1.
 import fnv
-import ./chain { Link }
+import ./rising { Item }
 import ./tree { Id, Tree }
 
 // A summary of a subtree. It's made of hashes, since a collision can only make for a longer
@@ -87,8 +87,8 @@ fn shared_landmarks(olds: [Profile], news: [Profile]) -> List<(Int, Int)> {
   }
 
   pairs.sort_by(((i, j)) => (i, -j))
-  links = pairs.map(((_, j)) => Link { position: j, weight: 1 })
-  chain.heaviest_rising(links).map(index => pairs[index])
+  items = pairs.map(((_, j)) => Item { position: j, weight: 1 })
+  rising.heaviest(items).map(index => pairs[index])
 }
 
 // Returns where each old subtree is likely to be among the new ones. That's as far along between

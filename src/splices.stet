@@ -3,8 +3,8 @@
 // place.
 //
 // A branch that keeps its place is an *anchor*.
-import ./chain { Link }
 import ./matching { Matching }
+import ./rising { Item }
 import ./tree { Id, Tree }
 import ./versions { Versions }
 
@@ -28,11 +28,11 @@ fn reordered(versions: Versions, matching: Matching) -> Map<Id, Id> {
   for head in tree.heads_with_elifs() {
     pairs = tree.chain(head).filter_map(id => matching.in_after[id].map(partner => (id, partner)))
     for _, group in pairs.group_by(((_, partner)) => versions.after.chain_head(partner)) {
-      links = group.map(((id, partner)) => {
-        Link { position: partner, weight: chain.weight(tree.branch_end(id) - id, group.size) }
+      items = group.map(((id, partner)) => {
+        Item { position: partner, weight: rising.weight(tree.branch_end(id) - id, group.size) }
       })
 
-      staying = Set.of(chain.heaviest_rising(links))
+      staying = Set.of(rising.heaviest(items))
       for index, (id, partner) in group {
         if not staying.has(index) { moved[id] = partner }
       }
