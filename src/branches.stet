@@ -31,25 +31,18 @@ fn Version.keys(self, ids: [Id]) -> List<(Text, Shape)> {
   ids.map(id => (@tree.row(id).field, @shapes[id]))
 }
 
-// Maps each distinctive branch's parts to it, or to none if several have them.
-fn Version.unique_branches(self) -> Map<List<Shape>, Id?> {
-  var branches = Map<List<Shape>, Id?>()
-  for id in 1..@tree.size() {
-    if not @tree.is_branch(id) or @tree.branch_end(id) - id < min_statement_size { continue }
-    parts = @parts(id)
-    branches[parts] = if branches.has(parts) { none } else { id }
-  }
-
-  branches
+// Maps the parts that just one distinctive branch has to that branch.
+fn Version.unique_branches(self) -> Map<List<Shape>, Id> {
+  unique_by(@tree.ids(), id => {
+    is_wanted = @tree.is_branch(id) and @tree.branch_end(id) - id >= min_statement_size
+    if is_wanted { @parts(id) } else { none }
+  })
 }
 
 // Pairs the intact branches that occur once in each tree, and then the rest of their chains.
 fn Matcher.pair_unique_branches(edit self) {
   (old_version, new_version) = both(@versions)
-  new_branches = new_version.unique_branches()
-  for parts, only in old_version.unique_branches() {
-    before = only else continue
-    some(some(after)) = new_branches.get(parts) else continue
+  for (before, after) in same_keys(old_version.unique_branches(), new_version.unique_branches()) {
     if @is_either_in_chain(before, after) { @pair_nodes(before, after) }
   }
 

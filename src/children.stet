@@ -102,28 +102,6 @@ fn Matcher.pair_identical_children(edit self, family: Family) {
   for (i, j) in same_items(old_keys, new_keys) { @pair(family.before[i], family.after[j]) }
 }
 
-// Returns how many items two lists share at their start, and then how many at their end.
-fn common_ends<T: Key>(olds: [T], news: [T]) -> (Size, Size) {
-  start = olds.common_prefix(news).size
-  (start, olds[start..].common_suffix(news[start..]).size)
-}
-
-// Returns the positions of the items that two lists share, in order. Their common start and end
-// stay as they are, since a diff may slide an edit along a run of copies, and so split it in two.
-pub fn same_items<T: Key>(olds: [T], news: [T]) -> List<(Int, Int)> {
-  (start, tail) = common_ends(olds, news)
-  old_end = olds.size - tail
-  new_end = news.size - tail
-  var pairs = List<(Int, Int)>()
-  for at in 0..start { pairs.push((at, at)) }
-  for change in diff.items(olds[start..old_end], news[start..new_end]) {
-    if change is :same(i, j) { pairs.push((start + i, start + j)) }
-  }
-
-  for at in 0..tail { pairs.push((old_end + at, new_end + at)) }
-  pairs
-}
-
 // Groups the children that are copies of each other. A leaf is only a copy within its field, so
 // that `a < b` and `b < c` don't share their `b`.
 fn copies_among(tree: Tree, shapes: [Shape], children: [Id]) -> Map<(Text, Shape), List<Id>> {
@@ -167,23 +145,17 @@ fn title_of(tree: Tree, shapes: [Shape], id: Id) -> Title? {
 
 // Maps titles to the only child that has each. It leaves out what's often repeated in other places,
 // as an assignment to one variable is.
-fn named_children(tree: Tree, shapes: [Shape], children: [Id]) -> Map<Title, Id?> {
-  var named = Map<Title, Id?>()
-  for id in children {
-    title = title_of(tree, shapes, id) else continue
-    if title is :name(_, _) | :heading("DictItem", _) {
-      named[title] = if named.has(title) { none } else { id }
-    }
-  }
-
-  named
+fn named_children(tree: Tree, shapes: [Shape], children: [Id]) -> Map<Title, Id> {
+  unique_by(children, id => {
+    title = try title_of(tree, shapes, id)
+    if title is :name(_, _) | :heading("DictItem", _) { title } else { none }
+  })
 }
 
 fn Matcher.pair_named_children(edit self, free: Family) {
-  new_named = named_children(@versions.after, @versions.after_shapes, free.after)
-  for title, only in named_children(@versions.before, @versions.before_shapes, free.before) {
-    if only is some(id) and new_named.get(title) is some(some(other)) { @pair(id, other) }
-  }
+  olds = named_children(@versions.before, @versions.before_shapes, free.before)
+  news = named_children(@versions.after, @versions.after_shapes, free.after)
+  for (before, after) in same_keys(olds, news) { @pair(before, after) }
 }
 
 // The unmatched children that are in one field, between the same two paired children.

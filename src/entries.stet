@@ -1,6 +1,7 @@
 // Derives the edits from an alignment, grouped as a reader would see them.
 import ./alignment { Alignment, Fragment, Side }
 import ./edits { Edit, Place }
+import ./lists
 import ./matching { Matching }
 import ./syntax { Lines }
 import ./tree { FileIndex, Id, Tree }
@@ -231,15 +232,10 @@ fn slot_of(side: Side, fragment: Fragment, old_id: fn(Id) -> Id) -> Slot? {
   :gap(side.field(top), fragment.previous.map(id => old_id(id)))
 }
 
-// Returns the index of the only fragment in each slot, or none if it has several.
-fn by_slot(side: Side, fragments: [Fragment], old_id: fn(Id) -> Id) -> Map<Slot, Int?> {
-  var slots = Map<Slot, Int?>()
-  for index, fragment in fragments {
-    slot = slot_of(side, fragment, old_id) else continue
-    slots[slot] = if slots.has(slot) { none } else { index }
-  }
-
-  slots
+// Maps each slot that has just one fragment to that fragment's index.
+fn by_slot(side: Side, fragments: [Fragment], old_id: fn(Id) -> Id) -> Map<Slot, Int> {
+  indexes = List.filled_by(fragments.size, index => index)
+  lists.unique_by(indexes, index => slot_of(side, fragments[index], old_id))
 }
 
 // Each fragment's entry comes before those of the ones inside it. An inner block can only replace
@@ -250,15 +246,14 @@ fn add_fragments(
   removed: [Fragment],
   added: [Fragment],
 ) {
+  removed_slots = by_slot(alignment.before, removed, id => id)
   added_slots = by_slot(alignment.after, added, id => alignment.after.partner(id))
   var replaced = Set<Int>(), replacing = Set<Int>()
-  for slot, only in by_slot(alignment.before, removed, id => id) {
-    if only is some(index) and added_slots.get(slot) is some(some(other)) {
-      entries.push(replacement(alignment, removed[index], added[other]))
-      add_fragments(edit entries, alignment, removed[index].inner, added[other].inner)
-      replaced.add(index)
-      replacing.add(other)
-    }
+  for (index, other) in lists.same_keys(removed_slots, added_slots) {
+    entries.push(replacement(alignment, removed[index], added[other]))
+    add_fragments(edit entries, alignment, removed[index].inner, added[other].inner)
+    replaced.add(index)
+    replacing.add(other)
   }
 
   for index, fragment in removed {

@@ -225,10 +225,9 @@ fn Matcher.pair_around_lone_changes(edit self) {
   @pair_around_addition(root, root, surplus)
   var scopes = Map.of_pairs([(root, root)])
   after_definitions = definitions_by_name(@versions.after, @matching.in_before)
-  for (scope, kind, name), only in definitions_by_name(@versions.before, @matching.in_after) {
-    before = only else continue
+  for (scope, kind, name), before in definitions_by_name(@versions.before, @matching.in_after) {
     after_scope = scopes.get(scope) else continue
-    some(some(after)) = after_definitions.get((after_scope, kind, name)) else continue
+    after = after_definitions.get((after_scope, kind, name)) else continue
     scopes[before] = after
     @pair_around_branch(before, after, surplus)
     @pair_around_addition(before, after, surplus)

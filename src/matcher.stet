@@ -2,9 +2,9 @@
 // correct edits, so what's here only affects how short and natural the account is.
 part branches, children, headings, lone_addition, lone_branch, strays
 
-import diff
 import ./alignment { Alignment, Side }
 import ./entries
+import ./lists { common_ends, same_items, same_keys, unique_by }
 import ./matching { Matching }
 import ./rising { Item }
 import ./similarity { Extent, Profile }
@@ -89,57 +89,36 @@ fn Matcher.pair_nodes(edit self, before: Id, after: Id) {
     is_part = @reserved_before[@versions.before.parent(before)]
       or @reserved_after[@versions.after.parent(after)]
     if is_part { return }
-    for offset in 0..@versions.before.subtree_size(before) {
-      @matching.pair(before + offset, after + offset)
-    }
+    @matching.pair_subtrees(before, after, @versions.before.subtree_size(before))
   } else if not @reserved_before[before] and not @reserved_after[after] {
     @matching.pair(before, after)
   }
 }
 
-// Maps each shape to its node, or to none if several have it.
-fn unique_among(ids: [Id], shapes: [Shape]) -> Map<Shape, Id?> {
-  var nodes = Map<Shape, Id?>()
-  for id in ids {
-    nodes[shapes[id]] = if nodes.has(shapes[id]) { none } else { id }
-  }
-
-  nodes
-}
-
-fn distinctive_nodes(tree: Tree) -> List<Id> {
-  List.filled_by(tree.size(), id => id).filter(id => is_distinctive(tree, id))
+fn unique_subtrees(tree: Tree, shapes: [Shape]) -> Map<Shape, Id> {
+  unique_by(tree.ids(), id => if is_distinctive(tree, id) { shapes[id] } else { none })
 }
 
 // Pairs the subtrees that occur once in each tree, outermost first.
 fn Matcher.pair_unique_subtrees(edit self) {
-  new_nodes = unique_among(distinctive_nodes(@versions.after), @versions.after_shapes)
-  for shape, only in unique_among(distinctive_nodes(@versions.before), @versions.before_shapes) {
-    if only is some(before) and new_nodes.get(shape) is some(some(after)) { @pair(before, after) }
-  }
+  olds = unique_subtrees(@versions.before, @versions.before_shapes)
+  news = unique_subtrees(@versions.after, @versions.after_shapes)
+  for (before, after) in same_keys(olds, news) { @pair(before, after) }
 }
 
-// Maps each unmatched definition's scope, kind and name to it, or to none if several have those.
-fn definitions_by_name(tree: Tree, partners: [Id?]) -> Map<(Id, Text, Text), Id?> {
-  var definitions = Map<(Id, Text, Text), Id?>()
-  for id in 1..tree.size() {
-    if tree.category(id) != :definition or partners[id] is not none { continue }
-    key: (Id, Text, Text) = (tree.enclosing_definition(id), tree.row(id).kind, tree.row(id).value)
-    definitions[key] = if definitions.has(key) { none } else { id }
-  }
-
-  definitions
+// Maps each scope, kind and name that just one unmatched definition has to that definition.
+fn definitions_by_name(tree: Tree, partners: [Id?]) -> Map<(Id, Text, Text), Id> {
+  unique_by<(Id, Text, Text)>(free_definitions(tree, partners), id => {
+    (tree.enclosing_definition(id), tree.row(id).kind, tree.row(id).value)
+  })
 }
 
 // Pairs the definitions that have the same name in the same scope, however much they've changed.
 fn Matcher.pair_namesakes(edit self) {
   after_definitions = definitions_by_name(@versions.after, @matching.in_before)
-  for (scope, kind, name), only in definitions_by_name(@versions.before, @matching.in_after) {
-    before = only else continue
+  for (scope, kind, name), before in definitions_by_name(@versions.before, @matching.in_after) {
     after_scope = @matching.in_after[scope] else continue
-    if after_definitions.get((after_scope, kind, name)) is some(some(after)) {
-      @pair(before, after)
-    }
+    if after_definitions.get((after_scope, kind, name)) is some(after) { @pair(before, after) }
   }
 }
 

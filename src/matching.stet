@@ -44,6 +44,11 @@ pub fn Matching.pair(edit self, before: Id, after: Id) {
   }
 }
 
+// Pairs the nodes of two identical subtrees of this size, apart from any that are matched already.
+pub fn Matching.pair_subtrees(edit self, before: Id, after: Id, size: Int) {
+  for offset in 0..size { @pair(before + offset, after + offset) }
+}
+
 test "the first pair that a node is in is the one that lasts" {
   var matching = Matching(2, 3)
   matching.pair(0, 2)

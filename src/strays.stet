@@ -25,13 +25,11 @@ pub fn free_nodes(tree: Tree, partners: [Id?], tops: [Id]) -> List<Id> {
 fn Matcher.pair_wrapped_copies(edit self, gap: Gap) {
   old_nodes = free_nodes(@versions.before, @matching.in_after, gap.before)
   new_nodes = free_nodes(@versions.after, @matching.in_before, gap.after)
-  old_copies = unique_among(old_nodes, @versions.before_shapes)
-  new_copies = unique_among(new_nodes, @versions.after_shapes)
+  old_copies = unique_by(old_nodes, id => some(@versions.before_shapes[id]))
+  new_copies = unique_by(new_nodes, id => some(@versions.after_shapes[id]))
   old_tops = Set.of(gap.before)
   new_tops = Set.of(gap.after)
-  for shape, only in old_copies {
-    before = only else continue
-    some(some(after)) = new_copies.get(shape) else continue
+  for (before, after) in same_keys(old_copies, new_copies) {
     is_leaf = @versions.before.subtree_size(before) == 1
     if not is_leaf and (old_tops.has(before) or new_tops.has(after)) { @pair(before, after) }
   }

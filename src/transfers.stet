@@ -2,6 +2,7 @@
 //
 // A *transfer* is a top-level function or class that moved to another file. Those are found first,
 // so that what's left of each file can't be taken for them.
+import ./lists
 import ./matcher
 import ./matching { Matching }
 import ./similarity { Profile }
@@ -31,7 +32,7 @@ fn spare_definitions(tree: Tree, shapes: [Shape], statements: [Id], others: [Sha
   for shape in own { surplus.increment(shape) }
   for shape in others { surplus.get_or_insert(shape, 0) -= 1 }
 
-  in_place = Set.of(matcher.same_items(own, others).map(((at, _)) => at))
+  in_place = Set.of(lists.same_items(own, others).map(((at, _)) => at))
   var spare = List<Id>()
   for at, id in statements {
     if tree.category(id) == :definition and not in_place.has(at) and surplus[own[at]] > 0 {
@@ -41,12 +42,6 @@ fn spare_definitions(tree: Tree, shapes: [Shape], statements: [Id], others: [Sha
   }
 
   spare
-}
-
-fn pair_whole(edit matching: Matching, versions: Versions, before: Id, after: Id) {
-  for offset in 0..versions.before.subtree_size(before) {
-    matching.pair(before + offset, after + offset)
-  }
 }
 
 type KindAndName = (Text, Text)
@@ -103,7 +98,7 @@ fn pair_intact_transfers(
   for before in old_order.flat_map(file => departures[file]) {
     edit copies = arrivals.get(versions.before_shapes[before]) else continue
     at = copies.find_where(after => residents.allow_transfer(before, after)) else continue
-    pair_whole(edit matching, versions, before, copies.remove(at))
+    matching.pair_subtrees(before, copies.remove(at), versions.before.subtree_size(before))
   }
 }
 
@@ -195,11 +190,11 @@ pub fn match_files(versions: Versions, old_order: [FileIndex]) -> Matching {
   new_shapes = versions.after_shapes
   for (before, after) in edited {
     for (id, other) in old_draft.parted_from(before, old_shapes, new_shapes, after) {
-      pair_whole(edit matching, versions, id, other)
+      matching.pair_subtrees(id, other, versions.before.subtree_size(id))
     }
 
     for (other, id) in new_draft.parted_from(after, new_shapes, old_shapes, before) {
-      pair_whole(edit matching, versions, id, other)
+      matching.pair_subtrees(id, other, versions.before.subtree_size(id))
     }
 
     matching.pair(before, after)

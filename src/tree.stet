@@ -138,6 +138,8 @@ pub fn Tree.excerpt(self, ids: [Id]) -> Tree {
 
 pub fn Tree.size(self) -> Size { @nodes.size }
 
+pub fn Tree.ids(self) -> List<Id> { List.filled_by(@size(), id => id) }
+
 pub fn Tree.has(self, id: Id) -> Bool { 0 <= id < @size() }
 
 pub fn Tree.row(self, id: Id) -> read Row { @nodes[id].row }
