@@ -7,10 +7,10 @@ import ./tree { Id, Tree, root }
 import ./versions { Versions }
 
 // One of the two trees, and the partners of its nodes in the other.
-pub data Version { tree: read Tree, partners: [Id?] }
+pub data MatchedTree { tree: read Tree, partners: [Id?] }
 
 // Whether a node is in the code that a site names. A branch's code stops before its `else`.
-fn Version.covers(self, site: Site, id: Id) -> Bool {
+fn MatchedTree.covers(self, site: Site, id: Id) -> Bool {
   first = site.nodes.first() else return false
   last = site.nodes[site.nodes.size - 1]
   first <= id < @tree.end(last) and (not site.is_branch or id < @tree.branch_end(last))
@@ -18,7 +18,7 @@ fn Version.covers(self, site: Site, id: Id) -> Bool {
 
 // Whether a node is in the block that a site names, and not in an `else` or another clause of it.
 // An entry only quotes the block's heading, which says nothing of those.
-fn Version.surrounds(self, site: Site, id: Id) -> Bool {
+fn MatchedTree.surrounds(self, site: Site, id: Id) -> Bool {
   if not @covers(site, id) { return false }
 
   var at = @tree.chain_head(id)
@@ -31,12 +31,12 @@ fn Version.surrounds(self, site: Site, id: Id) -> Bool {
 }
 
 // What follows a branch gets a new parent whenever that branch comes, goes or moves.
-fn Version.follows(self, site: Site, id: Id) -> Bool {
+fn MatchedTree.follows(self, site: Site, id: Id) -> Bool {
   site.is_branch and site.nodes == [@tree.parent(id)] and @tree.row(id).field == "orelse"
 }
 
 // Whether a site's lines are just those of its nodes, or one line if it has none.
-fn Version.has_true_lines(self, site: Site) -> Bool {
+fn MatchedTree.has_true_lines(self, site: Site) -> Bool {
   if site.nodes.is_empty() { return site.lines.first == site.lines.last }
   if site.is_branch {
     return site.nodes is [id] and site.lines == @tree.branch_lines(id)
@@ -48,7 +48,7 @@ fn Version.has_true_lines(self, site: Site) -> Bool {
 }
 
 // Whether a site has the line of its first node's name, or else the lines of its value.
-fn Version.points_to_value(self, site: Site) -> Bool {
+fn MatchedTree.points_to_value(self, site: Site) -> Bool {
   node = @tree.nodes[site.nodes[0]]
   if not @tree.has_name(site.nodes[0]) { return site.lines == node.lines }
   site.lines.first == node.name_line == site.lines.last
@@ -56,7 +56,7 @@ fn Version.points_to_value(self, site: Site) -> Bool {
 
 // Whether a site is in the file of its first node. With no nodes, it's in the file that now has the
 // code around the other version's site.
-fn Version.has_true_file(self, site: Site, other: Version, counterpart: Site) -> Bool {
+fn MatchedTree.has_true_file(self, site: Site, other: MatchedTree, counterpart: Site) -> Bool {
   if site.nodes.first() is some(id) { return site.file == @tree.file_of(id) }
 
   var at = counterpart.nodes[0]
@@ -65,24 +65,24 @@ fn Version.has_true_file(self, site: Site, other: Version, counterpart: Site) ->
 }
 
 // Whether a site has one node, or neighbors with nothing between them.
-fn Version.is_run(self, site: Site) -> Bool {
+fn MatchedTree.is_run(self, site: Site) -> Bool {
   not site.nodes.is_empty() and every at in 1..site.nodes.size {
     @tree.sibling_before(site.nodes[at]) == site.nodes[at - 1]
   }
 }
 
 // Whether a site names code that's only in this version.
-fn Version.has_alone(self, site: Site) -> Bool {
+fn MatchedTree.has_alone(self, site: Site) -> Bool {
   @is_run(site) and site.nodes.all(id => @partners[id] is none)
 }
 
 // Whether this site's nodes are all inside the other version's site.
-fn Version.is_inside(self, site: Site, other: Version, outer: Site) -> Bool {
+fn MatchedTree.is_inside(self, site: Site, other: MatchedTree, outer: Site) -> Bool {
   not site.nodes.is_empty()
     and site.nodes.all(id => @partners[id] is some(partner) and other.surrounds(outer, partner))
 }
 
-pub data Comparison { before: Version, after: Version }
+pub data Comparison { before: MatchedTree, after: MatchedTree }
 
 // Returns where an inserted node is in the new tree.
 fn Comparison.position(self, inserted: Id) -> Id { inserted - @before.partners.size }
@@ -252,7 +252,7 @@ pub fn Comparison.is_candid(self, entry: Entry) -> Bool {
 
 pub fn Comparison.new(versions: read Versions, matching: read Matching) -> Comparison {
   Comparison {
-    before: Version { tree: versions.before, partners: matching.in_after },
-    after: Version { tree: versions.after, partners: matching.in_before },
+    before: MatchedTree { tree: versions.before, partners: matching.in_after },
+    after: MatchedTree { tree: versions.after, partners: matching.in_before },
   }
 }
