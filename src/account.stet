@@ -16,8 +16,8 @@ pub data FailedCheck {}
 
 // Whether applying the listed edits to the old tree gives the new one.
 spec fn explains(listed: [Entry], versions: Versions, matching: Matching) -> Bool {
-  after = Outcome { tree: versions.after, ids: entries.edit_ids(matching) }
-  edits.gives(versions.before, listed.flat_map(entry => entry.edits), after)
+  after = Outcome { tree: versions.after.tree, ids: entries.edit_ids(matching) }
+  edits.gives(versions.before.tree, listed.flat_map(entry => entry.edits), after)
 }
 
 fn in_source_order(take listed: List<Entry>) -> List<Entry> {
@@ -37,13 +37,15 @@ pub fn account_for(
   matching: Matching,
   imported: Set<Text> = Set(),
 ) -> List<Entry> {
-  require matching.in_after.size == versions.before.size()
+  require matching.in_after.size == versions.before.tree.size()
 
   // **Reformatting isn't an edit.** Rows have nothing about layout or comments.
-  claim if versions.before.rows() == versions.after.rows() { succeeds and result.is_empty() }
+  claim if versions.before.tree.rows() == versions.after.tree.rows() {
+    succeeds and result.is_empty()
+  }
 
   // **No change is hidden.**
-  claim if succeeds and versions.before.rows() != versions.after.rows() {
+  claim if succeeds and versions.before.tree.rows() != versions.after.tree.rows() {
     explains(result, versions, matching)
       and mentions_every_difference(result, Comparison(versions, matching))
   }
@@ -58,15 +60,17 @@ pub fn account_for(
   claim if succeeds { folding.has_each_rename_once(result, versions) }
 
   // A reviewer is never told that there are no edits when there are some.
-  claim if succeeds and result.is_empty() { versions.before.rows() == versions.after.rows() }
+  claim if succeeds and result.is_empty() {
+    versions.before.tree.rows() == versions.after.tree.rows()
+  }
 
-  if versions.before.rows() == versions.after.rows() { return [] }
+  if versions.before.tree.rows() == versions.after.tree.rows() { return [] }
 
   derived = folding.fold_runs(entries.derive(alignment.align(versions, matching)), versions)
   listed = folding.fold_renames(in_source_order(derived), versions, imported)
   ids = entries.edit_ids(matching)
   steps = listed.flat_map(entry => entry.edits)
-  if not edits.check(versions.before, steps, Outcome { tree: versions.after, ids }) {
+  if not edits.check(versions.before.tree, steps, Outcome { tree: versions.after.tree, ids }) {
     fail FailedCheck {}
   }
 

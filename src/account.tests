@@ -37,13 +37,13 @@ test "edits that don't give the new tree fail the check" {
 
 // Matches each drawn node of the old tree with one of its kind in the new one.
 fn drawn_matching(versions: Versions, pairs: [(u8, u8)]) -> Matching {
-  var matching = Matching(versions.before.size(), versions.after.size())
+  var matching = Matching(versions.before.tree.size(), versions.after.tree.size())
   matching.pair(0, 0)
   for (drawn, choice) in pairs {
-    before = Int(drawn) % versions.before.size()
+    before = Int(drawn) % versions.before.tree.size()
     var alike = List<Int>()
-    for id, node in versions.after.nodes {
-      if node.row.kind == versions.before.row(before).kind { alike.push(id) }
+    for id, node in versions.after.tree.nodes {
+      if node.row.kind == versions.before.tree.row(before).kind { alike.push(id) }
     }
 
     if not alike.is_empty() { matching.pair(before, alike[Int(choice) % alike.size]) }
@@ -59,7 +59,7 @@ test "any matching of like nodes gives edits that pass the check" (pairs: List<(
   )
 
   steps = account_for(versions, drawn_matching(versions, pairs)).flat_map(entry => entry.edits)
-  expect model.apply(versions.before, steps) == versions.after.rows()
+  expect model.apply(versions.before.tree, steps) == versions.after.tree.rows()
 }
 
 test "any matching of branches gives edits that pass the check" (pairs: List<(u8, u8)>) {
@@ -71,7 +71,7 @@ test "any matching of branches gives edits that pass the check" (pairs: List<(u8
   )
 
   steps = account_for(versions, drawn_matching(versions, pairs)).flat_map(entry => entry.edits)
-  expect model.apply(versions.before, steps) == versions.after.rows()
+  expect model.apply(versions.before.tree, steps) == versions.after.tree.rows()
 }
 
 test "a folder's entries go file by file, and so do its renames" {

@@ -157,15 +157,15 @@ fn Alignment.can_stay(self, id: Id) -> Bool {
 // failing that the smaller node. `count` is how many nodes compete.
 fn weight(versions: Versions, before: Id, after: Id, count: Size) -> Int {
   is_intact =
-    versions.before.category(before) == :definition and versions.are_identical(before, after)
-  rising.weight(versions.before.subtree_size(before), count, is_preferred: not is_intact)
+    versions.before.tree.category(before) == :definition and versions.are_identical(before, after)
+  rising.weight(versions.before.tree.subtree_size(before), count, is_preferred: not is_intact)
 }
 
 pub fn align(versions: read Versions, matching: read Matching) -> Alignment {
   (old_splices, new_splices) = splices.find(versions, matching)
   var alignment = Alignment {
-    before: Side(versions.before, matching.in_after, old_splices),
-    after: Side(versions.after, matching.in_before, new_splices),
+    before: Side(versions.before.tree, matching.in_after, old_splices),
+    after: Side(versions.after.tree, matching.in_before, new_splices),
   }
 
   for holder, partner in matching.in_after {

@@ -2,64 +2,43 @@
 // subtrees that are alike say little about which branch is which.
 part of matcher
 
-// One of the two trees.
-data Version { tree: read Tree, shapes: [Shape] }
-
-fn both(versions: read Versions) -> (Version, Version) {
-  (
-    Version { tree: versions.before, shapes: versions.before_shapes },
-    Version { tree: versions.after, shapes: versions.after_shapes },
-  )
+fn blocks_by_heading(version: Version, ids: [Id]) -> Map<Heading, List<Id>> {
+  ids.filter(id => version.tree.is_block(id)).group_by(id => version.heading(id))
 }
 
-// Returns the shapes of a branch's condition and then of its own statements.
-fn Version.parts(self, branch: Id) -> List<Shape> { @tree.own_part(branch).map(id => @shapes[id]) }
-
-// A block's kind and name, and the shapes of all that's in it but its statements.
-type Heading = (Text, Text, List<Shape>)
-
-fn Version.heading(self, block: Id) -> Heading {
-  parts = @tree.heading_parts(block)
-  (@tree.row(block).kind, @tree.row(block).value, parts.map(id => @shapes[id]))
-}
-
-fn Version.blocks_by_heading(self, ids: [Id]) -> Map<Heading, List<Id>> {
-  ids.filter(id => @tree.is_block(id)).group_by(id => @heading(id))
-}
-
-fn Version.keys(self, ids: [Id]) -> List<(Text, Shape)> {
-  ids.map(id => (@tree.row(id).field, @shapes[id]))
-}
-
-// Maps the parts that just one distinctive branch has to that branch.
-fn Version.unique_branches(self) -> Map<List<Shape>, Id> {
-  unique_by(@tree.ids(), id => {
-    is_wanted = @tree.is_branch(id) and @tree.branch_end(id) - id >= min_statement_size
-    if is_wanted { @parts(id) } else { none }
+// Maps each condition and body that just one distinctive branch has to that branch.
+fn unique_branches(version: Version) -> Map<List<Shape>, Id> {
+  tree = version.tree
+  unique_by(tree.ids(), id => {
+    is_wanted = tree.is_branch(id) and tree.branch_end(id) - id >= min_statement_size
+    if is_wanted { version.branch_shapes(id) } else { none }
   })
 }
 
 // Pairs the intact branches that occur once in each tree, and then the rest of their chains.
 fn Matcher.pair_unique_branches(edit self) {
-  (old_version, new_version) = both(@versions)
-  for (before, after) in same_keys(old_version.unique_branches(), new_version.unique_branches()) {
+  for (before, after) in same_keys(
+    unique_branches(@versions.before),
+    unique_branches(@versions.after),
+  ) {
     if @is_either_in_chain(before, after) { @pair_nodes(before, after) }
   }
 
-  for before in 1..@versions.before.size() {
-    if @versions.before.is_branch(before) and @matching.in_after[before] is some(after) {
+  for before in 1..@versions.before.tree.size() {
+    if @versions.before.tree.is_branch(before) and @matching.in_after[before] is some(after) {
       _ = @pair_chains(before, after)
     }
   }
 }
 
 fn Matcher.is_either_in_chain(self, before: Id, after: Id) -> Bool {
-  @versions.before.is_in_chain(before) or @versions.after.is_in_chain(after)
+  @versions.before.tree.is_in_chain(before) or @versions.after.tree.is_in_chain(after)
 }
 
 // With nothing after them, two branches are like any other two statements.
 fn Matcher.are_last_branches(self, before: Id, after: Id) -> Bool {
-  @versions.before.else_part(before).is_empty() and @versions.after.else_part(after).is_empty()
+  @versions.before.tree.else_part(before).is_empty()
+    and @versions.after.tree.else_part(after).is_empty()
 }
 
 // Whether a branch is unmatched, or matched within the other tree's chain that has this head.
@@ -72,15 +51,15 @@ fn Matcher.pair_chains(edit self, before: Id, after: Id) -> Bool {
   is_reserved = @reserved_before[before] or @reserved_after[after]
   if is_reserved or not @is_either_in_chain(before, after) { return false }
 
-  old_head = @versions.before.chain_head(before)
-  new_head = @versions.after.chain_head(after)
+  old_head = @versions.before.tree.chain_head(before)
+  new_head = @versions.after.tree.chain_head(after)
   if @compared_chains.get((old_head, new_head)) is some(has_pair) { return has_pair }
 
   chains = Family {
-    before: @versions.before.chain(old_head)
-      .filter(id => could_be_in(@versions.after, new_head, @matching.in_after[id])),
-    after: @versions.after.chain(new_head)
-      .filter(id => could_be_in(@versions.before, old_head, @matching.in_before[id])),
+    before: @versions.before.tree.chain(old_head)
+      .filter(id => could_be_in(@versions.after.tree, new_head, @matching.in_after[id])),
+    after: @versions.after.tree.chain(new_head)
+      .filter(id => could_be_in(@versions.before.tree, old_head, @matching.in_before[id])),
   }
 
   @pair_intact_branches(chains)
@@ -98,26 +77,24 @@ fn Matcher.pair_chains(edit self, before: Id, after: Id) -> Bool {
 // A branch that came or went can make a block less like its old self than like the one inside it.
 // So this pairs the blocks around two chains, as far out as they have the same headings.
 fn Matcher.pair_blocks_around(edit self, old_head: Id, new_head: Id) {
-  (old_version, new_version) = both(@versions)
-  var before = @versions.before.parent(old_head), after = @versions.after.parent(new_head)
+  var before = @versions.before.tree.parent(old_head), after = @versions.after.tree.parent(new_head)
   while @matching.are_free(before, after)
-      and old_version.heading(before) == new_version.heading(after) {
+      and @versions.before.heading(before) == @versions.after.heading(after) {
     @pair(before, after)
-    before = @versions.before.parent(@versions.before.chain_head(before))
-    after = @versions.after.parent(@versions.after.chain_head(after))
+    before = @versions.before.tree.parent(@versions.before.tree.chain_head(before))
+    after = @versions.after.tree.parent(@versions.after.tree.chain_head(after))
   }
 }
 
 fn Matcher.pair_intact_branches(edit self, chains: Family) {
-  (old_version, new_version) = both(@versions)
-  old_parts = chains.before.map(id => old_version.parts(id))
-  new_parts = chains.after.map(id => new_version.parts(id))
+  old_parts = chains.before.map(id => @versions.before.branch_shapes(id))
+  new_parts = chains.after.map(id => @versions.after.branch_shapes(id))
   for (i, j) in same_items(old_parts, new_parts) { @pair_nodes(chains.before[i], chains.after[j]) }
 
   // What's left of them changed places.
   free = @unmatched(chains)
-  new_copies = free.after.group_by(id => new_version.parts(id))
-  for parts, copies in free.before.group_by(id => old_version.parts(id)) {
+  new_copies = free.after.group_by(id => @versions.after.branch_shapes(id))
+  for parts, copies in free.before.group_by(id => @versions.before.branch_shapes(id)) {
     others = new_copies.get(parts) else continue
     for at in 0..min(copies.size, others.size) { @pair_nodes(copies[at], others[at]) }
   }
@@ -126,13 +103,13 @@ fn Matcher.pair_intact_branches(edit self, chains: Family) {
 // Pairs an `elif` with the `if` that follows the other version's chain, however small they are.
 fn Matcher.pair_separated_branch(edit self, old_head: Id, new_head: Id, free: Family) {
   if free.before.last() is some(before)
-      and @versions.after.sibling_after(new_head) is some(after)
+      and @versions.after.tree.sibling_after(new_head) is some(after)
       and @versions.are_identical(before, after) {
     @pair_nodes(before, after)
   }
 
   if free.after.last() is some(after)
-      and @versions.before.sibling_after(old_head) is some(before)
+      and @versions.before.tree.sibling_after(old_head) is some(before)
       and @versions.are_identical(before, after) {
     @pair_nodes(before, after)
   }
@@ -187,29 +164,28 @@ fn Matcher.has_same_condition(self, pair: Candidate) -> Bool {
 }
 
 fn Matcher.has_same_body(self, before: Id, after: Id) -> Bool {
-  (old_version, new_version) = both(@versions)
-  old_version.parts(before)[1..] == new_version.parts(after)[1..]
+  @versions.before.branch_shapes(before)[1..] == @versions.after.branch_shapes(after)[1..]
 }
 
 // Whether anything in one branch is matched with something in the other.
 fn Matcher.shares_code(self, before: Id, after: Id) -> Bool {
-  end = @versions.after.branch_end(after)
-  @matching.in_after[before..@versions.before.branch_end(before)].any(
+  end = @versions.after.tree.branch_end(after)
+  @matching.in_after[before..@versions.before.tree.branch_end(before)].any(
     partner => partner is some(id) and after < id < end
   )
 }
 
 fn Matcher.has_like_part(self, before: Id, after: Id) -> Bool {
   @shares_code(before, after)
-    or not @candidates(@versions.before.own_part(before), @versions.after.own_part(after))
+    or not @candidates(@versions.before.tree.own_part(before), @versions.after.tree.own_part(after))
       .is_empty()
 }
 
 // If branches came or went at the end of a chain, its `else` has another parent. This pairs the
 // statements in it, once it's given the old chain's last matched branch and that one's partner.
 fn Matcher.pair_else_blocks(edit self, before: Id, after: Id) {
-  old_tree = @versions.before
-  new_tree = @versions.after
+  old_tree = @versions.before.tree
+  new_tree = @versions.after.tree
   if old_tree.next_branch(before) is some(next) and @matching.in_after[next] is not none { return }
 
   old_rest = old_tree.chain(before)

@@ -252,7 +252,7 @@ pub fn Comparison.is_candid(self, entry: Entry) -> Bool {
 
 pub fn Comparison.new(versions: read Versions, matching: read Matching) -> Comparison {
   Comparison {
-    before: MatchedTree { tree: versions.before, partners: matching.in_after },
-    after: MatchedTree { tree: versions.after, partners: matching.in_before },
+    before: MatchedTree { tree: versions.before.tree, partners: matching.in_after },
+    after: MatchedTree { tree: versions.after.tree, partners: matching.in_before },
   }
 }

@@ -11,11 +11,11 @@ data Family { before: List<Id>, after: List<Id> }
 
 // A node comes before its descendants, so this also visits the pairs that it makes.
 fn Matcher.pair_descendants(edit self, top: Id = root) {
-  for before in top..@versions.before.end(top) {
+  for before in top..@versions.before.tree.end(top) {
     after = @matching.in_after[before] else continue
     if @versions.are_identical(before, after) { continue }
 
-    if @versions.before.is_branch(before) { @pair_else_blocks(before, after) }
+    if @versions.before.tree.is_branch(before) { @pair_else_blocks(before, after) }
     @pair_children(@family(before, after))
   }
 }
@@ -23,7 +23,7 @@ fn Matcher.pair_descendants(edit self, top: Id = root) {
 // Pairs the blocks around intact definitions by their headings and places. This has to come before
 // blocks are paired by what's in them, or one would follow a function that moved out of it.
 fn Matcher.pair_blocks_in_place(edit self) {
-  for before in 0..@versions.before.size() {
+  for before in 0..@versions.before.tree.size() {
     after = @matching.in_after[before] else continue
     if @versions.are_identical(before, after) { continue }
 
@@ -33,19 +33,21 @@ fn Matcher.pair_blocks_in_place(edit self) {
 
 // Blocks that have one heading are paired in order, unless some of them came or went.
 fn Matcher.pair_same_headings(edit self, gap: Gap) {
-  (old_version, new_version) = both(@versions)
-  new_blocks = new_version.blocks_by_heading(gap.after)
-  for heading, blocks in old_version.blocks_by_heading(gap.before) {
+  new_blocks = blocks_by_heading(@versions.after, gap.after)
+  for heading, blocks in blocks_by_heading(@versions.before, gap.before) {
     others = new_blocks.get(heading) else continue
-    has_intact = blocks.any(id => @reserved_before[id..old_version.tree.end(id)].has(true))
-      or others.any(id => @reserved_after[id..new_version.tree.end(id)].has(true))
+    has_intact = blocks.any(id => @reserved_before[id..@versions.before.tree.end(id)].has(true))
+      or others.any(id => @reserved_after[id..@versions.after.tree.end(id)].has(true))
     if not has_intact or blocks.size != others.size { continue }
     for at, block in blocks { @pair(block, others[at]) }
   }
 }
 
 fn Matcher.family(self, before: Id, after: Id) -> Family {
-  Family { before: @versions.before.children(before), after: @versions.after.children(after) }
+  Family {
+    before: @versions.before.tree.children(before),
+    after: @versions.after.tree.children(after),
+  }
 }
 
 fn Matcher.pair_children(edit self, family: Family) {
@@ -64,13 +66,13 @@ fn Matcher.pair_children(edit self, family: Family) {
 // they have a statement or a clause in common, however much else came or went.
 fn Matcher.pair_try_blocks(edit self, gap: Gap) {
   ([before], [after]) = (gap.before[..], gap.after[..]) else return
-  if @versions.before.row(before).kind != "Try" or @versions.after.row(after).kind != "Try" {
+  if @versions.before.tree.row(before).kind != "Try"
+      or @versions.after.tree.row(after).kind != "Try" {
     return
   }
 
-  (old_version, new_version) = both(@versions)
-  old_keys = Set.of(old_version.keys(@versions.before.children(before)))
-  if new_version.keys(@versions.after.children(after)).any(key => old_keys.has(key)) {
+  old_keys = Set.of(@versions.before.keys(@versions.before.tree.children(before)))
+  if @versions.after.keys(@versions.after.tree.children(after)).any(key => old_keys.has(key)) {
     @pair(before, after)
   }
 }
@@ -83,20 +85,17 @@ fn Matcher.unmatched(self, family: Family) -> Family {
 }
 
 fn Matcher.pair_identical_children(edit self, family: Family) {
-  old_tree = @versions.before
-  new_tree = @versions.after
-
   // Children that are paired already take part, so that a repeated line is paired with the copy
   // that has the same neighbors.
-  old_keys = family.before.map(id => (old_tree.row(id).field, @versions.before_shapes[id]))
+  old_keys = @versions.before.keys(family.before)
   new_keys = family.after.map(id => {
     shape = if @matching.in_before[id] is some(partner) {
-      @versions.before_shapes[partner]
+      @versions.before.shape(partner)
     } else {
-      @versions.after_shapes[id]
+      @versions.after.shape(id)
     }
 
-    (new_tree.row(id).field, shape)
+    (@versions.after.tree.row(id).field, shape)
   })
 
   for (i, j) in same_items(old_keys, new_keys) { @pair(family.before[i], family.after[j]) }
@@ -104,21 +103,22 @@ fn Matcher.pair_identical_children(edit self, family: Family) {
 
 // Groups the children that are copies of each other. A leaf is only a copy within its field, so
 // that `a < b` and `b < c` don't share their `b`.
-fn copies_among(tree: Tree, shapes: [Shape], children: [Id]) -> Map<(Text, Shape), List<Id>> {
+fn copies_among(version: Version, children: [Id]) -> Map<(Text, Shape), List<Id>> {
+  tree = version.tree
   children.group_by(id => {
     field: Text = if tree.subtree_size(id) == 1 { tree.row(id).field } else { "" }
-    (field, shapes[id])
+    (field, version.shape(id))
   })
 }
 
 // Pairs the identical children that changed their order or their field. Small ones that are
 // repeated, like the zeros in a table, are more likely to have been edited.
 fn Matcher.pair_reordered_children(edit self, free: Family) {
-  new_copies = copies_among(@versions.after, @versions.after_shapes, free.after)
-  for key, copies in copies_among(@versions.before, @versions.before_shapes, free.before) {
+  new_copies = copies_among(@versions.after, free.after)
+  for key, copies in copies_among(@versions.before, free.before) {
     others = new_copies.get(key) else continue
     is_unique = copies.size == 1 and others.size == 1
-    if not is_unique and not is_distinctive(@versions.before, copies[0]) { continue }
+    if not is_unique and not is_distinctive(@versions.before.tree, copies[0]) { continue }
     for at in 0..min(copies.size, others.size) { @pair(copies[at], others[at]) }
   }
 }
@@ -127,7 +127,8 @@ fn Matcher.pair_reordered_children(edit self, free: Family) {
 // target or the condition of an `if`.
 type Title = name(kind: Text, Text) | heading(kind: Text, Shape)
 
-fn title_of(tree: Tree, shapes: [Shape], id: Id) -> Title? {
+fn title_of(version: Version, id: Id) -> Title? {
+  tree = version.tree
   row = tree.row(id)
   if row.kind is "FunctionDef" | "ClassDef" | "Parameter" | "keyword" | "alias" | "ImportFrom" {
     return :name(row.kind, row.value)
@@ -140,21 +141,21 @@ fn title_of(tree: Tree, shapes: [Shape], id: Id) -> Title? {
 
   has_heading =
     (tree.is_statement(id) or row.kind is "DictItem" | "Call") and tree.subtree_size(id) > 1
-  if has_heading { :heading(row.kind, shapes[id + 1]) } else { none }
+  if has_heading { :heading(row.kind, version.shape(id + 1)) } else { none }
 }
 
 // Maps titles to the only child that has each. It leaves out what's often repeated in other places,
 // as an assignment to one variable is.
-fn named_children(tree: Tree, shapes: [Shape], children: [Id]) -> Map<Title, Id> {
+fn named_children(version: Version, children: [Id]) -> Map<Title, Id> {
   unique_by(children, id => {
-    title = try title_of(tree, shapes, id)
+    title = try title_of(version, id)
     if title is :name(_, _) | :heading("DictItem", _) { title } else { none }
   })
 }
 
 fn Matcher.pair_named_children(edit self, free: Family) {
-  olds = named_children(@versions.before, @versions.before_shapes, free.before)
-  news = named_children(@versions.after, @versions.after_shapes, free.after)
+  olds = named_children(@versions.before, free.before)
+  news = named_children(@versions.after, free.after)
   for (before, after) in same_keys(olds, news) { @pair(before, after) }
 }
 
@@ -170,8 +171,9 @@ fn Matcher.gaps(self, family: Family, extent: Extent = :subtree) -> List<Gap> {
   new_children = Set.of(family.after)
   items = family.before.filter_map(id => {
     partner = try @matching.in_after[id]
-    changed_clause = @versions.before.is_statement(id)
-      and gap_field(@versions.before, id, extent) != gap_field(@versions.after, partner, extent)
+    changed_clause = @versions.before.tree.is_statement(id)
+      and gap_field(@versions.before.tree, id, extent)
+        != gap_field(@versions.after.tree, partner, extent)
     if changed_clause or not new_children.has(partner) { return none }
     Item { position: partner, weight: 1 }
   })
@@ -182,8 +184,10 @@ fn Matcher.gaps(self, family: Family, extent: Extent = :subtree) -> List<Gap> {
   for id in family.before {
     match @matching.in_after[id] {
       some(partner) => if dividers.has(partner) { previous = partner }
-      none => gaps.get_or_insert((gap_field(@versions.before, id, extent), previous), Gap {}).before
-        .push(id)
+      none => gaps.get_or_insert(
+        (gap_field(@versions.before.tree, id, extent), previous),
+        Gap {},
+      ).before.push(id)
     }
   }
 
@@ -191,7 +195,7 @@ fn Matcher.gaps(self, family: Family, extent: Extent = :subtree) -> List<Gap> {
   for id in family.after {
     if dividers.has(id) { previous = id }
     if @matching.in_before[id] is not none { continue }
-    if edit gaps.get((gap_field(@versions.after, id, extent), previous)) is some(gap) {
+    if edit gaps.get((gap_field(@versions.after.tree, id, extent), previous)) is some(gap) {
       gap.after.push(id)
     }
   }
@@ -209,9 +213,9 @@ fn Matcher.candidates(
 ) -> List<Candidate> {
   if old_nodes.is_empty() or new_nodes.is_empty() { return [] }
 
-  old_profiles = old_nodes.map(id => Profile(@versions.before, id, extent))
-  new_profiles = new_nodes.map(id => Profile(@versions.after, id, extent))
-  new_titles = new_nodes.map(id => title_of(@versions.after, @versions.after_shapes, id))
+  old_profiles = old_nodes.map(id => Profile(@versions.before.tree, id, extent))
+  new_profiles = new_nodes.map(id => Profile(@versions.after.tree, id, extent))
+  new_titles = new_nodes.map(id => title_of(@versions.after, id))
   reach = max(min_reach, max_scores / old_nodes.size)
   middles = if reach < new_nodes.size {
     similarity.likely_positions(old_profiles, new_profiles)
@@ -222,11 +226,11 @@ fn Matcher.candidates(
   var candidates = List<Candidate>()
   for i, before in old_nodes {
     profile = old_profiles[i]
-    title = title_of(@versions.before, @versions.before_shapes, before)
+    title = title_of(@versions.before, before)
     middle = middles[i]
     for j in reverse max(0, middle - reach)..min(new_nodes.size, middle + reach) {
       after = new_nodes[j]
-      if @versions.before.row(before).kind != @versions.after.row(after).kind { continue }
+      if @versions.before.tree.row(before).kind != @versions.after.tree.row(after).kind { continue }
 
       likeness = if extent == :branch or could_be_alike(@versions, before, after) {
         profile.likeness(new_profiles[j])

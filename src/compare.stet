@@ -12,7 +12,7 @@ pub data Summary { text: Text, has_edits: Bool, reformatted: Size }
 // Counts the part's statements that are the same but are written differently. One that's inside
 // another such statement isn't counted again.
 pub fn count_reformatted(report: Report, versions: Versions) -> Size {
-  tree = versions.before
+  tree = versions.before.tree
   var count = 0, id = 1
   while id < tree.size() {
     if tree.is_statement(id)
@@ -21,7 +21,7 @@ pub fn count_reformatted(report: Report, versions: Versions) -> Size {
       var old_text = report.before.spelling(id), new_text = report.after.spelling(partner)
 
       // An `if` that became an `elif`, or the reverse, did so through an edit.
-      if tree.is_elif(id) != versions.after.is_elif(partner) {
+      if tree.is_elif(id) != versions.after.tree.is_elif(partner) {
         old_text = old_text.trim_prefix("el")
         new_text = new_text.trim_prefix("el")
       }
@@ -65,8 +65,8 @@ pub fn summarize(take before: Parsed, take after: Parsed) -> Summary {
   // The text lists the account of these two trees.
   claim if succeeds {
     any account.account_for(compared, _, _) returned listed {
-      compared.before.nodes == old before.nodes
-        and compared.after.nodes == old after.nodes
+      compared.before.tree.nodes == old before.nodes
+        and compared.after.tree.nodes == old after.nodes
         and lists(result.text, listed, [])
     }
   }
@@ -79,13 +79,13 @@ pub fn summarize(take before: Parsed, take after: Parsed) -> Summary {
   report = Report {
     before: Source {
       syntaxes: old_syntaxes,
-      tree: versions.before,
+      tree: versions.before.tree,
       partners: matching.in_after,
       paths: [],
     },
     after: Source {
       syntaxes: new_syntaxes,
-      tree: versions.after,
+      tree: versions.after.tree,
       partners: matching.in_before,
       paths: [],
     },

@@ -113,7 +113,7 @@ test "the check agrees with applying the edits, when one of them may be wrong" (
   for (drawn, slip) in slips {
     at = Int(drawn) % steps.size
     edits = steps[..at] + steps[at].with_slip(slip) + steps[at + 1..]
-    expect check(versions.before, edits, Outcome { tree: versions.after, ids })
-      == (apply_with_ids(versions.before, edits) == (versions.after.rows(), copy ids))
+    expect check(versions.before.tree, edits, Outcome { tree: versions.after.tree, ids })
+      == (apply_with_ids(versions.before.tree, edits) == (versions.after.tree.rows(), copy ids))
   }
 }

@@ -256,13 +256,13 @@ fn describe(take pairs: List<Pair>, unchanged: [Unchanged], part: Part) -> (Text
   report = Report {
     before: Source {
       syntaxes: before.syntaxes,
-      tree: versions.before,
+      tree: versions.before.tree,
       partners: matching.in_after,
       paths: old_paths,
     },
     after: Source {
       syntaxes: after.syntaxes,
-      tree: versions.after,
+      tree: versions.after.tree,
       partners: matching.in_before,
       paths: new_paths,
     },

@@ -26,8 +26,8 @@ fn continues(previous: Entry, entry: Entry, versions: Versions) -> Bool {
   previous.action == entry.action
     and not is_of_branch(previous)
     and not is_of_branch(entry)
-    and is_next(versions.before, previous.before.nodes, entry.before.nodes)
-    and is_next(versions.after, previous.after.nodes, entry.after.nodes)
+    and is_next(versions.before.tree, previous.before.nodes, entry.before.nodes)
+    and is_next(versions.after.tree, previous.after.nodes, entry.after.nodes)
 }
 
 fn joined(run: [Entry], versions: Versions) -> Entry {
@@ -35,8 +35,8 @@ fn joined(run: [Entry], versions: Versions) -> Entry {
   after = run.flat_map(entry => entry.after.nodes)
   Entry {
     action: run[0].action,
-    before: if before.is_empty() { run[0].before } else { site_of(versions.before, before) },
-    after: if after.is_empty() { run[0].after } else { site_of(versions.after, after) },
+    before: if before.is_empty() { run[0].before } else { site_of(versions.before.tree, before) },
+    after: if after.is_empty() { run[0].after } else { site_of(versions.after.tree, after) },
     edits: run.flat_map(entry => entry.edits),
   }
 }
@@ -73,10 +73,10 @@ fn rename_in(entry: Entry, versions: Versions) -> (Text, Text)? {
 
   if entry.action is not (:changed | :renamed(_)) { return none }
 
-  before = versions.before.nodes[entry.before.nodes[0]]
-  after = versions.after.nodes[entry.after.nodes[0]]
+  before = versions.before.tree.nodes[entry.before.nodes[0]]
+  after = versions.after.tree.nodes[entry.after.nodes[0]]
   has_names = not before.row.value.is_empty() and not after.row.value.is_empty()
-  if versions.before.has_name(entry.before.nodes[0]) and has_names {
+  if versions.before.tree.has_name(entry.before.nodes[0]) and has_names {
     (before.row.value, after.row.value)
   } else {
     none
@@ -134,8 +134,8 @@ pub spec fn is_in_source_order(listed: [Entry]) -> Bool {
 spec fn names_in(entry: Entry, versions: Versions) -> (Text, Text)? {
   if entry.action is not (:changed | :renamed(_)) { return none }
 
-  before = try versions.before.nodes.get(try entry.before.nodes.first())
-  after = try versions.after.nodes.get(try entry.after.nodes.first())
+  before = try versions.before.tree.nodes.get(try entry.before.nodes.first())
+  after = try versions.after.tree.nodes.get(try entry.after.nodes.first())
   is_name = before.category is :definition | :identifier or before.row.kind == "ImportFrom"
   if not is_name or before.row.value == "" or after.row.value == "" { return none }
 
@@ -207,7 +207,7 @@ fn defining_entries(listed: [Entry], versions: Versions) -> Map<(Text, Text), In
     0 <= at < listed.size and names_in(listed[at], versions) == names
   }
 
-  tree = versions.before
+  tree = versions.before.tree
   var positions = Map<(Text, Text), Int>()
   for at, entry in listed {
     names = rename_in(entry, versions) else continue
@@ -272,7 +272,7 @@ pub fn fold_renames(
   claim if is_in_source_order(old listed) { is_in_source_order(result) }
   claim has_each_rename_once(result, versions)
 
-  mentions = mentions_by_name(versions.after, listed)
+  mentions = mentions_by_name(versions.after.tree, listed)
   var folded = join_files(join_renames(listed, versions), versions)
   spec unmarked = folded
   for at in 0..folded.size {
@@ -282,13 +282,14 @@ pub fn fold_renames(
 
     edit entry = folded[at]
     (old_name, _) = rename_in(entry, versions) else continue
-    is_definition = versions.after.category(entry.after.nodes[0]) == :definition
-    is_imported = imported.has(old_name) and versions.before.defines_top_name(entry.before.nodes[0])
+    is_definition = versions.after.tree.category(entry.after.nodes[0]) == :definition
+    is_imported =
+      imported.has(old_name) and versions.before.tree.defines_top_name(entry.before.nodes[0])
     if entry.after.nodes.size == 1 and not is_definition and not is_imported { continue }
 
-    own = entry.after.nodes.filter(id => versions.after.file_of(id) == entry.after.file)
+    own = entry.after.nodes.filter(id => versions.after.tree.file_of(id) == entry.after.file)
     missed = if mentions.get(old_name) is some(ids) {
-      first_missed(versions.after, own, ids)
+      first_missed(versions.after.tree, own, ids)
     } else {
       none
     }

@@ -4,24 +4,23 @@
 part of matcher
 
 // What a row quotes of a block. That leaves out decorators, and the `except*` of a `try`.
-fn Version.quoted_heading(self, block: Id) -> Heading {
-  row = @tree.row(block)
-  parts = @tree.heading_parts(block).filter(part => {
-    row.kind != "Try" and @tree.row(part).field != "decorator_list"
+fn quoted_heading(version: Version, block: Id) -> Heading {
+  row = version.tree.row(block)
+  parts = version.tree.heading_parts(block).filter(part => {
+    row.kind != "Try" and version.tree.row(part).field != "decorator_list"
   })
 
-  (row.kind, row.value, parts.map(id => @shapes[id]))
+  (row.kind, row.value, parts.map(id => version.shape(id)))
 }
 
 // Returns such blocks among the replacements that an alignment gives.
 fn Matcher.self_replacements(self, aligned: Alignment) -> List<(Id, Id)> {
-  (old_version, new_version) = both(@versions)
   entries.derive(aligned).filter_map(entry => {
     if entry.action is not :replaced(_, _, _) { return none }
 
     (before, after) = (entry.before.nodes[0], entry.after.nodes[0])
-    is_same = old_version.tree.is_statement(before)
-      and old_version.quoted_heading(before) == new_version.quoted_heading(after)
+    is_same = @versions.before.tree.is_statement(before)
+      and quoted_heading(@versions.before, before) == quoted_heading(@versions.after, after)
     if is_same { (before, after) } else { none }
   })
 }
@@ -40,13 +39,12 @@ fn blocks_by_kept(side: Side) -> Map<List<Id>, List<Id>> {
 
 // Returns such blocks around the same code, though others came or went outside them.
 fn Matcher.blocks_around_same_code(self, aligned: Alignment) -> List<(Id, Id)> {
-  (old_version, new_version) = both(@versions)
   new_blocks = blocks_by_kept(aligned.after)
   var pairs = List<(Id, Id)>()
   for kept, olds in blocks_by_kept(aligned.before) {
     news = new_blocks.get(kept.map(id => aligned.before.partner(id))) else continue
-    old_headings = olds.map(id => old_version.quoted_heading(id))
-    for (i, j) in same_items(old_headings, news.map(id => new_version.quoted_heading(id))) {
+    old_headings = olds.map(id => quoted_heading(@versions.before, id))
+    for (i, j) in same_items(old_headings, news.map(id => quoted_heading(@versions.after, id))) {
       pairs.push((olds[i], news[j]))
     }
   }

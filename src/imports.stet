@@ -12,9 +12,9 @@ pub data Place { path: Text, line: Int }
 fn renamed_top_names(versions: Versions, matching: Matching) -> Set<Text> {
   var names = Set<Text>()
   for id, partner in matching.in_after {
-    name = versions.before.row(id).value
-    is_changed = partner is some(other) and versions.after.row(other).value != name
-    if is_changed and versions.before.defines_top_name(id) { names.add(name) }
+    name = versions.before.tree.row(id).value
+    is_changed = partner is some(other) and versions.after.tree.row(other).value != name
+    if is_changed and versions.before.tree.defines_top_name(id) { names.add(name) }
   }
 
   names
@@ -30,13 +30,13 @@ pub fn find_stale(
   names = renamed_top_names(versions, matching)
   if names.is_empty() { return Map() }
 
-  tree = versions.after
+  tree = versions.after.tree
   var found = List<(Text, Place)>()
   for id, node in tree.nodes {
     name = node.row.value
     if node.row.kind != "alias" or tree.row(tree.parent(id)).kind != "ImportFrom" { continue }
     had_other_name =
-      matching.in_before[id] is some(before) and versions.before.row(before).value != name
+      matching.in_before[id] is some(before) and versions.before.tree.row(before).value != name
     if names.has(name) and not had_other_name {
       found.push((name, Place { path: labels[tree.file_of(id)].path, line: node.name_line }))
     }

@@ -4,17 +4,17 @@
 part of matcher
 
 // Finds statements with these shapes in a row, in a block's body or in one further down.
-fn Version.find_run(self, block: Id, wanted: [Shape]) -> Span? {
-  body = @tree.children(block).filter(id => @tree.row(id).field == "body")
-  shapes = body.map(id => @shapes[id])
+fn find_run(version: Version, block: Id, wanted: [Shape]) -> Span? {
+  body = version.tree.children(block).filter(id => version.tree.row(id).field == "body")
+  shapes = body.map(id => version.shape(id))
   for at, id in body {
     if shapes[at..].strip_prefix(wanted) is not none {
-      return Span { start: id, end: @tree.end(body[at + wanted.size - 1]) }
+      return Span { start: id, end: version.tree.end(body[at + wanted.size - 1]) }
     }
   }
 
   for id in body {
-    if @find_run(id, wanted) is some(run) { return run }
+    if find_run(version, id, wanted) is some(run) { return run }
   }
 
   none
@@ -41,7 +41,7 @@ fn addition_to(short: Version, short_top: Id, long: Version, long_top: Id) -> Li
     }
 
     if wrapping is none
-        and long.find_run(added, differing.map(id => short.shapes[id])) is some(run) {
+        and find_run(long, added, differing.map(id => short.shape(id))) is some(run) {
       wrapping = [Span { ..whole, end: run.start }, Span { ..whole, start: run.end }]
     }
 
@@ -57,11 +57,10 @@ fn addition_to(short: Version, short_top: Id, long: Version, long_top: Id) -> Li
 fn Matcher.pair_around_addition(edit self, before: Id, after: Id, surplus: Surplus) {
   if @versions.are_identical(before, after) { return }
 
-  (old_version, new_version) = both(@versions)
-  plan = if old_version.tree.subtree_size(before) < new_version.tree.subtree_size(after) {
-    Plan { left_after: addition_to(old_version, before, new_version, after) else return }
+  plan = if @versions.before.tree.subtree_size(before) < @versions.after.tree.subtree_size(after) {
+    Plan { left_after: addition_to(@versions.before, before, @versions.after, after) else return }
   } else {
-    Plan { left_before: addition_to(new_version, after, old_version, before) else return }
+    Plan { left_before: addition_to(@versions.after, after, @versions.before, before) else return }
   }
 
   // Where nothing else in the file changed, no definition can have moved, whatever its copies.

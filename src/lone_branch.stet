@@ -5,21 +5,11 @@ part of matcher
 // That's the branch and one other statement. Renames are free.
 const max_differences = 2
 
-// A subtree, with shapes that leave out the names that may have been renamed.
-data Scope { tree: read Tree, top: Id, shapes: List<Shape> }
-
-fn Scope.shape(self, id: Id) -> Shape { @shapes[id - @top] }
-
 // Returns the statements that are directly in a block, by their fields.
-fn Scope.bodies(self, id: Id) -> Map<Text, List<Id>> {
-  @tree.children(id)
-    .filter(child => @tree.is_statement(child))
-    .group_by(child => Text(@tree.row(child).field))
-}
-
-fn Scope.heading(self, id: Id) -> (Text, List<(Text, Shape)>) {
-  parts = @tree.heading_parts(id)
-  (@tree.row(id).value, parts.map(part => (@tree.row(part).field, @shape(part))))
+fn bodies(tree: Tree, block: Id) -> Map<Text, List<Id>> {
+  tree.children(block)
+    .filter(child => tree.is_statement(child))
+    .group_by(child => Text(tree.row(child).field))
 }
 
 // The ids from `start` up to `end`.
@@ -52,34 +42,34 @@ fn Omission.plan(self) -> Plan {
   Plan { differences: 1, branches: Int(@is_branch), lost: F64(@span.end - @span.start) }
 }
 
-fn Scope.omissions(self, statements: [Id], allows_branch: Bool) -> List<Omission> {
+fn omissions_from(tree: Tree, statements: [Id], allows_branch: Bool) -> List<Omission> {
   first = statements.first() else return []
   var omissions = List<Omission>()
-  if allows_branch and @tree.is_branch(first) and @tree.is_in_chain(first) {
-    span = Span { start: first, end: @tree.branch_end(first) }
+  if allows_branch and tree.is_branch(first) and tree.is_in_chain(first) {
+    span = Span { start: first, end: tree.branch_end(first) }
     omissions.push(Omission {
       span,
       is_branch: true,
-      rest: @tree.else_part(first) + statements[1..],
+      rest: tree.else_part(first) + statements[1..],
     })
   }
 
-  if not @tree.is_elif(first) {
-    span = Span { start: first, end: @tree.end(first) }
+  if not tree.is_elif(first) {
+    span = Span { start: first, end: tree.end(first) }
     omissions.push(Omission { span, is_branch: false, rest: statements[1..] })
   }
 
   omissions
 }
 
-data Search { before: Scope, after: Scope }
+// Its shapes leave out the names that may have been renamed.
+data Search { before: read Version, after: read Version }
 
 // Of several branches in a row that are the same, it's the last that came or went.
 fn Search.are_same_branch(self, before: Id, after: Id) -> Bool {
   @before.tree.is_branch(before)
     and @after.tree.is_branch(after)
-    and @before.tree.own_part(before).map(id => @before.shape(id))
-      == @after.tree.own_part(after).map(id => @after.shape(id))
+    and @before.branch_shapes(before) == @after.branch_shapes(after)
 }
 
 // Returns the best plan for two lists of statements, if one has at most `limit` differences.
@@ -105,12 +95,12 @@ fn Search.for_lists(self, old_list: [Id], new_list: [Id], limit: Int) -> Plan? {
     }
   }
 
-  for gone in @before.omissions(olds, allows_branch) {
+  for gone in omissions_from(@before.tree, olds, allows_branch) {
     rest = @for_lists(gone.rest, news, limit - 1) else continue
     plans.push(Plan { ..gone.plan(), left_before: [gone.span] }.plus(rest))
   }
 
-  for added in @after.omissions(news, allows_branch) {
+  for added in omissions_from(@after.tree, news, allows_branch) {
     rest = @for_lists(olds, added.rest, limit - 1) else continue
     plans.push(Plan { ..added.plan(), left_after: [added.span] }.plus(rest))
   }
@@ -135,10 +125,12 @@ fn Search.for_statements(self, before: Id, after: Id, limit: Int) -> Plan? {
 
   if @before.tree.row(before).kind != @after.tree.row(after).kind { return none }
 
-  has_same_heading = @before.heading(before) == @after.heading(after)
+  has_same_heading = @before.tree.row(before).value == @after.tree.row(after).value
+    and @before.keys(@before.tree.heading_parts(before))
+      == @after.keys(@after.tree.heading_parts(after))
   var plan = if has_same_heading { Plan {} } else { @for_edit(before, after, 1) }
-  old_bodies = @before.bodies(before)
-  new_bodies = @after.bodies(after)
+  old_bodies = bodies(@before.tree, before)
+  new_bodies = bodies(@after.tree, after)
   for field in Set.of(old_bodies.keys() + new_bodies.keys()) {
     olds = old_bodies.get(field) else []
     news = new_bodies.get(field) else []
@@ -156,9 +148,9 @@ fn nodes_without(tree: Tree, top: Id, spans: [Span]) -> List<Id> {
 }
 
 fn Plan.pairs(self, versions: Versions, before: Id, after: Id) -> List<(Id, Id)> {
-  new_nodes = nodes_without(versions.after, after, @left_after)
+  new_nodes = nodes_without(versions.after.tree, after, @left_after)
   var pairs = List<(Id, Id)>()
-  for at, id in nodes_without(versions.before, before, @left_before) {
+  for at, id in nodes_without(versions.before.tree, before, @left_before) {
     pairs.push((id, new_nodes[at]))
   }
 
@@ -174,12 +166,12 @@ type Surplus = Map<Shape, Int>
 
 fn surplus_of(versions: Versions) -> Surplus {
   var surplus = Surplus()
-  for id, shape in versions.before_shapes {
-    if versions.before.category(id) == :definition { surplus.get_or_insert(shape, 0) -= 1 }
+  for id, shape in versions.before.shapes_in(root) {
+    if versions.before.tree.category(id) == :definition { surplus.get_or_insert(shape, 0) -= 1 }
   }
 
-  for id, shape in versions.after_shapes {
-    if versions.after.category(id) == :definition { surplus.get_or_insert(shape, 0) += 1 }
+  for id, shape in versions.after.shapes_in(root) {
+    if versions.after.tree.category(id) == :definition { surplus.get_or_insert(shape, 0) += 1 }
   }
 
   surplus
@@ -188,25 +180,20 @@ fn surplus_of(versions: Versions) -> Surplus {
 // Whether these take a definition for edited, though the other tree has as many copies of it.
 fn hides_intact_move(versions: Versions, surplus: Surplus, pairs: [(Id, Id)]) -> Bool {
   pairs.any(((before, after)) => {
-    versions.before.category(before) == :definition
+    versions.before.tree.category(before) == :definition
       and not versions.are_identical(before, after)
-      and (surplus[versions.before_shapes[before]] >= 0
-        or surplus[versions.after_shapes[after]] <= 0)
+      and (surplus[versions.before.shape(before)] >= 0 or surplus[versions.after.shape(after)] <= 0)
   })
 }
 
 // If a plan for two subtrees has just one branch that came or went, this makes its pairs.
 fn Matcher.pair_around_branch(edit self, before: Id, after: Id, surplus: Surplus) {
-  old_tree = @versions.before
-  new_tree = @versions.after
+  old_tree = @versions.before.tree
+  new_tree = @versions.after.tree
   if branch_count(old_tree, before) == branch_count(new_tree, after) { return }
 
-  (old_shapes, new_shapes) = @versions.shapes_without_renames(before, after)
-  search = Search {
-    before: Scope { tree: old_tree, top: before, shapes: old_shapes },
-    after: Scope { tree: new_tree, top: after, shapes: new_shapes },
-  }
-
+  blurred = @versions.without_renames(before, after)
+  search = Search { before: blurred.before, after: blurred.after }
   plan = search.for_statements(before, after, max_differences) else return
   if plan.branches != 1 { return }
 
@@ -224,8 +211,10 @@ fn Matcher.pair_around_lone_changes(edit self) {
   @pair_around_branch(root, root, surplus)
   @pair_around_addition(root, root, surplus)
   var scopes = Map.of_pairs([(root, root)])
-  after_definitions = definitions_by_name(@versions.after, @matching.in_before)
-  for (scope, kind, name), before in definitions_by_name(@versions.before, @matching.in_after) {
+  after_definitions = definitions_by_name(@versions.after.tree, @matching.in_before)
+  for (scope, kind, name), before in definitions_by_name(
+    @versions.before.tree, @matching.in_after,
+  ) {
     after_scope = scopes.get(scope) else continue
     after = after_definitions.get((after_scope, kind, name)) else continue
     scopes[before] = after

@@ -9,7 +9,7 @@ import ./matching { Matching }
 import ./rising { Item }
 import ./similarity { Extent, Profile }
 import ./tree { Id, Tree, root }
-import ./versions { Shape, Versions }
+import ./versions { Heading, Shape, Version, Versions }
 
 // Smaller pieces of code turn up in unrelated places by chance.
 const min_statement_size = 5
@@ -37,9 +37,9 @@ type Matcher {
 pub fn match_trees(versions: Versions) -> Matching {
   var matcher = Matcher {
     versions,
-    matching: Matching(versions.before.size(), versions.after.size()),
-    reserved_before: intact_nodes(versions.before, versions.before_shapes, versions.after_shapes),
-    reserved_after: intact_nodes(versions.after, versions.after_shapes, versions.before_shapes),
+    matching: Matching(versions.before.tree.size(), versions.after.tree.size()),
+    reserved_before: intact_nodes(versions.before, versions.after),
+    reserved_after: intact_nodes(versions.after, versions.before),
   }
 
   matcher.pair(root, root)
@@ -71,7 +71,7 @@ fn is_distinctive(tree: Tree, id: Id) -> Bool {
 
 // Pairs two nodes that seem to go together. For branches, that only means that their chains do.
 fn Matcher.pair(edit self, before: Id, after: Id) {
-  is_of_chains = @versions.before.is_branch(before)
+  is_of_chains = @versions.before.tree.is_branch(before)
     and @matching.are_free(before, after)
     and not @versions.are_identical(before, after)
   if is_of_chains and @pair_chains(before, after) and not @are_last_branches(before, after) {
@@ -86,23 +86,24 @@ fn Matcher.pair_nodes(edit self, before: Id, after: Id) {
   if not @matching.are_free(before, after) { return }
 
   if @versions.are_identical(before, after) {
-    is_part = @reserved_before[@versions.before.parent(before)]
-      or @reserved_after[@versions.after.parent(after)]
+    is_part = @reserved_before[@versions.before.tree.parent(before)]
+      or @reserved_after[@versions.after.tree.parent(after)]
     if is_part { return }
-    @matching.pair_subtrees(before, after, @versions.before.subtree_size(before))
+    @matching.pair_subtrees(before, after, @versions.before.tree.subtree_size(before))
   } else if not @reserved_before[before] and not @reserved_after[after] {
     @matching.pair(before, after)
   }
 }
 
-fn unique_subtrees(tree: Tree, shapes: [Shape]) -> Map<Shape, Id> {
-  unique_by(tree.ids(), id => if is_distinctive(tree, id) { shapes[id] } else { none })
+fn unique_subtrees(version: Version) -> Map<Shape, Id> {
+  tree = version.tree
+  unique_by(tree.ids(), id => if is_distinctive(tree, id) { version.shape(id) } else { none })
 }
 
 // Pairs the subtrees that occur once in each tree, outermost first.
 fn Matcher.pair_unique_subtrees(edit self) {
-  olds = unique_subtrees(@versions.before, @versions.before_shapes)
-  news = unique_subtrees(@versions.after, @versions.after_shapes)
+  olds = unique_subtrees(@versions.before)
+  news = unique_subtrees(@versions.after)
   for (before, after) in same_keys(olds, news) { @pair(before, after) }
 }
 
@@ -115,8 +116,10 @@ fn definitions_by_name(tree: Tree, partners: [Id?]) -> Map<(Id, Text, Text), Id>
 
 // Pairs the definitions that have the same name in the same scope, however much they've changed.
 fn Matcher.pair_namesakes(edit self) {
-  after_definitions = definitions_by_name(@versions.after, @matching.in_before)
-  for (scope, kind, name), before in definitions_by_name(@versions.before, @matching.in_after) {
+  after_definitions = definitions_by_name(@versions.after.tree, @matching.in_before)
+  for (scope, kind, name), before in definitions_by_name(
+    @versions.before.tree, @matching.in_after,
+  ) {
     after_scope = @matching.in_after[scope] else continue
     if after_definitions.get((after_scope, kind, name)) is some(after) { @pair(before, after) }
   }
@@ -144,8 +147,8 @@ fn Matcher.pair_best_first(edit self, take candidates: List<Candidate>) {
 // Pairs similar statements that have matched nodes inside them. This finds a function that was
 // renamed or moved, and also edited.
 fn Matcher.pair_similar_parents(edit self) {
-  old_tree = @versions.before
-  new_tree = @versions.after
+  old_tree = @versions.before.tree
+  new_tree = @versions.after.tree
   var parents = Set<(Id, Id)>()
   for id, partner in @matching.in_after {
     other = partner else continue
@@ -178,17 +181,17 @@ fn Matcher.pair_similar_parents(edit self) {
 // A block that grew may be less like its old self than one inside it is. This tells them apart,
 // unless it's a `try`, whose heading says nothing.
 fn Matcher.has_heading_and_parent(self, before: Id, after: Id) -> Bool {
-  (old_version, new_version) = both(@versions)
-  old_version.tree.is_block(before)
-    and old_version.tree.row(before).kind != "Try"
-    and @matching.in_after[old_version.tree.parent(before)] == new_version.tree.parent(after)
-    and old_version.heading(before) == new_version.heading(after)
+  @versions.before.tree.is_block(before)
+    and @versions.before.tree.row(before).kind != "Try"
+    and @matching.in_after[@versions.before.tree.parent(before)]
+      == @versions.after.tree.parent(after)
+    and @versions.before.heading(before) == @versions.after.heading(after)
 }
 
 // A quick test that saves comparing a large subtree with many small ones.
 fn could_be_alike(versions: Versions, before: Id, after: Id) -> Bool {
-  old_size = versions.before.subtree_size(before)
-  new_size = versions.after.subtree_size(after)
-  versions.before.row(before).kind == versions.after.row(after).kind
+  old_size = versions.before.tree.subtree_size(before)
+  new_size = versions.after.tree.subtree_size(after)
+  versions.before.tree.row(before).kind == versions.after.tree.row(after).kind
     and max(old_size, new_size) <= 4 * min(old_size, new_size)
 }

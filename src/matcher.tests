@@ -5,8 +5,10 @@ fn paired_lines(before: Str, after: Str) -> List<(Int, Int)> {
   versions = versions_of(before, after)
   var pairs = List<(Int, Int)>()
   for id, partner in match_trees(versions).in_after {
-    if partner is some(other) and versions.before.is_statement(id) {
-      pairs.push((versions.before.nodes[id].lines.first, versions.after.nodes[other].lines.first))
+    if partner is some(other) and versions.before.tree.is_statement(id) {
+      pairs.push(
+        (versions.before.tree.nodes[id].lines.first, versions.after.tree.nodes[other].lines.first)
+      )
     }
   }
 

@@ -55,7 +55,8 @@ spec fn mentions_every_difference(listed: [Entry], both: Comparison) -> Bool {
 }
 
 proof fn no_difference_is_left_out(listed: [Entry], versions: Versions, matching: Matching) {
-  require matching.in_after.size == versions.before.size() and explains(listed, versions, matching)
+  require matching.in_after.size == versions.before.tree.size()
+    and explains(listed, versions, matching)
   require every entry in listed {
     every step in entry.edits { Comparison(versions, matching).says(entry, step) }
   }

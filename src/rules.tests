@@ -18,8 +18,8 @@ test "the listed edits give the new tree, and each has its line in the report" (
   (before, after) = drafts(script)
   versions = versions_of(before, after)
   listed = account_of(versions)
-  expect model.apply(versions.before, listed.flat_map(entry => entry.edits))
-    == versions.after.rows()
+  expect model.apply(versions.before.tree, listed.flat_map(entry => entry.edits))
+    == versions.after.tree.rows()
 
   summary = summary_of(before, after)
   expect summary.has_edits == (before != after)
@@ -56,7 +56,7 @@ test "a function that's moved among others is one move" (bodies: [Lines; 4], fro
   expect listed.size == Int(from % 4 != to % 4)
   for entry in listed {
     expect entry.action == :reordered
-      and versions.before.category(entry.before.nodes[0]) == :definition
+      and versions.before.tree.category(entry.before.nodes[0]) == :definition
   }
 }
 
@@ -74,7 +74,7 @@ test "a function that's moved into a class is a move, whatever else changed" (
   touching = account_of(versions).filter(entry => {
     entry.edits.any(
       step => step is :delete(id) | :move(id, _) | :change(id, _)
-        and 1 <= id < versions.before.end(1)
+        and 1 <= id < versions.before.tree.end(1)
     )
   })
 
@@ -95,14 +95,14 @@ test "no definition is deleted while a copy of it is inserted" (
   var deleted = Set<Int>(), inserted = Set<Int>()
   matching = matcher.match_trees(versions)
   for id, partner in matching.in_after {
-    if partner is none and versions.before.category(id) == :definition {
-      deleted.add(versions.before_shapes[id])
+    if partner is none and versions.before.tree.category(id) == :definition {
+      deleted.add(versions.before.shape(id))
     }
   }
 
   for id, partner in matching.in_before {
-    if partner is none and versions.after.category(id) == :definition {
-      inserted.add(versions.after_shapes[id])
+    if partner is none and versions.after.tree.category(id) == :definition {
+      inserted.add(versions.after.shape(id))
     }
   }
 
@@ -180,23 +180,23 @@ test "the listed edits give the new folder's trees, and no intact function both 
   versions = folder_versions(sources_of(before), sources_of(after))
   matching = transfers.match_files(versions, [0, 1, 2, 3])
   listed = account.account_for(versions, matching)
-  expect model.apply(versions.before, listed.flat_map(entry => entry.edits))
-    == versions.after.rows()
+  expect model.apply(versions.before.tree, listed.flat_map(entry => entry.edits))
+    == versions.after.tree.rows()
 
   went = listed
     .filter(entry => entry.action == :deleted)
     .map(entry => entry.before.nodes[0])
-    .filter(id => versions.before.is_top_definition(id))
+    .filter(id => versions.before.tree.is_top_definition(id))
   came = listed
     .filter(entry => entry.action == :inserted)
     .map(entry => entry.after.nodes[0])
-    .filter(id => versions.after.is_top_definition(id))
+    .filter(id => versions.after.tree.is_top_definition(id))
 
   // The limit is two files that each have just one of that kind and name, before and after.
   expect went.all(id => came.all(other => {
-    row = versions.before.row(id)
+    row = versions.before.tree.row(id)
     heading = "{if row.kind == "ClassDef" { "class" } else { "def" }} {row.value}"
-    files = [versions.before.file_of(id), versions.after.file_of(other)]
+    files = [versions.before.tree.file_of(id), versions.after.tree.file_of(other)]
     sources = files.flat_map(file => [sources_of(before)[file], sources_of(after)[file]])
     not versions.are_identical(id, other)
       or sources.all(source => source.lines().count(line => line.starts_with(heading)) == 1)
@@ -213,26 +213,36 @@ test "no edit that a part leaves out changes one of its trees" (
   matching = transfers.match_files(versions, [0, 1, 2, 3])
   own = Int(name)
   report = Report {
-    before: Source { syntaxes: [], tree: versions.before, partners: matching.in_after, paths: [] },
-    after: Source { syntaxes: [], tree: versions.after, partners: matching.in_before, paths: [] },
+    before: Source {
+      syntaxes: [],
+      tree: versions.before.tree,
+      partners: matching.in_after,
+      paths: [],
+    },
+    after: Source {
+      syntaxes: [],
+      tree: versions.after.tree,
+      partners: matching.in_before,
+      paths: [],
+    },
     outside: Set.of([0, 1, 2, 3].filter(file => file != own)),
   }
 
   // These are the file's nodes in either version, as the edits know them.
   var nodes = Set<Int>()
   for at, id in entries.edit_ids(matching) {
-    if versions.after.file_of(at) == own { nodes.add(id) }
+    if versions.after.tree.file_of(at) == own { nodes.add(id) }
   }
 
-  for id in 0..versions.before.size() {
-    if versions.before.file_of(id) == own { nodes.add(id) }
+  for id in 0..versions.before.tree.size() {
+    if versions.before.tree.file_of(id) == own { nodes.add(id) }
   }
 
   for entry in account.account_for(versions, matching) {
     if report.touches_part(entry.before.nodes, entry.after.nodes) { continue }
     for step in entry.edits {
       if step is :delete(id) | :move(id, _) | :change(id, _) {
-        expect not nodes.has(id) and not nodes.has(versions.before.parent(id))
+        expect not nodes.has(id) and not nodes.has(versions.before.tree.parent(id))
       }
 
       if step is :insert(_, _, _, place) | :move(_, place) { expect not nodes.has(place.parent) }

@@ -15,19 +15,19 @@ pub type Splices = Map<Id, Id>
 pub fn find(versions: Versions, matching: Matching) -> (Splices, Splices) {
   pairs = reordered(versions, matching)
   (
-    find_in(versions.before, versions.after, matching.in_after, Set.of(pairs.keys())),
-    find_in(versions.after, versions.before, matching.in_before, Set.of(pairs.values())),
+    find_in(versions.before.tree, versions.after.tree, matching.in_after, Set.of(pairs.keys())),
+    find_in(versions.after.tree, versions.before.tree, matching.in_before, Set.of(pairs.values())),
   )
 }
 
 // Maps the branches that changed places in their chain to their partners. As with statements, the
 // fewest move, and then the smallest.
 fn reordered(versions: Versions, matching: Matching) -> Map<Id, Id> {
-  tree = versions.before
+  tree = versions.before.tree
   var moved = Map<Id, Id>()
   for head in tree.heads_with_elifs() {
     pairs = tree.chain(head).filter_map(id => matching.in_after[id].map(partner => (id, partner)))
-    for _, group in pairs.group_by(((_, partner)) => versions.after.chain_head(partner)) {
+    for _, group in pairs.group_by(((_, partner)) => versions.after.tree.chain_head(partner)) {
       items = group.map(((id, partner)) => {
         Item { position: partner, weight: rising.weight(tree.branch_end(id) - id, group.size) }
       })

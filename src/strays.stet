@@ -23,14 +23,14 @@ pub fn free_nodes(tree: Tree, partners: [Id?], tops: [Id]) -> List<Id> {
 // Pairs a child with its only copy further down in the gap, as when `f(x)` becomes `g(f(x))`. This
 // has to come before the two calls are taken for each other.
 fn Matcher.pair_wrapped_copies(edit self, gap: Gap) {
-  old_nodes = free_nodes(@versions.before, @matching.in_after, gap.before)
-  new_nodes = free_nodes(@versions.after, @matching.in_before, gap.after)
-  old_copies = unique_by(old_nodes, id => some(@versions.before_shapes[id]))
-  new_copies = unique_by(new_nodes, id => some(@versions.after_shapes[id]))
+  old_nodes = free_nodes(@versions.before.tree, @matching.in_after, gap.before)
+  new_nodes = free_nodes(@versions.after.tree, @matching.in_before, gap.after)
+  old_copies = unique_by(old_nodes, id => some(@versions.before.shape(id)))
+  new_copies = unique_by(new_nodes, id => some(@versions.after.shape(id)))
   old_tops = Set.of(gap.before)
   new_tops = Set.of(gap.after)
   for (before, after) in same_keys(old_copies, new_copies) {
-    is_leaf = @versions.before.subtree_size(before) == 1
+    is_leaf = @versions.before.tree.subtree_size(before) == 1
     if not is_leaf and (old_tops.has(before) or new_tops.has(after)) { @pair(before, after) }
   }
 }
@@ -38,20 +38,20 @@ fn Matcher.pair_wrapped_copies(edit self, gap: Gap) {
 // Pairs statements and large expressions at any depth in a gap, as when a block was put in a `try`
 // and also edited.
 fn Matcher.pair_nested(edit self, gap: Gap) {
-  old_nodes = free_nodes(@versions.before, @matching.in_after, gap.before).filter(id => {
-    @versions.before.is_statement(id) or is_distinctive(@versions.before, id)
+  old_nodes = free_nodes(@versions.before.tree, @matching.in_after, gap.before).filter(id => {
+    @versions.before.tree.is_statement(id) or is_distinctive(@versions.before.tree, id)
   })
 
-  new_nodes = free_nodes(@versions.after, @matching.in_before, gap.after).filter(id => {
-    @versions.after.is_statement(id) or is_distinctive(@versions.after, id)
+  new_nodes = free_nodes(@versions.after.tree, @matching.in_before, gap.after).filter(id => {
+    @versions.after.tree.is_statement(id) or is_distinctive(@versions.after.tree, id)
   })
 
   // Two unrelated functions may well both end with `return result`.
-  old_scope = @versions.before.enclosing_definition(gap.before[0])
-  new_scope = @versions.after.enclosing_definition(gap.after[0])
+  old_scope = @versions.before.tree.enclosing_definition(gap.before[0])
+  new_scope = @versions.after.tree.enclosing_definition(gap.after[0])
   @pair_in_order(@candidates(old_nodes, new_nodes).filter(candidate => {
-    is_in_scope = @versions.before.enclosing_definition(candidate.before) == old_scope
-      or @versions.after.enclosing_definition(candidate.after) == new_scope
+    is_in_scope = @versions.before.tree.enclosing_definition(candidate.before) == old_scope
+      or @versions.after.tree.enclosing_definition(candidate.after) == new_scope
     is_in_scope and candidate.likeness >= min_nested_likeness
   }))
 }
@@ -59,8 +59,8 @@ fn Matcher.pair_nested(edit self, gap: Gap) {
 // Pairs nodes that are much alike, in any order.
 fn Matcher.pair_moved(edit self, old_nodes: [Id], new_nodes: [Id]) {
   candidates = @candidates(
-    old_nodes.filter(id => is_distinctive(@versions.before, id)),
-    new_nodes.filter(id => is_distinctive(@versions.after, id)),
+    old_nodes.filter(id => is_distinctive(@versions.before.tree, id)),
+    new_nodes.filter(id => is_distinctive(@versions.after.tree, id)),
   )
 
   @pair_best_first(candidates.filter(candidate => candidate.likeness >= min_moved_likeness))
@@ -81,13 +81,13 @@ fn Matcher.pair_intact_definitions(edit self) {
   @reserved_after.fill(false)
 
   var waiting = Map<Shape, Deque<Id>>()
-  for id in free_definitions(@versions.after, @matching.in_before) {
-    waiting.get_or_insert(@versions.after_shapes[id], Deque()).push_back(id)
+  for id in free_definitions(@versions.after.tree, @matching.in_before) {
+    waiting.get_or_insert(@versions.after.shape(id), Deque()).push_back(id)
   }
 
-  definitions = free_definitions(@versions.before, @matching.in_after)
-  for before in definitions.sorted_by(id => -@versions.before.subtree_size(id)) {
-    edit copies = waiting.get(@versions.before_shapes[before]) else continue
+  definitions = free_definitions(@versions.before.tree, @matching.in_after)
+  for before in definitions.sorted_by(id => -@versions.before.tree.subtree_size(id)) {
+    edit copies = waiting.get(@versions.before.shape(before)) else continue
     while @matching.in_after[before] is none and copies.pop_front() is some(after) {
       @pair(before, after)
     }
@@ -96,18 +96,19 @@ fn Matcher.pair_intact_definitions(edit self) {
 
 fn Matcher.pair_edited_definitions(edit self) {
   @pair_moved(
-    free_definitions(@versions.before, @matching.in_after),
-    free_definitions(@versions.after, @matching.in_before),
+    free_definitions(@versions.before.tree, @matching.in_after),
+    free_definitions(@versions.after.tree, @matching.in_before),
   )
 }
 
 // Marks each definition that has a copy in the other tree, and all that's inside it.
-fn intact_nodes(tree: Tree, shapes: [Shape], other_shapes: [Shape]) -> List<Bool> {
-  others = Set.of(other_shapes)
+fn intact_nodes(version: Version, other: Version) -> List<Bool> {
+  tree = version.tree
+  others = Set.of(other.shapes_in(root))
   var marks = List.filled(tree.size(), false)
   for id in 1..tree.size() {
     marks[id] =
-      marks[tree.parent(id)] or (tree.category(id) == :definition and others.has(shapes[id]))
+      marks[tree.parent(id)] or (tree.category(id) == :definition and others.has(version.shape(id)))
   }
 
   marks

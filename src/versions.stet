@@ -1,14 +1,37 @@
-// The two trees, with a number for each subtree, its *shape*. Two subtrees have the same shape just
-// when they're identical, apart from which field of its parent each one fills.
+// The old and the new code, each as a tree with a number for each subtree, its *shape*. Two
+// subtrees have the same shape just when they're identical, apart from which field of its parent
+// each one fills.
 import ./tree { Id, Tree, root }
 
 pub type Shape = Int
 
-pub type Versions {
-  pub readonly before: Tree,
-  pub readonly after: Tree,
-  pub readonly before_shapes: List<Shape>,
-  pub readonly after_shapes: List<Shape>,
+// The shapes are those of the subtree at `top`, which is usually the whole tree.
+pub type Version { pub readonly tree: Frozen<Tree>, top: Id = root, shapes: List<Shape> }
+
+// The shapes of one version can only be compared with those of the other.
+pub type Versions { pub readonly before: Version, pub readonly after: Version }
+
+pub fn Version.shape(self, id: Id) -> Shape { @shapes[id - @top] }
+
+// Returns the shapes of all the nodes in a subtree.
+pub fn Version.shapes_in(self, top: Id) -> [Shape] { @shapes[top - @top..@tree.end(top) - @top] }
+
+// Returns the shapes of a branch's condition and then of its own statements.
+pub fn Version.branch_shapes(self, branch: Id) -> List<Shape> {
+  @tree.own_part(branch).map(id => @shape(id))
+}
+
+// Returns what has to be the same for siblings to be unchanged: each one's field and its shape.
+pub fn Version.keys(self, ids: [Id]) -> List<(Text, Shape)> {
+  ids.map(id => (@tree.row(id).field, @shape(id)))
+}
+
+// A block's kind and name, and the shapes of all that's in it but its statements.
+pub type Heading = (Text, Text, List<Shape>)
+
+pub fn Version.heading(self, block: Id) -> Heading {
+  parts = @tree.heading_parts(block)
+  (@tree.row(block).kind, @tree.row(block).value, parts.map(id => @shape(id)))
 }
 
 // Numbers are handed out by a table and not by hashing, so different subtrees can't collide.
@@ -19,13 +42,13 @@ fn Catalog.word(edit self, word: Str) -> Int {
   @words.get_or_insert(word, next)
 }
 
-// Returns the shapes of a subtree's nodes, for which the hidden names are all alike.
-fn Catalog.shapes_of(
+// Gives shapes to a subtree's nodes, for which the hidden names are all alike.
+fn Catalog.version_of(
   edit self,
-  tree: Tree,
+  take tree: Frozen<Tree>,
   top: Id = root,
   hidden: Set<Text> = Set(),
-) -> List<Shape> {
+) -> Version {
   var shapes = List.filled(tree.subtree_size(top), 0)
   for id in reverse top..tree.end(top) {
     row = tree.row(id)
@@ -39,7 +62,7 @@ fn Catalog.shapes_of(
     shapes[id - top] = @shapes.get_or_insert(key, next)
   }
 
-  shapes
+  Version { tree, top, shapes }
 }
 
 fn names_in(tree: Tree, top: Id) -> Set<Text> {
@@ -53,25 +76,32 @@ fn names_in(tree: Tree, top: Id) -> Set<Text> {
 
 pub fn Versions.new(take before: Tree, take after: Tree) -> Versions {
   var catalog = Catalog {}
-  before_shapes = catalog.shapes_of(before)
-  after_shapes = catalog.shapes_of(after)
-  Versions { before, after, before_shapes, after_shapes }
+  Versions {
+    before: catalog.version_of(Frozen.of(before)),
+    after: catalog.version_of(Frozen.of(after)),
+  }
 }
 
 pub fn Versions.are_identical(self, before: Id, after: Id) -> Bool {
-  @before_shapes[before] == @after_shapes[after]
+  @before.shape(before) == @after.shape(after)
 }
 
-// Returns the shapes in two subtrees, from their tops on, as they'd be if the names that only one
-// of them has were all the same.
-pub fn Versions.shapes_without_renames(self, before: Id, after: Id) -> (List<Shape>, List<Shape>) {
-  old_names = names_in(@before, before)
-  new_names = names_in(@after, after)
+fn Version.narrowed_to(self, top: Id) -> Version {
+  Version { tree: @tree, top, shapes: @shapes_in(top) }
+}
+
+// Returns the same trees, with shapes for just two subtrees. Those are as they'd be if the names
+// that only one of the two has were all the same.
+pub fn Versions.without_renames(self, before: Id, after: Id) -> Versions {
+  old_names = names_in(@before.tree, before)
+  new_names = names_in(@after.tree, after)
   if old_names.has_all(new_names) or new_names.has_all(old_names) {
-    return (@before_shapes[before..@before.end(before)], @after_shapes[after..@after.end(after)])
+    return Versions { before: @before.narrowed_to(before), after: @after.narrowed_to(after) }
   }
 
   var catalog = Catalog {}
-  old_shapes = catalog.shapes_of(@before, before, old_names.difference(new_names))
-  (old_shapes, catalog.shapes_of(@after, after, new_names.difference(old_names)))
+  Versions {
+    before: catalog.version_of(@before.tree, before, old_names.difference(new_names)),
+    after: catalog.version_of(@after.tree, after, new_names.difference(old_names)),
+  }
 }
