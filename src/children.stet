@@ -123,9 +123,11 @@ fn Matcher.pair_reordered_children(edit self, free: Family) {
   }
 }
 
-// What tells a node from its siblings, such as a parameter's name, a dict's key, an assignment's
-// target or the condition of an `if`.
-type Title = name(kind: Text, Text) | heading(kind: Text, Shape)
+// What tells a node from its siblings.
+type Title =
+  | name(kind: Text, Text)         // such as a parameter's
+  | first_part(kind: Text, Shape)  // such as a dict's key, an assignment's target or a condition
+  | bare_except
 
 fn title_of(version: Version, id: Id) -> Title? {
   tree = version.tree
@@ -134,14 +136,11 @@ fn title_of(version: Version, id: Id) -> Title? {
     return :name(row.kind, row.value)
   }
 
-  // A bare `except:` has no type to know it by, so it takes a number that no shape has.
-  if row.kind == "ExceptHandler" and tree.heading_parts(id).is_empty() {
-    return :heading(row.kind, -1)
-  }
+  if row.kind == "ExceptHandler" and tree.heading_parts(id).is_empty() { return :bare_except }
 
-  has_heading =
+  has_first_part =
     (tree.is_statement(id) or row.kind is "DictItem" | "Call") and tree.subtree_size(id) > 1
-  if has_heading { :heading(row.kind, version.shape(id + 1)) } else { none }
+  if has_first_part { :first_part(row.kind, version.shape(id + 1)) } else { none }
 }
 
 // Maps titles to the only child that has each. It leaves out what's often repeated in other places,
@@ -149,7 +148,7 @@ fn title_of(version: Version, id: Id) -> Title? {
 fn named_children(version: Version, children: [Id]) -> Map<Title, Id> {
   unique_by(children, id => {
     title = try title_of(version, id)
-    if title is :name(_, _) | :heading("DictItem", _) { title } else { none }
+    if title is :name(_, _) | :first_part("DictItem", _) { title } else { none }
   })
 }
 

@@ -3,16 +3,6 @@
 // itself.
 part of matcher
 
-// What a row quotes of a block. That leaves out decorators, and the `except*` of a `try`.
-fn quoted_heading(version: Version, block: Id) -> Heading {
-  row = version.tree.row(block)
-  parts = version.tree.heading_parts(block).filter(part => {
-    row.kind != "Try" and version.tree.row(part).field != "decorator_list"
-  })
-
-  (row.kind, row.value, parts.map(id => version.shape(id)))
-}
-
 // Returns such blocks among the replacements that an alignment gives.
 fn Matcher.self_replacements(self, aligned: Alignment) -> List<(Id, Id)> {
   entries.derive(aligned).filter_map(entry => {
@@ -20,7 +10,7 @@ fn Matcher.self_replacements(self, aligned: Alignment) -> List<(Id, Id)> {
 
     (before, after) = (entry.before.nodes[0], entry.after.nodes[0])
     is_same = @versions.before.tree.is_statement(before)
-      and quoted_heading(@versions.before, before) == quoted_heading(@versions.after, after)
+      and @versions.before.heading(before, :quoted) == @versions.after.heading(after, :quoted)
     if is_same { (before, after) } else { none }
   })
 }
@@ -43,8 +33,8 @@ fn Matcher.blocks_around_same_code(self, aligned: Alignment) -> List<(Id, Id)> {
   var pairs = List<(Id, Id)>()
   for kept, olds in blocks_by_kept(aligned.before) {
     news = new_blocks.get(kept.map(id => aligned.before.partner(id))) else continue
-    old_headings = olds.map(id => quoted_heading(@versions.before, id))
-    for (i, j) in same_items(old_headings, news.map(id => quoted_heading(@versions.after, id))) {
+    old_headings = olds.map(id => @versions.before.heading(id, :quoted))
+    for (i, j) in same_items(old_headings, news.map(id => @versions.after.heading(id, :quoted))) {
       pairs.push((olds[i], news[j]))
     }
   }

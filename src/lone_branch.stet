@@ -125,9 +125,7 @@ fn Search.for_statements(self, before: Id, after: Id, limit: Int) -> Plan? {
 
   if @before.tree.row(before).kind != @after.tree.row(after).kind { return none }
 
-  has_same_heading = @before.tree.row(before).value == @after.tree.row(after).value
-    and @before.keys(@before.tree.heading_parts(before))
-      == @after.keys(@after.tree.heading_parts(after))
+  has_same_heading = @before.heading(before, :exact) == @after.heading(after, :exact)
   var plan = if has_same_heading { Plan {} } else { @for_edit(before, after, 1) }
   old_bodies = bodies(@before.tree, before)
   new_bodies = bodies(@after.tree, after)

@@ -26,12 +26,25 @@ pub fn Version.keys(self, ids: [Id]) -> List<(Text, Shape)> {
   ids.map(id => (@tree.row(id).field, @shape(id)))
 }
 
-// A block's kind and name, and the shapes of all that's in it but its statements.
-pub type Heading = (Text, Text, List<Shape>)
+// All that a block has before its body. Its parts have no fields unless the detail is `exact`.
+pub data Heading { kind: Text, name: Text, parts: List<(Text, Shape)> }
 
-pub fn Version.heading(self, block: Id) -> Heading {
-  parts = @tree.heading_parts(block)
-  (@tree.row(block).kind, @tree.row(block).value, parts.map(id => @shape(id)))
+// How closely two headings are compared.
+pub type Detail =
+  | exact      // `def f(a, b)` differs from `def f(a, *, b)`, where `b` fills another field
+  | any_field  // the same parts in the same order will do
+  | quoted     // the same, but a row doesn't quote decorators, or the `except*` of a `try`
+
+pub fn Version.heading(self, block: Id, detail: Detail = :any_field) -> Heading {
+  row = @tree.row(block)
+  var parts = List<(Text, Shape)>()
+  for id in @tree.heading_parts(block) {
+    field = @tree.row(id).field
+    if detail == :quoted and (row.kind == "Try" or field == "decorator_list") { continue }
+    parts.push((if detail == :exact { field } else { "" }, @shape(id)))
+  }
+
+  Heading { kind: row.kind, name: row.value, parts }
 }
 
 // Numbers are handed out by a table and not by hashing, so different subtrees can't collide.
