@@ -208,14 +208,13 @@ fn Matcher.pair_around_lone_changes(edit self) {
   surplus = surplus_of(@versions)
   @pair_around_branch(root, root, surplus)
   @pair_around_addition(root, root, surplus)
-  var scopes = Map.of_pairs([(root, root)])
-  after_definitions = definitions_by_name(@versions.after.tree, @matching.in_before)
-  for (scope, kind, name), before in definitions_by_name(
-    @versions.before.tree, @matching.in_after,
-  ) {
-    after_scope = scopes.get(scope) else continue
-    after = after_definitions.get((after_scope, kind, name)) else continue
-    scopes[before] = after
+
+  // These scopes go together by their names alone, whether or not a search pairs them.
+  var scopes = Matching(@versions.before.tree.size(), @versions.after.tree.size())
+  scopes.pair(root, root)
+  var namesakes = Namesakes(@versions, @matching)
+  while namesakes.next_pair(scopes) is some((before, after)) {
+    scopes.pair(before, after)
     @pair_around_branch(before, after, surplus)
     @pair_around_addition(before, after, surplus)
   }

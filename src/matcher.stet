@@ -6,6 +6,7 @@ import ./alignment { Alignment, Side }
 import ./entries
 import ./lists { common_ends, same_items, same_keys, unique_by }
 import ./matching { Matching }
+import ./namesakes { Namesakes }
 import ./rising { Item }
 import ./similarity { Extent, Profile }
 import ./tree { Id, Tree, root }
@@ -107,22 +108,10 @@ fn Matcher.pair_unique_subtrees(edit self) {
   for (before, after) in same_keys(olds, news) { @pair(before, after) }
 }
 
-// Maps each scope, kind and name that just one unmatched definition has to that definition.
-fn definitions_by_name(tree: Tree, partners: [Id?]) -> Map<(Id, Text, Text), Id> {
-  unique_by<(Id, Text, Text)>(free_definitions(tree, partners), id => {
-    (tree.enclosing_definition(id), tree.row(id).kind, tree.row(id).value)
-  })
-}
-
 // Pairs the definitions that have the same name in the same scope, however much they've changed.
 fn Matcher.pair_namesakes(edit self) {
-  after_definitions = definitions_by_name(@versions.after.tree, @matching.in_before)
-  for (scope, kind, name), before in definitions_by_name(
-    @versions.before.tree, @matching.in_after,
-  ) {
-    after_scope = @matching.in_after[scope] else continue
-    if after_definitions.get((after_scope, kind, name)) is some(after) { @pair(before, after) }
-  }
+  var namesakes = Namesakes(@versions, @matching)
+  while namesakes.next_pair(@matching) is some((before, after)) { @pair(before, after) }
 }
 
 // Returns the nearest statements above a node, up to its holder.
