@@ -1,14 +1,17 @@
 // Decides which nodes of the two trees go together. Any matching of nodes of the same kind gives
 // correct edits, so what's here only affects how short and natural the account is.
-part branches, children, headings, lone_addition, lone_branch, strays
+part branches, children, headings, lone_changes, strays
 
 import ./alignment { Alignment, Side }
 import ./entries
-import ./lists { common_ends, same_items, same_keys, unique_by }
+import ./lists { same_items, same_keys, unique_by }
+import ./lone_branch
+import ./lone_statement
 import ./matching { Matching }
 import ./namesakes { Namesakes }
 import ./rising { Item }
 import ./similarity { Extent, Profile }
+import ./spans { LeftOut }
 import ./tree { Id, Tree, root }
 import ./versions { Heading, Shape, Version, Versions }
 

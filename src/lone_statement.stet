@@ -1,7 +1,10 @@
 // Finds the one statement that came or went in a file or a definition where nothing else changed,
 // even if it's a block around some that stay. It goes by what's identical, so nothing that the
 // statement resembles can mislead it.
-part of matcher
+import ./lists
+import ./spans { LeftOut, Span }
+import ./tree { Id }
+import ./versions { Shape, Version, Versions }
 
 // Finds statements with these shapes in a row, in a block's body or in one further down.
 fn find_run(version: Version, block: Id, wanted: [Shape]) -> Span? {
@@ -23,49 +26,44 @@ fn find_run(version: Version, block: Id, wanted: [Shape]) -> Span? {
 // Returns what a longer subtree has beyond a shorter one. That's one whole statement if it can be,
 // and the last of several in a row that are the same. Otherwise it's the outermost block that will
 // do.
-fn addition_to(short: Version, short_top: Id, long: Version, long_top: Id) -> List<Span>? {
+fn extra_spans(short: Version, short_top: Id, long: Version, long_top: Id) -> List<Span>? {
   var own = short_top, other = long_top, wrapping: List<Span>? = none
   while short.heading(own) == long.heading(other) {
     owns = short.tree.children(own)
     others = long.tree.children(other)
-    (start, tail) = common_ends(short.keys(owns), long.keys(others))
-    [added] = others[start..others.size - tail] else break
+    (start, tail) = lists.common_ends(short.keys(owns), long.keys(others))
+    [extra] = others[start..others.size - tail] else break
     differing = owns[start..owns.size - tail]
-    is_in_field = differing.all(id => short.tree.row(id).field == long.tree.row(added).field)
-    if not long.tree.is_statement(added) or not is_in_field { break }
+    is_in_field = differing.all(id => short.tree.row(id).field == long.tree.row(extra).field)
+    if not long.tree.is_statement(extra) or not is_in_field { break }
 
     // An `elif` is a branch, and may have others after it.
-    whole = Span { start: added, end: long.tree.end(added) }
+    whole = Span { start: extra, end: long.tree.end(extra) }
     if differing.is_empty() {
-      return if long.tree.is_elif(added) { wrapping } else { [whole] }
+      return if long.tree.is_elif(extra) { wrapping } else { [whole] }
     }
 
     if wrapping is none
-        and find_run(long, added, differing.map(id => short.shape(id))) is some(run) {
+        and find_run(long, extra, differing.map(id => short.shape(id))) is some(run) {
       wrapping = [Span { ..whole, end: run.start }, Span { ..whole, start: run.end }]
     }
 
     [next] = differing else break
     own = next
-    other = added
+    other = extra
   }
 
   wrapping
 }
 
-// If that's all that differs between two subtrees, this pairs the rest of them.
-fn Matcher.pair_around_addition(edit self, before: Id, after: Id, surplus: Surplus) {
-  if @versions.are_identical(before, after) { return }
+// Returns the statement that came or went, without any code that it's around and that stayed. It's
+// none if anything else differs between the two subtrees.
+pub fn find(versions: Versions, before: Id, after: Id) -> LeftOut? {
+  if versions.are_identical(before, after) { return none }
 
-  plan = if @versions.before.tree.subtree_size(before) < @versions.after.tree.subtree_size(after) {
-    Plan { left_after: addition_to(@versions.before, before, @versions.after, after) else return }
+  if versions.before.tree.subtree_size(before) < versions.after.tree.subtree_size(after) {
+    LeftOut { after: try extra_spans(versions.before, before, versions.after, after) }
   } else {
-    Plan { left_before: addition_to(@versions.after, after, @versions.before, before) else return }
+    LeftOut { before: try extra_spans(versions.after, after, versions.before, before) }
   }
-
-  // Where nothing else in the file changed, no definition can have moved, whatever its copies.
-  pairs = plan.pairs(@versions, before, after)
-  if before != root and hides_intact_move(@versions, surplus, pairs) { return }
-
-  for (id, other) in pairs { @matching.pair(id, other) }
 }

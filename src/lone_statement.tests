@@ -1,4 +1,4 @@
-// What a reviewer reads when code is added among code that's much like it, or removed from there.
+// What a reviewer reads when one statement comes or goes among code that's much like it.
 import ./helpers { indented, margin, rows, text_of }
 
 table Call | code: Str {
