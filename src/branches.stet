@@ -2,10 +2,6 @@
 // subtrees that are alike say little about which branch is which.
 part of matcher
 
-fn blocks_by_heading(version: Version, ids: [Id]) -> Map<Heading, List<Id>> {
-  ids.filter(id => version.tree.is_block(id)).group_by(id => version.heading(id))
-}
-
 // Maps each condition and body that just one distinctive branch has to that branch.
 fn unique_branches(version: Version) -> Map<List<Shape>, Id> {
   tree = version.tree
@@ -68,22 +64,10 @@ fn Matcher.pair_chains(edit self, before: Id, after: Id) -> Bool {
   has_pair = chains.before.any(id => @matching.in_after[id] is not none)
   @compared_chains[(old_head, new_head)] = has_pair
   if has_pair and chains.before.size != chains.after.size {
-    @pair_blocks_around(old_head, new_head)
+    @pair_blocks_around_chains(old_head, new_head)
   }
 
   has_pair
-}
-
-// A branch that came or went can make a block less like its old self than like the one inside it.
-// So this pairs the blocks around two chains, as far out as they have the same headings.
-fn Matcher.pair_blocks_around(edit self, old_head: Id, new_head: Id) {
-  var before = @versions.before.tree.parent(old_head), after = @versions.after.tree.parent(new_head)
-  while @matching.are_free(before, after)
-      and @versions.before.heading(before) == @versions.after.heading(after) {
-    @pair(before, after)
-    before = @versions.before.tree.parent(@versions.before.tree.chain_head(before))
-    after = @versions.after.tree.parent(@versions.after.tree.chain_head(after))
-  }
 }
 
 fn Matcher.pair_intact_branches(edit self, chains: Family) {

@@ -20,29 +20,6 @@ fn Matcher.pair_descendants(edit self, top: Id = root) {
   }
 }
 
-// Pairs the blocks around intact definitions by their headings and places. This has to come before
-// blocks are paired by what's in them, or one would follow a function that moved out of it.
-fn Matcher.pair_blocks_in_place(edit self) {
-  for before in 0..@versions.before.tree.size() {
-    after = @matching.in_after[before] else continue
-    if @versions.are_identical(before, after) { continue }
-
-    for gap in @gaps(@family(before, after)) { @pair_same_headings(gap) }
-  }
-}
-
-// Blocks that have one heading are paired in order, unless some of them came or went.
-fn Matcher.pair_same_headings(edit self, gap: Gap) {
-  new_blocks = blocks_by_heading(@versions.after, gap.after)
-  for heading, blocks in blocks_by_heading(@versions.before, gap.before) {
-    others = new_blocks.get(heading) else continue
-    has_intact = blocks.any(id => @reserved_before[id..@versions.before.tree.end(id)].has(true))
-      or others.any(id => @reserved_after[id..@versions.after.tree.end(id)].has(true))
-    if not has_intact or blocks.size != others.size { continue }
-    for at, block in blocks { @pair(block, others[at]) }
-  }
-}
-
 fn Matcher.family(self, before: Id, after: Id) -> Family {
   Family {
     before: @versions.before.tree.children(before),
@@ -59,22 +36,7 @@ fn Matcher.pair_children(edit self, family: Family) {
   left = @unmatched(family)
   @pair_moved(left.before, left.after)
   for gap in @gaps(family) { @pair_nested(gap) }
-  for gap in @gaps(family) { @pair_try_blocks(gap) }
-}
-
-// A `try` has no heading to know it by. So one that's left in another's place is the same one if
-// they have a statement or a clause in common, however much else came or went.
-fn Matcher.pair_try_blocks(edit self, gap: Gap) {
-  ([before], [after]) = (gap.before[..], gap.after[..]) else return
-  if @versions.before.tree.row(before).kind != "Try"
-      or @versions.after.tree.row(after).kind != "Try" {
-    return
-  }
-
-  old_keys = Set.of(@versions.before.keys(@versions.before.tree.children(before)))
-  if @versions.after.keys(@versions.after.tree.children(after)).any(key => old_keys.has(key)) {
-    @pair(before, after)
-  }
+  for gap in @gaps(family) { @pair_try_in_place(gap) }
 }
 
 fn Matcher.unmatched(self, family: Family) -> Family {

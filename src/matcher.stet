@@ -13,7 +13,7 @@ import ./rising { Item }
 import ./similarity { Extent, Profile }
 import ./spans { LeftOut }
 import ./tree { Id, Tree, root }
-import ./versions { Heading, Shape, Version, Versions }
+import ./versions { Detail, Heading, Shape, Version, Versions }
 
 // Smaller pieces of code turn up in unrelated places by chance.
 const min_statement_size = 5
@@ -51,7 +51,7 @@ pub fn match_trees(versions: Versions) -> Matching {
   matcher.pair_unique_subtrees()
   matcher.pair_namesakes()
   matcher.pair_unique_branches()
-  matcher.pair_blocks_in_place()
+  matcher.pair_blocks_around_intact()
   matcher.pair_similar_parents()
   matcher.pair_descendants()
 
@@ -60,7 +60,7 @@ pub fn match_trees(versions: Versions) -> Matching {
   matcher.pair_descendants()
   matcher.pair_edited_definitions()
   matcher.pair_descendants()
-  matcher.pair_unchanged_headings()
+  matcher.pair_leftover_blocks()
   matcher.matching
 }
 
@@ -161,23 +161,13 @@ fn Matcher.pair_similar_parents(edit self) {
       0.0
     }
 
-    score = if @has_heading_and_parent(before, after) { 1.0 + likeness } else { likeness }
+    score = if @is_block_in_place(before, after) { 1.0 + likeness } else { likeness }
     if score >= min_likeness {
       candidates.push(Candidate { before, after, likeness, score })
     }
   }
 
   @pair_best_first(candidates)
-}
-
-// A block that grew may be less like its old self than one inside it is. This tells them apart,
-// unless it's a `try`, whose heading says nothing.
-fn Matcher.has_heading_and_parent(self, before: Id, after: Id) -> Bool {
-  @versions.before.tree.is_block(before)
-    and @versions.before.tree.row(before).kind != "Try"
-    and @matching.in_after[@versions.before.tree.parent(before)]
-      == @versions.after.tree.parent(after)
-    and @versions.before.heading(before) == @versions.after.heading(after)
 }
 
 // A quick test that saves comparing a large subtree with many small ones.
