@@ -2,31 +2,6 @@
 // subtrees that are alike say little about which branch is which.
 part of matcher
 
-// Maps each condition and body that just one distinctive branch has to that branch.
-fn unique_branches(version: Version) -> Map<List<Shape>, Id> {
-  tree = version.tree
-  unique_by(tree.ids(), id => {
-    is_wanted = tree.is_branch(id) and tree.branch_end(id) - id >= min_statement_size
-    if is_wanted { version.branch_shapes(id) } else { none }
-  })
-}
-
-// Pairs the intact branches that occur once in each tree, and then the rest of their chains.
-fn Matcher.pair_unique_branches(edit self) {
-  for (before, after) in same_keys(
-    unique_branches(@versions.before),
-    unique_branches(@versions.after),
-  ) {
-    if @is_either_in_chain(before, after) { @pair_nodes(before, after) }
-  }
-
-  for before in 1..@versions.before.tree.size() {
-    if @versions.before.tree.is_branch(before) and @matching.in_after[before] is some(after) {
-      _ = @pair_chains(before, after)
-    }
-  }
-}
-
 fn Matcher.is_either_in_chain(self, before: Id, after: Id) -> Bool {
   @versions.before.tree.is_in_chain(before) or @versions.after.tree.is_in_chain(after)
 }

@@ -1,11 +1,6 @@
 // Works down from the nodes that are paired, and pairs what's left inside them.
 part of matcher
 
-// Each node is scored against all the others in its gap, up to this many scores. In a larger gap,
-// it's scored against a band of those around its likely position, which is at least this wide.
-const max_scores = 100_000
-const min_reach = 16
-
 // The children of a node in each tree, in order.
 data Family { before: List<Id>, after: List<Id> }
 
@@ -27,15 +22,21 @@ fn Matcher.family(self, before: Id, after: Id) -> Family {
   }
 }
 
+// Each pair divides the gaps further, so they're found anew for each step.
 fn Matcher.pair_children(edit self, family: Family) {
+  // First come the children that are identical, or that have a name to know them by.
   @pair_identical_children(family)
   @pair_reordered_children(@unmatched(family))
   @pair_named_children(@unmatched(family))
   for gap in @gaps(family) { @pair_wrapped_copies(gap) }
+
+  // Then come those that are alike: in their places, in another order, and at another depth.
   for gap in @gaps(family) { @pair_in_order(@candidates(gap.before, gap.after)) }
   left = @unmatched(family)
   @pair_moved(left.before, left.after)
   for gap in @gaps(family) { @pair_nested(gap) }
+
+  // A `try` may still be the same one, though it's no longer much alike.
   for gap in @gaps(family) { @pair_try_in_place(gap) }
 }
 
@@ -162,70 +163,4 @@ fn Matcher.gaps(self, family: Family, extent: Extent = :subtree) -> List<Gap> {
   }
 
   gaps.values().filter(gap => not gap.after.is_empty())
-}
-
-// Returns the pairs that score at least `min_likeness`, with `before` rising and then `after`
-// falling.
-fn Matcher.candidates(
-  self,
-  old_nodes: [Id],
-  new_nodes: [Id],
-  extent: Extent = :subtree,
-) -> List<Candidate> {
-  if old_nodes.is_empty() or new_nodes.is_empty() { return [] }
-
-  old_profiles = old_nodes.map(id => Profile(@versions.before.tree, id, extent))
-  new_profiles = new_nodes.map(id => Profile(@versions.after.tree, id, extent))
-  new_titles = new_nodes.map(id => title_of(@versions.after, id))
-  reach = max(min_reach, max_scores / old_nodes.size)
-  middles = if reach < new_nodes.size {
-    similarity.likely_positions(old_profiles, new_profiles)
-  } else {
-    List.filled(old_nodes.size, 0)
-  }
-
-  var candidates = List<Candidate>()
-  for i, before in old_nodes {
-    profile = old_profiles[i]
-    title = title_of(@versions.before, before)
-    middle = middles[i]
-    for j in reverse max(0, middle - reach)..min(new_nodes.size, middle + reach) {
-      after = new_nodes[j]
-      if @versions.before.tree.row(before).kind != @versions.after.tree.row(after).kind { continue }
-
-      likeness = if extent == :branch or could_be_alike(@versions, before, after) {
-        profile.likeness(new_profiles[j])
-      } else {
-        0.0
-      }
-
-      // Any of these is enough to be a candidate, and likeness then chooses among them.
-      is_related = (title is not none and title == new_titles[j])
-        or profile.has_skeleton_of(new_profiles[j])
-        or (extent == :branch and @has_same_body(before, after))
-      score = if is_related { (1.0 + likeness) / 2.0 } else { likeness }
-      if score >= min_likeness {
-        candidates.push(Candidate { before, after, likeness, score })
-      }
-    }
-  }
-
-  candidates
-}
-
-// Returns the best set of pairs that don't cross. One good pair outweighs several poor ones.
-fn best_in_order(candidates: [Candidate]) -> List<Candidate> {
-  items = candidates.map(candidate => {
-    margin = (candidate.score - min_likeness) * 1000.0
-    Item {
-      position: candidate.after,
-      weight: 1 + (margin.to_int() else panic("a score is a number")),
-    }
-  })
-
-  rising.heaviest(items).map(index => candidates[index])
-}
-
-fn Matcher.pair_in_order(edit self, candidates: [Candidate]) {
-  for candidate in best_in_order(candidates) { @pair(candidate.before, candidate.after) }
 }

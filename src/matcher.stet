@@ -1,6 +1,6 @@
 // Decides which nodes of the two trees go together. Any matching of nodes of the same kind gives
 // correct edits, so what's here only affects how short and natural the account is.
-part branches, children, headings, lone_changes, strays
+part branches, candidates, children, headings, lone_changes, parents, strays, uniques
 
 import ./alignment { Alignment, Side }
 import ./entries
@@ -19,12 +19,6 @@ import ./versions { Detail, Heading, Shape, Version, Versions }
 const min_statement_size = 5
 const min_expression_size = 12
 
-// How alike two nodes have to be, if something else suggests that they go together.
-const min_likeness = 0.5
-
-// How many statements up from an identical subtree to look for parents.
-const max_parent_levels = 4
-
 type Matcher {
   versions: read Versions,
   matching: Matching,
@@ -38,6 +32,7 @@ type Matcher {
   compared_chains: Map<(Id, Id), Bool> = Map(),
 }
 
+// A pair is never undone, so the stages go from the surest evidence to the weakest.
 pub fn match_trees(versions: Versions) -> Matching {
   var matcher = Matcher {
     versions,
@@ -47,19 +42,23 @@ pub fn match_trees(versions: Versions) -> Matching {
   }
 
   matcher.pair(root, root)
+
+  // 1. Where one change explains all of a file or a function, nothing has to be guessed.
   matcher.pair_around_lone_changes()
-  matcher.pair_unique_subtrees()
-  matcher.pair_namesakes()
-  matcher.pair_unique_branches()
-  matcher.pair_blocks_around_intact()
-  matcher.pair_similar_parents()
+
+  // 2. Code that occurs once in each version gives the later stages somewhere to start.
+  matcher.pair_unique_code()
+
+  // 3. The statements around that code may have moved, so they're paired before places count.
+  matcher.pair_parents()
+
+  // 4. Inside each pair, what's left goes by its place and its likeness.
   matcher.pair_descendants()
 
-  // Definitions that have copies are left for now, so that each stays in its place if it can.
-  matcher.pair_intact_definitions()
-  matcher.pair_descendants()
-  matcher.pair_edited_definitions()
-  matcher.pair_descendants()
+  // 5. Each definition that could stay in its place now has, so those that are left may have moved.
+  matcher.pair_stray_definitions()
+
+  // 6. This goes by the rows that the matching would give, so it has to come last.
   matcher.pair_leftover_blocks()
   matcher.matching
 }
@@ -97,83 +96,4 @@ fn Matcher.pair_nodes(edit self, before: Id, after: Id) {
   } else if not @reserved_before[before] and not @reserved_after[after] {
     @matching.pair(before, after)
   }
-}
-
-fn unique_subtrees(version: Version) -> Map<Shape, Id> {
-  tree = version.tree
-  unique_by(tree.ids(), id => if is_distinctive(tree, id) { version.shape(id) } else { none })
-}
-
-// Pairs the subtrees that occur once in each tree, outermost first.
-fn Matcher.pair_unique_subtrees(edit self) {
-  olds = unique_subtrees(@versions.before)
-  news = unique_subtrees(@versions.after)
-  for (before, after) in same_keys(olds, news) { @pair(before, after) }
-}
-
-// Pairs the definitions that have the same name in the same scope, however much they've changed.
-fn Matcher.pair_namesakes(edit self) {
-  var namesakes = Namesakes(@versions, @matching)
-  while namesakes.next_pair(@matching) is some((before, after)) { @pair(before, after) }
-}
-
-// Returns the nearest statements above a node, up to its holder.
-fn unmatched_parents(tree: Tree, partners: [Id?], id: Id) -> List<Id> {
-  var parents = List<Id>(), at = tree.parent(id)
-  while partners[at] is none and parents.size < max_parent_levels {
-    if tree.is_statement(at) { parents.push(at) }
-    at = tree.parent(at)
-  }
-
-  parents
-}
-
-// The score is the likeness, or more if there's another sign that the nodes go together.
-data Candidate { before: Id, after: Id, likeness: F64, score: F64 }
-
-fn Matcher.pair_best_first(edit self, take candidates: List<Candidate>) {
-  candidates.sort_by(candidate => -candidate.score)
-  for candidate in candidates { @pair(candidate.before, candidate.after) }
-}
-
-// Pairs similar statements that have matched nodes inside them. This finds a function that was
-// renamed or moved, and also edited.
-fn Matcher.pair_similar_parents(edit self) {
-  old_tree = @versions.before.tree
-  new_tree = @versions.after.tree
-  var parents = Set<(Id, Id)>()
-  for id, partner in @matching.in_after {
-    other = partner else continue
-    for before in unmatched_parents(old_tree, @matching.in_after, id) {
-      for after in unmatched_parents(new_tree, @matching.in_before, other) {
-        if old_tree.row(before).kind == new_tree.row(after).kind { parents.add((before, after)) }
-      }
-    }
-  }
-
-  var old_profiles = Map<Id, Profile>(), new_profiles = Map<Id, Profile>()
-  var candidates = List<Candidate>()
-  for (before, after) in parents {
-    likeness = if could_be_alike(@versions, before, after) {
-      old_profile = old_profiles.get_or_insert_by(before, () => Profile(old_tree, before))
-      old_profile.likeness(new_profiles.get_or_insert_by(after, () => Profile(new_tree, after)))
-    } else {
-      0.0
-    }
-
-    score = if @is_block_in_place(before, after) { 1.0 + likeness } else { likeness }
-    if score >= min_likeness {
-      candidates.push(Candidate { before, after, likeness, score })
-    }
-  }
-
-  @pair_best_first(candidates)
-}
-
-// A quick test that saves comparing a large subtree with many small ones.
-fn could_be_alike(versions: Versions, before: Id, after: Id) -> Bool {
-  old_size = versions.before.tree.subtree_size(before)
-  new_size = versions.after.tree.subtree_size(after)
-  versions.before.tree.row(before).kind == versions.after.tree.row(after).kind
-    and max(old_size, new_size) <= 4 * min(old_size, new_size)
 }

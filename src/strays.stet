@@ -75,6 +75,14 @@ fn free_definitions(tree: Tree, partners: [Id?]) -> List<Id> {
   definitions
 }
 
+// Intact ones come first, so that none is taken for an edited version of another.
+fn Matcher.pair_stray_definitions(edit self) {
+  @pair_intact_definitions()
+  @pair_descendants()
+  @pair_edited_definitions()
+  @pair_descendants()
+}
+
 // Pairs the intact definitions that are left, from the largest down so that none is taken apart.
 fn Matcher.pair_intact_definitions(edit self) {
   @reserved_before.fill(false)
