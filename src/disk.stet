@@ -2,7 +2,7 @@
 import cli
 import file_details
 import io
-import ./folders { Content, File }
+import ./listing { Content, File }
 
 // Any trouble with the path is left for whatever reads it to report.
 pub fn is_folder(path: Path) -> Bool {

@@ -88,11 +88,6 @@ test "a pair with trouble is left out, and there's then no telling that there ar
   expect folder_summary([], [("a.py", "(")]).text == ""
 }
 
-test "a text that leaves a file out fails the check" {
-  text = "=== a b.py (moved from c.py)\n"
-  expect names_all(text, ["a b.py", "c.py"]) and not names_all(text, ["c.py", "d.py"])
-}
-
 test "just the files that came, went or changed are named" (pieces: Pieces, is_renamed: Bool) {
   (before, after) = folder_drafts(pieces, is_renamed)
   summary = folder_summary(files_of(before), files_of(after))

@@ -1,6 +1,7 @@
 // What several files of tests need: sample code, and ways to parse, compare and indent it.
 import ./compare
 import ./folders
+import ./listing { File }
 import ./parts { Part }
 import ./syntax { Syntax }
 import ./tree { Tree }
@@ -54,10 +55,8 @@ pub fn folder_summary(
   after: [(Text, Text)],
   only: [Text] = [],
 ) -> folders.Summary {
-  var files = Map<Text, folders.File>()
-  for (path, _) in before + after {
-    files[path] = folders.File { path, before: :absent, after: :absent }
-  }
+  var files = Map<Text, File>()
+  for (path, _) in before + after { files[path] = File { path, before: :absent, after: :absent } }
 
   for (path, source) in before { files[path].before = :file("old/{path}", copy source.bytes) }
   for (path, source) in after { files[path].after = :file("new/{path}", copy source.bytes) }

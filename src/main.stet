@@ -8,8 +8,12 @@ import ./account { FailedCheck }
 import ./compare { Parsed, have_same_tree }
 import ./disk
 import ./folders
+import ./listing
 import ./parts { Part }
 import ./report { says_no_edits }
+import ./sections
+import ./slips
+import ./survey
 
 // Compares two Python files, or two folders of them, and lists the moves, renames and edits.
 data Options {
@@ -71,12 +75,12 @@ fn compare_folders(options: Options) -> u8 {
   }
 
   part = Part { paths: options.only }
-  slips = folders.slips(files, part)
-  for path in slips {
+  mistyped = slips.find(files, part)
+  for path in mistyped {
     _ = report_trouble("--only \"{path}\" takes in no file to compare")
   }
 
-  if not slips.is_empty() { return 2 }
+  if not mistyped.is_empty() { return 2 }
 
   summary = folders.summarize(files, part) catch FailedCheck(_) {
     fail Failure { message: failed_check }
@@ -129,11 +133,11 @@ spec fn is_folder_verdict(code: u8) -> Bool {
           and after == options.after
           and part.paths == options.only
           and (code == 0
-            or any file in files { folders.belongs(file, part) and folders.is_changed(file) })
+            or any file in files { listing.belongs(file, part) and survey.is_changed(file) })
           and every file in files {
-            not folders.belongs(file, part)
-              or folders.is_unchanged(file)
-              or (code == 1 and io.printed() is some(text) and folders.names(text, file.path))
+            not listing.belongs(file, part)
+              or survey.is_unchanged(file)
+              or (code == 1 and io.printed() is some(text) and sections.names(text, file.path))
           }
       }
     }
@@ -145,7 +149,7 @@ spec fn has_no_slip() -> Bool {
     options.only.is_empty() or any disk.read_folders(before, after) returned files {
       before == options.before
         and after == options.after
-        and every typed in options.only { folders.finds_file(typed, files) }
+        and every typed in options.only { slips.finds_file(typed, files) }
     }
   }
 }
