@@ -1,7 +1,6 @@
 // The whole comparison, from two parsed files to the text that's printed.
 import ./account
 import ./matcher
-import ./phrases { Source }
 import ./report { Report, lists, says_no_edits }
 import ./syntax { Node, Row, Syntax }
 import ./tree { Tree }
@@ -76,21 +75,7 @@ pub fn summarize(take before: Parsed, take after: Parsed) -> Summary {
   entries = account.account_for(versions, matching)
   old_syntaxes: List<Syntax> = [take before.syntax]
   new_syntaxes: List<Syntax> = [take after.syntax]
-  report = Report {
-    before: Source {
-      syntaxes: old_syntaxes,
-      tree: versions.before.tree,
-      partners: matching.in_after,
-      paths: [],
-    },
-    after: Source {
-      syntaxes: new_syntaxes,
-      tree: versions.after.tree,
-      partners: matching.in_before,
-      paths: [],
-    },
-  }
-
+  report = Report(versions, matching, old_syntaxes, new_syntaxes)
   reformatted = count_reformatted(report, versions)
   Summary {
     text: report.text(entries, reformatted),

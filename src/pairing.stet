@@ -18,6 +18,11 @@ pub data Pair { label: Label, before: Parsed, after: Parsed }
 // What to sort paths by. A name that isn't UTF-8 goes by its real bytes.
 pub fn path_order(path: Str) -> List<u8> { system.raw_name_bytes(path) }
 
+// Returns the positions of these files in the order of their old paths.
+pub fn old_order(labels: [Label]) -> List<Int> {
+  List.filled_by(labels.size, at => at).sorted_by(at => path_order(labels[at].old_path()))
+}
+
 // Maps the position of a pair whose file was deleted to that of the one where it was added.
 type Moves = Map<Int, Int>
 

@@ -16,7 +16,7 @@ pub type ShownPath = Text where not it.has('\n')
 pub fn shown_path(path: Str) -> ShownPath { printf.replace_control_chars(path) }
 
 // It has a Syntax for each of the tree's files, and if they're in a folder, a path.
-pub data Source { syntaxes: [Syntax], tree: read Tree, partners: [Id?], paths: [ShownPath] }
+pub data Source { syntaxes: [Syntax], tree: read Tree, partners: [Id?], paths: List<ShownPath> }
 
 fn is_short(code: Str) -> Bool { code.size <= max_quote_size }
 

@@ -2,14 +2,46 @@
 import printf
 import ./entries { Entry, Site }
 import ./imports
-import ./phrases { ShownPath, Source, contrast, quote }
+import ./matching { Matching }
+import ./pairing { Label }
+import ./phrases { ShownPath, Source, contrast, quote, shown_path }
+import ./syntax { Syntax }
 import ./tree { FileIndex, Id }
+import ./versions { Versions }
 
-pub data Report {
-  before: Source,
-  after: Source,
-  stale_imports: Map<Text, imports.Place> = Map(),
-  outside: Set<FileIndex> = Set(),  // the files that aren't in the part by either of their paths
+pub type Report {
+  pub readonly before: Source,
+  pub readonly after: Source,
+  stale_imports: Map<Text, imports.Place>,
+  pub readonly outside: Set<FileIndex>,  // the files that aren't in the part
+}
+
+// The parameters with defaults are only for folders.
+pub fn Report.new(
+  versions: read Versions,
+  matching: read Matching,
+  old_syntaxes: [Syntax],
+  new_syntaxes: [Syntax],
+  labels: [Label] = [],
+  take stale_imports: Map<Text, imports.Place> = Map(),
+  take outside: Set<FileIndex> = Set(),
+) -> Report {
+  Report {
+    before: Source {
+      syntaxes: old_syntaxes,
+      tree: versions.before.tree,
+      partners: matching.in_after,
+      paths: labels.map(label => shown_path(label.old_path())),
+    },
+    after: Source {
+      syntaxes: new_syntaxes,
+      tree: versions.after.tree,
+      partners: matching.in_before,
+      paths: labels.map(label => shown_path(label.path)),
+    },
+    stale_imports,
+    outside,
+  }
 }
 
 // A function or class that moved in or out is the part's in both versions.

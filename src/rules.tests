@@ -4,7 +4,6 @@ import ./entries { Entry }
 import ./helpers { folder_summary, folder_versions, summary_of, versions_of }
 import ./matcher
 import ./model
-import ./phrases { Source }
 import ./programs { FileName, Lines, Pieces, Script, Style, drafts, folder_drafts, program }
 import ./report { Report }
 import ./transfers
@@ -212,21 +211,8 @@ test "no edit that a part leaves out changes one of its trees" (
   versions = folder_versions(sources_of(before), sources_of(after))
   matching = transfers.match_files(versions, [0, 1, 2, 3])
   own = Int(name)
-  report = Report {
-    before: Source {
-      syntaxes: [],
-      tree: versions.before.tree,
-      partners: matching.in_after,
-      paths: [],
-    },
-    after: Source {
-      syntaxes: [],
-      tree: versions.after.tree,
-      partners: matching.in_before,
-      paths: [],
-    },
-    outside: Set.of([0, 1, 2, 3].filter(file => file != own)),
-  }
+  outside = Set.of([0, 1, 2, 3].filter(file => file != own))
+  report = Report(versions, matching, [], [], outside: outside)
 
   // These are the file's nodes in either version, as the edits know them.
   var nodes = Set<Int>()
