@@ -78,8 +78,8 @@
 
 ### Chains of `if` and `elif`
 - A branch is an `if` or `elif` with its own body, and its lines stop before the next `elif` or `else`.
-  One that came or went is ``inserted `elif …:` and its body``, or `deleted`. A chain that came, went or moved
-  as a whole is one statement.
+  One that came or went is ``inserted `elif …:` and its body``, or `deleted`, and edits in the rest of the
+  chain are reported where they are. A chain that came, went or moved as a whole is one statement.
 - For a chain's first branch, the entry ends with `, at the head of the chain`. That its neighbor's
   `if` becomes `elif`, or the reverse, is neither an entry nor reformatting.
 - An intact branch that changes its place in the chain is one move. It names the branch that it's now
@@ -93,8 +93,7 @@
 ### Renames
 - A rename is the same change of name in two or more places anywhere in the file, or any change of a
   function's or class's name. In folders, so is a top-level variable's change in just one place, if another
-  file has the same change or still imports the old name. It goes by spelling, and doesn't resolve scopes.
-  A module's dotted path is one name.
+  file has the same change or still imports the old name. A module's dotted path is one name.
 - For a rename, the top level is all that's outside functions and classes, and a variable is defined where
   `=` or an annotation has it as a target.
 - A rename is listed at its first place, with at most ten ranges of lines for each version. One in several files
@@ -114,25 +113,23 @@
   are if more than half of each one's top-level function and class names are in the other. A name that's
   defined twice counts once. Of several that qualify it's the first by path, even if a later one shares more.
   Any other is compared with an empty file.
-- A function or class never moves between files from or to a class or an `if`. One has left if its file's top
-  level has fewer copies of it than before. Intact ones are paired first, in path order. An edited one is paired
-  if just one of its kind and name left, and just one arrived. One that could also have been renamed or nested
-  in its own file goes with whichever is more like it.
+- A function or class moves between files only from the top level to the top level, and not from or to a class
+  or an `if`. One has left if its file's top level has fewer copies of it than before. Intact ones are paired
+  first, in path order. An edited one is paired if just one of its kind and name left, and just one arrived. One
+  that could also have been renamed or nested in its own file goes with whichever is more like it.
 - A function that arrives intact is a move even if it leaves a namesake behind, so a stub of the same name reads
   as inserted. If it was also edited, the namesake is taken for its new version.
 - In a rename's list of old lines, each range in another file starts with its path, and comes after the file's
   own. A moved file goes by its old path among old lines and after `from`, and otherwise by its new one.
-- A file that can't be read or parsed is trouble even if it only moved, and a function that moved to or from it
-  reads as deleted or inserted. A broken link or a pipe whose name ends in `.py` can't be read. A subfolder that
-  can't be listed is trouble too, and leaves out all that's in it on either side.
+- A file that can't be parsed is trouble even if it only moved. A broken link or a pipe whose name ends in `.py`
+  can't be read. A subfolder that can't be listed leaves out all that's in it on either side, and is trouble too.
+  With `--only`, it's trouble even if a PATH only leads into it.
 - With trouble and no section, only the count of reformatted statements is printed, if there are any.
 
 ### With `--only`
 - A row is listed if it points to code in the part, and it stays in the section where the whole account has it.
   A file, function or class that moved in or out counts as the part's in both versions, so its edits are listed
   and its reformatted statements are counted.
-- A rename says "also in" only for the files that have a place in the part. "Still imported" may name any file,
-  but a rename outside the part isn't listed just because the part still imports the old name.
-- A subfolder that can't be listed is trouble if a PATH leads into it.
+- A rename says "also in" only for the files that have a place in the part. "Still imported" may name any file.
 - Only a leading `./` and a trailing `/` are dropped from a PATH. So an empty or absolute one takes in no file,
   and nor does one with `..` or `//` inside it.
